@@ -1,0 +1,74 @@
+// A machine builder's tables: which warm-up suits which standstill, and when slides need oil.
+import json { Json }
+
+pub type Positive = u32 where it > 0, "must be above 0"
+
+// A total of travel. It's wide enough that no series of odometer readings can overflow it.
+pub type Millimeters = i128 where it >= 0
+
+pub data Stage is Json { rpm: Positive, seconds: Positive }
+
+// One row of the warm-up table. It applies once the machine has both stood and moved this much.
+pub data Routine is Json {
+  name: Text,
+  after_idle_minutes: Positive,
+  after_travel_m: u32 = 0,
+  stages: List<Stage>,
+} where stages.size > 0, "a routine needs a stage"
+
+pub data OilTable is Json {
+  every_m: Map<Text, Positive>,  // each slide's travel between pulses
+  pulse_seconds: Positive,
+  confirm_kpa: Positive,
+  max_tries: Positive = 3,
+}
+
+pub data Tables is Json {
+  routines: List<Routine>,
+  oil: OilTable,
+  lead_minutes: u32 = 5,                // how long before its job a warm-up should end
+  max_pause_minutes: Positive = 10,     // how long a partly warm spindle keeps what it has gained
+  warming_work_minutes: Positive = 20,  // how much ordinary work warms a spindle through
+}
+  where routines.size > 0, "the tables need a routine",
+    // Otherwise a machine would need another warm-up as soon as one had ended.
+    routines.all(routine => routine.after_idle_minutes > lead_minutes),
+    "each after_idle_minutes must be above lead_minutes"
+
+pub fn minutes(count: u32) -> Duration { 1m * Int(count) }
+pub fn meters(count: u32) -> Millimeters { i128(count) * 1000 }
+
+pub fn Routine.seconds(self) -> Int { @stages.sum(stage => Int(stage.seconds)) }
+
+// `stood` is none for a machine that has never been seen warm, which may need any routine.
+pub fn Routine.applies(self, stood: Duration?, moved: Millimeters) -> Bool {
+  known = stood else return true
+  known >= minutes(@after_idle_minutes) and moved >= meters(@after_travel_m)
+}
+
+// Returns the longest routine that applies, or none if the machine needs no warm-up.
+pub fn Tables.routine_for(self, stood: Duration?, moved: Millimeters) -> Routine? {
+  claim (result is none) == every row in @routines { not row.applies(stood, moved) }
+  claim if result is some(chosen) { @routines.has(chosen) and chosen.applies(stood, moved) }
+  claim if result is some(chosen) {
+    every row in @routines {
+      if row.applies(stood, moved) { row.seconds() <= chosen.seconds() }
+    }
+  }
+
+  @routines.filter(row => row.applies(stood, moved)).max_by(row => row.seconds())
+}
+
+// Standing longer or moving farther never gets a machine a shorter warm-up.
+pub proof fn colder_never_gets_less(
+  tables: Tables,
+  stood: Duration,
+  longer: Duration,
+  moved: Millimeters,
+  farther: Millimeters,
+) {
+  require stood <= longer and moved <= farther
+  claim if tables.routine_for(stood, moved) is some(first) {
+    tables.routine_for(longer, farther) is some(second) and second.seconds() >= first.seconds()
+  }
+}

@@ -1,0 +1,32 @@
+import ./samples { mill, mill_json }
+
+fn chosen(stood: Duration?, moved: Millimeters) -> Text {
+  mill().routine_for(stood, moved)?.name else "nothing"
+}
+
+test "standing time chooses the routine, whatever the order of the rows" {
+  expect chosen(1h - 1s, 0) == "nothing"
+  expect chosen(1h, 0) == "short"
+  expect chosen(10h - 1s, 0) == "short"
+  expect chosen(10h, 0) == "long"
+  expect chosen(forever, 0) == "long"
+}
+
+test "a row with a distance needs both its time and its distance" {
+  expect chosen(1h, 499_999) == "short"
+  expect chosen(1h, 500_000) == "worn"
+  expect chosen(59m, 500_000) == "nothing"
+  expect chosen(10h, 500_000) == "long"
+}
+
+test "a machine with no history gets the longest routine" { expect chosen(none, 0) == "long" }
+
+test "tables that can't be followed are refused" {
+  (good, bad) = each(
+    (`[{"rpm": 3000, "seconds": 20}]`, "[]"),
+    (`"rpm": 500`, `"rpm": 0`),
+    (`"X": 100`, `"X": -1`),
+    (`"lead_minutes": 1`, `"lead_minutes": 60`),
+  )
+  expect json.try_decode<Tables>(mill_json.replace(good, bad)) is none
+}
