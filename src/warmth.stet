@@ -1,0 +1,88 @@
+// How warm one spindle is, and what it has been credited with so far.
+import json { Json }
+import time { Seconds }
+import ./tables { Millimeters, Routine, Stage, Tables, minutes }
+
+// One stage of a routine.
+pub data Step is Json { routine: Routine, index: Size } where index < routine.stages.size
+
+pub fn Step.stage(self) -> Stage { @routine.stages[@index] }
+
+pub Step is Shown {
+  fn text(self) -> Text {
+    "stage {@index + 1}/{@routine.stages.size} of {@routine.name}"
+  }
+}
+
+pub type Warmth {
+  // The time since the spindle was last fully warm, if it ever was.
+  pub readonly stood: Seconds? = none,
+  // What the slides have traveled since the last full warm-up.
+  pub readonly moved: Millimeters = 0,
+  // The first stage of an unfinished warm-up that hasn't been completed.
+  pub readonly resume_at: Step? = none,
+  pub readonly warm_up_paused: Seconds = 0s,
+  // How long the spindle has turned in its current spell of ordinary work.
+  worked: Seconds = 0s,
+  work_paused: Seconds = 0s,
+}
+  // Nothing but a completed stage earns credit.
+  claim every method except [complete] { @resume_at is none or @resume_at == old @resume_at }
+
+pub Warmth is Json
+
+pub fn Warmth.new() -> Warmth { Warmth {} }
+
+pub fn Warmth.pass_time(edit self, tables: Tables, elapsed: Duration) {
+  if edit @stood is some(stood) { stood += elapsed }
+  @warm_up_paused += elapsed
+  @work_paused += elapsed
+
+  max_pause = minutes(tables.max_pause_minutes)
+  if @warm_up_paused > max_pause { @resume_at = none }
+  if @work_paused > max_pause { @worked = 0s }
+}
+
+pub fn Warmth.add_travel(edit self, distance: Millimeters) { @moved += distance }
+
+// Work has to last to count, or jogging a cold spindle would excuse it from its warm-up.
+pub fn Warmth.add_work(edit self, tables: Tables, turned_for: Duration) {
+  @worked += turned_for
+  @work_paused = 0s
+  if @worked >= minutes(tables.warming_work_minutes) {
+    @stood = 0s
+    @resume_at = none
+  }
+}
+
+// A running stage earns nothing yet, but it keeps the earlier stages' credit from running out.
+pub fn Warmth.note_running_stage(edit self) { @warm_up_paused = 0s }
+
+// Credits a stage that ran to its end `ago`.
+pub fn Warmth.complete(edit self, tables: Tables, step: Step, ago: Duration) {
+  claim if @resume_at is some(next) {
+    next.routine == step.routine and next.index == step.index + 1
+  }
+
+  claim @stood == if step.index + 1 == step.routine.stages.size { ago } else { old @stood }
+
+  @resume_at = none
+  @warm_up_paused = ago
+  if step.index + 1 == step.routine.stages.size {
+    @stood = ago
+    @moved = 0
+  } else if ago <= minutes(tables.max_pause_minutes) {
+    @resume_at = Step { routine: step.routine, index: step.index + 1 }
+  }
+}
+
+// Returns the next stage to run for work that begins `ahead` from now, if it needs a warm-up.
+pub fn Warmth.next_step(self, tables: Tables, ahead: Duration) -> Step? {
+  claim if result is some(step) { step.index == 0 or @resume_at == step }
+  claim if result is some(step) { tables.routines.has(step.routine) }
+
+  // The tables may have been edited since the credit was earned.
+  if @resume_at is some(step) and tables.routines.has(step.routine) { return step }
+  routine = try tables.routine_for(@stood.map(stood => stood + ahead), @moved)
+  Step { routine, index: 0 }
+}
