@@ -1,0 +1,61 @@
+// One slide's travel since it was last oiled, and the pulses that have been tried on it.
+import json { Json }
+import ./tables { Millimeters, OilTable, meters }
+
+pub type Slide {
+  pub readonly odometer: u64,
+  pub readonly travel: Millimeters = 0,
+  // The part of `travel` that came before the latest pulse, and that its oil makes up for.
+  pub readonly travel_at_pulse: Millimeters = 0,
+  pub readonly unconfirmed_pulses: u32 = 0,
+  pub readonly was_ever_oiled: Bool = false,
+}
+  claim @travel_at_pulse <= @travel
+  claim every method except [finish_pulse] {
+    @travel >= old @travel and @was_ever_oiled == old @was_ever_oiled
+  }
+  claim every method except [finish_pulse, allow_more_tries] {
+    @unconfirmed_pulses >= old @unconfirmed_pulses
+  }
+
+pub Slide is Json
+
+pub fn Slide.new(odometer: u64) -> Slide { Slide { odometer } }
+
+// Returns the distance since the last reading. An odometer that has gone down was restarted at 0.
+pub fn Slide.read_odometer(edit self, odometer: u64) -> Millimeters {
+  claim result == if odometer >= old @odometer { odometer - old @odometer } else { odometer }
+  claim @travel == old @travel + result and @odometer == odometer
+
+  distance = i128(if odometer >= @odometer { odometer - @odometer } else { odometer })
+  @odometer = odometer
+  @travel += distance
+  distance
+}
+
+// Nobody knows how far a slide went before the keeper first saw it, so a new one is due.
+pub fn Slide.is_due(self, every_m: u32) -> Bool {
+  not @was_ever_oiled or @travel >= meters(every_m)
+}
+
+pub fn Slide.has_tries_left(self, oil: OilTable) -> Bool { @unconfirmed_pulses < oil.max_tries }
+
+// A try counts from when it's sent, since a pulse that's never heard of again may still have run.
+pub fn Slide.begin_pulse(edit self) {
+  claim @unconfirmed_pulses == old @unconfirmed_pulses + 1 and @travel_at_pulse == old @travel
+
+  @unconfirmed_pulses += 1
+  @travel_at_pulse = @travel
+}
+
+// Takes the peak pressure of a pulse that ran to its end, and returns whether that confirms it.
+pub fn Slide.finish_pulse(edit self, oil: OilTable, peak_kpa: Int) -> Bool {
+  claim result == (peak_kpa >= oil.confirm_kpa)
+  claim if result { @travel == old (@travel - @travel_at_pulse) } else { self == old self }
+
+  if peak_kpa < oil.confirm_kpa { return false }
+  self = Slide { odometer: @odometer, travel: @travel - @travel_at_pulse, was_ever_oiled: true }
+  true
+}
+
+pub fn Slide.allow_more_tries(edit self) { @unconfirmed_pulses = 0 }
