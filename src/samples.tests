@@ -1,5 +1,7 @@
-// The builder's tables that the tests share.
+// The tables, statuses and ledgers that the tests share.
 import json
+import ./ledger { Ledger, Task }
+import ./protocol { Report, State, Status }
 import ./tables { Tables }
 
 pub const mill_json = `
@@ -18,4 +20,33 @@ pub const mill_json = `
 
 pub fn mill() -> Tables {
   json.decode<Tables>(mill_json) catch e { panic("bad sample: {e}") }
+}
+
+pub const noon = Moment.epoch() + 12h
+
+pub fn idle_status() -> Status {
+  odometers_mm = Map<Text, u64>.of_pairs([("X", 0), ("Y", 0)])
+  Status { grant: "night", in_use: false, spindle_rpm: 0, oil_kpa: 0, odometers_mm, command: none }
+}
+
+pub fn reporting(id: Str, state: State, peak_kpa: Int? = none) -> Status {
+  Status { ..idle_status(), command: Report { id, grant: "night", state, peak_kpa } }
+}
+
+pub fn next_stage(ledger: Ledger) -> Task {
+  :warm(ledger.warmth.next_step(mill(), 0s) else panic("the spindle is warm"))
+}
+
+// A machine that's freshly oiled at noon, and has completed this many stages of the long routine.
+pub fn oiled_ledger(stages: Int = 0) -> Ledger {
+  var ledger = Ledger.new(noon)
+  _ = ledger.observe(mill(), idle_status(), noon)
+  for slide in ["X", "Y"] { run_to_end(edit ledger, :oil(slide)) }
+  for _ in 0..stages { run_to_end(edit ledger, next_stage(ledger)) }
+  ledger
+}
+
+pub fn run_to_end(edit ledger: Ledger, task: Task, peak_kpa: Int = 1500) {
+  ledger.begin("earlier", "night", task)
+  _ = ledger.observe(mill(), reporting("earlier", :completed, peak_kpa), noon)
 }

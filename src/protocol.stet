@@ -1,0 +1,30 @@
+// What the keeper and a machine's gateway say to each other. README.md has the gateway's duties.
+import json { Json }
+import ./tables { Stage }
+
+// Names one unbroken period of permission for unattended motion. Each period has a new name, so a
+// grant that ends and returns between two polls is still seen to have ended.
+pub type Grant = Text where it.size > 0
+
+// A machine that hasn't given its status for this long is out of contact.
+pub const contact_limit = 5s
+
+pub data Status is Json {
+  grant: Grant?,
+  in_use: Bool,
+  spindle_rpm: u32,
+  oil_kpa: Int,
+  odometers_mm: Map<Text, u64>,
+  command: Report?,  // the latest one that the machine began
+}
+
+pub data Report is Json { id: Text, grant: Grant, state: State, peak_kpa: Int? = none }
+
+// A command is `canceled` by the keeper, and `stopped` by anything at the machine.
+pub type State = running | completed | canceled | stopped
+
+pub data Command is Json { id: Text, grant: Grant, motion: Motion }
+pub type Motion = stage(Stage) | pulse(Pulse)
+pub data Pulse { slide: Text, seconds: u32 }
+
+pub Motion is Json { tag = :member("type") }
