@@ -28,3 +28,10 @@ pub type Motion = stage(Stage) | pulse(Pulse)
 pub data Pulse { slide: Text, seconds: u32 }
 
 pub Motion is Json { tag = :member("type") }
+
+pub fn Motion.duration(self) -> Duration {
+  match self {
+    :stage(stage) => Duration.from_seconds(stage.seconds)
+    :pulse(pulse) => Duration.from_seconds(pulse.seconds)
+  }
+}

@@ -1,5 +1,7 @@
 // The tables, statuses and ledgers that the tests share.
 import json
+import ./bookings { Booking }
+import ./decisions { Situation }
 import ./ledger { Ledger, Task }
 import ./protocol { Report, State, Status }
 import ./tables { Tables }
@@ -49,4 +51,10 @@ pub fn oiled_ledger(stages: Int = 0) -> Ledger {
 pub fn run_to_end(edit ledger: Ledger, task: Task, peak_kpa: Int = 1500) {
   ledger.begin("earlier", "night", task)
   _ = ledger.observe(mill(), reporting("earlier", :completed, peak_kpa), noon)
+}
+
+// The situation at noon, with a job that starts this much later.
+pub fn job_in(time: Duration, status: Status = idle_status()) -> Situation {
+  job = Booking { machine: "mill", job: "brackets", start: noon + time, end: noon + time + 8h }
+  Situation { now: noon, status, is_held: false, job }
 }

@@ -1,0 +1,145 @@
+// Decides what one machine should do next.
+import ./bookings { Booking }
+import ./ledger { Ledger, Pending, Task }
+import ./protocol { Grant, Motion, Pulse, Status }
+import ./tables { Tables, minutes }
+import ./warmth { Step }
+
+// How long a command may run past its time before the keeper gives up on it.
+const overrun_limit = 15s
+
+pub data Situation { now: Moment, status: Status, is_held: Bool, job: Booking? }
+
+pub type Action = wait | start(Task, Grant) | cancel(id: Text, CancelReason)
+
+// `rest` keeps the keeper from hammering a gateway that mishandles its commands.
+pub table CancelReason | phrase: Str                           | rest: Duration {
+  grant_ended          | "the grant ended"                     | 0s
+  held                 | "an operator put the machine on hold" | 0s
+  in_use               | "the machine is in use"               | 0s
+  shutdown             | "the keeper is stopping"              | 0s
+  no_contact           | "contact was lost"                    | 0s
+  unexpected           | "it shouldn't be running"             | 30s
+  never_began          | "the machine didn't begin it"         | 30s
+  overran              | "it ran past its time"                | 30s
+}
+
+pub table Obstacle | phrase: Str {
+  held             | "on hold"
+  in_use           | "in use"
+  no_grant         | "no grant"
+  stopped          | "stopped at the machine, needs a new grant"
+}
+
+// Returns the reason that nothing may start now, if there is one.
+pub fn Situation.obstacle(self) -> Obstacle? {
+  if @is_held { return :held }
+  if @status.in_use { return :in_use }
+  grant = @status.grant else return :no_grant
+
+  // Whoever pressed stop may be reaching in, so the same grant isn't used again.
+  if @status.command is some(latest) and latest.state is :stopped and latest.grant == grant {
+    return :stopped
+  }
+
+  none
+}
+
+// The machine's next stage, and when to begin so that the routine ends just ahead of the job.
+pub data WarmUp { step: Step, due_at: Moment }
+
+pub fn plan_warm_up(tables: Tables, ledger: Ledger, situation: Situation) -> WarmUp? {
+  job = try situation.job
+  step = try ledger.warmth.next_step(tables, ahead: max(job.start - situation.now, 0s))
+
+  // This allows for the whole routine even if part is done, since that credit may run out.
+  WarmUp { step, due_at: job.start - minutes(tables.lead_minutes) - 1s * step.routine.seconds() }
+}
+
+// A line that's already under pressure, or a stuck sensor, would confirm any pulse.
+pub fn is_line_relieved(tables: Tables, status: Status) -> Bool {
+  status.oil_kpa < tables.oil.confirm_kpa
+}
+
+fn slide_to_oil(tables: Tables, ledger: Ledger) -> Text? {
+  for name, every_m in tables.oil.every_m {
+    slide = ledger.slides.get(name) else panic("a status has an odometer for every slide")
+    if slide.is_due(every_m) and slide.has_tries_left(tables.oil) { return name }
+  }
+
+  none
+}
+
+fn due_task(tables: Tables, ledger: Ledger, situation: Situation) -> Task? {
+  if is_line_relieved(tables, situation.status) and slide_to_oil(tables, ledger) is some(slide) {
+    return :oil(slide)
+  }
+
+  warm_up = try plan_warm_up(tables, ledger, situation)
+  if situation.now >= warm_up.due_at { :warm(warm_up.step) } else { none }
+}
+
+pub fn motion_for(tables: Tables, task: Task) -> Motion {
+  match task {
+    :warm(step) => :stage(step.stage())
+    :oil(slide) => :pulse(Pulse { slide, seconds: tables.oil.pulse_seconds })
+  }
+}
+
+fn reason_to_cancel(tables: Tables, running: Pending, situation: Situation) -> CancelReason? {
+  if situation.status.grant != running.grant { return :grant_ended }
+  if situation.is_held { return :held }
+  if situation.status.in_use { return :in_use }
+  if running.age > motion_for(tables, running.task).duration() + overrun_limit { return :overran }
+  none
+}
+
+// `ledger` has to have observed the situation's status already.
+pub fn decide(tables: Tables, ledger: Ledger, situation: Situation) -> Action {
+  spec status = situation.status
+  claim if result is :start(_, grant) {
+    status.grant == grant and not status.in_use and not situation.is_held
+  }
+
+  // Only one thing runs at a time, and nothing starts again behind an operator who stopped it.
+  claim if result is :start(_, _) { ledger.pending is none }
+  claim if result is :start(_, grant) and status.command is some(latest) {
+    latest.state is not :running and not (latest.state is :stopped and latest.grant == grant)
+  }
+
+  // A running command is left alone only while the grant that it was started under lasts.
+  claim if status.command is some(latest) and latest.state is :running {
+    (result is :cancel(id, _) and id == latest.id)
+      or (ledger.pending is some(sent)
+        and sent.id == latest.id
+        and status.grant == sent.grant
+        and not status.in_use
+        and not situation.is_held)
+  }
+
+  claim if result is :start(:warm(step), _) {
+    tables.routines.has(step.routine) and (step.index == 0 or ledger.warmth.resume_at == step)
+  }
+
+  claim if result is :start(:oil(name), _) {
+    ledger.slides.get(name) is some(slide)
+      and slide.unconfirmed_pulses < tables.oil.max_tries
+      and status.oil_kpa < tables.oil.confirm_kpa
+  }
+
+  if situation.status.command is some(report) and report.state is :running {
+    if ledger.pending is some(pending) and pending.id == report.id {
+      reason = reason_to_cancel(tables, pending, situation) else return :wait
+      return :cancel(report.id, reason)
+    }
+
+    return :cancel(report.id, :unexpected)
+  }
+
+  // The machine doesn't list this command, but the request could still be on its way.
+  if ledger.pending is some(pending) { return :cancel(pending.id, :never_began) }
+
+  if situation.obstacle() is not none or ledger.rest > 0s { return :wait }
+  task = due_task(tables, ledger, situation) else return :wait
+  :start(task, situation.status.grant else panic("having no grant is an obstacle"))
+}

@@ -1,0 +1,85 @@
+import ./samples {
+  idle_status, job_in, mill, next_stage, noon, oiled_ledger, reporting, run_to_end,
+}
+
+fn decision(take ledger: Ledger, situation: Situation) -> Text {
+  _ = ledger.observe(mill(), situation.status, situation.now)
+  match decide(mill(), ledger, situation) {
+    :wait => "wait"
+    :start(task, _) => "{task}"
+    :cancel(id, reason) => "cancel {id}: {reason.name}"
+  }
+}
+
+fn warming() -> Ledger {
+  var ledger = oiled_ledger()
+  ledger.begin("sent", "night", next_stage(ledger))
+  ledger
+}
+
+test "a warm-up begins its own length and the lead before the job" {
+  expect decision(oiled_ledger(), job_in(121s)) == "wait"
+  expect decision(oiled_ledger(), job_in(120s)) == "stage 1/3 of long"
+  expect decision(oiled_ledger(), job_in(-1h)) == "stage 1/3 of long"
+  expect decision(oiled_ledger(), job_in(24h * 365 * 5000)) == "wait"
+  expect decision(oiled_ledger(), Situation { ..job_in(0s), job: none }) == "wait"
+  expect decision(oiled_ledger(stages: 3), job_in(1m)) == "wait"
+}
+
+test "a machine that cools while its job is late is warmed again" {
+  expect decision(oiled_ledger(stages: 3), Situation { ..job_in(1m), now: noon + 1h })
+    == "stage 1/1 of short"
+}
+
+test "each obstacle keeps a due warm-up from starting" {
+  situation = each(
+    Situation { ..job_in(0s), is_held: true },
+    job_in(0s, Status { ..idle_status(), grant: none }),
+    job_in(0s, Status { ..idle_status(), in_use: true }),
+    job_in(0s, reporting("earlier", :stopped)),
+  )
+  expect decision(oiled_ledger(), situation) == "wait"
+}
+
+test "a new grant lifts a stop at the machine" {
+  status = Status { ..reporting("sent", :stopped), grant: "morning" }
+  expect decision(warming(), job_in(0s, status)) == "stage 1/3 of long"
+}
+
+test "each reason to cancel" {
+  running = reporting("sent", :running)
+  (situation, expected) = each(
+    (job_in(0s, running), "wait"),
+    (job_in(0s, Status { ..running, grant: none }), "cancel sent: grant_ended"),
+    (job_in(0s, Status { ..running, grant: "morning" }), "cancel sent: grant_ended"),
+    (job_in(0s, Status { ..running, in_use: true }), "cancel sent: in_use"),
+    (Situation { ..job_in(0s, running), is_held: true }, "cancel sent: held"),
+    (Situation { ..job_in(0s, running), now: noon + 35s }, "wait"),
+    (Situation { ..job_in(0s, running), now: noon + 36s }, "cancel sent: overran"),
+    (job_in(0s, reporting("stray", :running)), "cancel stray: unexpected"),
+    (job_in(0s), "cancel sent: never_began"),
+  )
+  expect decision(warming(), situation) == expected
+}
+
+test "a command that went wrong is tried again after a rest" {
+  var ledger = warming()
+  ledger.abandon("sent", CancelReason.never_began.rest)
+  expect decision(ledger, Situation { ..job_in(0s), now: noon + 29s }) == "wait"
+  expect decision(ledger, Situation { ..job_in(0s), now: noon + 30s }) == "stage 1/3 of long"
+}
+
+test "oil comes before a warm-up, needs no job, and waits for the line to be relieved" {
+  expect decision(Ledger.new(noon), job_in(0s)) == "oil pulse to X"
+  expect decision(Ledger.new(noon), Situation { ..job_in(0s), job: none }) == "oil pulse to X"
+  expect decision(Ledger.new(noon), job_in(1h, Status { ..idle_status(), oil_kpa: 1200 })) == "wait"
+}
+
+test "a slide that's out of tries is passed over" {
+  var ledger = Ledger.new(noon)
+  _ = ledger.observe(mill(), idle_status(), noon)
+  for _ in 0..3 { run_to_end(edit ledger, :oil("X"), peak_kpa: 40) }
+  expect decision(ledger, job_in(1h)) == "oil pulse to Y"
+  ledger.allow_more_pulses()
+  expect decision(ledger, job_in(1h)) == "oil pulse to X"
+}
