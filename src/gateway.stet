@@ -1,0 +1,32 @@
+// The calls to one machine's gateway. None is retried here, since the next poll decides afresh.
+import error
+import json
+import web
+import ./protocol { Command, Status }
+import ./shop { Machine }
+
+const call_timeout = 2s
+
+fn client_for(machine: Machine) -> web.Client {
+  web.Client { site: machine.site, timeout: call_timeout }
+}
+
+pub fn status(machine: Machine) -> Status {
+  latest = client_for(machine).get_json<Status>("/status")
+  for slide, _ in machine.tables.oil.every_m {
+    if not latest.odometers_mm.has(slide) { fail error.other("slide {slide} has no odometer") }
+  }
+
+  latest
+}
+
+// If this fails, the command may still have begun, or may begin later.
+pub fn start(machine: Machine, command: Command) {
+  _ = client_for(machine).post("/start", :json(json.encode(command)))
+}
+
+// Once this succeeds, the command isn't running and never will be.
+pub fn cancel(machine: Machine, id: Str) {
+  body = json.object().put("id", id).finish()
+  _ = client_for(machine).post("/cancel", :json(body), effect: :repeatable)
+}
