@@ -1,6 +1,14 @@
 // These tests run the real main on a simulated computer.
-import server/scenarios { CommandResult, peer_address, run_command, write_file }
+import json
+import server/scenarios {
+  CommandResult, HostProcess, Peers, becomes_true, peer_address, run_command, set_peer,
+  start_command, wait, write_file,
+}
+import ./bookings { Booking }
+import ./fake_machines { FakeMachines }
 import ./samples { mill_json }
+
+with Peers = FakeMachines.new(["a", "b"])
 
 fn shop_json() -> Text {
   `{"machines": {"a": {"url": "<a>", "model": "mill"}, "b": {"url": "<b>", "model": "mill"}}, `
@@ -13,6 +21,20 @@ fn shop_json() -> Text {
 
 fn in_shop(story: fn()) {
   scenarios.run(main, autostart: false, files: [("shop/shop.json", shop_json())], story)
+}
+
+fn book(names: [Str], starts_in: Duration) {
+  start = Clock.now() + starts_in
+  booked = names.map(machine => Booking { machine, job: "brackets", start, end: start + 8h })
+  write_file("shop/bookings.json", json.encode(booked))
+}
+
+// Starts the keeper with both machines wanted at once, and returns early in their second stages.
+fn start_warming() -> HostProcess {
+  book(["a", "b"], 0s)
+  keeper = start_command("shop run")
+  expect becomes_true(1m, () => Peers.rpm("a") == 2000 and Peers.rpm("b") == 2000)
+  keeper
 }
 
 test "a mistake in shop.json is named" with scenarios {
@@ -31,5 +53,84 @@ test "a mistake in shop.json is named" with scenarios {
       outcome = run_command("shop verify")
       expect outcome.exit_code == 2 and outcome.stderr.contains(message)
     }
+  })
+}
+
+test "machines are oiled, and then warmed side by side just ahead of their jobs" with scenarios {
+  in_shop(() => {
+    book(["a", "b"], 3m)
+    _ = start_command("shop run")
+    wait(59s)
+    expect Peers.history("a") == "X Y" and Peers.rpm("a") == 0
+    wait(3s)
+    expect Peers.rpm("a") == 500 and Peers.rpm("b") == 500
+    wait(2m)
+    for name in ["a", "b"] { expect Peers.history(name) == "X Y 500 2000 6000" }
+  })
+}
+
+test "a routine is canceled when the grant ends, and resumes at the stage that was cut"
+    with scenarios {
+  in_shop(() => {
+    _ = start_warming()
+    Peers.set_grant("a", none)
+    wait(1200ms)
+    expect Peers.rpm("a") == 0 and Peers.rpm("b") == 2000
+    wait(30s)
+    expect Peers.history("a") == "X Y 500 (2000)"
+    Peers.set_grant("a", "second")
+    wait(1m)
+    expect Peers.history("a") == "X Y 500 (2000) 2000 6000"
+  })
+}
+
+test "after a stop at the machine, nothing starts until there's a new grant" with scenarios {
+  in_shop(() => {
+    _ = start_warming()
+    Peers.press_stop("a")
+    wait(1m)
+    expect Peers.history("a") == "X Y 500 (2000)" and Peers.rpm("a") == 0
+    Peers.set_grant("a", "second")
+    expect becomes_true(2s, () => Peers.rpm("a") == 2000)
+  })
+}
+
+test "a gateway that hangs doesn't delay another machine's cancel" with scenarios {
+  in_shop(() => {
+    _ = start_warming()
+    set_peer("a", :stall)
+    wait(1s)
+    Peers.set_grant("b", none)
+    wait(1200ms)
+    expect Peers.rpm("b") == 0
+  })
+}
+
+test "new bookings are picked up, and outlast a broken file" with scenarios {
+  in_shop(() => {
+    keeper = start_command("shop run")
+    wait(10s)
+    book(["b"], 130s)
+    wait(3s)
+    write_file("shop/bookings.json", "[")
+    wait(10s)
+    expect Peers.rpm("a") == 0 and Peers.rpm("b") == 500
+    expect keeper.stderr().count("the bookings weren't updated") == 2
+  })
+}
+
+test "a second keeper refuses to start" with scenarios {
+  in_shop(() => {
+    _ = start_warming()
+    expect run_command("shop run")
+      == CommandResult { exit_code: 1, stderr: "keeper: another keeper is running in this shop\n" }
+  })
+}
+
+test "a damaged ledger isn't replaced by an empty one" with scenarios {
+  in_shop(() => {
+    write_file("shop/state/a.ledger", "?")
+    outcome = run_command("shop run")
+    expect outcome.exit_code == 1 and outcome.stderr.contains("the ledger of a is damaged")
   })
 }

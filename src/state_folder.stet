@@ -1,0 +1,33 @@
+// The files under SHOP/state. Each machine has its own, so no task waits for another's.
+import error
+import io
+import json
+import ./ledger { Ledger }
+
+pub type StateFolder { top: Path }
+
+pub fn StateFolder.new(shop: Path) -> StateFolder { StateFolder { top: "{shop}/state" } }
+
+// Keeps a second keeper from commanding the same machines, for as long as the result is held.
+pub fn StateFolder.lock(self) -> io.Lock {
+  io.make_folders(@top)
+  io.lock("{@top}/lock", 0s) catch io.Error { reason: :busy, .. } {
+    fail error.other("another keeper is running in this shop")
+  }
+}
+
+fn StateFolder.file(self, machine: Str, kind: Str) -> Path {
+  name = "{machine}.{kind}"
+  "{@top}/{name}"
+}
+
+pub fn StateFolder.load_ledger(self, machine: Str) -> Ledger? {
+  saved = io.read(@file(machine, "ledger")) catch io.Error { reason: :missing, .. } { return none }
+  json.decode_saved<Ledger>(saved) catch e {
+    fail error.other("the ledger of {machine} is damaged: {e}")
+  }
+}
+
+pub fn StateFolder.save_ledger(self, machine: Str, ledger: Ledger) {
+  io.save(@file(machine, "ledger"), json.encode(ledger))
+}

@@ -1,0 +1,106 @@
+// The task that tends one machine: it polls, decides, and sends what was decided.
+import system { unquoted_line }
+import tasks
+import uuid
+import ./decisions { CancelReason, Situation }
+import ./gateway
+import ./ledger { Ledger, Task }
+import ./protocol { Command, Grant }
+import ./schedule { Schedule }
+import ./shop { Machine }
+import ./state_folder { StateFolder }
+
+const poll_interval = 1s
+const save_interval = 1m
+
+pub type Worker {
+  machine: Machine,
+  folder: StateFolder,
+  ledger: Ledger,
+  saved: Ledger,
+  trouble: Text? = none,  // why the latest round failed
+}
+
+pub fn Worker.new(take machine: Machine, folder: StateFolder) -> Worker {
+  ledger = folder.load_ledger(machine.name) else Ledger.new(Clock.now())
+  Worker { machine, folder, ledger, saved: ledger }
+}
+
+// Tends the machine until the task is canceled.
+pub fn Worker.run(edit self) {
+  loop {
+    @try_round()
+    if tasks.sleep(poll_interval) is not :woke { break }
+  }
+}
+
+fn Worker.try_round(edit self) {
+  @round() catch e {
+    if not tasks.is_canceled() and @trouble != "{e}" { @log("{e}") }
+    @trouble = "{e}"
+    return
+  }
+
+  if @trouble.take() is not none { @log("working again") }
+}
+
+fn Worker.round(edit self) {
+  status = gateway.status(@machine)
+  now = Clock.now()
+  if @ledger.observe(@machine.tables, status, now) is some(ended) {
+    @log("{ended.task} was {ended.outcome.phrase}")
+  }
+
+  situation = Situation { now, status, is_held: false, job: Schedule.next_job(@machine.name, now) }
+  match decisions.decide(@machine.tables, @ledger, situation) {
+    :wait => {}
+    :start(task, grant) => @start(task, grant)
+    :cancel(id, reason) => @cancel(id, reason)
+  }
+
+  if @is_save_due() { @save(@ledger) }
+}
+
+// The command is saved first, so that after a crash the keeper knows of everything that it sent.
+fn Worker.start(edit self, task: Task, grant: Grant) {
+  id = "{uuid.v4(Random.bytes(16))}"
+  var begun = copy @ledger
+  begun.begin(id, grant, task)
+  @save(begun)
+  @ledger = begun
+  @log("starting {task}")
+  gateway.start(@machine, Command {
+    id,
+    grant,
+    motion: decisions.motion_for(@machine.tables, task),
+  })
+}
+
+fn Worker.cancel(edit self, id: Str, reason: CancelReason) {
+  gateway.cancel(@machine, id)
+  what = if @ledger.pending is some(sent) and sent.id == id {
+    "{sent.task}"
+  } else {
+    "command {id}"
+  }
+
+  @ledger.abandon(id, reason.rest)
+  @log("canceled {what}, since {reason.phrase}")
+}
+
+// Nothing is saved while a command runs, so that a slow sync can't delay its cancel.
+fn Worker.is_save_due(self) -> Bool {
+  @ledger.pending is none
+    and (@saved.pending is not none
+      or @ledger.slides != @saved.slides
+      or (@ledger.seen_at - @saved.seen_at).abs() >= save_interval)
+}
+
+fn Worker.save(edit self, take ledger: Ledger) {
+  @folder.save_ledger(@machine.name, ledger)
+  @saved = ledger
+}
+
+fn Worker.log(self, message: Str) {
+  Log.line("{Clock.now()} {@machine.name}: {unquoted_line(message)}")
+}
