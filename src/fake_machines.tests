@@ -10,6 +10,7 @@ type FakeMachine {
   running: (Command, Moment)? = none,  // with the time that it ends
   canceled_ids: Set<Text> = Set(),
   pump_kpa: Int = 1500,
+  is_garbled: Bool = false,
   // Each pulse's slide and each stage's speed, in parentheses if it was cut short.
   history: List<Text> = [],
 }
@@ -27,6 +28,7 @@ pub FakeMachines is Peers {
     edit machine = @machines[request.peer]
     if machine.running is some((_, ends)) and request.at >= ends { machine.end(:completed) }
     match request.route {
+      ["GET", "status"] if machine.is_garbled => FakeResponse { body: "?" }
       ["GET", "status"] => FakeResponse { body: json.encode(machine.status) }
       ["POST", "start"] => machine.start(request)
       ["POST", "cancel"] => machine.cancel(request.text_at("id"))
@@ -74,6 +76,7 @@ fn FakeMachine.end(edit self, state: State) {
 
 pub fn FakeMachines.rpm(self, name: Str) -> Int { @machines[name].status.spindle_rpm }
 pub fn FakeMachines.history(self, name: Str) -> Text { @machines[name].history.join(" ") }
+pub fn FakeMachines.garble_status(edit self, name: Str) { @machines[name].is_garbled = true }
 pub fn FakeMachines.press_stop(edit self, name: Str) { @machines[name].end(:stopped) }
 
 pub fn FakeMachines.set_grant(edit self, name: Str, take grant: Grant?) {

@@ -1,6 +1,7 @@
 // keeper SHOP COMMAND
 import cli
 import client
+import error
 import io
 import settings
 import sockets
@@ -41,6 +42,10 @@ fn tend(shop_folder: Path, machines: [Machine]) {
         () => schedule.follow(shop_folder),
       ),
     )
+  }
+
+  if not workers.all(worker => worker.has_stopped_cleanly()) {
+    fail error.other("not every machine was stopped and saved")
   }
 }
 

@@ -1,9 +1,10 @@
 // These tests run the real main on a simulated computer.
 import json
 import server/scenarios {
-  CommandResult, HostProcess, Peers, becomes_true, peer_address, run_command, set_peer,
-  start_command, wait, write_file,
+  CommandResult, HostProcess, Peers, becomes_true, set_disk_fault, peer_address, run_command,
+  set_peer, start_command, wait, write_file,
 }
+import unix
 import ./bookings { Booking }
 import ./fake_machines { FakeMachines }
 import ./samples { mill_json }
@@ -132,5 +133,84 @@ test "a damaged ledger isn't replaced by an empty one" with scenarios {
     write_file("shop/state/a.ledger", "?")
     outcome = run_command("shop run")
     expect outcome.exit_code == 1 and outcome.stderr.contains("the ledger of a is damaged")
+  })
+}
+
+test "a signal cancels what's running, and the next run keeps the credit" with scenarios {
+  signal: unix.SignalKind = each(:int, :term)
+  in_shop(() => {
+    keeper = start_warming()
+    keeper.signal(signal)
+    expect keeper.wait_for_exit(1s) == 0 and Peers.rpm("a") == 0 and Peers.rpm("b") == 0
+    _ = start_command("shop run")
+    wait(1m)
+    expect Peers.history("a") == "X Y 500 (2000) 2000 6000"
+  })
+}
+
+test "a keeper that can't cancel as it stops says so" with scenarios {
+  in_shop(() => {
+    keeper = start_warming()
+    set_peer("a", :stall)
+    keeper.signal(:term)
+    expect keeper.wait_for_exit(15s) == 1 and Peers.rpm("b") == 0
+    expect keeper.stderr().contains("a: a command may still be running")
+  })
+}
+
+test "after a crash, a running stage is taken up again, or canceled if its grant is over"
+    with scenarios {
+  in_shop(() => {
+    start_warming().signal(:kill)
+    Peers.set_grant("b", none)
+    wait(1s)
+    _ = start_command("shop run")
+    wait(1m)
+    expect Peers.history("a") == "X Y 500 2000 6000" and Peers.history("b") == "X Y 500 (2000)"
+  })
+}
+
+test "a stage outlasts a short loss of contact, and not a long one" with scenarios {
+  in_shop(() => {
+    _ = start_warming()
+    Peers.garble_status("a")
+    wait(3s)
+    expect Peers.rpm("a") == 2000
+    wait(3s)
+    expect Peers.history("a") == "X Y 500 (2000)"
+  })
+}
+
+test "a full disk stops starts, and not cancels" with scenarios {
+  in_shop(() => {
+    _ = start_warming()
+    set_disk_fault(:full)
+    Peers.set_grant("a", "second")
+    wait(10s)
+    expect Peers.history("a") == "X Y 500 (2000)" and Peers.rpm("a") == 0
+    set_disk_fault(:ok)
+    expect becomes_true(2s, () => Peers.rpm("a") == 2000)
+  })
+}
+
+// The fake checks the order of the stages at every start.
+test "whatever fails, no stage is skipped, and the machines end up oiled and warm" with scenarios {
+  in_shop(() => {
+    book(["a", "b"], 0s)
+    first = simulate(() => {
+      keeper = start_command("shop run")
+      wait(28s)
+      keeper
+    })
+
+    first.signal(:kill)
+    wait(1s)
+
+    book(["a", "b"], 0s)  // The date may have jumped.
+    _ = start_command("shop run")
+    for name in ["a", "b"] {
+      expect becomes_true(3m, () => Peers.history(name).ends_with("6000"))
+      for slide in ["X", "Y"] { expect Peers.history(name).words().has(slide) }
+    }
   })
 }

@@ -1,38 +1,51 @@
 // The task that tends one machine: it polls, decides, and sends what was decided.
+import backoff
 import system { unquoted_line }
 import tasks
 import uuid
 import ./decisions { CancelReason, Situation }
 import ./gateway
 import ./ledger { Ledger, Task }
-import ./protocol { Command, Grant }
+import ./protocol { Command, Grant, Status, contact_limit }
 import ./schedule { Schedule }
 import ./shop { Machine }
 import ./state_folder { StateFolder }
 
 const poll_interval = 1s
 const save_interval = 1m
+const shutdown_step_limit = 6s
 
 pub type Worker {
   machine: Machine,
   folder: StateFolder,
   ledger: Ledger,
   saved: Ledger,
+  last_contact: MonotonicTime,
   trouble: Text? = none,  // why the latest round failed
 }
 
 pub fn Worker.new(take machine: Machine, folder: StateFolder) -> Worker {
   ledger = folder.load_ledger(machine.name) else Ledger.new(Clock.now())
-  Worker { machine, folder, ledger, saved: ledger }
+  Worker { machine, folder, ledger, saved: ledger, last_contact: Clock.monotonic() }
 }
 
-// Tends the machine until the task is canceled.
+// Tends the machine until the task is canceled, and then cancels what's running on it.
 pub fn Worker.run(edit self) {
   loop {
     @try_round()
     if tasks.sleep(poll_interval) is not :woke { break }
   }
+
+  tasks.uncanceled(shutdown_step_limit, () => {
+    backoff.retry_any_failure(() => @cancel_pending(:shutdown))
+  }) catch e {
+    @log("a command may still be running: {e}")
+  }
+
+  tasks.uncanceled(shutdown_step_limit, () => @save(@ledger)) catch e { @log("{e}") }
 }
+
+pub fn Worker.has_stopped_cleanly(self) -> Bool { @ledger.pending is none and @saved == @ledger }
 
 fn Worker.try_round(edit self) {
   @round() catch e {
@@ -45,7 +58,7 @@ fn Worker.try_round(edit self) {
 }
 
 fn Worker.round(edit self) {
-  status = gateway.status(@machine)
+  status = @poll()
   now = Clock.now()
   if @ledger.observe(@machine.tables, status, now) is some(ended) {
     @log("{ended.task} was {ended.outcome.phrase}")
@@ -59,6 +72,17 @@ fn Worker.round(edit self) {
   }
 
   if @is_save_due() { @save(@ledger) }
+}
+
+// A grant that can't be seen may have ended. One lost poll isn't worth a stage, though.
+fn Worker.poll(edit self) -> Status {
+  status = gateway.status(@machine) catch e {
+    if Clock.monotonic() - @last_contact >= contact_limit { @cancel_pending(:no_contact) }
+    fail e
+  }
+
+  @last_contact = Clock.monotonic()
+  status
 }
 
 // The command is saved first, so that after a crash the keeper knows of everything that it sent.
@@ -86,6 +110,10 @@ fn Worker.cancel(edit self, id: Str, reason: CancelReason) {
 
   @ledger.abandon(id, reason.rest)
   @log("canceled {what}, since {reason.phrase}")
+}
+
+fn Worker.cancel_pending(edit self, reason: CancelReason) {
+  if @ledger.pending is some(sent) { @cancel(sent.id, reason) }
 }
 
 // Nothing is saved while a command runs, so that a slow sync can't delay its cancel.
