@@ -82,3 +82,9 @@ pub fn FakeMachines.press_stop(edit self, name: Str) { @machines[name].end(:stop
 pub fn FakeMachines.set_grant(edit self, name: Str, take grant: Grant?) {
   @machines[name].status.grant = grant
 }
+
+pub fn FakeMachines.set_pump(edit self, name: Str, kpa: Int) { @machines[name].pump_kpa = kpa }
+
+pub fn FakeMachines.move_slide(edit self, name: Str, slide: Str, millimeters: u64) {
+  @machines[name].status.odometers_mm[slide] += millimeters
+}

@@ -6,10 +6,14 @@ import io
 import settings
 import sockets
 import tasks
+import ./gateway
 import ./schedule { Diary, Schedule }
 import ./shop { Machine }
 import ./state_folder { StateFolder }
 import ./worker { Worker }
+
+// Every start goes through the round, and so is covered by its claims.
+claim never uses gateway.start except [Worker.round]
 
 // Keeps idle machine tools warm and lubricated for their next jobs.
 data Options {
@@ -20,16 +24,18 @@ data Options {
 Options is cli.Cli { shop as "SHOP", command as "COMMAND" }
 
 type Command =
-  | run     // tend the machines, until Ctrl-C or SIGTERM
-  | verify  // check shop.json
+  | run                       // tend the machines, until Ctrl-C or SIGTERM
+  | hold(machine: Text)       // cancel what's running on a machine, and start nothing there
+  | release(machine: Text)    // end a hold
+  | retry_oil(machine: Text)  // allow more pulses, once a failed oiler is repaired
+  | verify                    // check shop.json
 
 fn load_machines() -> List<Machine> {
   settings.load(() => shop.read_machines(cli.given<Options>().shop.path()))
 }
 
 // Each machine has a task of its own, so that one that hangs doesn't delay another's cancel.
-fn tend(shop_folder: Path, machines: [Machine]) {
-  state = StateFolder.new(shop_folder)
+fn tend(shop_folder: Path, state: StateFolder, machines: [Machine]) {
   _lock = state.lock()
   var workers = machines.map(machine => Worker.new(machine, state))
   with Schedule = Diary.new(), Http = client.new_pool(quiet: true) {
@@ -49,11 +55,31 @@ fn tend(shop_folder: Path, machines: [Machine]) {
   }
 }
 
+// The ledger is tried first, so that a machine can be held even while shop.json is broken.
+fn check_name(state: StateFolder, name: Str) {
+  if not state.has_ledger(name) and not load_machines().any(machine => machine.name == name) {
+    fail error.other("no machine is named {name}")
+  }
+}
+
 fn carry_out(options: Options) {
-  machines = load_machines()
+  shop_folder = options.shop.path()
+  state = StateFolder.new(shop_folder)
   match options.command {
-    :run => tend(options.shop.path(), machines)
-    :verify => Console.print(machines.size.with_noun("machine", "machines"))
+    :run => tend(shop_folder, state, load_machines())
+    :hold(name) => {
+      check_name(state, name)
+      state.place_order(name, :hold)
+    }
+    :release(name) => {
+      check_name(state, name)
+      state.remove_order(name, :hold)
+    }
+    :retry_oil(name) => {
+      check_name(state, name)
+      state.place_order(name, :retry_oil)
+    }
+    :verify => Console.print(load_machines().size.with_noun("machine", "machines"))
   }
 }
 

@@ -214,3 +214,53 @@ test "whatever fails, no stage is skipped, and the machines end up oiled and war
     }
   })
 }
+
+test "operators can hold machines at once, and a hold outlasts a restart" with scenarios {
+  in_shop(() => {
+    keeper = start_warming()
+    outcomes = tasks.map(["a", "b", "a"], name => run_command("shop hold {name}"))
+    expect outcomes.all(outcome => outcome == CommandResult {})
+    wait(1200ms)
+    expect Peers.rpm("a") == 0 and Peers.rpm("b") == 0
+
+    keeper.signal(:kill)
+    expect run_command("shop release b") == CommandResult {}
+    _ = start_command("shop run")
+    wait(1m)
+    expect Peers.history("a") == "X Y 500 (2000)"
+    expect Peers.history("b") == "X Y 500 (2000) 2000 6000"
+  })
+}
+
+test "a hold needs a real machine, but not a readable shop.json" with scenarios {
+  in_shop(() => {
+    _ = start_warming()
+    expect run_command("shop hold c")
+      == CommandResult { exit_code: 1, stderr: "keeper: no machine is named c\n" }
+    write_file("shop/shop.json", "")
+    expect run_command("shop hold a") == CommandResult {}
+    wait(1200ms)
+    expect Peers.rpm("a") == 0
+  })
+}
+
+test "a dry oiler gets three pulses, even across a crash, until an operator allows more"
+    with scenarios {
+  in_shop(() => {
+    keeper = start_command("shop run")
+    wait(10s)
+    Peers.set_pump("a", 40)
+    Peers.move_slide("a", "X", 100_000)
+    wait(2s)
+    keeper.signal(:kill)
+    wait(1s)
+    _ = start_command("shop run")
+    wait(1m)
+    expect Peers.history("a") == "X Y X X X"
+
+    Peers.set_pump("a", 1500)
+    expect run_command("shop retry-oil a") == CommandResult {}
+    wait(1m)
+    expect Peers.history("a") == "X Y X X X X"
+  })
+}

@@ -31,3 +31,21 @@ pub fn StateFolder.load_ledger(self, machine: Str) -> Ledger? {
 pub fn StateFolder.save_ledger(self, machine: Str, ledger: Ledger) {
   io.save(@file(machine, "ledger"), json.encode(ledger))
 }
+
+pub fn StateFolder.has_ledger(self, machine: Str) -> Bool { io.exists(@file(machine, "ledger")) }
+
+// An operator's order is an empty file, so it works whether or not the keeper is running.
+pub type Order = hold | retry_oil
+
+pub fn StateFolder.has_order(self, machine: Str, order: Order) -> Bool {
+  io.exists(@file(machine, order.name))
+}
+
+pub fn StateFolder.place_order(self, machine: Str, order: Order) {
+  io.make_folders(@top)
+  io.save(@file(machine, order.name), "")
+}
+
+pub fn StateFolder.remove_order(self, machine: Str, order: Order) {
+  io.remove(@file(machine, order.name))
+}

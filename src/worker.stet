@@ -58,20 +58,48 @@ fn Worker.try_round(edit self) {
 }
 
 fn Worker.round(edit self) {
+  // Nothing starts without a grant that was just seen, on a machine that's free and not on hold.
+  claim before gateway.start(_, command) {
+    last gateway.status returned seen and seen.grant == command.grant and not seen.in_use
+  }
+
+  claim before gateway.start(_, _) { last StateFolder.has_order(order: :hold) returned false }
+
+  // Whatever is seen running with no grant, or on a machine that's in use or held, gets a cancel.
+  claim after gateway.status(_) returned seen {
+    if seen.command is some(latest) and latest.state is :running {
+      gateway.cancel(id: latest.id) called
+        or (seen.grant is not none
+          and not seen.in_use
+          and StateFolder.has_order(order: :hold) returned false)
+        or StateFolder.has_order(order: :hold) failed _
+    }
+  }
+
   status = @poll()
   now = Clock.now()
   if @ledger.observe(@machine.tables, status, now) is some(ended) {
     @log("{ended.task} was {ended.outcome.phrase}")
   }
 
-  situation = Situation { now, status, is_held: false, job: Schedule.next_job(@machine.name, now) }
+  // A hold that can't be looked for may be there.
+  is_held = @folder.has_order(@machine.name, :hold) catch e {
+    @cancel_pending(:held)
+    fail e
+  }
+
+  situation = Situation { now, status, is_held, job: Schedule.next_job(@machine.name, now) }
   match decisions.decide(@machine.tables, @ledger, situation) {
     :wait => {}
     :start(task, grant) => @start(task, grant)
     :cancel(id, reason) => @cancel(id, reason)
   }
 
-  if @is_save_due() { @save(@ledger) }
+  // Nothing is synced to disk while a command runs, since a slow sync would delay its cancel.
+  if @ledger.pending is none {
+    @take_retry_order()
+    if @is_save_due() { @save(@ledger) }
+  }
 }
 
 // A grant that can't be seen may have ended. One lost poll isn't worth a stage, though.
@@ -87,6 +115,10 @@ fn Worker.poll(edit self) -> Status {
 
 // The command is saved first, so that after a crash the keeper knows of everything that it sent.
 fn Worker.start(edit self, task: Task, grant: Grant) {
+  claim before gateway.start(_, command) {
+    last StateFolder.save_ledger(_, _, saved) returned _ and saved.pending?.id == command.id
+  }
+
   id = "{uuid.v4(Random.bytes(16))}"
   var begun = copy @ledger
   begun.begin(id, grant, task)
@@ -116,12 +148,19 @@ fn Worker.cancel_pending(edit self, reason: CancelReason) {
   if @ledger.pending is some(sent) { @cancel(sent.id, reason) }
 }
 
-// Nothing is saved while a command runs, so that a slow sync can't delay its cancel.
+fn Worker.take_retry_order(edit self) {
+  if not @folder.has_order(@machine.name, :retry_oil) { return }
+
+  // The order is removed first, so that no failure can make it count twice.
+  @folder.remove_order(@machine.name, :retry_oil)
+  @ledger.allow_more_pulses()
+  @log("an operator allowed more oil pulses")
+}
+
 fn Worker.is_save_due(self) -> Bool {
-  @ledger.pending is none
-    and (@saved.pending is not none
-      or @ledger.slides != @saved.slides
-      or (@ledger.seen_at - @saved.seen_at).abs() >= save_interval)
+  @saved.pending is not none
+    or @ledger.slides != @saved.slides
+    or (@ledger.seen_at - @saved.seen_at).abs() >= save_interval
 }
 
 fn Worker.save(edit self, take ledger: Ledger) {
