@@ -1,0 +1,125 @@
+// Works out one machine's row on the board.
+import json { Json }
+import time { Seconds }
+import ./bookings { Booking }
+import ./decisions { Situation }
+import ./ledger { Ledger }
+import ./protocol { contact_limit }
+import ./tables { Tables }
+
+pub table Readiness | label: Str {
+  ready             | "ready"
+  cold              | "cold"
+  needs_oil         | "needs oil"
+  warming           | "warming"
+  oiling            | "oiling"
+  in_use            | "in use"
+  unknown           | "unknown"
+}
+
+pub data Row is Json {
+  as_of: Moment,
+  readiness: Readiness,
+  stood: Seconds? = none,
+  job: Booking?,
+  overdue: List<Text>,
+  notes: List<Text> = [],
+}
+
+pub fn Row.is_current(self, now: Moment) -> Bool { 0s <= now - @as_of <= contact_limit }
+
+// Writes a length of time as briefly as a board needs, such as 45s, 12m, 3h05m or 2d04h.
+pub fn brief(time: Duration) -> Text {
+  if time < 1m { return "{time / 1s}s" }
+  if time < 1h { return "{time / 1m}m" }
+  if time < 24h { return "{time / 1h}h{(time / 1m % 60).zero_pad(2)}m" }
+  "{time / 24h}d{(time / 1h % 24).zero_pad(2)}h"
+}
+
+fn is_oiled(tables: Tables, ledger: Ledger) -> Bool {
+  every name, every_m in tables.oil.every_m {
+    ledger.slides.get(name) is some(slide) and not slide.is_due(every_m)
+  }
+}
+
+fn readiness_of(tables: Tables, ledger: Ledger, situation: Situation) -> Readiness {
+  claim if result is :ready {
+    ledger.warmth.stood is some(stood) and every routine in tables.routines {
+      stood < 1m * Int(routine.after_idle_minutes)
+        or ledger.warmth.moved < routine.after_travel_m * 1000
+    }
+  }
+
+  claim if result is :ready {
+    every name, every_m in tables.oil.every_m {
+      ledger.slides.get(name) is some(slide)
+        and slide.was_ever_oiled
+        and slide.travel < every_m * 1000
+    }
+  }
+
+  if situation.status.in_use { return :in_use }
+  if ledger.pending is some(sent) {
+    return if sent.task is :warm(_) { :warming } else { :oiling }
+  }
+
+  if ledger.warmth.next_step(tables, ahead: 0s) is not none { return :cold }
+  if is_oiled(tables, ledger) { :ready } else { :needs_oil }
+}
+
+fn overdue_oil(tables: Tables, ledger: Ledger) -> List<Text> {
+  tables.oil.every_m.filter_map((name, every_m) => {
+    slide = ledger.slides.get(name) else return "oil {name} (no record)"
+    if not slide.is_due(every_m) { return none }
+    var detail = if slide.was_ever_oiled {
+      "{slide.travel / 1000} of {every_m} m"
+    } else {
+      "no record"
+    }
+
+    is_being_oiled = ledger.pending?.task == :oil(name)
+    if not slide.has_tries_left(tables.oil) and not is_being_oiled { detail += ", PULSES FAILED" }
+    "oil {name} ({detail})"
+  })
+}
+
+// The row of a machine that isn't answering. The oil that it was due for is still due.
+pub fn unknown_row(tables: Tables, ledger: Ledger, take job: Booking?, now: Moment) -> Row {
+  Row { as_of: now, readiness: :unknown, job, overdue: overdue_oil(tables, ledger) }
+}
+
+pub fn row_for(tables: Tables, ledger: Ledger, situation: Situation) -> Row {
+  readiness = readiness_of(tables, ledger, situation)
+  var overdue = overdue_oil(tables, ledger), notes = List<Text>()
+  if situation.obstacle() is some(obstacle) and obstacle is not :in_use {
+    notes.push(obstacle.phrase)
+  }
+
+  if ledger.pending is some(sent) {
+    notes.push("{sent.task}")
+  } else if not is_oiled(tables, ledger)
+      and not decisions.is_line_relieved(tables, situation.status) {
+    notes.push("the oil line is still under pressure")
+  }
+
+  if ledger.rest > 0s {
+    notes.push("a command failed, retrying in {brief(ledger.rest)}")
+  }
+
+  if readiness is not :warming and decisions.plan_warm_up(tables, ledger, situation) is some(plan) {
+    if plan.due_at <= situation.now {
+      overdue.push("warm-up ({plan.step})")
+    } else if readiness is not :in_use {
+      notes.push("{plan.step.routine.name} warm-up in {brief(plan.due_at - situation.now)}")
+    }
+  }
+
+  Row {
+    as_of: situation.now,
+    readiness,
+    stood: ledger.warmth.stood,
+    job: situation.job,
+    overdue,
+    notes,
+  }
+}

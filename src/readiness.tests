@@ -1,0 +1,49 @@
+import ./protocol { Status }
+import ./samples {
+  idle_status, job_in, mill, next_stage, noon, oiled_ledger, reporting, run_to_end,
+}
+
+fn shown(take ledger: Ledger, situation: Situation) -> Text {
+  _ = ledger.observe(mill(), situation.status, situation.now)
+  row = row_for(mill(), ledger, situation)
+  "{row.readiness.label}|{row.overdue.join("; ")}|{row.notes.join("; ")}"
+}
+
+test "a warm machine is ready until it has stood for the table's time" {
+  warm = oiled_ledger(stages: 3)
+  expect shown(warm, job_in(5m)) == "ready||"
+  expect shown(warm, job_in(2h)) == "ready||short warm-up in 1h58m"
+  expect shown(warm, Situation { ..job_in(2h), now: noon + 1h }) == "cold||short warm-up in 58m"
+}
+
+test "a warm-up that can't start is overdue, and the row says why" {
+  no_grant = Status { ..idle_status(), grant: none }
+  expect shown(oiled_ledger(stages: 1), job_in(1m, no_grant))
+    == "cold|warm-up (stage 2/3 of long)|no grant"
+}
+
+test "a warm-up that's running isn't overdue" {
+  var ledger = oiled_ledger()
+  ledger.begin("sent", "night", next_stage(ledger))
+  expect shown(ledger, job_in(1m, reporting("sent", :running))) == "warming||stage 1/3 of long"
+}
+
+test "a warm machine that's due for oil isn't ready" {
+  var status = Status { ..idle_status(), oil_kpa: 1300 }
+  status.odometers_mm["Y"] = 50_000
+  expect shown(oiled_ledger(stages: 3), job_in(5m, status))
+    == "needs oil|oil Y (50 of 50 m)|the oil line is still under pressure"
+  expect shown(oiled_ledger(stages: 3), job_in(5m, Status { ..status, in_use: true, oil_kpa: 0 }))
+    == "in use|oil Y (50 of 50 m)|"
+}
+
+test "a slide that's out of tries stands out" {
+  var ledger = Ledger.new(noon)
+  _ = ledger.observe(mill(), idle_status(), noon)
+  for _ in 0..3 { run_to_end(edit ledger, :oil("X"), peak_kpa: 40) }
+  expect overdue_oil(mill(), ledger) == ["oil X (no record, PULSES FAILED)", "oil Y (no record)"]
+}
+
+test "times are brief" {
+  expect [59s, 60s, 65m, 52h].map(time => brief(time)) == ["59s", "1m", "1h05m", "2d04h"]
+}
