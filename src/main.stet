@@ -6,6 +6,7 @@ import io
 import settings
 import sockets
 import tasks
+import ./board
 import ./gateway
 import ./schedule { Diary, Schedule }
 import ./shop { Machine }
@@ -25,10 +26,15 @@ Options is cli.Cli { shop as "SHOP", command as "COMMAND" }
 
 type Command =
   | run                       // tend the machines, until Ctrl-C or SIGTERM
+  | board(BoardOptions)       // show each machine's readiness and overdue care
   | hold(machine: Text)       // cancel what's running on a machine, and start nothing there
   | release(machine: Text)    // end a hold
   | retry_oil(machine: Text)  // allow more pulses, once a failed oiler is repaired
   | verify                    // check shop.json
+
+data BoardOptions is cli.Cli {
+  watch: Bool,  // draw it again every second
+}
 
 fn load_machines() -> List<Machine> {
   settings.load(() => shop.read_machines(cli.given<Options>().shop.path()))
@@ -67,6 +73,8 @@ fn carry_out(options: Options) {
   state = StateFolder.new(shop_folder)
   match options.command {
     :run => tend(shop_folder, state, load_machines())
+    :board(view) if view.watch => board.watch(shop_folder, state, load_machines())
+    :board(_) => Console.print(board.draw(shop_folder, state, load_machines()))
     :hold(name) => {
       check_name(state, name)
       state.place_order(name, :hold)

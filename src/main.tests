@@ -264,3 +264,57 @@ test "a dry oiler gets three pulses, even across a crash, until an operator allo
     expect Peers.history("a") == "X Y X X X X"
   })
 }
+
+// Returns a machine's line of the board, without the padding.
+fn board_line(name: Str) -> Text {
+  outcome = run_command("shop board")
+  expect outcome.exit_code == 0
+  line = outcome.stdout.lines().first_where(text => text.starts_with("{name} ")) else ""
+  line.words().list().join(" ")
+}
+
+test "the board follows the machines" with scenarios {
+  in_shop(() => {
+    _ = start_warming()
+    watcher = start_command("shop board --watch")
+    _ = run_command("shop hold b")
+    Peers.move_slide("b", "X", 130_000)
+    wait(2s)
+    expect run_command("shop board").stdout == """
+      MACHINE  STATE    STOOD  NEXT JOB      OVERDUE                                            NOTES
+      a        warming  -      brackets now  -                                                  stage 2/3 of long
+      b        cold     -      brackets now  oil X (130 of 100 m); warm-up (stage 2/3 of long)  on hold
+
+      """
+    wait(2m)
+    expect board_line("a") == "a ready 1m brackets now - -"
+    expect watcher.stdout().contains("warming") and watcher.stdout().contains("ready")
+  })
+}
+
+test "a machine isn't ready once its gateway or the keeper has gone quiet" with scenarios {
+  in_shop(() => {
+    keeper = start_warming()
+    wait(1m)
+    expect board_line("a").starts_with("a ready") and board_line("b").starts_with("b ready")
+    set_peer("a", :down)
+    Peers.set_grant("b", none)
+    Peers.move_slide("b", "Y", 60_000)
+    wait(2s)
+    expect board_line("a").starts_with("a unknown")
+
+    keeper.signal(:kill)
+    wait(6s)
+    expect board_line("b") == "b unknown - brackets now oil Y (60 of 50 m) no word from the keeper"
+  })
+}
+
+test "the board warns of files that it can't use" with scenarios {
+  in_shop(() => {
+    expect board_line("Warning:").starts_with("Warning: the bookings can't be read")
+    book(["c"], 1h)
+    expect board_line("Warning:") == "Warning: c is booked, but isn't in shop.json"
+    write_file("shop/state/a.ledger", "?")
+    expect board_line("a").contains("is damaged") and board_line("b").contains("no record")
+  })
+}

@@ -3,6 +3,7 @@ import error
 import io
 import json
 import ./ledger { Ledger }
+import ./readiness { Row }
 
 pub type StateFolder { top: Path }
 
@@ -33,6 +34,17 @@ pub fn StateFolder.save_ledger(self, machine: Str, ledger: Ledger) {
 }
 
 pub fn StateFolder.has_ledger(self, machine: Str) -> Bool { io.exists(@file(machine, "ledger")) }
+
+// A row is replaced every second, so it isn't synced.
+pub fn StateFolder.publish_row(self, machine: Str, row: Row) {
+  io.save(@file(machine, "row"), json.encode(row), durable: false)
+}
+
+// Returns none if there's no row, or only the remains of one that a power cut tore.
+pub fn StateFolder.load_row(self, machine: Str) -> Row? {
+  saved = io.read(@file(machine, "row")) catch io.Error { reason: :missing, .. } { return none }
+  json.try_decode<Row>(try saved.utf8())
+}
 
 // An operator's order is an empty file, so it works whether or not the keeper is running.
 pub type Order = hold | retry_oil

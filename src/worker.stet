@@ -7,6 +7,7 @@ import ./decisions { CancelReason, Situation }
 import ./gateway
 import ./ledger { Ledger, Task }
 import ./protocol { Command, Grant, Status, contact_limit }
+import ./readiness
 import ./schedule { Schedule }
 import ./shop { Machine }
 import ./state_folder { StateFolder }
@@ -21,7 +22,8 @@ pub type Worker {
   ledger: Ledger,
   saved: Ledger,
   last_contact: MonotonicTime,
-  trouble: Text? = none,  // why the latest round failed
+  situation: Situation? = none,  // what the latest round saw, if it got that far
+  trouble: Text? = none,         // why the latest round failed
 }
 
 pub fn Worker.new(take machine: Machine, folder: StateFolder) -> Worker {
@@ -47,14 +49,26 @@ pub fn Worker.run(edit self) {
 
 pub fn Worker.has_stopped_cleanly(self) -> Bool { @ledger.pending is none and @saved == @ledger }
 
+// A failed round never ends the task. Its trouble goes on the board, and in the log when it's news.
 fn Worker.try_round(edit self) {
-  @round() catch e {
-    if not tasks.is_canceled() and @trouble != "{e}" { @log("{e}") }
-    @trouble = "{e}"
-    return
+  var trouble: Text? = none
+  @situation = none
+  @round() catch e { trouble = "{e}" }
+  @publish_row(trouble) catch e { trouble = trouble else "{e}" }
+  if trouble != @trouble and not tasks.is_canceled() { @log(trouble else "working again") }
+  @trouble = trouble
+}
+
+fn Worker.publish_row(self, trouble: Text?) {
+  var row = if @situation is some(situation) {
+    readiness.row_for(@machine.tables, @ledger, situation)
+  } else {
+    now = Clock.now()
+    readiness.unknown_row(@machine.tables, @ledger, Schedule.next_job(@machine.name, now), now)
   }
 
-  if @trouble.take() is not none { @log("working again") }
+  if trouble is some(reason) { row.notes.push(reason) }
+  @folder.publish_row(@machine.name, row)
 }
 
 fn Worker.round(edit self) {
@@ -89,6 +103,7 @@ fn Worker.round(edit self) {
   }
 
   situation = Situation { now, status, is_held, job: Schedule.next_job(@machine.name, now) }
+  @situation = situation
   match decisions.decide(@machine.tables, @ledger, situation) {
     :wait => {}
     :start(task, grant) => @start(task, grant)

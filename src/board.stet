@@ -1,0 +1,81 @@
+// Draws the board from the rows that the keeper publishes.
+import printf
+import tasks
+import unicode
+import ./bookings { Booking }
+import ./ledger { Ledger }
+import ./readiness { Row, brief }
+import ./schedule
+import ./shop { Machine }
+import ./state_folder { StateFolder }
+
+const headings: List<Text> = ["MACHINE", "STATE", "STOOD", "NEXT JOB", "OVERDUE", "NOTES"]
+const clear_screen = "\u{1b}[H\u{1b}[2J"
+
+// An old row is never shown, or a keeper that died would leave its machines looking ready.
+fn current_row(state: StateFolder, machine: Machine, booked: [Booking]) -> Row {
+  published = state.load_row(machine.name)
+  now = Clock.now()
+  if published is some(row) and row.is_current(now) { return row }
+
+  ledger = state.load_ledger(machine.name) else Ledger.new(now)
+  job = bookings.next_job(booked, machine.name, now)
+  Row {
+    ..readiness.unknown_row(machine.tables, ledger, job, now),
+    notes: ["no word from the keeper"],
+  }
+}
+
+fn describe_job(booking: Booking, now: Moment) -> Text {
+  if booking.start > now {
+    "{booking.job} in {brief(booking.start - now)}"
+  } else {
+    "{booking.job} now"
+  }
+}
+
+fn cells(name: Str, row: Row) -> List<Text> {
+  [
+    name,
+    row.readiness.label,
+    row.stood.map(stood => brief(stood)) else "-",
+    row.job.map(job => describe_job(job, row.as_of)) else "-",
+    if row.overdue.is_empty() { "-" } else { row.overdue.join("; ") },
+    if row.notes.is_empty() { "-" } else { row.notes.join("; ") },
+  ]
+}
+
+pub fn draw(shop_folder: Path, state: StateFolder, machines: [Machine]) -> Text {
+  var warnings = Set<Text>()
+  booked = schedule.read_bookings(shop_folder) catch e {
+    warnings.add("the bookings can't be read: {e}")
+    []
+  }
+
+  for booking in booked {
+    if not machines.any(machine => machine.name == booking.machine) {
+      warnings.add("{booking.machine} is booked, but isn't in shop.json")
+    }
+  }
+
+  var lines: List<List<Text>> = [headings]
+  for machine in machines {
+    row = current_row(state, machine, booked) catch e {
+      Row { as_of: Clock.now(), readiness: :unknown, job: none, overdue: ["?"], notes: ["{e}"] }
+    }
+
+    lines.push(cells(machine.name, row))
+  }
+
+  var text = unicode.format_table(lines, [])
+  for warning in warnings { text += "Warning: {printf.replace_control_chars(warning)}\n" }
+  text.trim_end()
+}
+
+pub fn watch(shop_folder: Path, state: StateFolder, machines: [Machine]) {
+  separator = if Terminal.is_terminal(:output) { clear_screen } else { "\n" }
+  loop {
+    Console.print(separator + draw(shop_folder, state, machines))
+    if tasks.sleep(1s) is not :woke { return }
+  }
+}
