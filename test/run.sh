@@ -1,6 +1,40 @@
 #!/bin/sh
-# Tries the built program, $PROGRAM, on the demo's shop.
+# Runs the built program, $PROGRAM, on the demo's shop, with real sockets, files and signals.
 set -eu
 
-test "$("$PROGRAM" "$(dirname "$0")/../demo" verify)" = "2 machines"
-"$PROGRAM" --help | grep -q usage
+demo=$(dirname "$0")/../demo
+mkdir shop
+sed "s/:8701/:$PORT/" "$demo/shop.json" > shop/shop.json
+cp "$demo/bookings.json" shop
+test "$("$PROGRAM" shop verify)" = "2 machines"
+
+python3 "$demo/gateway.py" "$PORT" 120 &
+gateway=$!
+timeout 120 "$PROGRAM" shop run 2> log &
+keeper=$!
+trap 'kill $gateway $keeper 2> /dev/null || true' EXIT
+
+# Waits for a line of the board to match the pattern.
+await() {
+  for _ in $(seq 400); do
+    if "$PROGRAM" shop board | grep -q "$1"; then return; fi
+    sleep 0.1
+  done
+  echo "the board never showed: $1"
+  "$PROGRAM" shop board
+  cat log
+  exit 1
+}
+
+await 'mill-2 *warming.*stage 2/3'
+"$PROGRAM" shop hold mill-2
+await 'mill-2 *cold.*warm-up (stage 2/3 of long) *on hold'
+"$PROGRAM" shop release mill-2
+await 'mill-1 *ready'
+await 'mill-2 *ready'
+
+kill -TERM $keeper
+wait $keeper
+test "$(grep -c 'was confirmed by pressure' log)" = 4
+test "$(grep -c 'mill-2: starting stage 1/3' log)" = 1
+test "$(grep -c 'mill-2: starting stage 2/3' log)" = 2
