@@ -12,7 +12,10 @@ fn client_for(machine: Machine) -> web.Client {
 }
 
 pub fn status(machine: Machine) -> Status {
-  latest = client_for(machine).get_json<Status>("/status")
+  latest = client_for(machine).get_json<Status>("/status") catch e {
+    fail error.other("the poll failed: {e}")
+  }
+
   for slide, _ in machine.tables.oil.every_m {
     if not latest.odometers_mm.has(slide) { fail error.other("slide {slide} has no odometer") }
   }
@@ -22,11 +25,15 @@ pub fn status(machine: Machine) -> Status {
 
 // If this fails, the command may still have begun, or may begin later.
 pub fn start(machine: Machine, command: Command) {
-  _ = client_for(machine).post("/start", :json(json.encode(command)))
+  _ = client_for(machine).post("/start", :json(json.encode(command))) catch e {
+    fail error.other("a start failed: {e}")
+  }
 }
 
 // Once this succeeds, the command isn't running and never will be.
 pub fn cancel(machine: Machine, id: Str) {
   body = json.object().put("id", id).finish()
-  _ = client_for(machine).post("/cancel", :json(body), effect: :repeatable)
+  _ = client_for(machine).post("/cancel", :json(body), effect: :repeatable) catch e {
+    fail error.other("a cancel failed: {e}")
+  }
 }

@@ -301,7 +301,7 @@ test "a machine isn't ready once its gateway or the keeper has gone quiet" with 
     Peers.set_grant("b", none)
     Peers.move_slide("b", "Y", 60_000)
     wait(2s)
-    expect board_line("a").starts_with("a unknown")
+    expect board_line("a").starts_with("a unknown - brackets now - the poll failed: ")
 
     keeper.signal(:kill)
     wait(6s)
