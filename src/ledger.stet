@@ -75,6 +75,13 @@ spec fn completes_stage_before(pending: Pending?, report: Report?, next: Step) -
     and step.index + 1 == next.index
 }
 
+spec fn completes_last_stage(pending: Pending?, report: Report?) -> Bool {
+  pending is some(sent)
+    and is_completed(sent, report)
+    and sent.task is :warm(step)
+    and step.index + 1 == step.routine.stages.size
+}
+
 pub fn Ledger.new(now: Moment) -> Ledger {
   Ledger { seen_at: now, warmth: Warmth.new(), slides: Map() }
 }
@@ -88,6 +95,13 @@ pub fn Ledger.observe(edit self, tables: Tables, status: Status, now: Moment) ->
 
   claim if @warmth.resume_at is some(next) {
     old @warmth.resume_at == next or completes_stage_before(old @pending, status.command, next)
+  }
+
+  // A spindle gets no warmer unless it's at work, or has completed a routine's last stage.
+  claim if @warmth.stood is some(stood) {
+    (old @warmth.stood is some(earlier) and stood >= earlier)
+      or (status.in_use and status.spindle_rpm > 0)
+      or completes_last_stage(old @pending, status.command)
   }
 
   // A clock that's set back counts as time passing, so that it can only make a spindle look colder.

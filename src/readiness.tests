@@ -47,3 +47,24 @@ test "a slide that's out of tries stands out" {
 test "times are brief" {
   expect [59s, 60s, 65m, 52h].map(time => brief(time)) == ["59s", "1m", "1h05m", "2d04h"]
 }
+
+// A panic in one machine's task would leave all the others untended.
+test "no series of statuses and times makes the rules panic" (situations: List<Situation>) {
+  var ledger = Ledger.new(noon)
+  for drawn in situations {
+    var situation = copy drawn
+
+    // The gateway module refuses a status that lacks one of these.
+    for slide in ["X", "Y"] { _ = situation.status.odometers_mm.get_or_insert(slide, 0) }
+    if edit situation.status.command is some(report) { report.id = "sent" }
+
+    _ = ledger.observe(mill(), situation.status, situation.now)
+    match decisions.decide(mill(), ledger, situation) {
+      :wait => {}
+      :start(task, grant) => ledger.begin("sent", grant, task)
+      :cancel(id, reason) => ledger.abandon(id, reason.rest)
+    }
+
+    expect row_for(mill(), ledger, situation).is_current(situation.now)
+  }
+}
