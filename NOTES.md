@@ -14,3 +14,20 @@
 5. A broken oil line isn't pumped without end.
 6. The board never calls a machine ready when it's cold, due for oil or out of contact.
 7. A crash, or trouble with one machine, breaks none of these for any machine.
+
+## Other rules
+- A machine with no history gets the longest routine, and each of its slides is due for oil.
+- The routine suits how long the machine will have stood when its job starts. A job that's late is still warmed for until its booking ends.
+- Oil that's due goes before the next stage, and only one command runs on a machine at a time. So a spindle pauses for at least a moment between stages.
+- If a booking is moved or removed during a warm-up, the running stage still finishes.
+- After a stop at the machine, nothing starts there until it gives a new grant.
+- A hold lasts until it's released, across restarts. A command that starts just as a hold is placed is canceled at the next poll.
+- A command is canceled after 5 s without a usable status, or if the keeper can't find out whether there's a hold.
+- A command that the machine doesn't begin, that runs 15 s past its time or that the keeper doesn't know is canceled, and nothing starts for 30 s.
+- Every pulse that's sent counts as a try, even one that's lost or interrupted. Travel made during a pulse stays on the total.
+- An odometer that goes down is taken to have restarted at 0. Travel between its last reading and the restart can't be known.
+- Work that the keeper didn't see doesn't warm a spindle, and a clock that's set back counts as time passing.
+- Editing a routine ends any credit for it.
+- If bookings.json can't be read, the last good bookings stay in force until a restart, and the board warns. It also warns of a booking for an unknown machine.
+- A damaged ledger keeps the keeper from starting. Removing state/NAME.ledger starts that machine's history again.
+- Only one keeper runs in a shop's folder. The board shows `unknown` for a machine that the keeper hasn't reported on for 5 s.
