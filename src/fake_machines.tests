@@ -106,7 +106,7 @@ fn FakeMachine.end(edit self, state: State, now: Moment) {
   }
 
   @history.push(if state is :completed { label } else { "({label})" })
-  @status.spindle_rpm = 0
+  if not @status.in_use { @status.spindle_rpm = 0 }
   @status.command = Report { id: command.id, grant: command.grant, state, peak_kpa: @pump_kpa }
 }
 
@@ -123,4 +123,17 @@ pub fn FakeMachines.set_pump(edit self, name: Str, kpa: Int) { @machines[name].p
 
 pub fn FakeMachines.move_slide(edit self, name: Str, slide: Str, millimeters: u64) {
   @machines[name].status.odometers_mm[slide] += millimeters
+}
+
+// A person or a job takes the machine, and runs its spindle at this speed.
+pub fn FakeMachines.take_over(edit self, name: Str, rpm: u32) {
+  edit status = @machines[name].status
+  status.in_use = true
+  status.spindle_rpm = rpm
+}
+
+pub fn FakeMachines.hand_back(edit self, name: Str) {
+  edit status = @machines[name].status
+  status.in_use = false
+  status.spindle_rpm = 0
 }

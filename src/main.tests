@@ -318,3 +318,88 @@ test "the board warns of files that it can't use" with scenarios {
     expect board_line("a").contains("is damaged") and board_line("b").contains("no record")
   })
 }
+
+// A long `wait` would skip polls.
+fn wait_minutes(count: Int) {
+  for _ in 0..count { wait(1m) }
+}
+
+test "taking a machine cancels its stage, and nothing starts until it's handed back"
+    with scenarios {
+  in_shop(() => {
+    _ = start_warming()
+    Peers.take_over("a", rpm: 0)
+    wait(1200ms)
+    expect Peers.history("a") == "X Y 500 (2000)" and Peers.rpm("b") == 2000
+
+    Peers.move_slide("a", "Y", 60_000)
+    wait(1m)
+    expect Peers.history("a") == "X Y 500 (2000)"
+    expect board_line("a")
+      == "a in use - brackets now oil Y (60 of 50 m); warm-up (stage 2/3 of long) -"
+
+    Peers.hand_back("a")
+    wait(1m)
+    expect Peers.history("a") == "X Y 500 (2000) Y 2000 6000"
+  })
+}
+
+test "a job stands in for a warm-up only if its spindle turns for long enough" with scenarios {
+  (rpm, length, expected) = each(
+    (u32(4000), 21, "X Y"),
+    (u32(4000), 19, "X Y 500 2000 6000"),
+    (u32(0), 21, "X Y 500 2000 6000"),
+  )
+  in_shop(() => {
+    book(["a"], 0s)
+    Peers.take_over("a", rpm)
+    _ = start_command("shop run")
+    wait_minutes(length)
+    expect Peers.history("a") == ""
+    Peers.hand_back("a")
+    wait(90s)
+    expect Peers.history("a") == expected and board_line("a").starts_with("a ready")
+  })
+}
+
+test "a machine that has cooled gets a second warm-up, to suit how it has stood and moved"
+    with scenarios {
+  (stood, moved, expected) = each(
+    (1h, u64(0), "3000"),
+    (1h, u64(499_999), "X 3000"),
+    (1h, u64(500_000), "X 1000 4000"),
+    (10h, u64(0), "500 2000 6000"),
+  )
+  is_restarted = each(false, true)
+  in_shop(() => {
+    keeper = start_warming()
+    wait(1m)
+    book([], 0s)
+    Peers.move_slide("a", "X", moved)
+    wait(10s)
+    expect board_line("a").starts_with("a ready")
+
+    if is_restarted { keeper.signal(:kill) }
+    wait(stood)
+    if is_restarted { _ = start_command("shop run") }
+    wait(2s)
+    expect board_line("a").starts_with("a cold") and Peers.rpm("a") == 0
+
+    book(["a"], 0s)
+    wait(70s)
+    expect Peers.history("a") == "X Y 500 2000 6000 {expected}"
+    expect Peers.history("b") == "X Y 500 2000 6000" and board_line("a").starts_with("a ready")
+  })
+}
+
+test "a warm-up that's interrupted for too long begins again" with scenarios {
+  (pause, expected) = each((9, "2000 6000"), (11, "500 2000 6000"))
+  in_shop(() => {
+    _ = start_warming()
+    Peers.set_grant("a", none)
+    wait_minutes(pause)
+    Peers.set_grant("a", "second")
+    wait(70s)
+    expect Peers.history("a") == "X Y 500 (2000) {expected}"
+  })
+}
