@@ -1,8 +1,8 @@
 // These tests run the real main on a simulated computer.
 import json
 import server/scenarios {
-  CommandResult, HostProcess, Peers, becomes_true, set_disk_fault, peer_address, run_command,
-  set_peer, start_command, wait, write_file,
+  CommandResult, HostProcess, Peers, becomes_true, set_disk_fault, peer_address, power_loss,
+  run_command, set_peer, start_command, wait, write_file,
 }
 import unix
 import ./bookings { Booking }
@@ -241,6 +241,51 @@ test "a hold needs a real machine, but not a readable shop.json" with scenarios 
     expect run_command("shop hold a") == CommandResult {}
     wait(1200ms)
     expect Peers.rpm("a") == 0
+  })
+}
+
+test "a hold can be placed and released while the disk is full" with scenarios {
+  in_shop(() => {
+    _ = start_warming()
+    set_disk_fault(:full)
+    wait(2s)
+    expect run_command("shop hold a") == CommandResult {}
+    expect run_command("shop hold b") == CommandResult {}
+    wait(1200ms)
+    expect Peers.rpm("a") == 0 and Peers.rpm("b") == 0
+    expect run_command("shop release b") == CommandResult {}
+
+    power_loss()
+    set_disk_fault(:ok)
+    _ = start_command("shop run")
+    wait(1m)
+    expect Peers.history("a") == "X Y 500 (2000)"
+    expect Peers.history("b") == "X Y 500 (2000) 2000 6000"
+  })
+}
+
+// Some disks only say that they're full when they're asked to sync.
+test "a hold that can't be synced still stops the machine" with scenarios {
+  in_shop(() => {
+    _ = start_warming()
+    set_disk_fault(:error)
+    outcome = run_command("shop hold a")
+    wait(1200ms)
+    expect Peers.rpm("a") == 0 and Peers.rpm("b") == 2000
+    expect outcome.exit_code == 1
+    expect outcome.stderr.starts_with("keeper: the order was placed, but a power cut may undo it: ")
+  })
+}
+
+test "whatever fails, a hold that's reported as placed outlasts a power cut" with scenarios {
+  in_shop(() => {
+    book(["a", "b"], 0s)
+    outcome = simulate(() => run_command("shop hold a"))
+    if outcome.exit_code != 0 { expect run_command("shop hold a") == CommandResult {} }
+    power_loss()
+    _ = start_command("shop run")
+    wait(10s)
+    expect Peers.history("a") == "" and Peers.history("b") == "X Y"
   })
 }
 

@@ -53,9 +53,19 @@ pub fn StateFolder.has_order(self, machine: Str, order: Order) -> Bool {
   io.exists(@file(machine, order.name))
 }
 
+// The file gets its name before anything is synced, so that a slow or failing sync can't keep a
+// hold from the keeper.
 pub fn StateFolder.place_order(self, machine: Str, order: Order) {
-  io.make_folders(@top)
-  io.save(@file(machine, order.name), "")
+  file = @file(machine, order.name)
+  io.make_folders(@top, durable: false)
+  io.save(file, "", durable: false)
+  {
+    io.sync(file)
+    io.sync_parent(file)
+    io.sync_parent(@top)
+  } catch e {
+    fail error.other("the order was placed, but a power cut may undo it: {e}")
+  }
 }
 
 pub fn StateFolder.remove_order(self, machine: Str, order: Order) {
