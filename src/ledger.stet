@@ -52,6 +52,36 @@ pub spec fn keeps_travel(before: Map<Text, Slide>, after: Map<Text, Slide>, name
   after.get(name) is some(now) and now.travel >= was.travel
 }
 
+spec fn travel_before_pulse(slides: Map<Text, Slide>, name: Text) -> Int {
+  slides.get(name)?.travel_at_pulse else 0
+}
+
+// How far a slide has gone to reach this reading. One that's new hasn't been seen to move.
+spec fn distance_to(slides: Map<Text, Slide>, name: Text, reading: Int) -> Int {
+  slide = slides.get(name) else return 0
+  if reading < slide.odometer { reading } else { reading - slide.odometer }
+}
+
+spec fn travel_at(slides: Map<Text, Slide>, name: Text, reading: Int) -> Int {
+  (slides.get(name)?.travel else 0) + distance_to(slides, name, reading)
+}
+
+spec fn has_read(
+  before: Map<Text, Slide>,
+  after: Map<Text, Slide>,
+  name: Text,
+  reading: Int,
+) -> Bool {
+  after.get(name) is some(slide)
+    and slide.odometer == reading
+    and slide.travel == travel_at(before, name, reading)
+    and slide.travel_at_pulse == travel_before_pulse(before, name)
+}
+
+spec fn total_distance(slides: Map<Text, Slide>, odometers: Map<Text, u64>) -> Int {
+  odometers.entry_list().sum(entry => distance_to(slides, entry.key, entry.value))
+}
+
 // Whether the machine says that the pending command ran to its end.
 spec fn is_completed(pending: Pending, report: Report?) -> Bool {
   report is some(latest) and latest.id == pending.id and latest.state is :completed
@@ -88,10 +118,24 @@ pub fn Ledger.new(now: Moment) -> Ledger {
 
 // Takes in a status, and returns how the pending command ended, if it has.
 pub fn Ledger.observe(edit self, tables: Tables, status: Status, now: Moment) -> Ended? {
+  spec ends_warm_up = completes_last_stage(old @pending, status.command)
   claim every name: Text {
     keeps_travel(old @slides, @slides, name)
       or confirms_pulse(tables, old @pending, status.command, name)
   }
+
+  // No travel is lost or made up. A confirmed pulse takes off only what came before it.
+  claim every name, reading in status.odometers_mm {
+    was_oiled = confirms_pulse(tables, old @pending, status.command, name)
+    oiled_for = if was_oiled { travel_before_pulse(old @slides, name) } else { 0 }
+    @slides.get(name) is some(slide)
+      and slide.odometer == reading
+      and slide.travel == travel_at(old @slides, name, reading) - oiled_for
+  }
+
+  claim @warmth.moved
+    == total_distance(old @slides, status.odometers_mm)
+      + if ends_warm_up { 0 } else { old @warmth.moved }
 
   claim if @warmth.resume_at is some(next) {
     old @warmth.resume_at == next or completes_stage_before(old @pending, status.command, next)
@@ -101,21 +145,26 @@ pub fn Ledger.observe(edit self, tables: Tables, status: Status, now: Moment) ->
   claim if @warmth.stood is some(stood) {
     (old @warmth.stood is some(earlier) and stood >= earlier)
       or (status.in_use and status.spindle_rpm > 0)
-      or completes_last_stage(old @pending, status.command)
+      or ends_warm_up
   }
 
   // A clock that's set back counts as time passing, so that it can only make a spindle look colder.
   elapsed = (now - @seen_at).abs()
   @seen_at = now
   @pass_time(tables, elapsed)
-  @warmth.add_travel(read_odometers(edit @slides, status.odometers_mm))
+  distance = read_odometers(edit @slides, status.odometers_mm)
 
   // Nobody knows what the spindle did while the machine was out of contact.
   if status.in_use and status.spindle_rpm > 0 and elapsed <= contact_limit {
     @warmth.add_work(tables, elapsed)
   }
 
-  @settle(tables, try status.command)
+  ended = if status.command is some(report) { @settle(tables, report) } else { none }
+
+  // This comes last, since the slides may have moved after a warm-up that has only now been heard
+  // of.
+  @warmth.add_travel(distance)
+  ended
 }
 
 fn Ledger.pass_time(edit self, tables: Tables, elapsed: Duration) {
@@ -127,9 +176,22 @@ fn Ledger.pass_time(edit self, tables: Tables, elapsed: Duration) {
 // Returns how far all the slides have moved since the last reading.
 fn read_odometers(edit slides: Map<Text, Slide>, odometers: Map<Text, u64>) -> Millimeters {
   claim every name: Text { keeps_travel(old slides, slides, name) }
+  claim result == total_distance(old slides, odometers)
+  claim every name, reading in odometers { has_read(old slides, slides, name, reading) }
 
   var moved: Millimeters = 0
   for name, odometer in odometers {
+    invariant moved
+        + _rest.entry_list().sum(entry => distance_to(old slides, entry.key, entry.value))
+      == total_distance(old slides, odometers)
+    invariant every other, reading in odometers {
+      if _rest.has(other) {
+        slides.get(other) == (old slides).get(other)
+      } else {
+        has_read(old slides, slides, other, reading)
+      }
+    }
+
     edit slide = slides.get_or_insert(name, Slide.new(odometer))
     moved += slide.read_odometer(odometer)
   }

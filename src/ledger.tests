@@ -36,6 +36,14 @@ test "a warm-up that ended while the keeper was down has cooled since" {
   expect ledger.warmth.stood == 3h - 20s
 }
 
+test "travel that's heard of along with a warm-up's end may have come after it" {
+  var ledger = oiled_ledger(stages: 2)
+  _ = ledger.observe(mill(), with_x_at(70_000, idle_status()), noon)
+  ledger.begin("sent", "night", next_stage(ledger))
+  _ = ledger.observe(mill(), with_x_at(670_000, reporting("sent", :completed)), noon + 3h)
+  expect ledger.warmth.moved == 600_000
+}
+
 test "setting the clock back doesn't warm a spindle" {
   var ledger = oiled_ledger(stages: 3)
   for now in [noon + 2h, noon + 90m] { _ = ledger.observe(mill(), idle_status(), now) }

@@ -448,3 +448,18 @@ test "a warm-up that's interrupted for too long begins again" with scenarios {
     expect Peers.history("a") == "X Y 500 (2000) {expected}"
   })
 }
+
+test "travel counts toward the next warm-up even if the keeper missed the end of the last"
+    with scenarios {
+  in_shop(() => {
+    keeper = start_warming()
+    expect becomes_true(30s, () => Peers.rpm("a") == 6000)
+    keeper.signal(:kill)
+    wait(1m)
+    Peers.move_slide("a", "X", 600_000)
+    wait(2h)
+    _ = start_command("shop run")
+    wait(1m)
+    expect Peers.history("a") == "X Y 500 2000 6000 X 1000 4000"
+  })
+}
