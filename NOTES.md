@@ -27,6 +27,8 @@
 - A command that the machine doesn't begin, that runs 15 s past its time or that the keeper doesn't know is canceled, and nothing starts for 30 s.
 - Every pulse that's sent counts as a try, even one that's lost or interrupted. Travel made during a pulse stays on the total.
 - An odometer that goes down is taken to have restarted at 0. Travel between its last reading and the restart can't be known.
+- Work warms a spindle once it has turned for `warming_work_minutes` in all. The count starts again after a pause that's over `max_pause_minutes`, or that reaches any routine's `after_idle_minutes`.
+- Travel that's first seen along with a warm-up's end counts toward the next warm-up.
 - Work that the keeper didn't see doesn't warm a spindle, and a clock that's set back counts as time passing.
 - Editing a routine ends any credit for it.
 - If bookings.json can't be read, the last good bookings stay in force until a restart, and the board warns. It also warns of a booking for an unknown machine.

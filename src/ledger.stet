@@ -41,6 +41,7 @@ pub type Ledger {
 }
   // Only what the machine reports can earn credit or lower a total.
   claim every method except [observe, settle, pass_time] { @warmth == old @warmth }
+  claim every method except [observe] { @seen_at == old @seen_at }
   claim every method except [observe, settle] {
     every name: Text { keeps_travel(old @slides, @slides, name) }
   }
@@ -112,6 +113,27 @@ spec fn completes_last_stage(pending: Pending?, report: Report?) -> Bool {
     and step.index + 1 == step.routine.stages.size
 }
 
+spec fn is_running_stage(pending: Pending?, report: Report?) -> Bool {
+  pending is some(sent)
+    and sent.task is :warm(_)
+    and report is some(latest)
+    and latest.id == sent.id
+    and latest.state is :running
+}
+
+// The longest that it can have been since the pending stage ended, if it's reported as completed.
+spec fn since_stage_ended(pending: Pending?, report: Report?, passed: Duration) -> Duration? {
+  sent = try pending
+  :warm(step) = sent.task else return none
+  if not is_completed(sent, report) { return none }
+  max(sent.age + passed - 1s * Int(step.routine.stages[step.index].seconds), 0s)
+}
+
+spec fn ends_work(tables: Tables, pause: Duration) -> Bool {
+  pause > 1m * Int(tables.max_pause_minutes)
+    or any routine in tables.routines { pause >= 1m * Int(routine.after_idle_minutes) }
+}
+
 pub fn Ledger.new(now: Moment) -> Ledger {
   Ledger { seen_at: now, warmth: Warmth.new(), slides: Map() }
 }
@@ -119,6 +141,9 @@ pub fn Ledger.new(now: Moment) -> Ledger {
 // Takes in a status, and returns how the pending command ended, if it has.
 pub fn Ledger.observe(edit self, tables: Tables, status: Status, now: Moment) -> Ended? {
   spec ends_warm_up = completes_last_stage(old @pending, status.command)
+  spec passed = max(now - old @seen_at, old @seen_at - now)
+  spec is_at_work = status.in_use and status.spindle_rpm > 0 and passed <= 5s
+  spec max_pause = 1m * Int(tables.max_pause_minutes)
   claim every name: Text {
     keeps_travel(old @slides, @slides, name)
       or confirms_pulse(tables, old @pending, status.command, name)
@@ -137,15 +162,39 @@ pub fn Ledger.observe(edit self, tables: Tables, status: Status, now: Moment) ->
     == total_distance(old @slides, status.odometers_mm)
       + if ends_warm_up { 0 } else { old @warmth.moved }
 
+  // Credit comes from a completed stage, and runs out unless a stage is seen running.
   claim if @warmth.resume_at is some(next) {
-    old @warmth.resume_at == next or completes_stage_before(old @pending, status.command, next)
+    (old @warmth.resume_at == next and old @warmth.warm_up_paused + passed <= max_pause)
+      or (completes_stage_before(old @pending, status.command, next)
+        and @warmth.warm_up_paused <= max_pause)
   }
 
-  // A spindle gets no warmer unless it's at work, or has completed a routine's last stage.
-  claim if @warmth.stood is some(stood) {
-    (old @warmth.stood is some(earlier) and stood >= earlier)
-      or (status.in_use and status.spindle_rpm > 0)
-      or ends_warm_up
+  claim @warmth.warm_up_paused == old @warmth.warm_up_paused + passed
+    or is_running_stage(old @pending, status.command)
+    or @warmth.warm_up_paused == since_stage_ended(old @pending, status.command, passed)
+
+  // Standing time keeps up with the clock, until a last stage or enough work starts it again.
+  claim @seen_at == now
+  claim @warmth.stood
+    == if ends_warm_up {
+      since_stage_ended(old @pending, status.command, passed)
+    } else if is_at_work and @warmth.worked >= 1m * Int(tables.warming_work_minutes) {
+      0s
+    } else {
+      (old @warmth.stood).map(earlier => earlier + passed)
+    }
+
+  // Work counts for no longer than it was watched, and not across a long pause.
+  spec work_pause = old @warmth.work_paused + passed
+  claim @warmth.work_paused == if is_at_work { 0s } else { work_pause }
+  claim {
+    kept = if ends_work(tables, work_pause) { 0s } else { old @warmth.worked }
+    @warmth.worked == if is_at_work { kept + passed } else { kept }
+  }
+
+  // A command stays the one that was sent until it ends, and it ages with the clock too.
+  claim if @pending is some(sent) {
+    old @pending is some(was) and sent == Pending { ..was, age: was.age + passed }
   }
 
   // A clock that's set back counts as time passing, so that it can only make a spindle look colder.

@@ -23,8 +23,8 @@ pub type Warmth {
   pub readonly resume_at: Step? = none,
   pub readonly warm_up_paused: Seconds = 0s,
   // How long the spindle has turned in its current spell of ordinary work.
-  worked: Seconds = 0s,
-  work_paused: Seconds = 0s,
+  pub readonly worked: Seconds = 0s,
+  pub readonly work_paused: Seconds = 0s,
 }
   // Nothing but a completed stage earns credit.
   claim every method except [complete] { @resume_at is none or @resume_at == old @resume_at }
@@ -40,7 +40,10 @@ pub fn Warmth.pass_time(edit self, tables: Tables, elapsed: Duration) {
 
   max_pause = minutes(tables.max_pause_minutes)
   if @warm_up_paused > max_pause { @resume_at = none }
-  if @work_paused > max_pause { @worked = 0s }
+
+  // The tables may allow a pause that's long enough for the spindle to cool.
+  has_cooled = tables.routines.any(routine => @work_paused >= minutes(routine.after_idle_minutes))
+  if @work_paused > max_pause or has_cooled { @worked = 0s }
 }
 
 pub fn Warmth.add_travel(edit self, distance: Millimeters) { @moved += distance }

@@ -60,3 +60,12 @@ test "work warms a spindle only if it lasts" {
   warmth.add_work(mill(), 1m)
   expect warmth.next() == "warm"
 }
+
+test "a moment's work doesn't warm a spindle that has cooled, however long a pause may be" {
+  tables = Tables { ..mill(), max_pause_minutes: 120 }
+  var warmth = Warmth.new()
+  warmth.add_work(tables, 20m)
+  warmth.pass_time(tables, 1h)
+  warmth.add_work(tables, 1s)
+  expect warmth.next() == "stage 1/1 of short"
+}
