@@ -12,6 +12,12 @@ fn client_for(machine: Machine) -> web.Client {
 }
 
 pub fn status(machine: Machine) -> Status {
+  claim if succeeds {
+    last web.Client.get_json<Status>(client, _) returned answer
+      and identical(client.site, machine.site)
+      and identical(result, answer)
+  }
+
   latest = client_for(machine).get_json<Status>("/status") catch e {
     fail error.other("the poll failed: {e}")
   }
@@ -25,6 +31,10 @@ pub fn status(machine: Machine) -> Status {
 
 // If this fails, the command may still have begun, or may begin later.
 pub fn start(machine: Machine, command: Command) {
+  claim before web.Client.post(client, _, body, _) {
+    identical(client.site, machine.site) and body is :json(text) and text == json.encode(command)
+  }
+
   _ = client_for(machine).post("/start", :json(json.encode(command))) catch e {
     fail error.other("a start failed: {e}")
   }
@@ -32,6 +42,9 @@ pub fn start(machine: Machine, command: Command) {
 
 // Once this succeeds, the command isn't running and never will be.
 pub fn cancel(machine: Machine, id: Str) {
+  claim before web.Client.post(client, _, _, _) { identical(client.site, machine.site) }
+  claim if succeeds { web.Client.post returned _ }
+
   body = json.object().put("id", id).finish()
   _ = client_for(machine).post("/cancel", :json(body), effect: :repeatable) catch e {
     fail error.other("a cancel failed: {e}")

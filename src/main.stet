@@ -15,6 +15,7 @@ import ./worker { Worker }
 
 // Every start goes through the round, and so is covered by its claims.
 claim never uses gateway.start except [Worker.round]
+claim never uses Http except [gateway.status, gateway.start, gateway.cancel]
 
 // Keeps idle machine tools warm and lubricated for their next jobs.
 data Options {

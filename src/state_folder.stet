@@ -30,6 +30,12 @@ pub fn StateFolder.load_ledger(self, machine: Str) -> Ledger? {
 }
 
 pub fn StateFolder.save_ledger(self, machine: Str, ledger: Ledger) {
+  claim if succeeds {
+    any io.save(path, data, durable) returned _ {
+      path == @file(machine, "ledger") and data == json.encode(ledger).bytes and durable
+    }
+  }
+
   io.save(@file(machine, "ledger"), json.encode(ledger))
 }
 
@@ -50,6 +56,10 @@ pub fn StateFolder.load_row(self, machine: Str) -> Row? {
 pub type Order = hold | retry_oil
 
 pub fn StateFolder.has_order(self, machine: Str, order: Order) -> Bool {
+  claim if succeeds {
+    any io.exists(path) returned answer { path == @file(machine, order.name) and result == answer }
+  }
+
   io.exists(@file(machine, order.name))
 }
 

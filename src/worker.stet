@@ -5,12 +5,13 @@ import tasks
 import uuid
 import ./decisions { CancelReason, Situation }
 import ./gateway
-import ./ledger { Ledger, Task }
-import ./protocol { Command, Grant, Status, contact_limit }
+import ./ledger { Ledger, Pending, Task }
+import ./protocol { Command, Grant, Motion, Status, contact_limit }
 import ./readiness
 import ./schedule { Schedule }
 import ./shop { Machine }
 import ./state_folder { StateFolder }
+import ./tables { Tables }
 
 const poll_interval = 1s
 const save_interval = 1m
@@ -24,6 +25,19 @@ pub type Worker {
   last_contact: MonotonicTime,
   situation: Situation? = none,  // what the latest round saw, if it got that far
   trouble: Text? = none,         // why the latest round failed
+}
+  claim every method {
+    identical(@machine, old @machine) and identical(@folder, old @folder)
+  }
+
+// This doesn't use `decisions.motion_for`, so that it checks that too.
+spec fn carries_out(motion: Motion, task: Task, tables: Tables) -> Bool {
+  match task {
+    :warm(step) => motion is :stage(stage) and stage == step.routine.stages[step.index]
+    :oil(slide) => {
+      motion is :pulse(pulse) and pulse.slide == slide and pulse.seconds == tables.oil.pulse_seconds
+    }
+  }
 }
 
 pub fn Worker.new(take machine: Machine, folder: StateFolder) -> Worker {
@@ -78,6 +92,49 @@ fn Worker.round(edit self) {
   }
 
   claim before gateway.start(_, _) { last StateFolder.has_order(order: :hold) returned false }
+
+  // All that a round asks, saves and sends is about its own machine.
+  spec own = old @machine
+  claim before gateway.status(machine) { identical(machine, own) }
+  claim before gateway.start(machine, _) { identical(machine, own) }
+  claim before gateway.cancel(machine, _) { identical(machine, own) }
+  claim before StateFolder.has_order(folder, name, _) {
+    identical(folder, old @folder) and name == own.name
+  }
+
+  claim before StateFolder.remove_order(_, name, order) { name == own.name and order is :retry_oil }
+  claim before StateFolder.save_ledger(folder, name, _) {
+    identical(folder, old @folder) and name == own.name
+  }
+
+  // The ledger takes in the status that was just polled, and the rules decide on the two together.
+  claim Ledger.observe.calls.size <= 1
+  claim before Ledger.observe(ledger, tables, status, now) {
+    identical(ledger, old @ledger)
+      and identical(tables, own.tables)
+      and last gateway.status returned seen
+      and identical(status, seen)
+      and Clock.now returned now
+  }
+
+  claim before decisions.decide(tables, ledger, situation) {
+    identical(tables, own.tables)
+      and any Ledger.observe(observed, _, status, now) returned _ {
+        identical(ledger, observed) and identical(situation.status, status) and situation.now == now
+      }
+  }
+
+  // What's sent is what was chosen, and it's on the disk as the command that's to get the credit.
+  claim gateway.start.calls.size <= 1
+  claim before gateway.start(_, command) {
+    last decisions.decide returned :start(task, _)
+      and carries_out(command.motion, task, own.tables)
+      and last StateFolder.save_ledger(_, _, saved) returned _
+      and saved.pending == Pending { id: command.id, grant: command.grant, task }
+  }
+
+  claim not gateway.start called
+    or (last StateFolder.save_ledger(_, _, saved) returned _ and identical(@ledger, saved))
 
   // Whatever is seen running with no grant, or on a machine that's in use or held, gets a cancel.
   claim after gateway.status(_) returned seen {
