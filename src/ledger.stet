@@ -197,6 +197,11 @@ pub fn Ledger.observe(edit self, tables: Tables, status: Status, now: Moment) ->
     old @pending is some(was) and sent == Pending { ..was, age: was.age + passed }
   }
 
+  claim if old @pending is some(was) {
+    (@pending is none)
+      == (status.command is some(latest) and latest.id == was.id and latest.state is not :running)
+  }
+
   // A clock that's set back counts as time passing, so that it can only make a spindle look colder.
   elapsed = (now - @seen_at).abs()
   @seen_at = now

@@ -1,8 +1,8 @@
 // These tests run the real main on a simulated computer.
 import json
 import server/scenarios {
-  CommandResult, HostProcess, Peers, becomes_true, set_disk_fault, peer_address, power_loss,
-  run_command, set_peer, start_command, wait, write_file,
+  CommandResult, HostProcess, Peers, becomes_true, set_disk_fault, main_host, peer_address,
+  power_loss, remove_file, run_command, set_peer, start_command, wait, write_file,
 }
 import unix
 import ./bookings { Booking }
@@ -229,6 +229,20 @@ test "operators can hold machines at once, and a hold outlasts a restart" with s
     wait(1m)
     expect Peers.history("a") == "X Y 500 (2000)"
     expect Peers.history("b") == "X Y 500 (2000) 2000 6000"
+  })
+}
+
+test "what's running is canceled if the keeper can't look for a hold" with scenarios {
+  is_known = each(true, false)
+  in_shop(() => {
+    start_warming().signal(:kill)
+    if not is_known { remove_file("shop/state/a.ledger") }
+    main_host().edit_disk(disk => { disk.denied = ["shop/state/a.hold"] })
+    _ = start_command("shop run")
+    wait(1200ms)
+    expect Peers.rpm("a") == 0 and Peers.rpm("b") == 2000
+    wait(1m)
+    expect Peers.history("a") == "X Y 500 (2000)" and board_line("a").starts_with("a unknown")
   })
 }
 

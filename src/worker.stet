@@ -136,15 +136,26 @@ fn Worker.round(edit self) {
   claim not gateway.start called
     or (last StateFolder.save_ledger(_, _, saved) returned _ and identical(@ledger, saved))
 
-  // Whatever is seen running with no grant, or on a machine that's in use or held, gets a cancel.
+  // Whatever is seen running gets a cancel, unless the grant that it was sent under still stands,
+  // on a machine that's free and known not to be on hold.
   claim after gateway.status(_) returned seen {
     if seen.command is some(latest) and latest.state is :running {
       gateway.cancel(id: latest.id) called
-        or (seen.grant is not none
+        or (old @ledger.pending is some(sent)
+          and sent.id == latest.id
+          and seen.grant == sent.grant
           and not seen.in_use
           and StateFolder.has_order(order: :hold) returned false)
-        or StateFolder.has_order(order: :hold) failed _
     }
+  }
+
+  // A command is forgotten only once the machine says that it has ended, or accepts its cancel.
+  claim if old @ledger.pending is some(sent) {
+    (@ledger.pending is some(kept) and kept.id == sent.id)
+      or gateway.cancel(id: sent.id) returned _
+      or any gateway.status(_) returned seen {
+        seen.command is some(latest) and latest.id == sent.id and latest.state is not :running
+      }
   }
 
   status = @poll()
@@ -155,6 +166,7 @@ fn Worker.round(edit self) {
 
   // A hold that can't be looked for may be there.
   is_held = @folder.has_order(@machine.name, :hold) catch e {
+    if status.command is some(latest) and latest.state is :running { @cancel(latest.id, :held) }
     @cancel_pending(:held)
     fail e
   }
@@ -176,6 +188,17 @@ fn Worker.round(edit self) {
 
 // A grant that can't be seen may have ended. One lost poll isn't worth a stage, though.
 fn Worker.poll(edit self) -> Status {
+  claim if fails and old @ledger.pending is some(sent) {
+    gateway.cancel(id: sent.id) called
+      or any Clock.monotonic returned time { time - old @last_contact < 5s }
+  }
+
+  claim if fails {
+    @last_contact == old @last_contact
+  } else {
+    any Clock.monotonic returned time { time == @last_contact }
+  }
+
   status = gateway.status(@machine) catch e {
     if Clock.monotonic() - @last_contact >= contact_limit { @cancel_pending(:no_contact) }
     fail e
