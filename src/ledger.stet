@@ -43,7 +43,10 @@ pub type Ledger {
   claim every method except [observe, settle, pass_time] { @warmth == old @warmth }
   claim every method except [observe] { @seen_at == old @seen_at }
   claim every method except [observe, settle] {
-    every name: Text { keeps_travel(old @slides, @slides, name) }
+    every name: Text { keeps_readings(old @slides, @slides, name) }
+  }
+  claim every method except [observe, settle, allow_more_pulses] {
+    every name: Text { tries_of(@slides, name) >= tries_of(old @slides, name) }
   }
 
 pub Ledger is Json { is_saved = true }
@@ -51,6 +54,25 @@ pub Ledger is Json { is_saved = true }
 pub spec fn keeps_travel(before: Map<Text, Slide>, after: Map<Text, Slide>, name: Text) -> Bool {
   was = before.get(name) else return true
   after.get(name) is some(now) and now.travel >= was.travel
+}
+
+spec fn keeps_readings(before: Map<Text, Slide>, after: Map<Text, Slide>, name: Text) -> Bool {
+  before.get(name)?.odometer == after.get(name)?.odometer
+    and before.get(name)?.travel == after.get(name)?.travel
+    and was_ever_oiled(before, name) == was_ever_oiled(after, name)
+}
+
+pub spec fn tries_of(slides: Map<Text, Slide>, name: Text) -> Int {
+  slides.get(name)?.unconfirmed_pulses else 0
+}
+
+spec fn was_ever_oiled(slides: Map<Text, Slide>, name: Text) -> Bool {
+  slides.get(name)?.was_ever_oiled else false
+}
+
+spec fn keeps_pulses(before: Map<Text, Slide>, after: Map<Text, Slide>, name: Text) -> Bool {
+  tries_of(after, name) == tries_of(before, name)
+    and was_ever_oiled(after, name) == was_ever_oiled(before, name)
 }
 
 spec fn travel_before_pulse(slides: Map<Text, Slide>, name: Text) -> Int {
@@ -145,7 +167,7 @@ pub fn Ledger.observe(edit self, tables: Tables, status: Status, now: Moment) ->
   spec is_at_work = status.in_use and status.spindle_rpm > 0 and passed <= 5s
   spec max_pause = 1m * Int(tables.max_pause_minutes)
   claim every name: Text {
-    keeps_travel(old @slides, @slides, name)
+    (keeps_travel(old @slides, @slides, name) and keeps_pulses(old @slides, @slides, name))
       or confirms_pulse(tables, old @pending, status.command, name)
   }
 
@@ -230,6 +252,7 @@ fn Ledger.pass_time(edit self, tables: Tables, elapsed: Duration) {
 // Returns how far all the slides have moved since the last reading.
 fn read_odometers(edit slides: Map<Text, Slide>, odometers: Map<Text, u64>) -> Millimeters {
   claim every name: Text { keeps_travel(old slides, slides, name) }
+  claim every name: Text { keeps_pulses(old slides, slides, name) }
   claim result == total_distance(old slides, odometers)
   claim every name, reading in odometers { has_read(old slides, slides, name, reading) }
 
@@ -284,6 +307,7 @@ pub fn Ledger.begin(edit self, id: Str, grant: Grant, task: Task) {
   claim @pending == Pending { id, grant, task }
   claim if task is :oil(name) {
     @slides[name].unconfirmed_pulses == (old @slides)[name].unconfirmed_pulses + 1
+      and @slides[name].travel_at_pulse == @slides[name].travel
   }
 
   if task is :oil(name) {

@@ -8,13 +8,16 @@ import sockets
 import tasks
 import ./board
 import ./gateway
+import ./ledger { Ledger }
 import ./schedule { Diary, Schedule }
 import ./shop { Machine }
 import ./state_folder { StateFolder }
 import ./worker { Worker }
 
-// Every start goes through the round, and so is covered by its claims.
+// Every start, status and new try goes through the round, and so is covered by its claims.
 claim never uses gateway.start except [Worker.round]
+claim never uses Ledger.observe except [Worker.round]
+claim never uses Ledger.allow_more_pulses except [Worker.round]
 claim never uses Http except [gateway.status, gateway.start, gateway.cancel]
 
 // Keeps idle machine tools warm and lubricated for their next jobs.

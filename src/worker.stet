@@ -5,7 +5,7 @@ import tasks
 import uuid
 import ./decisions { CancelReason, Situation }
 import ./gateway
-import ./ledger { Ledger, Pending, Task }
+import ./ledger { Ledger, Pending, Task, tries_of }
 import ./protocol { Command, Grant, Motion, Status, contact_limit }
 import ./readiness
 import ./schedule { Schedule }
@@ -135,6 +135,22 @@ fn Worker.round(edit self) {
 
   claim not gateway.start called
     or (last StateFolder.save_ledger(_, _, saved) returned _ and identical(@ledger, saved))
+
+  // A pulse uses up a try on the disk before it's sent, and an operator's order is spent first.
+  claim before gateway.start(_, command) {
+    if command.motion is :pulse(pulse) {
+      last decisions.decide(_, decided_on, _) returned _
+        and last StateFolder.save_ledger(_, _, saved) returned _
+        and tries_of(decided_on.slides, pulse.slide)
+          < tries_of(saved.slides, pulse.slide)
+          <= own.tables.oil.max_tries
+    }
+  }
+
+  claim before Ledger.allow_more_pulses(_) {
+    StateFolder.has_order(order: :retry_oil) returned true
+      and StateFolder.remove_order(order: :retry_oil) returned _
+  }
 
   // Whatever is seen running gets a cancel, unless the grant that it was sent under still stands,
   // on a machine that's free and known not to be on hold.
