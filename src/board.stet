@@ -12,8 +12,19 @@ import ./state_folder { StateFolder }
 const headings: List<Text> = ["MACHINE", "STATE", "STOOD", "NEXT JOB", "OVERDUE", "NOTES"]
 const clear_screen = "\u{1b}[H\u{1b}[2J"
 
+// The keeper's row for this machine was read, said `ready`, and was at most 5 s old.
+spec fn was_reported_ready(machine: Text) -> Bool {
+  any StateFolder.load_row(_, name) returned some(row) {
+    name == machine
+      and row.readiness is :ready
+      and any Clock.now returned now { 0s <= now - row.as_of <= 5s }
+  }
+}
+
 // An old row is never shown, or a keeper that died would leave its machines looking ready.
 fn current_row(state: StateFolder, machine: Machine, booked: [Booking]) -> Row {
+  claim if succeeds and result.readiness is :ready { was_reported_ready(machine.name) }
+
   published = state.load_row(machine.name)
   now = Clock.now()
   if published is some(row) and row.is_current(now) { return row }
@@ -35,6 +46,9 @@ fn describe_job(booking: Booking, now: Moment) -> Text {
 }
 
 fn cells(name: Str, row: Row) -> List<Text> {
+  claim result.size == 6 and result[0] == name
+  claim (result[1] == "ready") == (row.readiness is :ready)
+
   [
     name,
     row.readiness.label,
@@ -46,6 +60,15 @@ fn cells(name: Str, row: Row) -> List<Text> {
 }
 
 pub fn draw(shop_folder: Path, state: StateFolder, machines: [Machine]) -> Text {
+  claim before unicode.format_table(lines, _) {
+    every line in lines {
+      line.size == 6 and if line[1] == "ready" { was_reported_ready(line[0]) }
+    }
+  }
+
+  // The board is that table, and then any warnings.
+  claim any unicode.format_table(_, _) returned table { result.starts_with(table.trim_end()) }
+
   var warnings = Set<Text>()
   booked = schedule.read_bookings(shop_folder) catch e {
     warnings.add("the bookings can't be read: {e}")

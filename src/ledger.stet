@@ -51,12 +51,12 @@ pub type Ledger {
 
 pub Ledger is Json { is_saved = true }
 
-pub spec fn keeps_travel(before: Map<Text, Slide>, after: Map<Text, Slide>, name: Text) -> Bool {
+spec fn keeps_travel(before: Map<Text, Slide>, after: Map<Text, Slide>, name: Text) -> Bool {
   was = before.get(name) else return true
   after.get(name) is some(now) and now.travel >= was.travel
 }
 
-spec fn keeps_readings(before: Map<Text, Slide>, after: Map<Text, Slide>, name: Text) -> Bool {
+pub spec fn keeps_readings(before: Map<Text, Slide>, after: Map<Text, Slide>, name: Text) -> Bool {
   before.get(name)?.odometer == after.get(name)?.odometer
     and before.get(name)?.travel == after.get(name)?.travel
     and was_ever_oiled(before, name) == was_ever_oiled(after, name)

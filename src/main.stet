@@ -14,10 +14,11 @@ import ./shop { Machine }
 import ./state_folder { StateFolder }
 import ./worker { Worker }
 
-// Every start, status and new try goes through the round, and so is covered by its claims.
+// Every start, status, new try and row goes through a round, and so is covered by its claims.
 claim never uses gateway.start except [Worker.round]
 claim never uses Ledger.observe except [Worker.round]
 claim never uses Ledger.allow_more_pulses except [Worker.round]
+claim never uses StateFolder.publish_row except [Worker.try_round]
 claim never uses Http except [gateway.status, gateway.start, gateway.cancel]
 
 // Keeps idle machine tools warm and lubricated for their next jobs.
@@ -73,6 +74,10 @@ fn check_name(state: StateFolder, name: Str) {
 }
 
 fn carry_out(options: Options) {
+  claim before Console.print(text) {
+    if options.command is :board(_) { last board.draw returned drawn and text.ends_with(drawn) }
+  }
+
   shop_folder = options.shop.path()
   state = StateFolder.new(shop_folder)
   match options.command {

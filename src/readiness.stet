@@ -26,6 +26,13 @@ pub data Row is Json {
   notes: List<Text> = [],
 }
 
+// Rows reach the board through a file.
+pub proof fn row_reads_back(row: Row) {
+  claim if json.try_decode<Row>(json.encode(row)) is some(back) {
+    back.readiness == row.readiness and back.as_of == row.as_of
+  }
+}
+
 pub fn Row.is_current(self, now: Moment) -> Bool { 0s <= now - @as_of <= contact_limit }
 
 // Writes a length of time as briefly as a board needs, such as 45s, 12m, 3h05m or 2d04h.
@@ -42,21 +49,23 @@ fn is_oiled(tables: Tables, ledger: Ledger) -> Bool {
   }
 }
 
-fn readiness_of(tables: Tables, ledger: Ledger, situation: Situation) -> Readiness {
-  claim if result is :ready {
-    ledger.warmth.stood is some(stood) and every routine in tables.routines {
-      stood < 1m * Int(routine.after_idle_minutes)
-        or ledger.warmth.moved < routine.after_travel_m * 1000
-    }
+// By these records, no routine applies and no slide is due.
+pub spec fn needs_no_care(tables: Tables, ledger: Ledger) -> Bool {
+  stood = ledger.warmth.stood else return false
+  is_warm = every routine in tables.routines {
+    stood < 1m * Int(routine.after_idle_minutes)
+      or ledger.warmth.moved < routine.after_travel_m * 1000
   }
 
-  claim if result is :ready {
-    every name, every_m in tables.oil.every_m {
-      ledger.slides.get(name) is some(slide)
-        and slide.was_ever_oiled
-        and slide.travel < every_m * 1000
-    }
+  is_warm and every name, every_m in tables.oil.every_m {
+    ledger.slides.get(name) is some(slide)
+      and slide.was_ever_oiled
+      and slide.travel < every_m * 1000
   }
+}
+
+fn readiness_of(tables: Tables, ledger: Ledger, situation: Situation) -> Readiness {
+  claim if result is :ready { needs_no_care(tables, ledger) }
 
   if situation.status.in_use { return :in_use }
   if ledger.pending is some(sent) {
@@ -89,6 +98,11 @@ pub fn unknown_row(tables: Tables, ledger: Ledger, take job: Booking?, now: Mome
 }
 
 pub fn row_for(tables: Tables, ledger: Ledger, situation: Situation) -> Row {
+  claim result.as_of == situation.now
+  claim if result.readiness is :ready {
+    needs_no_care(tables, ledger) and not situation.status.in_use
+  }
+
   readiness = readiness_of(tables, ledger, situation)
   var overdue = overdue_oil(tables, ledger), notes = List<Text>()
   if situation.obstacle() is some(obstacle) and obstacle is not :in_use {

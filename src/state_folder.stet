@@ -43,11 +43,23 @@ pub fn StateFolder.has_ledger(self, machine: Str) -> Bool { io.exists(@file(mach
 
 // A row is replaced every second, so it isn't synced.
 pub fn StateFolder.publish_row(self, machine: Str, row: Row) {
+  claim before io.save(path, data, _) {
+    path == @file(machine, "row") and data == json.encode(row).bytes
+  }
+
   io.save(@file(machine, "row"), json.encode(row), durable: false)
 }
 
 // Returns none if there's no row, or only the remains of one that a power cut tore.
 pub fn StateFolder.load_row(self, machine: Str) -> Row? {
+  claim if succeeds and result is some(row) {
+    any io.read(path, _) returned saved {
+      path == @file(machine, "row")
+        and saved.utf8() is some(text)
+        and json.try_decode<Row>(text) == row
+    }
+  }
+
   saved = io.read(@file(machine, "row")) catch io.Error { reason: :missing, .. } { return none }
   json.try_decode<Row>(try saved.utf8())
 }

@@ -5,7 +5,7 @@ import tasks
 import uuid
 import ./decisions { CancelReason, Situation }
 import ./gateway
-import ./ledger { Ledger, Pending, Task, tries_of }
+import ./ledger { Ledger, Pending, Task, keeps_readings, tries_of }
 import ./protocol { Command, Grant, Motion, Status, contact_limit }
 import ./readiness
 import ./schedule { Schedule }
@@ -41,6 +41,12 @@ spec fn carries_out(motion: Motion, task: Task, tables: Tables) -> Bool {
 }
 
 pub fn Worker.new(take machine: Machine, folder: StateFolder) -> Worker {
+  claim if succeeds {
+    any StateFolder.load_ledger(_, name) returned found {
+      name == result.machine.name and if found is some(ledger) { identical(result.ledger, ledger) }
+    }
+  }
+
   ledger = folder.load_ledger(machine.name) else Ledger.new(Clock.now())
   Worker { machine, folder, ledger, saved: ledger, last_contact: Clock.monotonic() }
 }
@@ -65,6 +71,18 @@ pub fn Worker.has_stopped_cleanly(self) -> Bool { @ledger.pending is none and @s
 
 // A failed round never ends the task. Its trouble goes on the board, and in the log when it's news.
 fn Worker.try_round(edit self) {
+  // A row says `ready` only after a poll that was answered, and is dated by that poll.
+  claim before StateFolder.publish_row(_, name, row) {
+    name == old @machine.name
+      and if row.readiness is :ready {
+        any Ledger.observe(observed, _, status, now) returned _ {
+          readiness.needs_no_care(old @machine.tables, observed)
+            and not status.in_use
+            and row.as_of == now
+        }
+      }
+  }
+
   var trouble: Text? = none
   @situation = none
   @round() catch e { trouble = "{e}" }
@@ -122,6 +140,13 @@ fn Worker.round(edit self) {
       and any Ledger.observe(observed, _, status, now) returned _ {
         identical(ledger, observed) and identical(situation.status, status) and situation.now == now
       }
+  }
+
+  // What it took in is still there for the next round.
+  claim every Ledger.observe(observed, _, _, _) returned _ {
+    @ledger.seen_at == observed.seen_at
+      and @ledger.warmth == observed.warmth
+      and every name: Text { keeps_readings(observed.slides, @ledger.slides, name) }
   }
 
   // What's sent is what was chosen, and it's on the disk as the command that's to get the credit.
