@@ -39,6 +39,9 @@ pub type Ledger {
   pub readonly pending: Pending? = none,
   pub readonly rest: Seconds = 0s,  // how long to start nothing, after a command went wrong
 }
+  // This is tested as a ledger is read, since a panic later on would leave every machine untended.
+  claim if @pending?.task is some(:oil(name)) { @slides.has(name) }
+
   // Only what the machine reports can earn credit or lower a total.
   claim every method except [observe, settle, pass_time] { @warmth == old @warmth }
   claim every method except [observe] { @seen_at == old @seen_at }

@@ -2,7 +2,7 @@
 import json
 import server/scenarios {
   CommandResult, HostProcess, Peers, becomes_true, set_disk_fault, main_host, peer_address,
-  power_loss, remove_file, run_command, set_peer, start_command, wait, write_file,
+  power_loss, read_file, remove_file, run_command, set_peer, start_command, wait, write_file,
 }
 import unix
 import ./bookings { Booking }
@@ -133,6 +133,19 @@ test "a damaged ledger isn't replaced by an empty one" with scenarios {
     write_file("shop/state/a.ledger", "?")
     outcome = run_command("shop run")
     expect outcome.exit_code == 1 and outcome.stderr.contains("the ledger of a is damaged")
+  })
+}
+
+test "a ledger whose pulse is for a slide that it lacks is damaged" with scenarios {
+  in_shop(() => {
+    keeper = start_command("shop run")
+    wait(1s)
+    keeper.signal(:kill)
+    saved = read_file("shop/state/a.ledger") else panic("a pulse is saved before it's sent")
+    write_file("shop/state/a.ledger", saved.replace(`"oil":"X"`, `"oil":"Z"`))
+    restarted = start_command("shop run")
+    expect restarted.wait_for_exit(5s) == 1
+    expect restarted.stderr().contains("the ledger of a is damaged")
   })
 }
 
