@@ -3,18 +3,17 @@
 // and fails the test at a start that would harm it.
 import json
 import server/scenarios { FakeResponse, PeerRequest, Peers }
-import ./protocol { Command, Grant, Report, State, Status }
+import ./protocol { Command, Grant, Motion, Report, State, Status }
 import ./samples { idle_status }
 
 // The sample mill's limit on a pause, and 2 s for a start to arrive.
 const max_pause = 10m + 2s
 
 // The sample mill's routines, written out again so that a slip in reading them would show.
-table speed_below(rpm: u32) -> u32? {
-  2000 => 500
-  6000 => 2000
-  4000 => 1000
-  else => none
+const routines: List<List<u32>> = [[3000], [1000, 4000], [500, 2000, 6000]]
+
+fn routine_with(rpm: u32) -> List<u32> {
+  routines.first_where(speeds => speeds.has(rpm)) else panic("no stage runs at {rpm} rpm")
 }
 
 type FakeMachine {
@@ -28,6 +27,10 @@ type FakeMachine {
   history: List<Text> = [],
   completed_speeds: Set<u32> = Set(),  // in the current warm-up
   stage_ended_at: Moment = Moment.epoch(),
+  working_since: Moment? = none,
+  warm_at: Moment? = none,
+  moved_mm: Int = 0,                   // since the last warm-up
+  unoiled_mm: Map<Text, Int> = Map(),  // for each slide that has been oiled
 }
 
 pub shared type FakeMachines { machines: Map<Text, FakeMachine> }
@@ -76,11 +79,20 @@ fn FakeMachine.start(edit self, request: PeerRequest) -> FakeResponse {
   FakeResponse {}
 }
 
-// No speed is reached without completing the stage below it, lately and in the same warm-up.
+fn FakeMachine.stages_needed(self, now: Moment) -> Int {
+  stood = now - (@warm_at else return 3)
+  if stood >= 10h { return 3 }
+  if stood < 1h { return 0 }
+  if @moved_mm >= 500_000 { 2 } else { 1 }
+}
+
 fn FakeMachine.begin_stage(edit self, rpm: u32, now: Moment) {
-  if speed_below(rpm) is some(below) {
+  speeds = routine_with(rpm)
+  if speeds.last_where(speed => speed < rpm) is some(below) {
+    // No speed is reached without completing the stage below it, lately and in the same warm-up.
     expect @completed_speeds.has(below) and now - @stage_ended_at <= max_pause
   } else {
+    expect speeds.size >= @stages_needed(now)
     @completed_speeds = Set()
   }
 
@@ -95,10 +107,8 @@ fn FakeMachine.cancel(edit self, id: Str, now: Moment) -> FakeResponse {
 
 fn FakeMachine.end(edit self, state: State, now: Moment) {
   (command, _) = @running.take() else panic("nothing is running")
-  if command.motion is :stage(stage) {
-    @stage_ended_at = now
-    if state is :completed { _ = @completed_speeds.add(stage.rpm) }
-  }
+  if command.motion is :stage(_) { @stage_ended_at = now }
+  if state is :completed { @benefit_from(command.motion, now) }
 
   label = match command.motion {
     :stage(stage) => "{stage.rpm}"
@@ -110,6 +120,32 @@ fn FakeMachine.end(edit self, state: State, now: Moment) {
   @status.command = Report { id: command.id, grant: command.grant, state, peak_kpa: @pump_kpa }
 }
 
+fn FakeMachine.benefit_from(edit self, motion: Motion, now: Moment) {
+  match motion {
+    :stage(stage) => {
+      _ = @completed_speeds.add(stage.rpm)
+      if routine_with(stage.rpm).last() == stage.rpm {
+        @warm_at = now
+        @moved_mm = 0
+      }
+    }
+    :pulse(pulse) => if @pump_kpa >= 1200 { @unoiled_mm[pulse.slide] = 0 }
+  }
+}
+
+pub fn FakeMachines.is_running(self, name: Str) -> Bool {
+  @machines[name].running is some((_, ends)) and Clock.now() < ends
+}
+
+pub fn FakeMachines.is_warm_and_oiled(self, name: Str) -> Bool {
+  machine = @machines[name]
+  machine.stages_needed(Clock.now()) == 0
+    and machine.unoiled_mm.get("X") is some(x)
+    and x < 100_000
+    and machine.unoiled_mm.get("Y") is some(y)
+    and y < 50_000
+}
+
 pub fn FakeMachines.rpm(self, name: Str) -> Int { @machines[name].status.spindle_rpm }
 pub fn FakeMachines.history(self, name: Str) -> Text { @machines[name].history.join(" ") }
 pub fn FakeMachines.garble_status(edit self, name: Str) { @machines[name].is_garbled = true }
@@ -119,21 +155,33 @@ pub fn FakeMachines.set_grant(edit self, name: Str, take grant: Grant?) {
   @machines[name].status.grant = grant
 }
 
-pub fn FakeMachines.set_pump(edit self, name: Str, kpa: Int) { @machines[name].pump_kpa = kpa }
+pub fn FakeMachines.set_pump(edit self, name: Str, kpa: Int) {
+  @machines[name].catch_up(Clock.now())
+  @machines[name].pump_kpa = kpa
+}
 
 pub fn FakeMachines.move_slide(edit self, name: Str, slide: Str, millimeters: u64) {
-  @machines[name].status.odometers_mm[slide] += millimeters
+  edit machine = @machines[name]
+  machine.catch_up(Clock.now())
+  machine.status.odometers_mm[slide] += millimeters
+  machine.moved_mm += Int(millimeters)
+  if edit machine.unoiled_mm.get(slide) is some(total) { total += Int(millimeters) }
 }
 
 // A person or a job takes the machine, and runs its spindle at this speed.
 pub fn FakeMachines.take_over(edit self, name: Str, rpm: u32) {
-  edit status = @machines[name].status
-  status.in_use = true
-  status.spindle_rpm = rpm
+  edit machine = @machines[name]
+  machine.status.in_use = true
+  machine.status.spindle_rpm = rpm
+  machine.working_since = if rpm > 0 { machine.working_since else Clock.now() } else { none }
 }
 
 pub fn FakeMachines.hand_back(edit self, name: Str) {
-  edit status = @machines[name].status
-  status.in_use = false
-  status.spindle_rpm = 0
+  edit machine = @machines[name]
+  if not machine.status.in_use { return }
+  machine.status.in_use = false
+  machine.status.spindle_rpm = 0
+  if machine.working_since.take() is some(since) and Clock.now() - since >= 20m {
+    machine.warm_at = Clock.now()
+  }
 }

@@ -490,3 +490,96 @@ test "travel counts toward the next warm-up even if the keeper missed the end of
     expect Peers.history("a") == "X Y 500 2000 6000 X 1000 4000"
   })
 }
+
+// What can happen to machine a, or to the keeper.
+type Event =
+  | wait_a_stage
+  | end_grant
+  | new_grant
+  | hold
+  | release
+  | take_over
+  | hand_back
+  | press_stop
+  | move_far
+  | pump_runs_dry
+  | outage(Outage, is_power_cut: Bool)
+
+table Outage | length: Duration {
+  moment     | 1s
+  long_pause | 11m
+  shift      | 2h
+  night      | 11h
+}
+
+type Story = List<Event> where it.size <= 12
+
+// What the operators know about machine a.
+type Floor {
+  keeper: HostProcess,
+  has_grant: Bool = true,
+  is_held: Bool = false,
+  is_in_use: Bool = false,
+}
+
+fn Floor.play(edit self, event: Event, number: Int) {
+  match event {
+    :wait_a_stage => wait(21s)
+    :end_grant | :new_grant => {
+      @has_grant = event is :new_grant
+      Peers.set_grant("a", if @has_grant { "grant {number}" } else { none })
+    }
+    :hold | :release => {
+      @is_held = event is :hold
+      expect run_command(if @is_held { "shop hold a" } else { "shop release a" })
+        == CommandResult {}
+    }
+    :take_over | :hand_back => {
+      @is_in_use = event is :take_over
+      if @is_in_use { Peers.take_over("a", rpm: 4000) } else { Peers.hand_back("a") }
+    }
+    :press_stop => if Peers.is_running("a") {
+      Peers.press_stop("a")
+      @has_grant = false
+    }
+    :move_far => Peers.move_slide("a", "X", 500_000)
+    :pump_runs_dry => Peers.set_pump("a", 40)
+    :outage(outage, is_power_cut) => {
+      if is_power_cut { power_loss() } else { @keeper.signal(:kill) }
+      wait(outage.length)
+      book(["a", "b"], 0s)
+      @keeper = start_command("shop run")
+    }
+  }
+}
+
+// The pretend machines also check each start against what they've really been through.
+test "whatever happens to a machine, nothing runs without leave, and `ready` is true" (
+  story: Story,
+  head_start: u8,
+) with scenarios {
+  in_shop(() => {
+    book(["a", "b"], 0s)
+    var floor = Floor { keeper: start_command("shop run") }
+    wait(1s * Int(head_start % 80))
+    for number, event in story {
+      floor.play(event, number)
+      wait(1200ms)
+      if not floor.has_grant or floor.is_held or floor.is_in_use {
+        expect not Peers.is_running("a")
+      }
+
+      if board_line("a").starts_with("a ready") { expect Peers.is_warm_and_oiled("a") }
+    }
+
+    for event in [Event.hand_back, :release, :new_grant] { floor.play(event, story.size) }
+    Peers.set_pump("a", 1500)
+    expect run_command("shop retry-oil a") == CommandResult {}
+    wait(2m)
+    for name in ["a", "b"] {
+      expect board_line(name).starts_with("{name} ready") and Peers.is_warm_and_oiled(name)
+    }
+
+    expect not Peers.history("b").contains("(")  // Nothing was ever cut short there.
+  })
+}
