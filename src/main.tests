@@ -381,6 +381,17 @@ test "a machine isn't ready once its gateway or the keeper has gone quiet" with 
   })
 }
 
+test "a warm machine isn't ready while its oiler is dry" with scenarios {
+  in_shop(() => {
+    _ = start_warming()
+    wait(1m)
+    Peers.set_pump("a", 40)
+    Peers.move_slide("a", "Y", 50_000)
+    wait(1m)
+    expect board_line("a") == "a needs oil 1m brackets now oil Y (50 of 50 m, PULSES FAILED) -"
+  })
+}
+
 test "the board warns of files that it can't use" with scenarios {
   in_shop(() => {
     expect board_line("Warning:").starts_with("Warning: the bookings can't be read")
