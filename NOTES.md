@@ -5,6 +5,7 @@
 - **Is an oil pulse a "routine"?** It's treated as one, which is the safer reading: it needs the grant and an idle machine. So a slide that comes due during a long job shows as overdue until the job is over.
 - **How does distance choose a warm-up?** A row of the builder's table may ask for a distance as well as a standing time. It's compared with what all slides have traveled since the last full warm-up.
 - **Should failed oiling stop a warm-up?** It doesn't, since a warm-up turns only the spindle. The machine isn't shown as ready, though.
+- **How little work keeps a warm spindle warm?** Once a job has warmed it, any turning does, if no pause is long. So a jog every few minutes would keep it `ready`, as the tables give no least speed or share of the time.
 
 ## Rules that must always hold
 1. Nothing starts on my machine unless it grants unattended motion, nobody is using it, and I haven't put it on hold.
