@@ -191,6 +191,8 @@ fn Worker.round(edit self) {
   }
 
   // A command is forgotten only once the machine says that it has ended, or accepts its cancel.
+  claim every gateway.start(_, command) returned _ { @ledger.pending?.id == command.id }
+  claim every gateway.start(_, command) failed _ { @ledger.pending?.id == command.id }
   claim if old @ledger.pending is some(sent) {
     (@ledger.pending is some(kept) and kept.id == sent.id)
       or gateway.cancel(id: sent.id) returned _
