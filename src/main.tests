@@ -487,6 +487,21 @@ test "a warm-up that's interrupted for too long begins again" with scenarios {
   })
 }
 
+test "a stage that's cut short doesn't renew the credit of the one before it" with scenarios {
+  in_shop(() => {
+    _ = start_warming()
+    for grant in ["second", "third"] {
+      Peers.set_grant("a", none)
+      wait_minutes(6)
+      Peers.set_grant("a", "{grant}")
+      wait(3s)
+    }
+
+    wait(70s)
+    expect Peers.history("a") == "X Y 500 (2000) (2000) 500 2000 6000"
+  })
+}
+
 test "travel counts toward the next warm-up even if the keeper missed the end of the last"
     with scenarios {
   in_shop(() => {
