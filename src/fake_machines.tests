@@ -27,6 +27,7 @@ type FakeMachine {
   history: List<Text> = [],
   completed_speeds: Set<u32> = Set(),  // in the current warm-up
   stage_ended_at: Moment = Moment.epoch(),
+  paused: Duration = 0s,  // in all, since a stage was last completed
   working_since: Moment? = none,
   warm_at: Moment? = none,
   moved_mm: Int = 0,                   // since the last warm-up
@@ -90,7 +91,8 @@ fn FakeMachine.begin_stage(edit self, rpm: u32, now: Moment) {
   speeds = routine_with(rpm)
   if speeds.last_where(speed => speed < rpm) is some(below) {
     // No speed is reached without completing the stage below it, lately and in the same warm-up.
-    expect @completed_speeds.has(below) and now - @stage_ended_at <= max_pause
+    @paused += now - @stage_ended_at
+    expect @completed_speeds.has(below) and @paused <= max_pause
   } else {
     expect speeds.size >= @stages_needed(now)
     @completed_speeds = Set()
@@ -124,6 +126,7 @@ fn FakeMachine.benefit_from(edit self, motion: Motion, now: Moment) {
   match motion {
     :stage(stage) => {
       _ = @completed_speeds.add(stage.rpm)
+      @paused = 0s
       if routine_with(stage.rpm).last() == stage.rpm {
         @warm_at = now
         @moved_mm = 0

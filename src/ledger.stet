@@ -187,16 +187,18 @@ pub fn Ledger.observe(edit self, tables: Tables, status: Status, now: Moment) ->
     == total_distance(old @slides, status.odometers_mm)
       + if ends_warm_up { 0 } else { old @warmth.moved }
 
-  // Credit comes from a completed stage, and runs out unless a stage is seen running.
+  // Credit comes from a completed stage, and runs out while no stage is running.
+  spec paused = old @warmth.warm_up_paused
+    + if is_running_stage(old @pending, status.command) { 0s } else { passed }
   claim if @warmth.resume_at is some(next) {
     (old @warmth.resume_at == next and old @warmth.warm_up_paused + passed <= max_pause)
       or (completes_stage_before(old @pending, status.command, next)
         and @warmth.warm_up_paused <= max_pause)
   }
 
-  claim @warmth.warm_up_paused == old @warmth.warm_up_paused + passed
-    or is_running_stage(old @pending, status.command)
-    or @warmth.warm_up_paused == since_stage_ended(old @pending, status.command, passed)
+  // Pauses add up until a stage is completed, so one that's cut short wins no time back.
+  claim @warmth.warm_up_paused
+    == (since_stage_ended(old @pending, status.command, passed) else paused)
 
   // Standing time keeps up with the clock, until a last stage or enough work starts it again.
   claim @seen_at == now
