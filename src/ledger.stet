@@ -191,7 +191,7 @@ pub fn Ledger.observe(edit self, tables: Tables, status: Status, now: Moment) ->
   spec paused = old @warmth.warm_up_paused
     + if is_running_stage(old @pending, status.command) { 0s } else { passed }
   claim if @warmth.resume_at is some(next) {
-    (old @warmth.resume_at == next and old @warmth.warm_up_paused + passed <= max_pause)
+    (old @warmth.resume_at == next and paused <= max_pause)
       or (completes_stage_before(old @pending, status.command, next)
         and @warmth.warm_up_paused <= max_pause)
   }
@@ -232,7 +232,7 @@ pub fn Ledger.observe(edit self, tables: Tables, status: Status, now: Moment) ->
   // A clock that's set back counts as time passing, so that it can only make a spindle look colder.
   elapsed = (now - @seen_at).abs()
   @seen_at = now
-  @pass_time(tables, elapsed)
+  @pass_time(tables, elapsed, status.command)
   distance = read_odometers(edit @slides, status.odometers_mm)
 
   // Nobody knows what the spindle did while the machine was out of contact.
@@ -248,8 +248,10 @@ pub fn Ledger.observe(edit self, tables: Tables, status: Status, now: Moment) ->
   ended
 }
 
-fn Ledger.pass_time(edit self, tables: Tables, elapsed: Duration) {
-  @warmth.pass_time(tables, elapsed)
+fn Ledger.pass_time(edit self, tables: Tables, elapsed: Duration, report: Report?) {
+  is_warming =
+    @pending?.task is some(:warm(_)) and report?.id == @pending?.id and report?.state == :running
+  @warmth.pass_time(tables, elapsed, is_warming)
   @rest = max(@rest - elapsed, 0s)
   if edit @pending is some(pending) { pending.age += elapsed }
 }
@@ -283,11 +285,7 @@ fn read_odometers(edit slides: Map<Text, Slide>, odometers: Map<Text, u64>) -> M
 
 fn Ledger.settle(edit self, tables: Tables, report: Report) -> Ended? {
   pending = try @pending
-  if report.id != pending.id { return none }
-  if report.state is :running {
-    if pending.task is :warm(_) { @warmth.note_running_stage() }
-    return none
-  }
+  if report.id != pending.id or report.state is :running { return none }
 
   @pending = none
   if report.state is not :completed { return Ended { task: pending.task, outcome: :interrupted } }

@@ -29,6 +29,14 @@ test "only this pulse's completion, with enough pressure, resets the total" {
   expect ledger.warmth.moved == 120_000
 }
 
+test "a long stage that's interrupted doesn't use up the credit of the one before it" {
+  var ledger = oiled_ledger(stages: 1)
+  ledger.begin("sent", "night", next_stage(ledger))
+  _ = ledger.observe(mill(), reporting("sent", :running), noon + 15m)
+  _ = ledger.observe(mill(), reporting("sent", :stopped), noon + 25m)
+  expect ledger.warmth.resume_at?.index == 1
+}
+
 test "a warm-up that ended while the keeper was down has cooled since" {
   var ledger = oiled_ledger(stages: 2)
   ledger.begin("sent", "night", next_stage(ledger))

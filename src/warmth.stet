@@ -33,9 +33,10 @@ pub Warmth is Json
 
 pub fn Warmth.new() -> Warmth { Warmth {} }
 
-pub fn Warmth.pass_time(edit self, tables: Tables, elapsed: Duration) {
+// A running stage earns nothing yet. It only keeps the pause from growing, and doesn't end it.
+pub fn Warmth.pass_time(edit self, tables: Tables, elapsed: Duration, is_warming: Bool = false) {
   if edit @stood is some(stood) { stood += elapsed }
-  @warm_up_paused += elapsed
+  if not is_warming { @warm_up_paused += elapsed }
   @work_paused += elapsed
 
   max_pause = minutes(tables.max_pause_minutes)
@@ -57,9 +58,6 @@ pub fn Warmth.add_work(edit self, tables: Tables, turned_for: Duration) {
     @resume_at = none
   }
 }
-
-// A running stage earns nothing yet, but it keeps the earlier stages' credit from running out.
-pub fn Warmth.note_running_stage(edit self) { @warm_up_paused = 0s }
 
 // Credits a stage that ran to its end `ago`.
 pub fn Warmth.complete(edit self, tables: Tables, step: Step, ago: Duration) {
