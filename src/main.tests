@@ -245,6 +245,24 @@ test "operators can hold machines at once, and a hold outlasts a restart" with s
   })
 }
 
+test "a hold that's placed while a start is being saved keeps it from being sent" with scenarios {
+  in_shop(() => {
+    _ = start_warming()
+    Peers.set_grant("a", none)
+    wait(3s)
+    set_disk_fault(:slow(3s))
+    Peers.set_grant("a", "second")
+    wait(1500ms)
+    _ = start_command("shop hold a")
+    wait(30s)
+    expect Peers.history("a") == "X Y 500 (2000)"
+
+    set_disk_fault(:ok)
+    expect run_command("shop release a") == CommandResult {}
+    expect becomes_true(2s, () => Peers.rpm("a") == 2000)
+  })
+}
+
 test "what's running is canceled if the keeper can't look for a hold" with scenarios {
   is_known = each(true, false)
   in_shop(() => {
