@@ -111,6 +111,13 @@ fn Worker.round(edit self) {
 
   claim before gateway.start(_, _) { last StateFolder.has_order(order: :hold) returned false }
 
+  // A save can take seconds, so none comes between the last look for a hold and a start.
+  claim after StateFolder.save_ledger(_, _, _) returned _ {
+    not gateway.start called or StateFolder.has_order(order: :hold) called
+  }
+
+  claim before StateFolder.has_order(_, _, _) { gateway.start never called }
+
   // All that a round asks, saves and sends is about its own machine.
   spec own = old @machine
   claim before gateway.status(machine) { identical(machine, own) }
