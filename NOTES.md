@@ -22,7 +22,7 @@
 - Oil that's due goes before the next stage, and only one command runs on a machine at a time. So a spindle pauses for at least a moment between stages.
 - If a booking is moved or removed during a warm-up, the running stage still finishes.
 - After a stop at the machine, nothing starts there until it gives a new grant.
-- A hold lasts until it's released, across restarts. A command that starts just as a hold is placed is canceled at the next poll.
+- A hold lasts until it's released, across restarts. A command that's already on its way as a hold is placed is canceled at the next poll.
 - A hold needs only an empty file, so it can usually be placed on a full disk. If that file can't be synced, the hold is in force, but `hold` exits with 1 and says that a power cut may undo it. If it can't be made at all, `hold` exits with 1 and there's no hold.
 - A command is canceled after 5 s without a usable status, or if the keeper can't find out whether there's a hold.
 - A command that the machine doesn't begin, that runs 15 s past its time or that the keeper doesn't know is canceled, and nothing starts for 30 s.

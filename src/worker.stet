@@ -268,6 +268,9 @@ fn Worker.start(edit self, task: Task, grant: Grant) {
   var begun = copy @ledger
   begun.begin(id, grant, task)
   @save(begun)
+
+  // The gateway refuses a start if anything else has changed meanwhile, but it knows of no holds.
+  if @folder.has_order(@machine.name, :hold) { return }
   @ledger = begun
   @log("starting {task}")
   gateway.start(@machine, Command {
