@@ -154,6 +154,12 @@ pub fn FakeMachines.history(self, name: Str) -> Text { @machines[name].history.j
 pub fn FakeMachines.garble_status(edit self, name: Str) { @machines[name].is_garbled = true }
 pub fn FakeMachines.press_stop(edit self, name: Str) { @machines[name].end(:stopped, Clock.now()) }
 
+// A gateway that restarts no longer knows of a command that has ended.
+pub fn FakeMachines.restart_gateway(edit self, name: Str) {
+  edit machine = @machines[name]
+  if machine.running is none { machine.status.command = none }
+}
+
 pub fn FakeMachines.set_grant(edit self, name: Str, take grant: Grant?) {
   @machines[name].status.grant = grant
 }

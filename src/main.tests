@@ -96,6 +96,24 @@ test "after a stop at the machine, nothing starts until there's a new grant" wit
   })
 }
 
+test "a stop at the machine outlasts a restart of its gateway, and of the keeper" with scenarios {
+  in_shop(() => {
+    _ = start_warming()
+    Peers.press_stop("a")
+    wait(2s)
+    Peers.restart_gateway("a")
+    wait(5s)
+    expect Peers.rpm("a") == 0
+
+    power_loss()
+    _ = start_command("shop run")
+    wait(5s)
+    expect Peers.rpm("a") == 0 and board_line("a").ends_with("needs a new grant")
+    Peers.set_grant("a", "second")
+    expect becomes_true(2s, () => Peers.rpm("a") == 2000)
+  })
+}
+
 test "a gateway that hangs doesn't delay another machine's cancel" with scenarios {
   in_shop(() => {
     _ = start_warming()
