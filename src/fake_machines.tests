@@ -21,6 +21,7 @@ type FakeMachine {
   offered_grant: Grant? = none,        // what the latest poll was told that it could start under
   running: (Command, Moment)? = none,  // with the time that it ends
   canceled_ids: Set<Text> = Set(),
+  stopped_grants: Set<Text> = Set(),
   pump_kpa: Int = 1500,
   is_garbled: Bool = false,
   // Each pulse's slide and each stage's speed, in parentheses if it was cut short.
@@ -70,7 +71,7 @@ fn FakeMachine.start(edit self, request: PeerRequest) -> FakeResponse {
   if @canceled_ids.has(command.id) { return FakeResponse { status: 409 } }
 
   // The keeper can't know what has changed since its poll. Any other wrong start is its fault.
-  expect @offered_grant == command.grant
+  expect @offered_grant == command.grant and not @stopped_grants.has(command.grant)
   if @status.grant != command.grant or @status.in_use { return FakeResponse { status: 409 } }
 
   expect @running is none
@@ -110,6 +111,7 @@ fn FakeMachine.cancel(edit self, id: Str, now: Moment) -> FakeResponse {
 fn FakeMachine.end(edit self, state: State, now: Moment) {
   (command, _) = @running.take() else panic("nothing is running")
   if command.motion is :stage(_) { @stage_ended_at = now }
+  if state is :stopped { @stopped_grants.add(command.grant) }
   if state is :completed { @benefit_from(command.motion, now) }
 
   label = match command.motion {

@@ -563,6 +563,7 @@ type Event =
   | take_over
   | hand_back
   | press_stop
+  | restart_gateway
   | move_far
   | pump_runs_dry
   | outage(Outage, is_power_cut: Bool)
@@ -604,6 +605,7 @@ fn Floor.play(edit self, event: Event, number: Int) {
       Peers.press_stop("a")
       @has_grant = false
     }
+    :restart_gateway => Peers.restart_gateway("a")
     :move_far => Peers.move_slide("a", "X", 500_000)
     :pump_runs_dry => Peers.set_pump("a", 40)
     :outage(outage, is_power_cut) => {
