@@ -21,7 +21,7 @@
 - The routine suits how long the machine will have stood when its job starts. A job that's late is still warmed for until its booking ends.
 - Oil that's due goes before the next stage, and only one command runs on a machine at a time. So a spindle pauses for at least a moment between stages.
 - If a booking is moved or removed during a warm-up, the running stage still finishes.
-- After a stop at the machine, nothing starts there until it gives a new grant.
+- After a stop at the machine, nothing starts there until it gives a new grant, even if its gateway or the keeper restarts.
 - A hold lasts until it's released, across restarts. A command that's already on its way as a hold is placed is canceled at the next poll.
 - A hold needs only an empty file, so it can usually be placed on a full disk. If that file can't be synced, the hold is in force, but `hold` exits with 1 and says that a power cut may undo it. If it can't be made at all, `hold` exits with 1 and there's no hold.
 - A command is canceled after 5 s without a usable status, or if the keeper can't find out whether there's a hold.

@@ -32,17 +32,13 @@ pub table Obstacle | phrase: Str {
 }
 
 // Returns the reason that nothing may start now, if there is one.
-pub fn Situation.obstacle(self) -> Obstacle? {
+pub fn Situation.obstacle(self, ledger: Ledger) -> Obstacle? {
   if @is_held { return :held }
   if @status.in_use { return :in_use }
   grant = @status.grant else return :no_grant
 
   // Whoever pressed stop may be reaching in, so the same grant isn't used again.
-  if @status.command is some(latest) and latest.state is :stopped and latest.grant == grant {
-    return :stopped
-  }
-
-  none
+  if ledger.stopped_grant == grant { :stopped } else { none }
 }
 
 // The machine's next stage, and when to begin so that the routine ends just ahead of the job.
@@ -102,9 +98,8 @@ pub fn decide(tables: Tables, ledger: Ledger, situation: Situation) -> Action {
   }
 
   // Only one thing runs at a time, and nothing starts again behind an operator who stopped it.
-  claim if result is :start(_, _) { ledger.pending is none }
-  claim if result is :start(_, grant) and status.command is some(latest) {
-    latest.state is not :running and not (latest.state is :stopped and latest.grant == grant)
+  claim if result is :start(_, grant) {
+    ledger.pending is none and status.command?.state != :running and ledger.stopped_grant != grant
   }
 
   // A running command is left alone only while the grant that it was started under lasts.
@@ -139,7 +134,7 @@ pub fn decide(tables: Tables, ledger: Ledger, situation: Situation) -> Action {
   // The machine doesn't list this command, but the request could still be on its way.
   if ledger.pending is some(pending) { return :cancel(pending.id, :never_began) }
 
-  if situation.obstacle() is not none or ledger.rest > 0s { return :wait }
+  if situation.obstacle(ledger) is not none or ledger.rest > 0s { return :wait }
   task = due_task(tables, ledger, situation) else return :wait
   :start(task, situation.status.grant else panic("having no grant is an obstacle"))
 }

@@ -38,13 +38,17 @@ pub type Ledger {
   pub readonly slides: Map<Text, Slide>,
   pub readonly pending: Pending? = none,
   pub readonly rest: Seconds = 0s,  // how long to start nothing, after a command went wrong
+  // The grant under which a command was last stopped at the machine. A gateway may forget that.
+  pub readonly stopped_grant: Grant? = none,
 }
   // This is tested as a ledger is read, since a panic later on would leave every machine untended.
   claim if @pending?.task is some(:oil(name)) { @slides.has(name) }
 
   // Only what the machine reports can earn credit or lower a total.
   claim every method except [observe, settle, pass_time] { @warmth == old @warmth }
-  claim every method except [observe] { @seen_at == old @seen_at }
+  claim every method except [observe] {
+    @seen_at == old @seen_at and @stopped_grant == old @stopped_grant
+  }
   claim every method except [observe, settle] {
     every name: Text { keeps_readings(old @slides, @slides, name) }
   }
@@ -229,6 +233,13 @@ pub fn Ledger.observe(edit self, tables: Tables, status: Status, now: Moment) ->
       == (status.command is some(latest) and latest.id == was.id and latest.state is not :running)
   }
 
+  claim @stopped_grant
+    == if status.command is some(latest) and latest.state is :stopped {
+      latest.grant
+    } else {
+      old @stopped_grant
+    }
+
   // A clock that's set back counts as time passing, so that it can only make a spindle look colder.
   elapsed = (now - @seen_at).abs()
   @seen_at = now
@@ -240,6 +251,7 @@ pub fn Ledger.observe(edit self, tables: Tables, status: Status, now: Moment) ->
     @warmth.add_work(tables, elapsed)
   }
 
+  if status.command is some(report) and report.state is :stopped { @stopped_grant = report.grant }
   ended = if status.command is some(report) { @settle(tables, report) } else { none }
 
   // This comes last, since the slides may have moved after a warm-up that has only now been heard

@@ -111,6 +111,16 @@ fn Worker.round(edit self) {
 
   claim before gateway.start(_, _) { last StateFolder.has_order(order: :hold) returned false }
 
+  // Nor under the grant of the latest stop at the machine, whether this poll or an earlier saw it.
+  claim before gateway.start(_, command) {
+    last gateway.status returned seen
+      and if seen.command is some(latest) and latest.state is :stopped {
+        latest.grant != command.grant
+      } else {
+        old @ledger.stopped_grant != command.grant
+      }
+  }
+
   // A save can take seconds, so none comes between the last look for a hold and a start.
   claim after StateFolder.save_ledger(_, _, _) returned _ {
     not gateway.start called or StateFolder.has_order(order: :hold) called
@@ -153,6 +163,7 @@ fn Worker.round(edit self) {
   claim every Ledger.observe(observed, _, _, _) returned _ {
     @ledger.seen_at == observed.seen_at
       and @ledger.warmth == observed.warmth
+      and @ledger.stopped_grant == observed.stopped_grant
       and every name: Text { keeps_readings(observed.slides, @ledger.slides, name) }
   }
 
@@ -308,6 +319,7 @@ fn Worker.take_retry_order(edit self) {
 fn Worker.is_save_due(self) -> Bool {
   @saved.pending is not none
     or @ledger.slides != @saved.slides
+    or @ledger.stopped_grant != @saved.stopped_grant
     or (@ledger.seen_at - @saved.seen_at).abs() >= save_interval
 }
 
