@@ -511,6 +511,29 @@ test "a machine that has cooled gets a second warm-up, to suit how it has stood 
   })
 }
 
+// Leaves machine a 5 minutes from cooling, with jobs that start and end at these times from now.
+fn book_as_it_cools(times: [(Duration, Duration)]) {
+  keeper = start_warming()
+  wait(45s)
+  keeper.signal(:kill)
+  wait(55m)
+  now = Clock.now()
+  booked = times.map(((start, end)) => {
+    Booking { machine: "a", job: "brackets", start: now + start, end: now + end }
+  })
+
+  write_file("shop/bookings.json", json.encode(booked))
+  _ = start_command("shop run")
+}
+
+test "a job is warmed for during the idle end of the booking before it" with scenarios {
+  in_shop(() => {
+    book_as_it_cools([(-8h, 5m), (5m, 8h)])
+    wait_minutes(5)
+    expect Peers.history("a") == "X Y 500 2000 6000 3000" and board_line("a").starts_with("a ready")
+  })
+}
+
 test "a warm-up that's interrupted for too long begins again" with scenarios {
   (pause, expected) = each((9, "2000 6000"), (11, "500 2000 6000"))
   in_shop(() => {
