@@ -534,6 +534,17 @@ test "a job is warmed for during the idle end of the booking before it" with sce
   })
 }
 
+test "whatever else is booked, an idle machine is warmed once, in time for its job" with scenarios {
+  times = [-8h, -1m, 2m, 5m, 6m, 9h]
+  start = each(0..times.size - 1)
+  other = (times[start], times[each(start + 1..times.size)])
+  in_shop(() => {
+    book_as_it_cools([other, (5m, 8h)])
+    wait_minutes(5)
+    expect Peers.is_warm_and_oiled("a") and Peers.history("a") == "X Y 500 2000 6000 3000"
+  })
+}
+
 test "a warm-up that's interrupted for too long begins again" with scenarios {
   (pause, expected) = each((9, "2000 6000"), (11, "500 2000 6000"))
   in_shop(() => {
