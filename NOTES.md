@@ -18,7 +18,7 @@
 
 ## Other rules
 - A machine with no history gets the longest routine, and each of its slides is due for oil.
-- The routine suits how long the machine will have stood when its job starts. A job that's late is still warmed for until its booking ends.
+- The routine suits how long the machine will have stood when its job starts. A job that's late is still warmed for until its booking ends. A machine that's idle during one booking is also warmed for the next.
 - Oil that's due goes before the next stage, and only one command runs on a machine at a time. So a spindle pauses for at least a moment between stages.
 - If a booking is moved or removed during a warm-up, the running stage still finishes.
 - After a stop at the machine, nothing starts there until it gives a new grant, even if its gateway or the keeper restarts.

@@ -30,7 +30,7 @@ fn current_row(state: StateFolder, machine: Machine, booked: [Booking]) -> Row {
   if published is some(row) and row.is_current(now) { return row }
 
   ledger = state.load_ledger(machine.name) else Ledger.new(now)
-  job = bookings.next_job(booked, machine.name, now)
+  job = bookings.next_jobs(booked, machine.name, now).first()
   Row {
     ..readiness.unknown_row(machine.tables, ledger, job, now),
     notes: ["no word from the keeper"],

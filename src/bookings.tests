@@ -1,16 +1,15 @@
 fn at(hour: Int) -> Moment { Moment.epoch() + 1h * hour }
 
-test "the next job is the machine's earliest that hasn't ended" {
+test "the next jobs are the machine's one that has begun, and its first to come" {
   bookings = [
     Booking { machine: "mill", job: "second", start: at(13), end: at(15) },
     Booking { machine: "lathe", job: "other", start: at(1), end: at(20) },
     Booking { machine: "mill", job: "first", start: at(8), end: at(12) },
   ]
-  expect next_job(bookings, "mill", at(0))?.job == "first"
-  expect next_job(bookings, "mill", at(11))?.job == "first"
-  expect next_job(bookings, "mill", at(12))?.job == "second"
-  expect next_job(bookings, "mill", at(15)) is none
-  expect next_job([], "mill", at(0)) is none
+  (hour, expected) =
+    each((0, "first"), (8, "first second"), (11, "first second"), (12, "second"), (15, ""))
+  expect next_jobs(bookings, "mill", at(hour)).map(booking => booking.job).join(" ") == expected
+  expect next_jobs([], "mill", at(hour)).is_empty()
 }
 
 test "a booking that doesn't end after it starts is refused" {

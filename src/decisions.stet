@@ -8,7 +8,7 @@ import ./warmth { Step }
 // How long a command may run past its time before the keeper gives up on it.
 const overrun_limit = 15s
 
-pub data Situation { now: Moment, status: Status, is_held: Bool, job: Booking? }
+pub data Situation { now: Moment, status: Status, is_held: Bool, jobs: List<Booking> }
 
 pub type Action = wait | start(Task, Grant) | cancel(id: Text, CancelReason)
 
@@ -44,12 +44,17 @@ pub fn Situation.obstacle(self, ledger: Ledger) -> Obstacle? {
 // The machine's next stage, and when to begin so that the routine ends just ahead of the job.
 pub data WarmUp { step: Step, due_at: Moment }
 
+// Plans for the first job that needs a warm-up, since that one changes what a later job needs.
 pub fn plan_warm_up(tables: Tables, ledger: Ledger, situation: Situation) -> WarmUp? {
-  job = try situation.job
-  step = try ledger.warmth.next_step(tables, ahead: max(job.start - situation.now, 0s))
+  for job in situation.jobs {
+    step = ledger.warmth.next_step(tables, ahead: max(job.start - situation.now, 0s)) else continue
 
-  // This allows for the whole routine even if part is done, since that credit may run out.
-  WarmUp { step, due_at: job.start - minutes(tables.lead_minutes) - 1s * step.routine.seconds() }
+    // This allows for the whole routine even if part is done, since that credit may run out.
+    due_at = job.start - minutes(tables.lead_minutes) - 1s * step.routine.seconds()
+    return WarmUp { step, due_at }
+  }
+
+  none
 }
 
 // A line that's already under pressure, or a stuck sensor, would confirm any pulse.

@@ -22,7 +22,7 @@ test "a warm-up begins its own length and the lead before the job" {
   expect decision(oiled_ledger(), job_in(120s)) == "stage 1/3 of long"
   expect decision(oiled_ledger(), job_in(-1h)) == "stage 1/3 of long"
   expect decision(oiled_ledger(), job_in(24h * 365 * 5000)) == "wait"
-  expect decision(oiled_ledger(), Situation { ..job_in(0s), job: none }) == "wait"
+  expect decision(oiled_ledger(), Situation { ..job_in(0s), jobs: [] }) == "wait"
   expect decision(oiled_ledger(stages: 3), job_in(1m)) == "wait"
 }
 
@@ -71,7 +71,7 @@ test "a command that went wrong is tried again after a rest" {
 
 test "oil comes before a warm-up, needs no job, and waits for the line to be relieved" {
   expect decision(Ledger.new(noon), job_in(0s)) == "oil pulse to X"
-  expect decision(Ledger.new(noon), Situation { ..job_in(0s), job: none }) == "oil pulse to X"
+  expect decision(Ledger.new(noon), Situation { ..job_in(0s), jobs: [] }) == "oil pulse to X"
   expect decision(Ledger.new(noon), job_in(1h, Status { ..idle_status(), oil_kpa: 1200 })) == "wait"
 }
 

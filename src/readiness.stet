@@ -132,7 +132,7 @@ pub fn row_for(tables: Tables, ledger: Ledger, situation: Situation) -> Row {
     as_of: situation.now,
     readiness,
     stood: ledger.warmth.stood,
-    job: situation.job,
+    job: situation.jobs.first(),
     overdue,
     notes,
   }

@@ -7,14 +7,14 @@ import ./bookings { Booking }
 
 const reread_interval = 2s
 
-pub shared port Schedule = Diary { next_job, update, note_trouble }
+pub shared port Schedule = Diary { next_jobs, update, note_trouble }
 
 pub type Diary { booked: List<Booking> = [], trouble: Text? = none }
 
 pub fn Diary.new() -> Diary { Diary {} }
 
-pub fn Diary.next_job(self, machine: Str, now: Moment) -> Booking? {
-  bookings.next_job(@booked, machine, now)
+pub fn Diary.next_jobs(self, machine: Str, now: Moment) -> List<Booking> {
+  bookings.next_jobs(@booked, machine, now)
 }
 
 pub fn Diary.update(edit self, take booked: List<Booking>) { self = Diary { booked } }

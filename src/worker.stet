@@ -96,7 +96,8 @@ fn Worker.publish_row(self, trouble: Text?) {
     readiness.row_for(@machine.tables, @ledger, situation)
   } else {
     now = Clock.now()
-    readiness.unknown_row(@machine.tables, @ledger, Schedule.next_job(@machine.name, now), now)
+    job = Schedule.next_jobs(@machine.name, now).first()
+    readiness.unknown_row(@machine.tables, @ledger, job, now)
   }
 
   if trouble is some(reason) { row.notes.push(reason) }
@@ -232,7 +233,7 @@ fn Worker.round(edit self) {
     fail e
   }
 
-  situation = Situation { now, status, is_held, job: Schedule.next_job(@machine.name, now) }
+  situation = Situation { now, status, is_held, jobs: Schedule.next_jobs(@machine.name, now) }
   @situation = situation
   match decisions.decide(@machine.tables, @ledger, situation) {
     :wait => {}
