@@ -19,6 +19,16 @@ test "a row with a distance needs both its time and its distance" {
   expect chosen(10h, 500_000) == "long"
 }
 
+test "of two routines that take as long, a machine gets the one for how it has stood and moved" {
+  var tables = mill()
+  tables.routines[1].stages[0].seconds = 60
+  tables.routines[2].stages[0].seconds = 40
+  if each(false, true) { tables.routines.reverse() }
+  expect tables.routine_for(1h, 500_000)?.name == "worn"
+  expect tables.routine_for(10h, 500_000)?.name == "long"
+  expect tables.routine_for(none, 0)?.name == "long"
+}
+
 test "a machine with no history gets the longest routine" { expect chosen(none, 0) == "long" }
 
 test "tables that can't be followed are refused" {
