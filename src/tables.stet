@@ -56,6 +56,16 @@ pub fn Tables.routine_for(self, stood: Duration?, moved: Millimeters) -> Routine
     }
   }
 
+  // A row for a colder or more traveled machine is passed over only for one that takes longer.
+  claim if result is some(chosen) {
+    every row in @routines {
+      is_for_worse = row.after_idle_minutes > chosen.after_idle_minutes
+        or (row.after_idle_minutes == chosen.after_idle_minutes
+          and row.after_travel_m > chosen.after_travel_m)
+      if row.applies(stood, moved) and is_for_worse { row.seconds() < chosen.seconds() }
+    }
+  }
+
   @routines.filter(row => row.applies(stood, moved)).max_by(row => row.seconds())
 }
 
