@@ -66,7 +66,9 @@ pub fn Tables.routine_for(self, stood: Duration?, moved: Millimeters) -> Routine
     }
   }
 
-  @routines.filter(row => row.applies(stood, moved)).max_by(row => row.seconds())
+  @routines
+    .filter(row => row.applies(stood, moved))
+    .max_by(row => (row.seconds(), row.after_idle_minutes, row.after_travel_m))
 }
 
 // Standing longer or moving farther never gets a machine a shorter warm-up.
