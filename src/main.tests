@@ -168,7 +168,7 @@ test "a ledger whose pulse is for a slide that it lacks is damaged" with scenari
 }
 
 test "a signal cancels what's running, and the next run keeps the credit" with scenarios {
-  signal: unix.SignalKind = each(:int, :term)
+  signal: unix.SignalKind = each(:int, :term, :hup, :quit)
   in_shop(() => {
     keeper = start_warming()
     keeper.signal(signal)
