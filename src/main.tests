@@ -179,6 +179,20 @@ test "a signal cancels what's running, and the next run keeps the credit" with s
   })
 }
 
+test "no signal that can be caught lets a stage outlast its grant" with scenarios {
+  signal = each(unix.SignalKind.all.filter(kind => kind.can_be_received))
+  in_shop(() => {
+    book(["a"], 0s)
+    keeper = start_command("shop run")
+    expect becomes_true(10s, () => Peers.rpm("a") == 500)
+    keeper.signal(signal)
+    wait(1s)
+    Peers.set_grant("a", none)
+    wait(1200ms)
+    expect Peers.history("a") == "X Y (500)"
+  })
+}
+
 test "a keeper that can't cancel as it stops says so" with scenarios {
   in_shop(() => {
     keeper = start_warming()
