@@ -6,6 +6,7 @@ import io
 import settings
 import sockets
 import tasks
+import unix { SignalKind }
 import ./board
 import ./gateway
 import ./ledger { Ledger }
@@ -45,20 +46,27 @@ fn load_machines() -> List<Machine> {
   settings.load(() => shop.read_machines(cli.given<Options>().shop.path()))
 }
 
+const stop_signals: List<SignalKind> = [:int, :term, :hup, :quit, :xcpu]
+
+// Cancels `work` at a request to stop. Other signals are ignored, since one that ended or suspended
+// the keeper would leave its commands running unwatched.
+fn until_stopped(work: fn()) {
+  others = SignalKind.all.filter(kind => kind.can_be_received and not stop_signals.has(kind))
+  _ = sockets.receive_signals(others, _ => sockets.until_signal(stop_signals, 15s, work))
+}
+
 // Each machine has a task of its own, so that one that hangs doesn't delay another's cancel.
 fn tend(shop_folder: Path, state: StateFolder, machines: [Machine]) {
   _lock = state.lock()
   var workers = machines.map(machine => Worker.new(machine, state))
   with Schedule = Diary.new(), Http = client.new_pool(quiet: true) {
     schedule.reread(shop_folder)
-    _ = sockets.until_signal(
-      [:int, :term, :hup],
-      15s,
-      () => tasks.all(
+    until_stopped(() => {
+      _ = tasks.all(
         () => tasks.each(edit workers, (_, worker) => worker.run()),
         () => schedule.follow(shop_folder),
-      ),
-    )
+      )
+    })
   }
 
   if not workers.all(worker => worker.has_stopped_cleanly()) {
