@@ -2,6 +2,7 @@
 """Checks that what's done at the built keeper's terminal can't keep it from canceling."""
 import json
 import os
+import pty
 import shutil
 import signal
 import subprocess
@@ -72,4 +73,12 @@ def try_ctrl_z():
         end_grants()
 
 
+def try_ctrl_s():
+    keyboard, terminal = pty.openpty()
+    with warming(terminal):
+        os.write(keyboard, b"\x13")
+        end_grants()
+
+
 try_ctrl_z()
+try_ctrl_s()
