@@ -57,6 +57,10 @@ fn until_stopped(work: fn()) {
 
 // Each machine has a task of its own, so that one that hangs doesn't delay another's cancel.
 fn tend(shop_folder: Path, state: StateFolder, machines: [Machine]) {
+  // A print blocks every task for as long as nobody is reading it.
+  claim never uses Log except [StateFolder.lock]
+  claim never uses Console
+
   _lock = state.lock()
   var workers = machines.map(machine => Worker.new(machine, state))
   with Schedule = Diary.new(), Http = client.new_pool(quiet: true) {
