@@ -10,6 +10,7 @@ import unix { SignalKind }
 import ./board
 import ./gateway
 import ./ledger { Ledger }
+import ./logbook { Logbook }
 import ./schedule { Diary, Schedule }
 import ./shop { Machine }
 import ./state_folder { StateFolder }
@@ -57,20 +58,20 @@ fn until_stopped(work: fn()) {
 
 // Each machine has a task of its own, so that one that hangs doesn't delay another's cancel.
 fn tend(shop_folder: Path, state: StateFolder, machines: [Machine]) {
-  // A print blocks every task for as long as nobody is reading it.
-  claim never uses Log except [StateFolder.lock]
+  // A print blocks every task for as long as nobody is reading it. That's why the pool is quiet.
+  claim never uses Log except [StateFolder.lock, Http, logbook.write_blocking]
   claim never uses Console
 
   _lock = state.lock()
   var workers = machines.map(machine => Worker.new(machine, state))
-  with Schedule = Diary.new(), Http = client.new_pool(quiet: true) {
+  with Schedule = Diary.new(), Logbook = logbook.new(), Http = client.new_pool(quiet: true) {
     schedule.reread(shop_folder)
-    until_stopped(() => {
+    logbook.write_during(() => until_stopped(() => {
       _ = tasks.all(
         () => tasks.each(edit workers, (_, worker) => worker.run()),
         () => schedule.follow(shop_folder),
       )
-    })
+    }))
   }
 
   if not workers.all(worker => worker.has_stopped_cleanly()) {

@@ -4,6 +4,7 @@ import io
 import json
 import tasks
 import ./bookings { Booking }
+import ./logbook
 
 const reread_interval = 2s
 
@@ -33,7 +34,7 @@ pub fn read_bookings(shop: Path) -> List<Booking> {
 // A file that can't be read may be half written, so the last good bookings stay in force.
 pub fn reread(shop: Path) {
   Schedule.update(read_bookings(shop)) catch e {
-    if Schedule.note_trouble("{e}") { Log.line("{Clock.now()} the bookings weren't updated: {e}") }
+    if Schedule.note_trouble("{e}") { logbook.note("the bookings weren't updated: {e}") }
   }
 }
 

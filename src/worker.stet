@@ -1,11 +1,11 @@
 // The task that tends one machine: it polls, decides, and sends what was decided.
 import backoff
-import system { unquoted_line }
 import tasks
 import uuid
 import ./decisions { CancelReason, Situation }
 import ./gateway
 import ./ledger { Ledger, Pending, Task, keeps_readings, tries_of }
+import ./logbook
 import ./protocol { Command, Grant, Motion, Status, contact_limit }
 import ./readiness
 import ./schedule { Schedule }
@@ -329,6 +329,4 @@ fn Worker.save(edit self, take ledger: Ledger) {
   @saved = ledger
 }
 
-fn Worker.log(self, message: Str) {
-  Log.line("{Clock.now()} {@machine.name}: {unquoted_line(message)}")
-}
+fn Worker.log(self, message: Str) { logbook.note("{@machine.name}: {message}") }

@@ -80,5 +80,17 @@ def try_ctrl_s():
         end_grants()
 
 
+def try_unread_pipe():
+    _, pipe = os.pipe()
+    os.set_blocking(pipe, False)
+    os.write(pipe, bytes(1 << 22))
+    os.set_blocking(pipe, True)
+    with warming(pipe) as keeper:
+        end_grants()
+        keeper.terminate()
+        assert keeper.wait(20) == 0
+
+
 try_ctrl_z()
 try_ctrl_s()
+try_unread_pipe()
