@@ -138,6 +138,20 @@ test "new bookings are picked up, and outlast a broken file" with scenarios {
   })
 }
 
+test "bookings on a share that has hung don't delay a cancel" with scenarios {
+  in_shop(() => {
+    _ = start_warming()
+    set_disk_fault(:stalled("shop/bookings.json"))
+    wait(3s)
+    Peers.set_grant("a", none)
+    wait(1200ms)
+    expect Peers.rpm("a") == 0
+    wait(1m)
+    expect Peers.history("b") == "X Y 500 2000 6000"
+    expect board_line("Warning:").starts_with("Warning: the bookings can't be read")
+  })
+}
+
 test "a second keeper refuses to start" with scenarios {
   in_shop(() => {
     _ = start_warming()
