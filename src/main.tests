@@ -152,6 +152,36 @@ test "bookings on a share that has hung don't delay a cancel" with scenarios {
   })
 }
 
+test "whichever file hangs, a cancel is sent, and work goes on once it answers" with scenarios {
+  path = each(
+    "shop",
+    "shop/bookings.json",
+    "shop/state",
+    "shop/state/a.hold",
+    "shop/state/a.row",
+    "shop/state/b.hold",
+    "shop/state/b.row",
+    "shop/state/b.ledger",
+    "shop/state/b.retry_oil",
+  )
+  in_shop(() => {
+    book(["a"], 0s)
+    _ = start_command("shop run")
+    expect becomes_true(10s, () => Peers.rpm("a") == 500)
+    set_disk_fault(:stalled(path))
+    Peers.move_slide("b", "X", 1)
+    wait(3s)
+    Peers.set_grant("a", none)
+    wait(3200ms)
+    expect Peers.history("a") == "X Y (500)"
+
+    set_disk_fault(:ok)
+    Peers.set_grant("a", "second")
+    wait(70s)
+    expect board_line("a").starts_with("a ready") and board_line("b").starts_with("b cold")
+  })
+}
+
 test "a second keeper refuses to start" with scenarios {
   in_shop(() => {
     _ = start_warming()
