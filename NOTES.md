@@ -35,4 +35,5 @@
 - If bookings.json can't be read, the last good bookings stay in force until a restart, and the board warns. It also warns of a booking for an unknown machine.
 - A damaged ledger keeps the keeper from starting. Removing state/NAME.ledger starts that machine's history again.
 - While nobody reads the log, up to 10,000 lines wait, and later ones are dropped. So are those still unread 2 s after the keeper has stopped.
+- The keeper gives the disk 2 s to say whether there's a hold, and 10 s to save a ledger. Nothing starts on a slower one. The board gives it 2 s for the bookings and for each row.
 - Only one keeper runs in a shop's folder. The board shows `unknown` for a machine that the keeper hasn't reported on for 5 s.

@@ -157,12 +157,9 @@ test "whichever file hangs, a cancel is sent, and work goes on once it answers" 
     "shop",
     "shop/bookings.json",
     "shop/state",
-    "shop/state/a.hold",
     "shop/state/a.row",
-    "shop/state/b.hold",
     "shop/state/b.row",
     "shop/state/b.ledger",
-    "shop/state/b.retry_oil",
   )
   in_shop(() => {
     book(["a"], 0s)
@@ -472,6 +469,17 @@ test "a machine isn't ready once its gateway or the keeper has gone quiet" with 
     keeper.signal(:kill)
     wait(6s)
     expect board_line("b") == "b unknown - brackets now oil Y (60 of 50 m) no word from the keeper"
+  })
+}
+
+test "a board that's left up doesn't freeze on `ready` when the disk hangs" with scenarios {
+  in_shop(() => {
+    _ = start_warming()
+    wait(1m)
+    watcher = start_command("shop board --watch")
+    expect becomes_true(2s, () => watcher.stdout().contains("ready"))
+    set_disk_fault(:stalled("shop/state"))
+    expect becomes_true(6s, () => watcher.stdout().contains("unknown"))
   })
 }
 

@@ -4,6 +4,7 @@ import io
 import json
 import tasks
 import ./bookings { Booking }
+import ./disk
 import ./logbook
 
 const reread_interval = 2s
@@ -25,19 +26,19 @@ pub fn Diary.note_trouble(edit self, trouble: Str) -> Bool {
   replace(edit @trouble, trouble) != trouble
 }
 
-pub fn read_bookings(shop: Path) -> List<Booking> {
-  json.decode<List<Booking>>(io.read("{shop}/bookings.json")) catch json.Error(e) {
-    fail error.other("bookings.json: {e}")
-  }
+pub fn read_bookings(shop: Path, limit: Duration = disk.patience) -> List<Booking> {
+  saved = disk.within(limit, () => io.read("{shop}/bookings.json"))
+  json.decode<List<Booking>>(saved) catch json.Error(e) { fail error.other("bookings.json: {e}") }
 }
 
 // A file that can't be read may be half written, so the last good bookings stay in force.
-pub fn reread(shop: Path) {
-  Schedule.update(read_bookings(shop)) catch e {
+pub fn reread(shop: Path, limit: Duration = disk.patience) {
+  Schedule.update(read_bookings(shop, limit)) catch e {
     if Schedule.note_trouble("{e}") { logbook.note("the bookings weren't updated: {e}") }
   }
 }
 
+// Nothing waits for this task, so it waits out a hung disk.
 pub fn follow(shop: Path) {
-  while tasks.sleep(reread_interval) is :woke { reread(shop) }
+  while tasks.sleep(reread_interval) is :woke { reread(shop, limit: forever) }
 }

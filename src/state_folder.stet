@@ -2,8 +2,11 @@
 import error
 import io
 import json
+import ./disk
 import ./ledger { Ledger }
 import ./readiness { Row }
+
+const save_limit = 10s
 
 pub type StateFolder { top: Path }
 
@@ -36,18 +39,18 @@ pub fn StateFolder.save_ledger(self, machine: Str, ledger: Ledger) {
     }
   }
 
-  io.save(@file(machine, "ledger"), json.encode(ledger))
+  disk.within(save_limit, () => io.save(@file(machine, "ledger"), json.encode(ledger)))
 }
 
 pub fn StateFolder.has_ledger(self, machine: Str) -> Bool { io.exists(@file(machine, "ledger")) }
 
 // A row is replaced every second, so it isn't synced.
-pub fn StateFolder.publish_row(self, machine: Str, row: Row) {
+pub fn StateFolder.publish_row(self, machine: Str, row: Row, limit: Duration) {
   claim before io.save(path, data, _) {
     path == @file(machine, "row") and data == json.encode(row).bytes
   }
 
-  io.save(@file(machine, "row"), json.encode(row), durable: false)
+  disk.within(limit, () => io.save(@file(machine, "row"), json.encode(row), durable: false))
 }
 
 // Returns none if there's no row, or only the remains of one that a power cut tore.
@@ -60,7 +63,13 @@ pub fn StateFolder.load_row(self, machine: Str) -> Row? {
     }
   }
 
-  saved = io.read(@file(machine, "row")) catch io.Error { reason: :missing, .. } { return none }
+  saved = disk.within(
+    disk.patience,
+    () => io.read(@file(machine, "row")),
+  ) catch io.Error { reason: :missing, .. } {
+    return none
+  }
+
   json.try_decode<Row>(try saved.utf8())
 }
 
@@ -72,7 +81,7 @@ pub fn StateFolder.has_order(self, machine: Str, order: Order) -> Bool {
     any io.exists(path) returned answer { path == @file(machine, order.name) and result == answer }
   }
 
-  io.exists(@file(machine, order.name))
+  disk.within(disk.patience, () => io.exists(@file(machine, order.name)))
 }
 
 // The file gets its name before anything is synced, so that a slow or failing sync can't keep a
@@ -91,5 +100,5 @@ pub fn StateFolder.place_order(self, machine: Str, order: Order) {
 }
 
 pub fn StateFolder.remove_order(self, machine: Str, order: Order) {
-  io.remove(@file(machine, order.name))
+  disk.within(forever, () => io.remove(@file(machine, order.name)))
 }

@@ -3,6 +3,7 @@ import backoff
 import tasks
 import uuid
 import ./decisions { CancelReason, Situation }
+import ./disk
 import ./gateway
 import ./ledger { Ledger, Pending, Task, keeps_readings, tries_of }
 import ./logbook
@@ -72,7 +73,7 @@ pub fn Worker.has_stopped_cleanly(self) -> Bool { @ledger.pending is none and @s
 // A failed round never ends the task. Its trouble goes on the board, and in the log when it's news.
 fn Worker.try_round(edit self) {
   // A row says `ready` only after a poll that was answered, and is dated by that poll.
-  claim before StateFolder.publish_row(_, name, row) {
+  claim before StateFolder.publish_row(_, name, row, _) {
     name == old @machine.name
       and if row.readiness is :ready {
         any Ledger.observe(observed, _, status, now) returned _ {
@@ -101,7 +102,10 @@ fn Worker.publish_row(self, trouble: Text?) {
   }
 
   if trouble is some(reason) { row.notes.push(reason) }
-  @folder.publish_row(@machine.name, row)
+
+  // With nothing to cancel, this waits out a hung disk, as an abandoned call keeps a thread.
+  limit = if @ledger.pending is none { forever } else { disk.patience }
+  @folder.publish_row(@machine.name, row, limit)
 }
 
 fn Worker.round(edit self) {
