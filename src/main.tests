@@ -362,6 +362,28 @@ test "a hold needs a real machine, but not a readable shop.json" with scenarios 
   })
 }
 
+test "a hold on a machine's former name isn't reported as a success" with scenarios {
+  is_restarted = each(true, false)
+  in_shop(() => {
+    keeper = start_warming()
+    write_file("shop/shop.json", shop_json().replace(`"a":`, `"c":`))
+    if is_restarted {
+      keeper.signal(:term)
+      expect keeper.wait_for_exit(1s) == 0
+      book(["c"], 0s)
+      _ = start_command("shop run")
+      wait(10s)
+    }
+
+    outcome = run_command("shop hold a")
+    expect outcome.exit_code == 1 and outcome.stderr.contains("no longer has a machine named a")
+
+    // A keeper that still knows the machine by that name obeys.
+    wait(1200ms)
+    expect Peers.is_running("a") == is_restarted
+  })
+}
+
 test "a hold can be placed and released while the disk is full" with scenarios {
   in_shop(() => {
     _ = start_warming()
