@@ -91,6 +91,12 @@ fn carry_out(options: Options) {
     if options.command is :board(_) { last board.draw returned drawn and text.ends_with(drawn) }
   }
 
+  // A hold only succeeds for a machine that's in shop.json, if that can be read.
+  claim if succeeds and options.command is :hold(name) {
+    load_machines failed _
+      or any load_machines returned machines { machines.any(machine => machine.name == name) }
+  }
+
   shop_folder = options.shop.path()
   state = StateFolder.new(shop_folder)
   match options.command {
