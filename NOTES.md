@@ -24,6 +24,7 @@
 - After a stop at the machine, nothing starts there until it gives a new grant, even if its gateway or the keeper restarts.
 - A hold lasts until it's released, across restarts. A command that's already on its way as a hold is placed is canceled at the next poll.
 - A hold needs only an empty file, so it can usually be placed on a full disk. If that file can't be synced, the hold is in force, but `hold` exits with 1 and says that a power cut may undo it. If it can't be made at all, `hold` exits with 1 and there's no hold.
+- A machine's history and its hold go by its name, so one that's renamed has neither. A hold on a former name is placed, but `hold` exits with 1 and says that it may stop nothing.
 - A command is canceled after 5 s without a usable status, or if the keeper can't find out whether there's a hold.
 - A command that the machine doesn't begin, that runs 15 s past its time or that the keeper doesn't know is canceled, and nothing starts for 30 s.
 - Every pulse that's sent counts as a try, even one that's lost or interrupted. Travel made during a pulse stays on the total.

@@ -86,6 +86,15 @@ fn check_name(state: StateFolder, name: Str) {
   }
 }
 
+// A ledger outlasts its machine's name. This follows the hold, since a keeper that was started
+// before shop.json was edited still goes by the old name.
+fn check_still_listed(name: Str) {
+  machines = load_machines() catch _ { return }
+  if not machines.any(machine => machine.name == name) {
+    fail error.other("the hold may stop nothing: shop.json no longer has a machine named {name}")
+  }
+}
+
 fn carry_out(options: Options) {
   claim before Console.print(text) {
     if options.command is :board(_) { last board.draw returned drawn and text.ends_with(drawn) }
@@ -106,6 +115,7 @@ fn carry_out(options: Options) {
     :hold(name) => {
       check_name(state, name)
       state.place_order(name, :hold)
+      check_still_listed(name)
     }
     :release(name) => {
       check_name(state, name)
