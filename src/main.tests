@@ -57,6 +57,25 @@ test "a mistake in shop.json is named" with scenarios {
   })
 }
 
+test "two machines can't have one URL, however it's written" with scenarios {
+  in_shop(() => {
+    others: List<(Text, Int)> = [
+      ("http://MILL.example/a?unit=1", 2),
+      ("HTTP://mill.example./a?unit=1", 2),
+      ("http://mill.example:80/a?unit=1", 2),
+      ("http://mill.example/a/?unit=1", 2),
+      ("http://mill.example:81/a?unit=1", 0),
+      ("http://mill.example/A?unit=1", 0),
+      ("http://mill.example/a?unit=2", 0),
+    ]
+    first = shop_json().replace(peer_address("a"), "http://mill.example/a?unit=1")
+    for (other, exit_code) in others {
+      write_file("shop/shop.json", first.replace(peer_address("b"), other))
+      expect run_command("shop verify").exit_code == exit_code
+    }
+  })
+}
+
 test "machines are oiled, and then warmed side by side just ahead of their jobs" with scenarios {
   in_shop(() => {
     book(["a", "b"], 3m)
