@@ -2,6 +2,7 @@
 import json { Json }
 import settings
 import system { Setting }
+import url as urls
 import web
 import ./tables { Tables }
 
@@ -15,6 +16,13 @@ fn is_machine_name(name: Str) -> Bool {
   not name.is_empty() and name.bytes.all(c => c is 'a'..='z' | '0'..='9' | '-' | '_')
 }
 
+// This can't tell that two host names lead to one gateway.
+fn normalized(address: Str) -> Text {
+  parts = urls.parse(address) else return address.trim_suffix("/")
+  port = parts.port else if parts.normalized_scheme() == "https" { 443 } else { 80 }
+  "{parts.normalized_host() else address}:{port}{parts.path.trim_suffix("/")}?{parts.query else ""}"
+}
+
 fn invalid(name: Str, reason: LogLine) -> settings.Invalid {
   settings.invalid("shop.json", "machine {name}: {reason}")
 }
@@ -22,7 +30,7 @@ fn invalid(name: Str, reason: LogLine) -> settings.Invalid {
 // This has to be called inside `settings.load`.
 pub fn read_machines(folder: Path) -> List<Machine> {
   file = settings.read_json<ShopFile>("{folder}/shop.json")
-  var machines = List<Machine>(), urls = Set<Text>()
+  var machines = List<Machine>(), addresses = Set<Text>()
   for name, entry in file.machines {
     if not is_machine_name(name) { fail invalid(name, "a name may have only a-z, 0-9, - and _") }
     model = file.models.get(entry.model) else fail invalid(name, "no model is named {entry.model}")
@@ -30,7 +38,7 @@ pub fn read_machines(folder: Path) -> List<Machine> {
     site = web.site(url) catch e { fail invalid(name, "{e}") }
 
     // Two entries for one machine would cancel each other's commands.
-    if not urls.add(entry.url.trim_suffix("/")) { fail invalid(name, "another has the same URL") }
+    if not addresses.add(normalized(entry.url)) { fail invalid(name, "another has the same URL") }
     machines.push(Machine { name, site, tables: model })
   }
 
