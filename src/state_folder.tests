@@ -1,5 +1,5 @@
 import system { FakeDisk }
-import ./samples { oiled_ledger }
+import ./samples { mill, next_stage, noon, oiled_ledger, reporting }
 
 with Fs, Disk, FileInfo, FileControl = FakeDisk.new()
 
@@ -17,4 +17,26 @@ test "a ledger with a time below 0, or a total that's about to overflow, is dama
     (`"moved":"0"`, `"moved":"170141183460469231731687303715884105727"`),
   )
   expect load(saved.replace(good, bad)) fails error.Error { .. }
+}
+
+test "no field of a ledger may be below 0, and none can be large enough to cause a panic" {
+  var ledger = oiled_ledger(stages: 3)
+  ledger.begin("sent", "night", next_stage(oiled_ledger()))
+  var parts = json.encode(ledger).split_text(`":`).map(part => "{part}")
+  at = each(2..parts.size)  // The first field is a date, and any date will do.
+  value = each(
+    "-1",
+    "4294967295",
+    "9223372036854",
+    "18446744073709551615",
+    `"170141183460469231731687303715884105727"`,
+  )
+  value_end = parts[at].find_in(ascii_set(",}")) else return  // This field holds other fields.
+  parts[at] = value + parts[at][value_end..]
+
+  var loaded = (load(parts.join(`":`)) catch _ { return }) else panic("it was just saved")
+  expect value != "-1"
+  var status = reporting("sent", each(:running, :completed))
+  for _, edit odometer in status.odometers_mm { odometer = 1000 }
+  _ = loaded.observe(mill(), status, noon + 1m)
 }
