@@ -167,6 +167,21 @@ pub fn Ledger.new(now: Moment) -> Ledger {
   Ledger { seen_at: now, warmth: Warmth.new(), slides: Map() }
 }
 
+// Whether the keeper could have saved these numbers. No odometer reaches such a total in centuries
+// of polls, and there's as much room again before it overflows.
+pub fn Ledger.is_plausible(self) -> Bool {
+  times = [
+    @warmth.stood else 0s,
+    @warmth.warm_up_paused,
+    @warmth.worked,
+    @warmth.work_paused,
+    @pending?.age else 0s,
+    @rest,
+  ]
+  totals = @slides.map((_, slide) => slide.travel) + [@warmth.moved]
+  times.all(time => time >= 0s) and totals.all(total => total < i128(1) << 126)
+}
+
 // Takes in a status, and returns how the pending command ended, if it has.
 pub fn Ledger.observe(edit self, tables: Tables, status: Status, now: Moment) -> Ended? {
   spec ends_warm_up = completes_last_stage(old @pending, status.command)

@@ -26,10 +26,23 @@ fn StateFolder.file(self, machine: Str, kind: Str) -> Path {
 }
 
 pub fn StateFolder.load_ledger(self, machine: Str) -> Ledger? {
+  // A machine's totals, tries and stop start again only if its ledger isn't there.
+  claim if succeeds and result is none {
+    any io.read(path, _) failed io.Error { reason: :missing, .. } {
+      path == @file(machine, "ledger")
+    }
+  }
+
   saved = io.read(@file(machine, "ledger")) catch io.Error { reason: :missing, .. } { return none }
-  json.decode_saved<Ledger>(saved) catch e {
+  ledger = json.decode_saved<Ledger>(saved) catch e {
     fail error.other("the ledger of {machine} is damaged: {e}")
   }
+
+  if not ledger.is_plausible() {
+    fail error.other("the ledger of {machine} is damaged: a time or a total is impossible")
+  }
+
+  ledger
 }
 
 pub fn StateFolder.save_ledger(self, machine: Str, ledger: Ledger) {
