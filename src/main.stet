@@ -23,6 +23,9 @@ claim never uses Ledger.allow_more_pulses except [Worker.round]
 claim never uses StateFolder.publish_row except [Worker.try_round]
 claim never uses Http except [gateway.status, gateway.start, gateway.cancel]
 
+// Outside a round too, only an accepted cancel lets a command be forgotten.
+claim never uses Ledger.abandon except [Worker.cancel]
+
 // Keeps idle machine tools warm and lubricated for their next jobs.
 data Options {
   shop: cli.File,  // the folder that has shop.json and bookings.json
@@ -104,6 +107,15 @@ fn carry_out(options: Options) {
   claim if succeeds and options.command is :hold(name) {
     load_machines failed _
       or any load_machines returned machines { machines.any(machine => machine.name == name) }
+  }
+
+  // Only `release` ends a hold, and only `retry-oil` allows more pulses, on the machine it names.
+  claim before StateFolder.remove_order(_, name, order) {
+    if order is :hold { options.command is :release(named) and named == name }
+  }
+
+  claim before StateFolder.place_order(_, name, order) {
+    if order is :retry_oil { options.command is :retry_oil(named) and named == name }
   }
 
   shop_folder = options.shop.path()

@@ -297,6 +297,8 @@ fn Worker.start(edit self, task: Task, grant: Grant) {
 }
 
 fn Worker.cancel(edit self, id: Str, reason: CancelReason) {
+  claim before Ledger.abandon(_, forgotten, _) { gateway.cancel(id: forgotten) returned _ }
+
   gateway.cancel(@machine, id)
   what = if @ledger.pending is some(sent) and sent.id == id {
     "{sent.task}"
