@@ -2,10 +2,14 @@
 
 ## Open questions about the spec
 - **How are machines reached?** The spec names no protocol. Each machine is taken to have a small HTTP gateway, which README.md describes. A real control needs an adapter for it.
+- **Can every gateway end its grant at a stop between stages?** A status can only report the stop of a running command. If stop is pressed in the second between two stages and the grant stands, the next stage starts. The alternative is for the status to report the stop button itself.
 - **Is an oil pulse a "routine"?** It's treated as one, which is the safer reading: it needs the grant and an idle machine. So a slide that comes due during a long job shows as overdue until the job is over.
-- **How does distance choose a warm-up?** A row of the builder's table may ask for a distance as well as a standing time. It's compared with what all slides have traveled since the last full warm-up.
+- **How does distance choose a warm-up?** A row of the builder's table may ask for a distance as well as a standing time. It's compared with what all slides have traveled since the last full warm-up. If every row asks for a distance, a machine that hasn't moved is `ready` after a year's standing. Such tables could be refused instead.
 - **Should failed oiling stop a warm-up?** It doesn't, since a warm-up turns only the spindle. The machine isn't shown as ready, though.
-- **How little work keeps a warm spindle warm?** Once a job has warmed it, any turning does, if no pause is long. So a jog every few minutes would keep it `ready`, as the tables give no least speed or share of the time.
+- **How little work keeps a warm spindle warm?** Once a job has warmed it, any turning does, if no pause is long. So one second at 50 rpm every nine minutes keeps it `ready` for good. To stop that, the tables would have to give a least speed or share of the time.
+- **May credit outlast a cooling?** `max_pause_minutes` is obeyed even if it's above a routine's `after_idle_minutes`, so a warm-up can then resume at its top speed after hours. Such tables could be refused instead.
+- **Should one damaged ledger keep the keeper from starting?** It does, with an error. That's an exception to rule 7: after a crash, stages on the other machines run to their ends uncanceled. It could instead tend the others, and only show the damage on the board.
+- **Should `hold` check that it worked?** It exits with 0 once the hold is recorded. If the keeper is down, or was started before the machine got its name, a running stage goes on to its end. It could instead wait for the keeper, or cancel at the gateway itself.
 
 ## Rules that must always hold
 1. Nothing starts on my machine unless it grants unattended motion, nobody is using it, and I haven't put it on hold.
@@ -18,8 +22,8 @@
 
 ## Other rules
 - A machine with no history gets the longest routine, and each of its slides is due for oil.
-- The routine suits how long the machine will have stood when its job starts. A job that's late is still warmed for until its booking ends. A machine that's idle during one booking is also warmed for the next.
-- Oil that's due goes before the next stage, and only one command runs on a machine at a time. So a spindle pauses for at least a moment between stages.
+- The routine suits how long the machine will have stood when its job starts. A job that's late, or was finished early, is still warmed for until its booking ends. A machine that's idle during one booking is also warmed for the next.
+- Oil that's due goes before the next stage, unless the line is still under pressure, and only one command runs on a machine at a time. So a spindle pauses for at least a moment between stages.
 - If a booking is moved or removed during a warm-up, the running stage still finishes.
 - After a stop at the machine, nothing starts there until it gives a new grant, even if its gateway or the keeper restarts.
 - A hold lasts until it's released, across restarts. A command that's already on its way as a hold is placed is canceled at the next poll.
@@ -32,7 +36,7 @@
 - Work warms a spindle once it has turned for `warming_work_minutes` in all. The count starts again after a pause that's over `max_pause_minutes`, or that reaches any routine's `after_idle_minutes`.
 - Travel that's first seen along with a warm-up's end counts toward the next warm-up.
 - Work that the keeper didn't see doesn't warm a spindle, and a clock that's set back counts as time passing.
-- Editing a routine ends any credit for it.
+- A routine that has credit is resumed, even if a longer one has come to apply during its pause. Editing a routine ends any credit for it.
 - If bookings.json can't be read, the last good bookings stay in force until a restart, and the board warns. It also warns of a booking for an unknown machine.
 - A damaged ledger keeps the keeper from starting. Removing state/NAME.ledger starts that machine's history again.
 - While nobody reads the log, up to 10,000 lines wait, and later ones are dropped. So are those still unread 2 s after the keeper has stopped.
