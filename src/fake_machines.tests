@@ -6,17 +6,26 @@ import server/scenarios { FakeResponse, PeerRequest, Peers }
 import ./protocol { Command, Grant, Motion, Report, State, Status }
 import ./samples { idle_status }
 
-// The sample mill's limit on a pause, and 2 s for a start to arrive.
-const max_pause = 10m + 2s
+// The samples' tables, written out again so that a slip in reading them would show.
+pub table Model | max_pause: Duration | warming_work: Duration {
+  mill          | 10m                 | 20m
+  engraver      | 1m                  | 1m
+}
 
-// The sample mill's routines, written out again so that a slip in reading them would show.
-const routines: List<List<u32>> = [[3000], [1000, 4000], [500, 2000, 6000]]
+fn Model.routine_with(self, rpm: u32) -> List<u32> {
+  routines: List<List<u32>> = match self {
+    :mill => [[3000], [1000, 4000], [500, 2000, 6000]]
+    :engraver => [[500, 6000]]
+  }
 
-fn routine_with(rpm: u32) -> List<u32> {
   routines.first_where(speeds => speeds.has(rpm)) else panic("no stage runs at {rpm} rpm")
 }
 
+// How long a start may take to arrive.
+const start_delay = 2s
+
 type FakeMachine {
+  model: Model = :mill,
   status: Status,
   offered_grant: Grant? = none,        // what the latest poll was told that it could start under
   running: (Command, Moment)? = none,  // with the time that it ends
@@ -82,6 +91,10 @@ fn FakeMachine.start(edit self, request: PeerRequest) -> FakeResponse {
 }
 
 fn FakeMachine.stages_needed(self, now: Moment) -> Int {
+  if @model is :engraver {
+    return if @warm_at is some(time) and now - time < 1m { 0 } else { 2 }
+  }
+
   stood = now - (@warm_at else return 3)
   if stood >= 10h { return 3 }
   if stood < 1h { return 0 }
@@ -89,11 +102,11 @@ fn FakeMachine.stages_needed(self, now: Moment) -> Int {
 }
 
 fn FakeMachine.begin_stage(edit self, rpm: u32, now: Moment) {
-  speeds = routine_with(rpm)
+  speeds = @model.routine_with(rpm)
   if speeds.last_where(speed => speed < rpm) is some(below) {
     // No speed is reached without completing the stage below it, lately and in the same warm-up.
     @paused += now - @stage_ended_at
-    expect @completed_speeds.has(below) and @paused <= max_pause
+    expect @completed_speeds.has(below) and @paused <= @model.max_pause + start_delay
   } else {
     expect speeds.size >= @stages_needed(now)
     @completed_speeds = Set()
@@ -129,7 +142,7 @@ fn FakeMachine.benefit_from(edit self, motion: Motion, now: Moment) {
     :stage(stage) => {
       _ = @completed_speeds.add(stage.rpm)
       @paused = 0s
-      if routine_with(stage.rpm).last() == stage.rpm {
+      if @model.routine_with(stage.rpm).last() == stage.rpm {
         @warm_at = now
         @moved_mm = 0
       }
@@ -162,6 +175,10 @@ pub fn FakeMachines.restart_gateway(edit self, name: Str) {
   if machine.running is none { machine.status.command = none }
 }
 
+pub fn FakeMachines.set_model(edit self, model: Model) {
+  for _, edit machine in @machines { machine.model = model }
+}
+
 pub fn FakeMachines.set_grant(edit self, name: Str, take grant: Grant?) {
   @machines[name].status.grant = grant
 }
@@ -192,7 +209,8 @@ pub fn FakeMachines.hand_back(edit self, name: Str) {
   if not machine.status.in_use { return }
   machine.status.in_use = false
   machine.status.spindle_rpm = 0
-  if machine.working_since.take() is some(since) and Clock.now() - since >= 20m {
+  if machine.working_since.take() is some(since)
+      and Clock.now() - since >= machine.model.warming_work {
     machine.warm_at = Clock.now()
   }
 }

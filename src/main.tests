@@ -7,7 +7,7 @@ import server/scenarios {
 import unix
 import ./bookings { Booking }
 import ./fake_machines { FakeMachines }
-import ./samples { mill_json }
+import ./samples { engraver_json, mill_json }
 
 with Peers = FakeMachines.new(["a", "b"])
 
@@ -24,6 +24,14 @@ fn in_shop(story: fn()) {
   scenarios.run(main, autostart: false, files: [("shop/shop.json", shop_json())], story)
 }
 
+fn in_engraving_shop(story: fn()) {
+  Peers.set_model(:engraver)
+  in_shop(() => {
+    write_file("shop/shop.json", shop_json().replace(mill_json, engraver_json))
+    story()
+  })
+}
+
 fn book(names: [Str], starts_in: Duration) {
   start = Clock.now() + starts_in
   booked = names.map(machine => Booking { machine, job: "brackets", start, end: start + 8h })
@@ -31,10 +39,10 @@ fn book(names: [Str], starts_in: Duration) {
 }
 
 // Starts the keeper with both machines wanted at once, and returns early in their second stages.
-fn start_warming() -> HostProcess {
+fn start_warming(second_rpm: Int = 2000) -> HostProcess {
   book(["a", "b"], 0s)
   keeper = start_command("shop run")
-  expect becomes_true(1m, () => Peers.rpm("a") == 2000 and Peers.rpm("b") == 2000)
+  expect becomes_true(1m, () => Peers.rpm("a") == second_rpm and Peers.rpm("b") == second_rpm)
   keeper
 }
 
@@ -334,6 +342,29 @@ test "operators can hold machines at once, and a hold outlasts a restart" with s
     wait(1m)
     expect Peers.history("a") == "X Y 500 (2000)"
     expect Peers.history("b") == "X Y 500 (2000) 2000 6000"
+  })
+}
+
+test "a hold cancels a stage while the keeper is down" with scenarios {
+  in_engraving_shop(() => {
+    start_warming(second_rpm: 6000).signal(:kill)
+    expect run_command("shop hold a") == CommandResult {}
+    expect Peers.history("a") == "X Y 500 (6000)" and Peers.is_running("b")
+  })
+}
+
+test "a hold that can't reach its machine says so, and shows on the board" with scenarios {
+  in_shop(() => {
+    set_peer("a", :down)
+    outcome = run_command("shop hold a")
+    expect outcome.exit_code == 1 and outcome.stdout == ""
+    expect outcome.stderr.contains("may still be running")
+
+    row = "unknown - - oil X (no record); oil Y (no record)"
+    expect board_line("a") == "a {row} on hold; no word from the keeper"
+    expect board_line("b") == "b {row} no word from the keeper"
+    expect run_command("shop release a") == CommandResult {}
+    expect board_line("a") == "a {row} no word from the keeper"
   })
 }
 

@@ -20,6 +20,19 @@ pub const mill_json = `
   }
   `
 
+// A small spindle, which warms or cools in a minute.
+pub const engraver_json = `
+  {
+    "routines": [
+      {"name": "only", "after_idle_minutes": 1, "stages": [
+        {"rpm": 500, "seconds": 3}, {"rpm": 6000, "seconds": 60}]}
+    ],
+    "oil": {"every_m": {"X": 100, "Y": 50}, "pulse_seconds": 2, "confirm_kpa": 1200},
+    "lead_minutes": 0,
+    "warming_work_minutes": 1
+  }
+  `
+
 pub fn mill() -> Tables {
   json.decode<Tables>(mill_json) catch e { panic("bad sample: {e}") }
 }
