@@ -109,6 +109,17 @@ fn carry_out(options: Options) {
       or any load_machines returned machines { machines.any(machine => machine.name == name) }
   }
 
+  // And only if it's recorded, and that machine has shown nothing running or accepted the cancel.
+  claim if succeeds and options.command is :hold(name) {
+    StateFolder.place_order(machine: name, order: :hold) returned _
+      and any gateway.status(asked) returned seen {
+        asked.name == name
+          and if seen.command is some(latest) and latest.state is :running {
+            any gateway.cancel(told, id) returned _ { identical(told, asked) and id == latest.id }
+          }
+      }
+  }
+
   // Only `release` ends a hold, and only `retry-oil` allows more pulses, on the machine it names.
   claim before StateFolder.remove_order(_, name, order) {
     if order is :hold { options.command is :release(named) and named == name }
