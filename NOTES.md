@@ -8,8 +8,7 @@
 - **Should failed oiling stop a warm-up?** It doesn't, since a warm-up turns only the spindle. The machine isn't shown as ready, though.
 - **How little work keeps a warm spindle warm?** Once a job has warmed it, any turning does, if no pause is long. So one second at 50 rpm every nine minutes keeps it `ready` for good. To stop that, the tables would have to give a least speed or share of the time.
 - **May credit outlast a cooling?** `max_pause_minutes` is obeyed even if it's above a routine's `after_idle_minutes`, so a warm-up can then resume at its top speed after hours. Such tables could be refused instead.
-- **Should one damaged ledger keep the keeper from starting?** It does, with an error. That's an exception to rule 7: after a crash, stages on the other machines run to their ends uncanceled. It could instead tend the others, and only show the damage on the board.
-- **Should `hold` check that it worked?** It exits with 0 once the hold is recorded. If the keeper is down, or was started before the machine got its name, a running stage goes on to its end. It could instead wait for the keeper, or cancel at the gateway itself.
+- **Should one damaged ledger keep the keeper from starting?** It does, with an error. That's an exception to the last rule below: after a crash, stages on the other machines run to their ends uncanceled. It could instead tend the others, and only show the damage on the board.
 
 ## Rules that must always hold
 1. Nothing starts on my machine unless it grants unattended motion, nobody is using it, and I haven't put it on hold.
@@ -18,7 +17,8 @@
 4. A slide's travel total is reset only after pressure has confirmed an oil pulse to that slide.
 5. A broken oil line isn't pumped without end.
 6. The board never calls a machine ready when it's cold, due for oil or out of contact.
-7. A crash, or trouble with one machine, breaks none of these for any machine.
+7. When `hold` exits with 0, the hold is recorded, and my machine has shown nothing running or has accepted the cancel.
+8. A crash, or trouble with one machine, breaks none of these for any machine.
 
 ## Other rules
 - A machine with no history gets the longest routine, and each of its slides is due for oil.
@@ -26,9 +26,10 @@
 - Oil that's due goes before the next stage, unless the line is still under pressure, and only one command runs on a machine at a time. So a spindle pauses for at least a moment between stages.
 - If a booking is moved or removed during a warm-up, the running stage still finishes.
 - After a stop at the machine, nothing starts there until it gives a new grant, even if its gateway or the keeper restarts.
-- A hold lasts until it's released, across restarts. A command that's already on its way as a hold is placed is canceled at the next poll.
-- A hold needs only an empty file, so it can usually be placed on a full disk. If that file can't be synced, the hold is in force, but `hold` exits with 1 and says that a power cut may undo it. If it can't be made at all, `hold` exits with 1 and there's no hold.
-- A machine's history and its hold go by its name, so one that's renamed has neither. A hold on a former name is placed, but `hold` exits with 1 and says that it may stop nothing.
+- A hold lasts until it's released, across restarts. A command that's already on its way as a hold is placed is canceled at the keeper's next poll.
+- A hold needs only an empty file, so it can usually be placed on a full disk. If that file can't be synced, the hold is in force, but `hold` exits with 1 and says that a power cut may undo it.
+- A machine's history and its hold go by its name, so one that's renamed has neither. A hold on a former name is placed, but `hold` exits with 1 and says that the machine may still be running.
+- While shop.json is broken, only a machine that has a ledger can be held. For any other name, `hold` exits with 2 and there's no hold.
 - A command is canceled after 5 s without a usable status, or if the keeper can't find out whether there's a hold.
 - A command that the machine doesn't begin, that runs 15 s past its time or that the keeper doesn't know is canceled, and nothing starts for 30 s.
 - Every pulse that's sent counts as a try, even one that's lost or interrupted. Travel made during a pulse stays on the total.

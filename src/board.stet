@@ -3,6 +3,8 @@ import printf
 import tasks
 import unicode
 import ./bookings { Booking }
+import ./decisions { Obstacle }
+import ./disk
 import ./ledger { Ledger }
 import ./readiness { Row, brief }
 import ./schedule
@@ -23,17 +25,28 @@ spec fn was_reported_ready(machine: Text) -> Bool {
 
 // An old row is never shown, or a keeper that died would leave its machines looking ready.
 fn current_row(state: StateFolder, machine: Machine, booked: [Booking]) -> Row {
-  claim if succeeds and result.readiness is :ready { was_reported_ready(machine.name) }
+  claim if result.readiness is :ready { was_reported_ready(machine.name) }
 
-  published = state.load_row(machine.name)
-  now = Clock.now()
-  if published is some(row) and row.is_current(now) { return row }
+  // The hold is looked for first, so that it shows whatever is wrong with the other files.
+  var notes = List<Text>()
+  {
+    if state.has_order(machine.name, :hold) { notes.push(Obstacle.held.phrase) }
+  } catch e {
+    notes.push("{e}")
+  }
 
-  ledger = state.load_ledger(machine.name) else Ledger.new(now)
-  job = bookings.next_jobs(booked, machine.name, now).first()
-  Row {
-    ..readiness.unknown_row(machine.tables, ledger, job, now),
-    notes: ["no word from the keeper"],
+  {
+    published = state.load_row(machine.name)
+    now = Clock.now()
+    if published is some(row) and row.is_current(now) { return row }
+
+    ledger = state.load_ledger(machine.name) else Ledger.new(now)
+    job = bookings.next_jobs(booked, machine.name, now).first()
+    notes.push("no word from the keeper")
+    Row { ..readiness.unknown_row(machine.tables, ledger, job, now), notes }
+  } catch e {
+    notes.push_unique("{e}")
+    Row { as_of: Clock.now(), readiness: :unknown, job: none, overdue: ["?"], notes }
   }
 }
 
@@ -83,10 +96,7 @@ pub fn draw(shop_folder: Path, state: StateFolder, machines: [Machine]) -> Text 
 
   var lines: List<List<Text>> = [headings]
   for machine in machines {
-    row = current_row(state, machine, booked) catch e {
-      Row { as_of: Clock.now(), readiness: :unknown, job: none, overdue: ["?"], notes: ["{e}"] }
-    }
-
+    row = tasks.limit_waits(disk.patience, () => current_row(state, machine, booked))
     lines.push(cells(machine.name, row))
   }
 

@@ -7,8 +7,21 @@ import ./shop { Machine }
 
 const call_timeout = 2s
 
-fn client_for(machine: Machine) -> web.Client {
-  web.Client { site: machine.site, timeout: call_timeout }
+fn client_for(machine: Machine, timeout: Duration = call_timeout) -> web.Client {
+  web.Client { site: machine.site, timeout }
+}
+
+// This may lack an odometer, which doesn't matter to a caller that only cancels.
+pub fn raw_status(machine: Machine, timeout: Duration = call_timeout) -> Status {
+  claim if succeeds {
+    last web.Client.get_json<Status>(client, _) returned answer
+      and identical(client.site, machine.site)
+      and identical(result, answer)
+  }
+
+  client_for(machine, timeout).get_json<Status>("/status") catch e {
+    fail error.other("the poll failed: {e}")
+  }
 }
 
 pub fn status(machine: Machine) -> Status {
@@ -18,10 +31,7 @@ pub fn status(machine: Machine) -> Status {
       and identical(result, answer)
   }
 
-  latest = client_for(machine).get_json<Status>("/status") catch e {
-    fail error.other("the poll failed: {e}")
-  }
-
+  latest = raw_status(machine)
   for slide, _ in machine.tables.oil.every_m {
     if not latest.odometers_mm.has(slide) { fail error.other("slide {slide} has no odometer") }
   }
@@ -41,12 +51,12 @@ pub fn start(machine: Machine, command: Command) {
 }
 
 // Once this succeeds, the command isn't running and never will be.
-pub fn cancel(machine: Machine, id: Str) {
+pub fn cancel(machine: Machine, id: Str, timeout: Duration = call_timeout) {
   claim before web.Client.post(client, _, _, _) { identical(client.site, machine.site) }
   claim if succeeds { web.Client.post returned _ }
 
   body = json.object().put("id", id).finish()
-  _ = client_for(machine).post("/cancel", :json(body), effect: :repeatable) catch e {
+  _ = client_for(machine, timeout).post("/cancel", :json(body), effect: :repeatable) catch e {
     fail error.other("a cancel failed: {e}")
   }
 }

@@ -5,6 +5,7 @@ import error
 import io
 import settings
 import sockets
+import system { unquoted_line }
 import tasks
 import unix { SignalKind }
 import ./board
@@ -21,7 +22,7 @@ claim never uses gateway.start except [Worker.round]
 claim never uses Ledger.observe except [Worker.round]
 claim never uses Ledger.allow_more_pulses except [Worker.round]
 claim never uses StateFolder.publish_row except [Worker.try_round]
-claim never uses Http except [gateway.status, gateway.start, gateway.cancel]
+claim never uses Http except [gateway.raw_status, gateway.start, gateway.cancel]
 
 // Outside a round too, only an accepted cancel lets a command be forgotten.
 claim never uses Ledger.abandon except [Worker.cancel]
@@ -89,13 +90,37 @@ fn check_name(state: StateFolder, name: Str) {
   }
 }
 
-// A ledger outlasts its machine's name. This follows the hold, since a keeper that was started
-// before shop.json was edited still goes by the old name.
-fn check_still_listed(name: Str) {
-  machines = load_machines() catch _ { return }
-  if not machines.any(machine => machine.name == name) {
-    fail error.other("the hold may stop nothing: shop.json no longer has a machine named {name}")
+// How long `hold` waits for the gateway, in all.
+const hold_limit = 5s
+
+fn stop_machine(name: Str) {
+  // A ledger outlasts its machine's name, and a keeper that was started earlier still goes by it.
+  machines = load_machines()
+  machine = machines.first_where(listed => listed.name == name)
+    else fail error.other("shop.json no longer has a machine named {name}")
+
+  with Http = client.new_pool(quiet: true) {
+    tasks.limit_waits(hold_limit, () => {
+      status = gateway.raw_status(machine, hold_limit)
+      if status.running_id() is some(id) { gateway.cancel(machine, id, hold_limit) }
+    })
   }
+}
+
+fn hold(state: StateFolder, name: Str) {
+  // Without the hold, the keeper would start again.
+  claim before gateway.cancel(machine, _, _) {
+    machine.name == name and StateFolder.place_order(machine: name, order: :hold) returned _
+  }
+
+  state.place_order(name, :hold)
+  var troubles = List<Text>()
+  stop_machine(name) catch e {
+    troubles.push("{name} is on hold, but may still be running: {e}")
+  }
+
+  state.sync_order(name, :hold) catch e { troubles.push("{e}") }
+  if not troubles.is_empty() { fail error.other(unquoted_line(troubles.join("; "))) }
 }
 
 fn carry_out(options: Options) {
@@ -103,19 +128,21 @@ fn carry_out(options: Options) {
     if options.command is :board(_) { last board.draw returned drawn and text.ends_with(drawn) }
   }
 
-  // A hold only succeeds for a machine that's in shop.json, if that can be read.
+  // A hold only succeeds for a machine that's in shop.json.
   claim if succeeds and options.command is :hold(name) {
-    load_machines failed _
-      or any load_machines returned machines { machines.any(machine => machine.name == name) }
+    any load_machines returned machines { machines.any(machine => machine.name == name) }
   }
 
   // And only if it's recorded, and that machine has shown nothing running or accepted the cancel.
   claim if succeeds and options.command is :hold(name) {
     StateFolder.place_order(machine: name, order: :hold) returned _
-      and any gateway.status(asked) returned seen {
+      and StateFolder.sync_order(machine: name, order: :hold) returned _
+      and any gateway.raw_status(asked, _) returned seen {
         asked.name == name
           and if seen.command is some(latest) and latest.state is :running {
-            any gateway.cancel(told, id) returned _ { identical(told, asked) and id == latest.id }
+            any gateway.cancel(told, id, _) returned _ {
+              identical(told, asked) and id == latest.id
+            }
           }
       }
   }
@@ -137,8 +164,7 @@ fn carry_out(options: Options) {
     :board(_) => Console.print(board.draw(shop_folder, state, load_machines()))
     :hold(name) => {
       check_name(state, name)
-      state.place_order(name, :hold)
-      check_still_listed(name)
+      hold(state, name)
     }
     :release(name) => {
       check_name(state, name)
@@ -147,6 +173,7 @@ fn carry_out(options: Options) {
     :retry_oil(name) => {
       check_name(state, name)
       state.place_order(name, :retry_oil)
+      state.sync_order(name, :retry_oil)
     }
     :verify => Console.print(load_machines().size.with_noun("machine", "machines"))
   }

@@ -1,8 +1,9 @@
 // These tests run the real main on a simulated computer.
 import json
 import server/scenarios {
-  CommandResult, HostProcess, Peers, becomes_true, set_disk_fault, main_host, peer_address,
-  power_loss, read_file, remove_file, run_command, set_peer, start_command, wait, write_file,
+  Behavior, CommandResult, HostProcess, Peers, becomes_true, set_disk_fault, main_host,
+  peer_address, power_loss, read_file, remove_file, run_command, set_peer, set_peer_behavior,
+  start_command, wait, write_file,
 }
 import unix
 import ./bookings { Booking }
@@ -368,6 +369,59 @@ test "a hold that can't reach its machine says so, and shows on the board" with 
   })
 }
 
+test "a hold stays, and warns within 5 s, however its gateway fails" with scenarios {
+  behavior = each(
+    Behavior { response: :stall },
+    Behavior { response: :status(500) },
+    Behavior { response: :status(200), body: "\{}" },
+    Behavior { response: :slow(3s) },
+    Behavior { response: :stall, path: "/cancel" },
+    Behavior { response: :status(409), path: "/cancel" },
+  )
+  in_engraving_shop(() => {
+    start_warming(second_rpm: 6000).signal(:kill)
+    set_peer_behavior("a", behavior)
+    command = start_command("shop hold a")
+    expect command.wait_for_exit(5100ms) == 1 and read_file("shop/state/a.hold") == ""
+    expect command.stderr().starts_with("keeper: a is on hold, but may still be running: ")
+  })
+}
+
+test "a hold cancels by itself through a slow gateway, a lost odometer or a bad sync"
+    with scenarios {
+  (disk_fault, exit_code) = each((scenarios.DiskFault.ok, 0), (:slow(10s), 0), (:error, 1))
+  in_engraving_shop(() => {
+    start_warming(second_rpm: 6000).signal(:kill)
+    write_file("shop/shop.json", shop_json().replace(`"Y"`, `"Z"`))
+    set_peer("a", :slow(2200ms))
+    set_disk_fault(disk_fault)
+    command = start_command("shop hold a")
+    wait(5s)
+    expect Peers.history("a") == "X Y 500 (6000)" and command.wait_for_exit(1m) == exit_code
+  })
+}
+
+test "a hold that can't be placed cancels nothing" with scenarios {
+  in_engraving_shop(() => {
+    start_warming(second_rpm: 6000).signal(:kill)
+    main_host().edit_disk(disk => { disk.denied = ["shop/state/a.hold"] })
+    expect run_command("shop hold a").exit_code == 1 and Peers.is_running("a")
+  })
+}
+
+test "a hold is placed, and shown, though the machine's other files are bad" with scenarios {
+  in_shop(() => {
+    for path in ["shop/shop.json", "shop/state/a.ledger"] { write_file(path, "\{") }
+    outcome = run_command("shop hold a")
+    expect outcome.exit_code == 1 and outcome.stderr.contains("may still be running")
+
+    write_file("shop/shop.json", shop_json())
+    expect board_line("a").starts_with("a unknown - - ? on hold; the ledger of a is damaged")
+    main_host().edit_disk(disk => { disk.denied = ["shop/state/a.row"] })
+    expect board_line("a").starts_with(`a unknown - - ? on hold; "shop/state/a.row"`)
+  })
+}
+
 test "a hold that's placed while a start is being saved keeps it from being sent" with scenarios {
   in_shop(() => {
     _ = start_warming()
@@ -406,7 +460,8 @@ test "a hold needs a real machine, but not a readable shop.json" with scenarios 
     expect run_command("shop hold c")
       == CommandResult { exit_code: 1, stderr: "keeper: no machine is named c\n" }
     write_file("shop/shop.json", "")
-    expect run_command("shop hold a") == CommandResult {}
+    outcome = run_command("shop hold a")
+    expect outcome.exit_code == 1 and outcome.stderr.contains("may still be running")
     wait(1200ms)
     expect Peers.rpm("a") == 0
   })

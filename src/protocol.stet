@@ -18,6 +18,10 @@ pub data Status is Json {
   command: Report?,  // the latest one that the machine began
 }
 
+pub fn Status.running_id(self) -> Text? {
+  if @command is some(latest) and latest.state is :running { latest.id } else { none }
+}
+
 pub data Report is Json { id: Text, grant: Grant, state: State, peak_kpa: Int? = none }
 
 // A command is `canceled` by the keeper, and `stopped` by anything at the machine.

@@ -97,12 +97,14 @@ pub fn StateFolder.has_order(self, machine: Str, order: Order) -> Bool {
   disk.within(disk.patience, () => io.exists(@file(machine, order.name)))
 }
 
-// The file gets its name before anything is synced, so that a slow or failing sync can't keep a
-// hold from the keeper.
+// `sync_order` has to follow. It's separate so that a slow or failing sync can't delay a cancel.
 pub fn StateFolder.place_order(self, machine: Str, order: Order) {
-  file = @file(machine, order.name)
   io.make_folders(@top, durable: false)
-  io.save(file, "", durable: false)
+  io.save(@file(machine, order.name), "", durable: false)
+}
+
+pub fn StateFolder.sync_order(self, machine: Str, order: Order) {
+  file = @file(machine, order.name)
   {
     io.sync(file)
     io.sync_parent(file)

@@ -137,7 +137,7 @@ fn Worker.round(edit self) {
   spec own = old @machine
   claim before gateway.status(machine) { identical(machine, own) }
   claim before gateway.start(machine, _) { identical(machine, own) }
-  claim before gateway.cancel(machine, _) { identical(machine, own) }
+  claim before gateway.cancel(machine, _, _) { identical(machine, own) }
   claim before StateFolder.has_order(folder, name, _) {
     identical(folder, old @folder) and name == own.name
   }
