@@ -223,6 +223,27 @@ test "a damaged ledger isn't replaced by an empty one" with scenarios {
   })
 }
 
+test "after a crash, one damaged ledger doesn't leave the machines untended" with scenarios {
+  in_engraving_shop(() => {
+    start_warming(second_rpm: 6000).signal(:kill)
+    write_file("shop/state/a.ledger", "\{")
+    Peers.set_grant("b", none)
+    keeper = start_command("shop run")
+    wait(500ms)
+    for name in ["a", "b"] { expect Peers.history(name) == "X Y 500 (6000)" }
+
+    wait(5s)
+    Peers.set_grant("b", "second")
+    expect becomes_true(2s, () => Peers.rpm("b") == 6000)
+    expect board_line("a").starts_with("a unknown - brackets now ? the ledger of a is damaged")
+
+    keeper.signal(:term)
+    expect keeper.wait_for_exit(1s) == 0 and read_file("shop/state/a.ledger") == "\{"
+    expect keeper.stderr().count("the ledger of a is damaged") == 1
+    expect Peers.history("a") == "X Y 500 (6000)" and not Peers.is_running("a")
+  })
+}
+
 test "a ledger whose pulse is for a slide that it lacks is damaged" with scenarios {
   in_shop(() => {
     keeper = start_command("shop run")
