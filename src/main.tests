@@ -1,9 +1,9 @@
 // These tests run the real main on a simulated computer.
 import json
 import server/scenarios {
-  Behavior, CommandResult, HostProcess, Peers, becomes_true, set_disk_fault, main_host,
-  peer_address, power_loss, read_file, remove_file, run_command, set_peer, set_peer_behavior,
-  start_command, wait, write_file,
+  Behavior, CommandResult, HostProcess, Peers, becomes_true, read_file_bytes, set_disk_fault,
+  main_host, peer_address, power_loss, read_file, remove_file, run_command, set_peer,
+  set_peer_behavior, start_command, wait, write_file,
 }
 import unix
 import ./bookings { Booking }
@@ -241,6 +241,49 @@ test "after a crash, one damaged ledger doesn't leave the machines untended" wit
     expect keeper.wait_for_exit(1s) == 0 and read_file("shop/state/a.ledger") == "\{"
     expect keeper.stderr().count("the ledger of a is damaged") == 1
     expect Peers.history("a") == "X Y 500 (6000)" and not Peers.is_running("a")
+  })
+}
+
+type Damage = emptied | cut_short | not_text | impossible | denied | hung
+
+fn damage_ledger(path: Str, damage: Damage) {
+  saved = read_file(path) else panic("there's no ledger to damage")
+  match damage {
+    :emptied => write_file(path, "")
+    :cut_short => write_file(path, saved[..saved.size / 2])
+    :not_text => write_file(path, [0xff, 0, 0xfe])
+    :impossible => write_file(path, saved.replace(`"rest":0`, `"rest":-1`))
+    :denied => main_host().edit_disk(disk => { disk.denied = [path] })
+    :hung => set_disk_fault(:stalled(path))
+  }
+}
+
+test "whatever is wrong with a ledger, it's kept, its machine is stopped and the other is tended"
+    with scenarios {
+  damage = each(Damage.all)
+  (name, other) = each(("a", "b"), ("b", "a"))
+  path = "shop/state/{name}.ledger"
+  in_shop(() => {
+    start_warming().signal(:kill)
+    damage_ledger(path, damage)
+    damaged = read_file_bytes(path)
+    Peers.set_grant(other, "second")
+    keeper = start_command("shop run")
+    wait(500ms)
+    expect Peers.history(other) == "X Y 500 (2000)"
+    if damage is :hung { wait(10s) }
+    expect Peers.history(name) == "X Y 500 (2000)"
+
+    Peers.set_grant(name, "second")
+    Peers.move_slide(name, "X", 500_000)
+    wait(70s)
+    expect Peers.history(other) == "X Y 500 (2000) 2000 6000"
+    expect board_line(other).starts_with("{other} ready")
+    expect board_line(name).starts_with("{name} unknown") and board_line(name).contains("ledger")
+
+    keeper.signal(:term)
+    expect keeper.wait_for_exit(1s) == 0 and read_file_bytes(path) == damaged
+    expect Peers.history(name) == "X Y 500 (2000)" and not Peers.is_running(name)
   })
 }
 
