@@ -8,7 +8,6 @@
 - **Should failed oiling stop a warm-up?** It doesn't, since a warm-up turns only the spindle. The machine isn't shown as ready, though.
 - **How little work keeps a warm spindle warm?** Once a job has warmed it, any turning does, if no pause is long. So one second at 50 rpm every nine minutes keeps it `ready` for good. To stop that, the tables would have to give a least speed or share of the time.
 - **May credit outlast a cooling?** `max_pause_minutes` is obeyed even if it's above a routine's `after_idle_minutes`, so a warm-up can then resume at its top speed after hours. Such tables could be refused instead.
-- **Should one damaged ledger keep the keeper from starting?** It does, with an error. That's an exception to the last rule below: after a crash, stages on the other machines run to their ends uncanceled. It could instead tend the others, and only show the damage on the board.
 
 ## Rules that must always hold
 1. Nothing starts on my machine unless it grants unattended motion, nobody is using it, and I haven't put it on hold.
@@ -18,7 +17,8 @@
 5. A broken oil line isn't pumped without end.
 6. The board never calls a machine ready when it's cold, due for oil or out of contact.
 7. When `hold` exits with 0, the hold is recorded, and my machine has shown nothing running or has accepted the cancel.
-8. A crash, or trouble with one machine, breaks none of these for any machine.
+8. A damaged ledger starts nothing on its machine, is never overwritten, and takes no care away from another machine.
+9. A crash, or trouble with one machine, breaks none of these for any machine.
 
 ## Other rules
 - A machine with no history gets the longest routine, and each of its slides is due for oil.
@@ -39,7 +39,7 @@
 - Work that the keeper didn't see doesn't warm a spindle, and a clock that's set back counts as time passing.
 - A routine that has credit is resumed, even if a longer one has come to apply during its pause. Editing a routine ends any credit for it.
 - If bookings.json can't be read, the last good bookings stay in force until a restart, and the board warns. It also warns of a booking for an unknown machine.
-- A damaged ledger keeps the keeper from starting. Removing state/NAME.ledger starts that machine's history again.
+- The keeper reads each ledger only as it starts. One that it has loaded is saved from memory, whatever is done to the file meanwhile. Between runs, removing state/NAME.ledger starts that machine's history again.
 - While nobody reads the log, up to 10,000 lines wait, and later ones are dropped. So are those still unread 2 s after the keeper has stopped.
-- The keeper gives the disk 2 s to say whether there's a hold, and 10 s to save a ledger. Nothing starts on a slower one. The board gives it 2 s for the bookings and for each row.
+- The keeper gives the disk 2 s to say whether there's a hold, and 10 s to read or save a ledger. Nothing starts on a slower one. The board gives it 2 s for the bookings and for each row.
 - Only one keeper runs in a shop's folder. The board shows `unknown` for a machine that the keeper hasn't reported on for 5 s.

@@ -12,6 +12,7 @@ import ./board
 import ./gateway
 import ./ledger { Ledger }
 import ./logbook { Logbook }
+import ./lookout { Lookout }
 import ./schedule { Diary, Schedule }
 import ./shop { Machine }
 import ./state_folder { StateFolder }
@@ -21,8 +22,11 @@ import ./worker { Worker }
 claim never uses gateway.start except [Worker.round]
 claim never uses Ledger.observe except [Worker.round]
 claim never uses Ledger.allow_more_pulses except [Worker.round]
-claim never uses StateFolder.publish_row except [Worker.try_round]
+claim never uses StateFolder.publish_row except [Worker.try_round, Lookout.run]
 claim never uses Http except [gateway.raw_status, gateway.start, gateway.cancel]
+
+// Only a worker saves a ledger, and a machine whose ledger can't be loaded has none.
+claim never uses StateFolder.save_ledger except [Worker.run]
 
 // Outside a round too, only an accepted cancel lets a command be forgotten.
 claim never uses Ledger.abandon except [Worker.cancel]
@@ -60,6 +64,28 @@ fn until_stopped(work: fn()) {
   _ = sockets.receive_signals(others, _ => sockets.until_signal(stop_signals, 15s, work))
 }
 
+// Returns whether it stopped cleanly.
+fn tend_machine(machine: Machine, state: StateFolder) -> Bool {
+  // A failure would cancel the other machines' tasks.
+  claim succeeds
+
+  // A ledger that can't be loaded gets its machine a lookout, and no worker.
+  claim before Worker.run(_) {
+    last StateFolder.load_ledger(machine: machine.name) returned _
+  }
+
+  claim after StateFolder.load_ledger(_, _) failed _ { Lookout.run called }
+
+  var worker = Worker.new(machine, state) catch e {
+    var lookout = Lookout.new(machine, state, damage: "{e}")
+    lookout.run()
+    return lookout.has_stopped_cleanly()
+  }
+
+  worker.run()
+  worker.has_stopped_cleanly()
+}
+
 // Each machine has a task of its own, so that one that hangs doesn't delay another's cancel.
 fn tend(shop_folder: Path, state: StateFolder, machines: [Machine]) {
   // A print blocks every task for as long as nobody is reading it. That's why the pool is quiet.
@@ -67,20 +93,20 @@ fn tend(shop_folder: Path, state: StateFolder, machines: [Machine]) {
   claim never uses Console
 
   _lock = state.lock()
-  var workers = machines.map(machine => Worker.new(machine, state))
+  var stopped_cleanly = List<Bool>()
   with Schedule = Diary.new(), Logbook = logbook.new(), Http = client.new_pool(quiet: true) {
     schedule.reread(shop_folder)
     logbook.write_during(() => until_stopped(() => {
       _ = tasks.all(
-        () => tasks.each(edit workers, (_, worker) => worker.run()),
+        () => {
+          stopped_cleanly = tasks.map(machines, machine => tend_machine(machine, state))
+        },
         () => schedule.follow(shop_folder),
       )
     }))
   }
 
-  if not workers.all(worker => worker.has_stopped_cleanly()) {
-    fail error.other("not every machine was stopped and saved")
-  }
+  if stopped_cleanly.has(false) { fail error.other("not every machine was stopped and saved") }
 }
 
 // The ledger is tried first, so that a machine can be held even while shop.json is broken.

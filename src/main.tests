@@ -215,11 +215,21 @@ test "a second keeper refuses to start" with scenarios {
   })
 }
 
-test "a damaged ledger isn't replaced by an empty one" with scenarios {
+test "a damaged ledger isn't replaced by an empty one, until it's removed and the keeper restarted"
+    with scenarios {
   in_shop(() => {
     write_file("shop/state/a.ledger", "?")
-    outcome = run_command("shop run")
-    expect outcome.exit_code == 1 and outcome.stderr.contains("the ledger of a is damaged")
+    keeper = start_command("shop run")
+    wait(10s)
+    expect keeper.stderr().contains("the ledger of a is damaged")
+    expect read_file("shop/state/a.ledger") == "?"
+
+    remove_file("shop/state/a.ledger")
+    wait(10s)
+    keeper.signal(:term)
+    expect keeper.wait_for_exit(1s) == 0 and Peers.history("a") == ""
+    _ = start_command("shop run")
+    expect becomes_true(10s, () => Peers.history("a") == "X Y")
   })
 }
 
@@ -287,6 +297,37 @@ test "whatever is wrong with a ledger, it's kept, its machine is stopped and the
   })
 }
 
+test "with a damaged ledger, a cancel that fails is tried again, and is still owed at a stop"
+    with scenarios {
+  does_recover = each(true, false)
+  in_engraving_shop(() => {
+    start_warming(second_rpm: 6000).signal(:kill)
+    write_file("shop/state/a.ledger", "?")
+    set_peer_behavior("a", Behavior { response: :status(500), path: "/cancel" })
+    keeper = start_command("shop run")
+    wait(3s)
+    expect board_line("a").contains("a cancel failed")
+
+    Peers.garble_status("a")
+    if does_recover { set_peer_behavior("a", Behavior { path: "/cancel" }) }
+    wait(2s)
+    expect Peers.is_running("a") != does_recover
+    keeper.signal(:term)
+    expect keeper.wait_for_exit(15s) == if does_recover { 0 } else { 1 }
+  })
+}
+
+test "a keeper that's stopped while a ledger hangs still cancels there" with scenarios {
+  in_shop(() => {
+    start_warming().signal(:kill)
+    damage_ledger("shop/state/a.ledger", :hung)
+    keeper = start_command("shop run")
+    wait(1s)
+    keeper.signal(:term)
+    expect keeper.wait_for_exit(1s) == 0 and Peers.rpm("a") == 0 and Peers.rpm("b") == 0
+  })
+}
+
 test "a ledger whose pulse is for a slide that it lacks is damaged" with scenarios {
   in_shop(() => {
     keeper = start_command("shop run")
@@ -295,7 +336,7 @@ test "a ledger whose pulse is for a slide that it lacks is damaged" with scenari
     saved = read_file("shop/state/a.ledger") else panic("a pulse is saved before it's sent")
     write_file("shop/state/a.ledger", saved.replace(`"oil":"X"`, `"oil":"Z"`))
     restarted = start_command("shop run")
-    expect restarted.wait_for_exit(5s) == 1
+    expect restarted.wait_for_exit(5s) is none and board_line("a").starts_with("a unknown")
     expect restarted.stderr().contains("the ledger of a is damaged")
   })
 }

@@ -6,7 +6,7 @@ import ./disk
 import ./ledger { Ledger }
 import ./readiness { Row }
 
-const save_limit = 10s
+const ledger_limit = 10s
 
 pub type StateFolder { top: Path }
 
@@ -33,7 +33,11 @@ pub fn StateFolder.load_ledger(self, machine: Str) -> Ledger? {
     }
   }
 
-  saved = io.read(@file(machine, "ledger")) catch io.Error { reason: :missing, .. } { return none }
+  saved = disk.within(ledger_limit, () => io.read(@file(machine, "ledger"))) catch e {
+    if e is io.Error(failure) and failure.reason is :missing { return none }
+    fail error.other("the ledger of {machine} can't be read: {e}")
+  }
+
   ledger = json.decode_saved<Ledger>(saved) catch e {
     fail error.other("the ledger of {machine} is damaged: {e}")
   }
@@ -52,7 +56,7 @@ pub fn StateFolder.save_ledger(self, machine: Str, ledger: Ledger) {
     }
   }
 
-  disk.within(save_limit, () => io.save(@file(machine, "ledger"), json.encode(ledger)))
+  disk.within(ledger_limit, () => io.save(@file(machine, "ledger"), json.encode(ledger)))
 }
 
 pub fn StateFolder.has_ledger(self, machine: Str) -> Bool { io.exists(@file(machine, "ledger")) }

@@ -14,9 +14,9 @@ import ./shop { Machine }
 import ./state_folder { StateFolder }
 import ./tables { Tables }
 
-const poll_interval = 1s
+pub const poll_interval = 1s
 const save_interval = 1m
-const shutdown_step_limit = 6s
+pub const shutdown_step_limit = 6s
 
 pub type Worker {
   machine: Machine,
