@@ -779,6 +779,45 @@ test "a job stands in for a warm-up only if its spindle turns for long enough" w
   })
 }
 
+// Starts the keeper with nothing booked, and returns once the slides are oiled.
+fn start_idle() {
+  _ = start_command("shop run")
+  wait(10s)
+}
+
+fn turn_spindle(rpm: u32, time: Duration) {
+  Peers.take_over("a", rpm)
+  wait(time)
+  Peers.hand_back("a")
+}
+
+test "turning warms a cold spindle only at its slowest stage's speed, and after 10 s"
+    with scenarios {
+  (rpm, time, state) =
+    each((u32(500), 75s, "ready"), (u32(499), 75s, "cold"), (u32(500), 65s, "cold"))
+  in_engraving_shop(() => {
+    start_idle()
+    turn_spindle(rpm, time)
+    wait(2s)
+    expect board_line("a").starts_with("a {state}")
+  })
+}
+
+test "jogging doesn't keep a spindle ready" with scenarios {
+  (spell, state) = each((5s, "cold"), (15s, "ready"))
+  in_engraving_shop(() => {
+    start_idle()
+    turn_spindle(4000, 75s)
+    for _ in 0..3 {
+      wait(30s - spell)
+      turn_spindle(4000, spell)
+    }
+
+    wait(2s)
+    expect board_line("a").starts_with("a {state}")
+  })
+}
+
 test "a machine that has cooled gets a second warm-up, to suit how it has stood and moved"
     with scenarios {
   (stood, moved, expected) = each(
