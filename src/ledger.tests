@@ -66,6 +66,54 @@ test "work counts only while the spindle is seen to turn" {
   expect (ledger.warmth.stood == 0s) == (rpm > 0 and gap == 1s)
 }
 
+// Turning that's too slow or too brief to be work. The mill's slowest stage runs at 500 rpm.
+type Jog = slow(SlowRpm, seconds: u8) | brief(rpm: u32, BriefSeconds, Break)
+type SlowRpm = u32 where it < 500
+type BriefSeconds = u8 where it <= 10
+type Break = slows_down | handed_back | out_of_contact
+
+fn in_use_at(rpm: u32) -> Status { Status { ..idle_status(), in_use: true, spindle_rpm: rpm } }
+
+// Each status comes with the time until the next poll.
+fn Jog.polls(self) -> List<(Status, Duration)> {
+  match self {
+    :slow(rpm, seconds) => List.filled(seconds, (in_use_at(rpm), 1s))
+    :brief(rpm, seconds, ending) => {
+      var polls = List.filled(seconds + 1, (in_use_at(rpm), 1s))
+      match ending {
+        :slows_down => polls.push((in_use_at(499), 1s))
+        :handed_back => polls.push((Status { ..in_use_at(rpm), in_use: false }, 1s))
+        :out_of_contact => polls[seconds].1 = 5001ms
+      }
+
+      polls
+    }
+  }
+}
+
+test "no amount of jogging leaves a spindle warmer than one that stood still" (
+  worked_minutes: u8,
+  jogs: List<Jog>,
+) {
+  var jogged = oiled_ledger(stages: 1), now = noon
+  for _ in 0..Int(worked_minutes % 30) * 12 {
+    _ = jogged.observe(mill(), in_use_at(4000), now)
+    now += 5s
+  }
+
+  _ = jogged.observe(mill(), idle_status(), now)
+  var still = copy jogged
+  for (status, gap) in jogs.flat_map(jog => jog.polls()) {
+    _ = jogged.observe(mill(), status, now)
+    _ = still.observe(mill(), idle_status(), now)
+    expect jogged.warmth.stood == still.warmth.stood
+    expect jogged.warmth.worked == still.warmth.worked
+    expect jogged.warmth.work_paused == still.warmth.work_paused
+    expect jogged.warmth.resume_at == still.warmth.resume_at
+    now += gap
+  }
+}
+
 test "a ledger reads back as it was saved" {
   var ledger = oiled_ledger(stages: 1)
   ledger.begin("sent", "night", next_stage(ledger))
