@@ -6,7 +6,6 @@
 - **Is an oil pulse a "routine"?** It's treated as one, which is the safer reading: it needs the grant and an idle machine. So a slide that comes due during a long job shows as overdue until the job is over.
 - **How does distance choose a warm-up?** A row of the builder's table may ask for a distance as well as a standing time. It's compared with what all slides have traveled since the last full warm-up. If every row asks for a distance, a machine that hasn't moved is `ready` after a year's standing. Such tables could be refused instead.
 - **Should failed oiling stop a warm-up?** It doesn't, since a warm-up turns only the spindle. The machine isn't shown as ready, though.
-- **How little work keeps a warm spindle warm?** Once a job has warmed it, any turning does, if no pause is long. So one second at 50 rpm every nine minutes keeps it `ready` for good. To stop that, the tables would have to give a least speed or share of the time.
 - **May credit outlast a cooling?** `max_pause_minutes` is obeyed even if it's above a routine's `after_idle_minutes`, so a warm-up can then resume at its top speed after hours. Such tables could be refused instead.
 
 ## Rules that must always hold
@@ -18,7 +17,8 @@
 6. The board never calls a machine ready when it's cold, due for oil or out of contact.
 7. When `hold` exits with 0, the hold is recorded, and my machine has shown nothing running or has accepted the cancel.
 8. A damaged ledger starts nothing on its machine, is never overwritten, and takes no care away from another machine.
-9. A crash, or trouble with one machine, breaks none of these for any machine.
+9. Brief or slow turning never makes a spindle count as warmer.
+10. A crash, or trouble with one machine, breaks none of these for any machine.
 
 ## Other rules
 - A machine with no history gets the longest routine, and each of its slides is due for oil.
@@ -34,7 +34,7 @@
 - A command that the machine doesn't begin, that runs 15 s past its time or that the keeper doesn't know is canceled, and nothing starts for 30 s.
 - Every pulse that's sent counts as a try, even one that's lost or interrupted. Travel made during a pulse stays on the total.
 - An odometer that goes down is taken to have restarted at 0. Travel between its last reading and the restart can't be known.
-- Work warms a spindle once it has turned for `warming_work_minutes` in all. The count starts again after a pause that's over `max_pause_minutes`, or that reaches any routine's `after_idle_minutes`.
+- Work warms a spindle once `warming_work_minutes` of it have counted in all. The count starts again after a pause that's over `max_pause_minutes`, or that reaches any routine's `after_idle_minutes`.
 - Travel that's first seen along with a warm-up's end counts toward the next warm-up.
 - Work that the keeper didn't see doesn't warm a spindle, and a clock that's set back counts as time passing.
 - A routine that has credit is resumed, even if a longer one has come to apply during its pause. Editing a routine ends any credit for it.

@@ -2,7 +2,7 @@
 import json { Json }
 import time { Seconds }
 import ./oil { Slide }
-import ./protocol { Grant, Report, Status, contact_limit }
+import ./protocol { Grant, Report, Status }
 import ./tables { Millimeters, Tables }
 import ./warmth { Step, Warmth }
 
@@ -158,6 +158,16 @@ spec fn since_stage_ended(pending: Pending?, report: Report?, passed: Duration) 
   max(sent.age + passed - 1s * Int(step.routine.stages[step.index].seconds), 0s)
 }
 
+// A spell lasts while the machine is watched in use, at its slowest stage's speed or more.
+spec fn spell_at(tables: Tables, status: Status, before: Seconds?, passed: Duration) -> Duration? {
+  is_slow = every routine in tables.routines {
+    every stage in routine.stages { status.spindle_rpm < stage.rpm }
+  }
+
+  if is_slow or not status.in_use { return none }
+  if before is some(length) and passed <= 5s { length + passed } else { 0s }
+}
+
 spec fn ends_work(tables: Tables, pause: Duration) -> Bool {
   pause > 1m * Int(tables.max_pause_minutes)
     or any routine in tables.routines { pause >= 1m * Int(routine.after_idle_minutes) }
@@ -175,6 +185,7 @@ pub fn Ledger.is_plausible(self) -> Bool {
     @warmth.warm_up_paused,
     @warmth.worked,
     @warmth.work_paused,
+    @warmth.spell else 0s,
     @pending?.age else 0s,
     @rest,
   ]
@@ -186,7 +197,9 @@ pub fn Ledger.is_plausible(self) -> Bool {
 pub fn Ledger.observe(edit self, tables: Tables, status: Status, now: Moment) -> Ended? {
   spec ends_warm_up = completes_last_stage(old @pending, status.command)
   spec passed = max(now - old @seen_at, old @seen_at - now)
-  spec is_at_work = status.in_use and status.spindle_rpm > 0 and passed <= 5s
+  spec spell = spell_at(tables, status, old @warmth.spell, passed)
+  spec counted = min(passed, max((spell else 0s) - 10s, 0s))
+  spec is_at_work = counted > 0s
   spec max_pause = 1m * Int(tables.max_pause_minutes)
   claim every name: Text {
     (keeps_travel(old @slides, @slides, name) and keeps_pulses(old @slides, @slides, name))
@@ -230,12 +243,14 @@ pub fn Ledger.observe(edit self, tables: Tables, status: Status, now: Moment) ->
       (old @warmth.stood).map(earlier => earlier + passed)
     }
 
-  // Work counts for no longer than it was watched, and not across a long pause.
-  spec work_pause = old @warmth.work_paused + passed
+  // Only a spell's time after its first 10 s is work. The rest is a pause, and a long one ends
+  // work.
+  spec work_pause = old @warmth.work_paused + (passed - counted)
+  claim @warmth.spell == spell
   claim @warmth.work_paused == if is_at_work { 0s } else { work_pause }
   claim {
     kept = if ends_work(tables, work_pause) { 0s } else { old @warmth.worked }
-    @warmth.worked == if is_at_work { kept + passed } else { kept }
+    @warmth.worked == if is_at_work { kept + counted } else { kept }
   }
 
   // A command stays the one that was sent until it ends, and it ages with the clock too.
@@ -258,13 +273,10 @@ pub fn Ledger.observe(edit self, tables: Tables, status: Status, now: Moment) ->
   // A clock that's set back counts as time passing, so that it can only make a spindle look colder.
   elapsed = (now - @seen_at).abs()
   @seen_at = now
-  @pass_time(tables, elapsed, status.command)
+  work = @warmth.follow_spell(tables, status, elapsed)
+  @pass_time(tables, elapsed, work, status.command)
+  if work > 0s { @warmth.add_work(tables, work) }
   distance = read_odometers(edit @slides, status.odometers_mm)
-
-  // Nobody knows what the spindle did while the machine was out of contact.
-  if status.in_use and status.spindle_rpm > 0 and elapsed <= contact_limit {
-    @warmth.add_work(tables, elapsed)
-  }
 
   if status.command is some(report) and report.state is :stopped { @stopped_grant = report.grant }
   ended = if status.command is some(report) { @settle(tables, report) } else { none }
@@ -275,10 +287,10 @@ pub fn Ledger.observe(edit self, tables: Tables, status: Status, now: Moment) ->
   ended
 }
 
-fn Ledger.pass_time(edit self, tables: Tables, elapsed: Duration, report: Report?) {
+fn Ledger.pass_time(edit self, tables: Tables, elapsed: Duration, work: Duration, report: Report?) {
   is_warming =
     @pending?.task is some(:warm(_)) and report?.id == @pending?.id and report?.state == :running
-  @warmth.pass_time(tables, elapsed, is_warming)
+  @warmth.pass_time(tables, elapsed, is_warming, work)
   @rest = max(@rest - elapsed, 0s)
   if edit @pending is some(pending) { pending.age += elapsed }
 }

@@ -62,7 +62,11 @@ test "work counts only while the spindle is seen to turn" {
   (rpm, gap) = each((u32(4000), 1s), (u32(0), 1s), (u32(4000), 1m))
   var ledger = oiled_ledger()
   status = Status { ..idle_status(), in_use: true, spindle_rpm: rpm }
-  for poll in 1..=1200 { _ = ledger.observe(mill(), status, noon + gap * poll) }
+  for poll in 0..=1210 {
+    expect ledger.warmth.stood is none
+    _ = ledger.observe(mill(), status, noon + gap * poll)
+  }
+
   expect (ledger.warmth.stood == 0s) == (rpm > 0 and gap == 1s)
 }
 

@@ -40,6 +40,11 @@ pub fn meters(count: u32) -> Millimeters { i128(count) * 1000 }
 
 pub fn Routine.seconds(self) -> Int { @stages.sum(stage => Int(stage.seconds)) }
 
+// Whether this speed is at least that of the slowest stage.
+pub fn Tables.is_working_speed(self, rpm: u32) -> Bool {
+  @routines.any(routine => routine.stages.any(stage => rpm >= stage.rpm))
+}
+
 // `stood` is none for a machine that has never been seen warm, which may need any routine.
 pub fn Routine.applies(self, stood: Duration?, moved: Millimeters) -> Bool {
   known = stood else return true

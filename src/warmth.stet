@@ -1,7 +1,11 @@
 // How warm one spindle is, and what it has been credited with so far.
 import json { Json }
 import time { Seconds }
+import ./protocol { Status, contact_limit }
 import ./tables { Millimeters, Routine, Stage, Tables, minutes }
+
+// How much of each spell's start doesn't count as work.
+const spell_run_up = 10s
 
 // One stage of a routine.
 pub data Step is Json { routine: Routine, index: Size } where index < routine.stages.size
@@ -22,9 +26,11 @@ pub type Warmth {
   // The first stage of an unfinished warm-up that hasn't been completed.
   pub readonly resume_at: Step? = none,
   pub readonly warm_up_paused: Seconds = 0s,
-  // How long the spindle has turned in its current spell of ordinary work.
+  // How much ordinary work has counted since the last long pause.
   pub readonly worked: Seconds = 0s,
   pub readonly work_paused: Seconds = 0s,
+  // How long successive polls have shown the machine in use at a working speed, if the latest did.
+  pub readonly spell: Seconds? = none,
 }
   // Nothing but a completed stage earns credit.
   claim every method except [complete] { @resume_at is none or @resume_at == old @resume_at }
@@ -33,11 +39,35 @@ pub Warmth is Json
 
 pub fn Warmth.new() -> Warmth { Warmth {} }
 
+// Takes in a poll, and returns how much of the time since the one before counts as work.
+pub fn Warmth.follow_spell(
+  edit self,
+  tables: Tables,
+  status: Status,
+  elapsed: Duration,
+) -> Duration {
+  if not status.in_use or not tables.is_working_speed(status.spindle_rpm) {
+    @spell = none
+    return 0s
+  }
+
+  // Nobody knows what the spindle did while the machine was out of contact.
+  length = if @spell is some(earlier) and elapsed <= contact_limit { earlier + elapsed } else { 0s }
+  @spell = length
+  if length > spell_run_up { min(elapsed, length - spell_run_up) } else { 0s }
+}
+
 // A running stage earns nothing yet. It only keeps the pause from growing, and doesn't end it.
-pub fn Warmth.pass_time(edit self, tables: Tables, elapsed: Duration, is_warming: Bool = false) {
+pub fn Warmth.pass_time(
+  edit self,
+  tables: Tables,
+  elapsed: Duration,
+  is_warming: Bool = false,
+  work: Duration = 0s,
+) {
   if edit @stood is some(stood) { stood += elapsed }
   if not is_warming { @warm_up_paused += elapsed }
-  @work_paused += elapsed
+  @work_paused += elapsed - work
 
   max_pause = minutes(tables.max_pause_minutes)
   if @warm_up_paused > max_pause { @resume_at = none }
