@@ -894,6 +894,18 @@ test "a warm-up that's interrupted for too long begins again" with scenarios {
   })
 }
 
+test "a warm-up begins again once its spindle has cooled, however long a pause may be"
+    with scenarios {
+  (pause, rpm) = each((50s, 6000), (70s, 500))
+  in_engraving_shop(() => {
+    _ = start_warming(second_rpm: 6000)
+    Peers.set_grant("a", none)
+    wait(pause)
+    Peers.set_grant("a", "second")
+    expect becomes_true(2s, () => Peers.is_running("a")) and Peers.rpm("a") == rpm
+  })
+}
+
 test "a stage that's cut short doesn't renew the credit of the one before it" with scenarios {
   in_shop(() => {
     _ = start_warming()
