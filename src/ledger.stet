@@ -228,6 +228,13 @@ pub fn Ledger.observe(edit self, tables: Tables, status: Status, now: Moment) ->
         and @warmth.warm_up_paused <= max_pause)
   }
 
+  // A spindle that has stood for as long as any routine asks has no credit left.
+  claim if @warmth.resume_at is not none {
+    every routine in tables.routines {
+      @warmth.warm_up_paused < 1m * Int(routine.after_idle_minutes)
+    }
+  }
+
   // Pauses add up until a stage is completed, so one that's cut short wins no time back.
   claim @warmth.warm_up_paused
     == (since_stage_ended(old @pending, status.command, passed) else paused)
