@@ -6,7 +6,6 @@
 - **Is an oil pulse a "routine"?** It's treated as one, which is the safer reading: it needs the grant and an idle machine. So a slide that comes due during a long job shows as overdue until the job is over.
 - **How does distance choose a warm-up?** A row of the builder's table may ask for a distance as well as a standing time. It's compared with what all slides have traveled since the last full warm-up. If every row asks for a distance, a machine that hasn't moved is `ready` after a year's standing. Such tables could be refused instead.
 - **Should failed oiling stop a warm-up?** It doesn't, since a warm-up turns only the spindle. The machine isn't shown as ready, though.
-- **May credit outlast a cooling?** `max_pause_minutes` is obeyed even if it's above a routine's `after_idle_minutes`, so a warm-up can then resume at its top speed after hours. Such tables could be refused instead.
 
 ## Rules that must always hold
 1. Nothing starts on my machine unless it grants unattended motion, nobody is using it, and I haven't put it on hold.

@@ -45,6 +45,12 @@ pub fn Tables.is_working_speed(self, rpm: u32) -> Bool {
   @routines.any(routine => routine.stages.any(stage => rpm >= stage.rpm))
 }
 
+// Whether a partly warm spindle loses what it has gained. It may cool within `max_pause_minutes`.
+pub fn Tables.is_pause_too_long(self, pause: Duration) -> Bool {
+  pause > minutes(@max_pause_minutes)
+    or @routines.any(routine => pause >= minutes(routine.after_idle_minutes))
+}
+
 // `stood` is none for a machine that has never been seen warm, which may need any routine.
 pub fn Routine.applies(self, stood: Duration?, moved: Millimeters) -> Bool {
   known = stood else return true

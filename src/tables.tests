@@ -40,3 +40,8 @@ test "tables that can't be followed are refused" {
   )
   expect json.try_decode<Tables>(mill_json.replace(good, bad)) is none
 }
+
+test "a pause may be allowed to last longer than an idle time" {
+  edited = mill_json.replace(`"lead_minutes": 1`, `"max_pause_minutes": 480`)
+  expect json.try_decode<Tables>(edited)?.max_pause_minutes == 480
+}

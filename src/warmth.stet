@@ -69,12 +69,8 @@ pub fn Warmth.pass_time(
   if not is_warming { @warm_up_paused += elapsed }
   @work_paused += elapsed - work
 
-  max_pause = minutes(tables.max_pause_minutes)
-  if @warm_up_paused > max_pause { @resume_at = none }
-
-  // The tables may allow a pause that's long enough for the spindle to cool.
-  has_cooled = tables.routines.any(routine => @work_paused >= minutes(routine.after_idle_minutes))
-  if @work_paused > max_pause or has_cooled { @worked = 0s }
+  if tables.is_pause_too_long(@warm_up_paused) { @resume_at = none }
+  if tables.is_pause_too_long(@work_paused) { @worked = 0s }
 }
 
 pub fn Warmth.add_travel(edit self, distance: Millimeters) { @moved += distance }
@@ -102,7 +98,7 @@ pub fn Warmth.complete(edit self, tables: Tables, step: Step, ago: Duration) {
   if step.index + 1 == step.routine.stages.size {
     @stood = ago
     @moved = 0
-  } else if ago <= minutes(tables.max_pause_minutes) {
+  } else if not tables.is_pause_too_long(ago) {
     @resume_at = Step { routine: step.routine, index: step.index + 1 }
   }
 }

@@ -37,6 +37,21 @@ test "credit runs out after a long pause, but not during a long stage" {
   expect warmth.next() == "stage 1/3 of long"
 }
 
+test "credit ends as a pause reaches the idle time of any routine, even one that's heard of late" {
+  tables = Tables { ..mill(), max_pause_minutes: 480 }
+  pause = each(1h - 1ms, 1h)
+  var warmth = Warmth.new()
+  first = Step { routine: tables.routines[0], index: 0 }
+  if each(true, false) {
+    warmth.complete(tables, first, ago: pause)
+  } else {
+    warmth.complete(tables, first, ago: 0s)
+    warmth.pass_time(tables, pause)
+  }
+
+  expect warmth.next() == if pause < 1h { "stage 2/3 of long" } else { "stage 1/3 of long" }
+}
+
 test "a stage that's heard of late counts from when it ended" {
   expect after_stages(1, ago: 11m).next() == "stage 1/3 of long"
   expect after_stages(3, ago: 5m).stood == 5m
