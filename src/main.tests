@@ -66,6 +66,18 @@ test "a mistake in shop.json is named" with scenarios {
   })
 }
 
+test "a model is refused if all of its routines ask for a distance" with scenarios {
+  in_shop(() => {
+    text = shop_json().replace(`"name": "short",`, `"name": "short", "after_travel_m": 1,`)
+    write_file("shop/shop.json", text.replace(`"long",`, `"long", "after_travel_m": 5000,`))
+    outcome = run_command("shop verify")
+    expect outcome.exit_code == 2 and outcome.stderr.contains("after_travel_m")
+
+    write_file("shop/shop.json", text.replace(`"long",`, `"long", "after_travel_m": 0,`))
+    expect run_command("shop verify") == CommandResult { stdout: "2 machines\n" }
+  })
+}
+
 test "two machines can't have one URL, however it's written" with scenarios {
   in_shop(() => {
     others: List<(Text, Int)> = [
