@@ -95,3 +95,9 @@ pub proof fn colder_never_gets_less(
     tables.routine_for(longer, farther) is some(second) and second.seconds() >= first.seconds()
   }
 }
+
+// However little a machine has moved, it needs a warm-up once it has stood for long enough.
+pub proof fn nothing_stays_warm(tables: Tables, stood: Duration, moved: Millimeters) {
+  require every routine in tables.routines { stood >= 1m * Int(routine.after_idle_minutes) }
+  claim tables.routine_for(stood, moved) is not none
+}
