@@ -4,7 +4,6 @@
 - **How are machines reached?** The spec names no protocol. Each machine is taken to have a small HTTP gateway, which README.md describes. A real control needs an adapter for it.
 - **Can every gateway end its grant at a stop between stages?** A status can only report the stop of a running command. If stop is pressed in the second between two stages and the grant stands, the next stage starts. The alternative is for the status to report the stop button itself.
 - **Is an oil pulse a "routine"?** It's treated as one, which is the safer reading: it needs the grant and an idle machine. So a slide that comes due during a long job shows as overdue until the job is over.
-- **How does distance choose a warm-up?** A row of the builder's table may ask for a distance as well as a standing time. It's compared with what all slides have traveled since the last full warm-up. If every row asks for a distance, a machine that hasn't moved is `ready` after a year's standing. Such tables could be refused instead.
 - **Should failed oiling stop a warm-up?** It doesn't, since a warm-up turns only the spindle. The machine isn't shown as ready, though.
 
 ## Rules that must always hold

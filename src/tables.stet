@@ -33,7 +33,9 @@ pub data Tables is Json {
   where routines.size > 0, "the tables need a routine",
     // Otherwise a machine would need another warm-up as soon as one had ended.
     routines.all(routine => routine.after_idle_minutes > lead_minutes),
-    "each after_idle_minutes must be above lead_minutes"
+    "each after_idle_minutes must be above lead_minutes",
+    routines.any(routine => routine.after_travel_m == 0),
+    "some routine's after_travel_m must be absent or 0"
 
 pub fn minutes(count: u32) -> Duration { 1m * Int(count) }
 pub fn meters(count: u32) -> Millimeters { i128(count) * 1000 }
