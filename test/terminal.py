@@ -91,6 +91,16 @@ def try_unread_pipe():
         assert keeper.wait(20) == 0
 
 
+def try_hold_after_kill():
+    with warming(subprocess.DEVNULL) as keeper:
+        keeper.kill()
+        keeper.wait()
+        subprocess.run([PROGRAM, "shop", "hold", "mill-1"], check=True, timeout=20)
+        states = [set_status(machine)["command"]["state"] for machine in MACHINES]
+        assert states == ["canceled", "running"]
+
+
 try_ctrl_z()
 try_ctrl_s()
 try_unread_pipe()
+try_hold_after_kill()
