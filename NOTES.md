@@ -1,10 +1,7 @@
 # Notes
 
 ## Open questions about the spec
-- **How are machines reached?** The spec names no protocol. Each machine is taken to have a small HTTP gateway, which README.md describes. A real control needs an adapter for it.
-- **Can every gateway end its grant at a stop between stages?** A status can only report the stop of a running command. If stop is pressed in the second between two stages and the grant stands, the next stage starts. The alternative is for the status to report the stop button itself.
-- **Is an oil pulse a "routine"?** It's treated as one, which is the safer reading: it needs the grant and an idle machine. So a slide that comes due during a long job shows as overdue until the job is over.
-- **Should failed oiling stop a warm-up?** It doesn't, since a warm-up turns only the spindle. The machine isn't shown as ready, though.
+- **Is one failed poll "lost contact" for a spell?** It isn't taken to be: as for a cancel, contact is lost after 5 s without a status. So two jogs count as one spell if the keeper misses a break of a few seconds between them. Any failed poll could end a spell instead, but then little work would count on a poor network.
 
 ## Rules that must always hold
 1. Nothing starts on my machine unless it grants unattended motion, nobody is using it, and I haven't put it on hold.
@@ -22,6 +19,8 @@
 - A machine with no history gets the longest routine, and each of its slides is due for oil.
 - The routine suits how long the machine will have stood when its job starts. A job that's late, or was finished early, is still warmed for until its booking ends. A machine that's idle during one booking is also warmed for the next.
 - Oil that's due goes before the next stage, unless the line is still under pressure, and only one command runs on a machine at a time. So a spindle pauses for at least a moment between stages.
+- A pulse needs the grant and an idle machine, so a slide that comes due during a long job shows as overdue until the job is over.
+- Failed oiling doesn't stop a warm-up, though the machine isn't shown as ready.
 - If a booking is moved or removed during a warm-up, the running stage still finishes.
 - After a stop at the machine, nothing starts there until it gives a new grant, even if its gateway or the keeper restarts.
 - A hold lasts until it's released, across restarts. A command that's already on its way as a hold is placed is canceled at the keeper's next poll.
