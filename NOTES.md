@@ -1,11 +1,11 @@
 # Notes
 
 ## Open questions about the spec
-- **Is one failed poll "lost contact" for a spell?** It isn't taken to be: as for a cancel, contact is lost after 5 s without a status. So two jogs count as one spell if the keeper misses a break of a few seconds between them. Any failed poll could end a spell instead, but then little work would count on a poor network.
+- **What should a stop bar if the keeper has no record of the command,** as after its ledger is removed? A report doesn't say which kind of permission its `grant` was. So on a model with `job_gap_seconds`, both permissions that the poll shows are barred, though one may be newer than the stop. That can cost an extra new grant.
 
 ## Rules that must always hold
-1. Nothing starts on my machine unless it grants unattended motion, nobody is using it, and I haven't put it on hold.
-2. When the grant ends, or I interrupt, whatever the keeper started is canceled.
+1. Nothing starts on my machine while I have it on hold, or while it's idle and doesn't grant unattended motion. Nothing starts while it's in use except a pulse under its current oil grant, where its builder allows that. An oil grant never starts a stage.
+2. When the permission that a command was sent under ends, or I interrupt, that command is canceled.
 3. An interrupted warm-up gets credit only for the stages that it completed, so no stage is ever skipped.
 4. A slide's travel total is reset only after pressure has confirmed an oil pulse to that slide.
 5. A broken oil line isn't pumped without end.
@@ -13,16 +13,22 @@
 7. When `hold` exits with 0, the hold is recorded, and my machine has shown nothing running or has accepted the cancel.
 8. A damaged ledger starts nothing on its machine, is never overwritten, and takes no care away from another machine.
 9. Brief or slow turning never makes a spindle count as warmer.
-10. A crash, or trouble with one machine, breaks none of these for any machine.
+10. No job pulse follows another pulse sooner than the builder's gap.
+11. A crash, or trouble with one machine, breaks none of these for any machine.
 
 ## Other rules
 - A machine with no history gets the longest routine, and each of its slides is due for oil.
 - The routine suits how long the machine will have stood when its job starts. A job that's late, or was finished early, is still warmed for until its booking ends. A machine that's idle during one booking is also warmed for the next.
 - Oil that's due goes before the next stage, unless the line is still under pressure, and only one command runs on a machine at a time. So a spindle pauses for at least a moment between stages.
-- A pulse needs the grant and an idle machine, so a slide that comes due during a long job shows as overdue until the job is over.
+- On a model without `job_gap_seconds`, a slide that comes due during a long job shows as overdue until the job is over.
+- A `job_gap_seconds` of null is a bad value. An empty `oil_grant` makes a status unusable only on a model with a gap, and never keeps `hold` from canceling.
+- A job pulse goes to the driest due slide that has tries left. Slides with no record tie, however far they've been seen to go, and names sort by their bytes. Idle pulses go in shop.json's order, and don't wait for the gap.
+- The gap runs from when the call that sent the last pulse, of either kind, was answered or failed. If a crash loses that time, the pulse is taken to have been sent as late as it could have been, which adds up to 14 s. So is one that was under way in a ledger from before job pulses.
+- Setting the clock doesn't change a gap while the keeper runs. Across a restart the gap goes by the date, and a clock that was set back costs at most one gap.
+- Neither the job's end nor a change of `grant` cancels a job pulse. A stage or an idle pulse is canceled when the machine comes into use, whatever `oil_grant` says.
 - Failed oiling doesn't stop a warm-up, though the machine isn't shown as ready.
 - If a booking is moved or removed during a warm-up, the running stage still finishes.
-- After a stop at the machine, nothing starts there until it gives a new grant, even if its gateway or the keeper restarts.
+- A stop at the machine bars the stopped command's permission, and the other kind as the first poll that reports the stop shows it. Each stays barred until it has a new name, through later stops and restarts of the gateway or the keeper.
 - A hold lasts until it's released, across restarts. A command that's already on its way as a hold is placed is canceled at the keeper's next poll.
 - A hold needs only an empty file, so it can usually be placed on a full disk. If that file can't be synced, the hold is in force, but `hold` exits with 1 and says that a power cut may undo it.
 - A machine's history and its hold go by its name, so one that's renamed has neither. A hold on a former name is placed, but `hold` exits with 1 and says that the machine may still be running.
@@ -33,7 +39,7 @@
 - An odometer that goes down is taken to have restarted at 0. Travel between its last reading and the restart can't be known.
 - Work warms a spindle once `warming_work_minutes` of it have counted in all. The count starts again after a pause that's over `max_pause_minutes`, or that reaches any routine's `after_idle_minutes`.
 - Travel that's first seen along with a warm-up's end counts toward the next warm-up.
-- Work that the keeper didn't see doesn't warm a spindle, and a clock that's set back counts as time passing.
+- Work that the keeper didn't see doesn't warm a spindle, and a clock that's set back counts as time passing, except toward a gap.
 - A routine that has credit is resumed, even if a longer one has come to apply during its pause. Editing a routine ends any credit for it.
 - If bookings.json can't be read, the last good bookings stay in force until a restart, and the board warns. It also warns of a booking for an unknown machine.
 - The keeper reads each ledger only as it starts. One that it has loaded is saved from memory, whatever is done to the file meanwhile. Between runs, removing state/NAME.ledger starts that machine's history again.
