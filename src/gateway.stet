@@ -11,7 +11,7 @@ fn client_for(machine: Machine, timeout: Duration = call_timeout) -> web.Client 
   web.Client { site: machine.site, timeout }
 }
 
-// This may lack an odometer, which doesn't matter to a caller that only cancels.
+// This may lack an odometer or have an empty oil grant. Neither matters to a caller that cancels.
 pub fn raw_status(machine: Machine, timeout: Duration = call_timeout) -> Status {
   claim if succeeds {
     last web.Client.get_json<Status>(client, _) returned answer
@@ -34,6 +34,10 @@ pub fn status(machine: Machine) -> Status {
   latest = raw_status(machine)
   for slide, _ in machine.tables.oil.every_m {
     if not latest.odometers_mm.has(slide) { fail error.other("slide {slide} has no odometer") }
+  }
+
+  if machine.tables.oil.allows_job_pulses() and latest.oil_grant == "" {
+    fail error.other("the oil grant's name is empty")
   }
 
   latest

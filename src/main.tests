@@ -8,7 +8,7 @@ import server/scenarios {
 import unix
 import ./bookings { Booking }
 import ./fake_machines { FakeMachines }
-import ./samples { engraver_json, mill_json }
+import ./samples { engraver_json, job_mill_json, mill_json }
 
 with Peers = FakeMachines.new(["a", "b"])
 
@@ -75,6 +75,21 @@ test "a model is refused if all of its routines ask for a distance" with scenari
 
     write_file("shop/shop.json", text.replace(`"long",`, `"long", "after_travel_m": 0,`))
     expect run_command("shop verify") == CommandResult { stdout: "2 machines\n" }
+  })
+}
+
+test "a job gap has to be a whole number above 0" with scenarios {
+  in_shop(() => {
+    text = shop_json().replace(mill_json, job_mill_json())
+    for gap in ["20", "1", "0", "-20", "1.5", `"20"`, "null"] {
+      write_file("shop/shop.json", text.replace(`gap_seconds": 20`, `gap_seconds": ` + gap))
+      outcome = run_command("shop verify")
+      if gap is "20" | "1" {
+        expect outcome == CommandResult { stdout: "2 machines\n" }
+      } else {
+        expect outcome.exit_code == 2 and outcome.stderr.contains("job_gap_seconds")
+      }
+    }
   })
 }
 

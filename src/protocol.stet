@@ -11,6 +11,7 @@ pub const contact_limit = 5s
 
 pub data Status is Json {
   grant: Grant?,
+  oil_grant: Text? = none,  // `gateway.status` refuses an empty one, if the model has a use for it
   in_use: Bool,
   spindle_rpm: u32,
   oil_kpa: Int,

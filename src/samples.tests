@@ -37,6 +37,15 @@ pub fn mill() -> Tables {
   json.decode<Tables>(mill_json) catch e { panic("bad sample: {e}") }
 }
 
+// The same mill, from a builder who allows pulses during a job.
+pub fn job_mill_json() -> Text {
+  mill_json.replace(`{"X": 100, "Y": 50}`, `{"X": 400, "Y": 300}, "job_gap_seconds": 20`)
+}
+
+pub fn job_mill() -> Tables {
+  json.decode<Tables>(job_mill_json()) catch e { panic("bad sample: {e}") }
+}
+
 pub const noon = Moment.epoch() + 12h
 
 pub fn idle_status() -> Status {

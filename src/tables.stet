@@ -16,12 +16,17 @@ pub data Routine is Json {
   stages: List<Stage>,
 } where stages.size > 0, "a routine needs a stage"
 
-pub data OilTable is Json {
+pub data OilTable {
   every_m: Map<Text, Positive>,  // each slide's travel between pulses
   pulse_seconds: Positive,
   confirm_kpa: Positive,
   max_tries: Positive = 3,
+  job_gap_seconds: Positive? = none,  // the pump's rest before a pulse during a job
 }
+
+pub OilTable is Json { null_is_none = false }
+
+pub fn OilTable.allows_job_pulses(self) -> Bool { @job_gap_seconds is not none }
 
 pub data Tables is Json {
   routines: List<Routine>,
