@@ -2,7 +2,7 @@
 import json { Json }
 import time { Seconds }
 import ./oil { Slide }
-import ./protocol { Grant, Report, Status }
+import ./protocol { Grant, Permission, Report, Status }
 import ./tables { Millimeters, Tables }
 import ./warmth { Step, Warmth }
 
@@ -20,7 +20,15 @@ pub Task is Shown {
 }
 
 // A command that may have reached the machine, and whose end hasn't been seen.
-pub data Pending { id: Text, grant: Grant, task: Task, age: Seconds = 0s }
+pub data Pending {
+  id: Text,
+  grant: Grant,
+  permission: Permission = :grant,
+  task: Task,
+  age: Seconds = 0s,
+}
+
+pub data Canceled { id: Text, permission: Permission }
 
 pub data Ended { task: Task, outcome: Outcome }
 
@@ -38,17 +46,21 @@ pub type Ledger {
   pub readonly slides: Map<Text, Slide>,
   pub readonly pending: Pending? = none,
   pub readonly rest: Seconds = 0s,  // how long to start nothing, after a command went wrong
-  // The grant under which a command was last stopped at the machine. A gateway may forget that.
+  // The names that stops at the machine have barred. A gateway may forget a stop.
   pub readonly stopped_grant: Grant? = none,
+  pub readonly stopped_oil_grant: Grant? = none,
+  // A gateway may also go on reporting a stop, after it has given new names.
+  pub readonly last_stop: Report? = none,
+  // A command may turn out to have been stopped just before its cancel arrived.
+  pub readonly last_canceled: Canceled? = none,
 }
   // This is tested as a ledger is read, since a panic later on would leave every machine untended.
   claim if @pending?.task is some(:oil(name)) { @slides.has(name) }
 
   // Only what the machine reports can earn credit or lower a total.
   claim every method except [observe, settle, pass_time] { @warmth == old @warmth }
-  claim every method except [observe] {
-    @seen_at == old @seen_at and @stopped_grant == old @stopped_grant
-  }
+  claim every method except [observe] { @seen_at == old @seen_at }
+  claim every method except [observe, take_in_stop] { keeps_stops(old self, self) }
   claim every method except [observe, settle] {
     every name: Text { keeps_readings(old @slides, @slides, name) }
   }
@@ -57,6 +69,26 @@ pub type Ledger {
   }
 
 pub Ledger is Json { is_saved = true }
+
+pub spec fn keeps_stops(before: Ledger, after: Ledger) -> Bool {
+  after.stopped_grant == before.stopped_grant
+    and after.stopped_oil_grant == before.stopped_oil_grant
+    and after.last_stop == before.last_stop
+}
+
+// The stop that this status reports, unless an earlier one did.
+pub spec fn new_stop(ledger: Ledger, status: Status) -> Report? {
+  latest = try status.command
+  is_known =
+    ledger.last_stop is some(known) and known.id == latest.id and known.grant == latest.grant
+  if latest.state is :stopped and not is_known { latest } else { none }
+}
+
+// The permission that a command was sent under, if it's pending or was the last to be canceled.
+spec fn sent_under(ledger: Ledger, id: Text) -> Permission? {
+  if ledger.pending?.id == id { return ledger.pending?.permission }
+  if ledger.last_canceled?.id == id { ledger.last_canceled?.permission } else { none }
+}
 
 spec fn keeps_travel(before: Map<Text, Slide>, after: Map<Text, Slide>, name: Text) -> Bool {
   was = before.get(name) else return true
@@ -193,6 +225,13 @@ pub fn Ledger.is_plausible(self) -> Bool {
   times.all(time => time >= 0s) and totals.all(total => total < i128(1) << 126)
 }
 
+pub fn Ledger.barred_name(self, permission: Permission) -> Grant? {
+  match permission {
+    :grant => @stopped_grant
+    :oil_grant => @stopped_oil_grant
+  }
+}
+
 // Takes in a status, and returns how the pending command ended, if it has.
 pub fn Ledger.observe(edit self, tables: Tables, status: Status, now: Moment) -> Ended? {
   spec ends_warm_up = completes_last_stage(old @pending, status.command)
@@ -270,12 +309,28 @@ pub fn Ledger.observe(edit self, tables: Tables, status: Status, now: Moment) ->
       == (status.command is some(latest) and latest.id == was.id and latest.state is not :running)
   }
 
-  claim @stopped_grant
-    == if status.command is some(latest) and latest.state is :stopped {
-      latest.grant
+  // Only the first report of a stop changes what's barred. It bars the command's own permission,
+  // and the other kind as this status shows it.
+  spec stop = new_stop(old self, status)
+  claim if stop is none { keeps_stops(old self, self) } else { @last_stop == stop }
+  claim if stop is some(latest) {
+    bars_shown_grant = @stopped_grant == (status.grant else old @stopped_grant)
+    bars_shown_oil_grant = if status.oil_grant is some(name) and name != "" {
+      @stopped_oil_grant == name
     } else {
-      old @stopped_grant
+      @stopped_oil_grant == old @stopped_oil_grant
     }
+
+    was_barred_earlier = old @last_stop is none and old @stopped_grant == latest.grant
+    match sent_under(old self, latest.id) {
+      some(:oil_grant) => @stopped_oil_grant == latest.grant and bars_shown_grant
+      none if tables.oil.job_gap_seconds is not none and not was_barred_earlier => {
+        (status.grant is none or bars_shown_grant)
+          and (status.name_of(:oil_grant) is none or bars_shown_oil_grant)
+      }
+      else => @stopped_grant == latest.grant and bars_shown_oil_grant
+    }
+  }
 
   // A clock that's set back counts as time passing, so that it can only make a spindle look colder.
   elapsed = (now - @seen_at).abs()
@@ -285,7 +340,10 @@ pub fn Ledger.observe(edit self, tables: Tables, status: Status, now: Moment) ->
   if work > 0s { @warmth.add_work(tables, work) }
   distance = read_odometers(edit @slides, status.odometers_mm)
 
-  if status.command is some(report) and report.state is :stopped { @stopped_grant = report.grant }
+  if status.command is some(report) and report.state is :stopped {
+    @take_in_stop(tables, status, report)
+  }
+
   ended = if status.command is some(report) { @settle(tables, report) } else { none }
 
   // This comes last, since the slides may have moved after a warm-up that has only now been heard
@@ -329,6 +387,37 @@ fn read_odometers(edit slides: Map<Text, Slide>, odometers: Map<Text, u64>) -> M
   moved
 }
 
+// Someone may be reaching in, so a stop bars both kinds of permission.
+fn Ledger.take_in_stop(edit self, tables: Tables, status: Status, stop: Report) {
+  if @last_stop?.id == stop.id and @last_stop?.grant == stop.grant { return }
+  own = @permission_of(tables, stop)
+  @stopped_grant = @name_to_bar(:grant, status, stop, own)
+  @stopped_oil_grant = @name_to_bar(:oil_grant, status, stop, own)
+  @last_stop = stop
+}
+
+// A report doesn't say which kind of permission it names. Returns none if it could be either.
+fn Ledger.permission_of(self, tables: Tables, stop: Report) -> Permission? {
+  if @pending is some(sent) and sent.id == stop.id { return sent.permission }
+  if @last_canceled is some(canceled) and canceled.id == stop.id { return canceled.permission }
+
+  // A ledger from before job pulses kept nothing of a stop but its grant.
+  is_older_stop = @last_stop is none and @stopped_grant == stop.grant
+  if is_older_stop or not tables.oil.allows_job_pulses() { :grant } else { none }
+}
+
+fn Ledger.name_to_bar(
+  self,
+  permission: Permission,
+  status: Status,
+  stop: Report,
+  own: Permission?,
+) -> Grant? {
+  if own == permission { return stop.grant }
+  name = status.name_of(permission) else @barred_name(permission)
+  if name is none and own is none { stop.grant } else { name }
+}
+
 fn Ledger.settle(edit self, tables: Tables, report: Report) -> Ended? {
   pending = try @pending
   if report.id != pending.id or report.state is :running { return none }
@@ -352,8 +441,8 @@ fn Ledger.settle(edit self, tables: Tables, report: Report) -> Ended? {
 }
 
 // Records a command that's about to be sent.
-pub fn Ledger.begin(edit self, id: Str, grant: Grant, task: Task) {
-  claim @pending == Pending { id, grant, task }
+pub fn Ledger.begin(edit self, id: Str, grant: Grant, task: Task, permission: Permission = :grant) {
+  claim @pending == Pending { id, grant, permission, task }
   claim if task is :oil(name) {
     @slides[name].unconfirmed_pulses == (old @slides)[name].unconfirmed_pulses + 1
       and @slides[name].travel_at_pulse == @slides[name].travel
@@ -364,12 +453,16 @@ pub fn Ledger.begin(edit self, id: Str, grant: Grant, task: Task) {
     slide.begin_pulse()
   }
 
-  @pending = Pending { id, grant, task }
+  @pending = Pending { id, grant, permission, task }
 }
 
 // Records that the machine has accepted the cancel of this command, which earns nothing.
 pub fn Ledger.abandon(edit self, id: Str, rest: Duration) {
-  if @pending?.id == id { @pending = none }
+  if @pending is some(sent) and sent.id == id {
+    @last_canceled = Canceled { id, permission: sent.permission }
+    @pending = none
+  }
+
   @rest = rest
 }
 

@@ -1,5 +1,5 @@
 import ./protocol { State }
-import ./samples { idle_status, mill, next_stage, noon, oiled_ledger, reporting }
+import ./samples { idle_status, job_mill, mill, next_stage, noon, oiled_ledger, reporting }
 
 fn with_x_at(odometer: u64, take status: Status) -> Status {
   status.odometers_mm["X"] = odometer
@@ -116,6 +116,47 @@ test "no amount of jogging leaves a spindle warmer than one that stood still" (
     expect jogged.warmth.resume_at == still.warmth.resume_at
     now += gap
   }
+}
+
+// Reports that a command was stopped, while the machine shows these names. Returns what's barred.
+fn Ledger.see_stop(edit self, id: Str, under: Grant, grant: Grant?, oil_grant: Text?) -> Text {
+  command = Report { id, grant: under, state: :stopped }
+  _ = @observe(job_mill(), Status { ..idle_status(), grant, oil_grant, command }, noon)
+  "{@stopped_grant else "-"} {@stopped_oil_grant else "-"}"
+}
+
+test "a stop bars its command's permission, and the other kind as it's first shown" {
+  (permission, barred) = each((Permission.grant, "old j1"), (:oil_grant, "n1 old"))
+  var ledger = oiled_ledger()
+  ledger.begin("sent", "old", :oil("X"), permission)
+  if each(false, true) { ledger.abandon("sent", 0s) }  // The stop came just before the cancel.
+  expect ledger.see_stop("sent", "old", "n1", "j1") == barred
+
+  ledger = json.decode_saved<Ledger>(json.encode(ledger))
+  ledger.begin("lost", "j2", :oil("X"), :oil_grant)
+  ledger.abandon("lost", 0s)
+  expect ledger.see_stop("sent", "old", "n2", "j2") == barred
+}
+
+test "a later stop doesn't lift the bar on a permission that it doesn't show" {
+  var ledger = oiled_ledger()
+  ledger.begin("first", "j1", :oil("X"), :oil_grant)
+  expect ledger.see_stop("first", "j1", "n1", "j1") == "n1 j1"
+  ledger.begin("second", "j2", :oil("X"), :oil_grant)
+  expect ledger.see_stop("second", "j2", none, "j2") == "n1 j2"
+  ledger.begin("third", "n2", :oil("X"))
+  expect ledger.see_stop("third", "n2", "n2", none) == "n2 j2"
+}
+
+test "the stop of a command that isn't on record may have been under either permission" {
+  var shown = oiled_ledger(), unshown = oiled_ledger()
+  expect shown.see_stop("stray", "old", "n1", "j1") == "n1 j1"
+  expect unshown.see_stop("stray", "old", none, none) == "old old"
+}
+
+test "a stop that a ledger from before job pulses knew of doesn't bar the grant that followed" {
+  var ledger = Ledger { ..oiled_ledger(), stopped_grant: "n1" }
+  expect ledger.see_stop("earlier", "n1", "n2", none) == "n1 -"
 }
 
 test "a ledger reads back as it was saved" {

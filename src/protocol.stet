@@ -6,6 +6,11 @@ import ./tables { Stage }
 // grant that ends and returns between two polls is still seen to have ended.
 pub type Grant = Text where it.size > 0
 
+// `oil_grant` is for pulses during work. It's separate from `grant`, even if their names match.
+pub type Permission = grant | oil_grant
+
+pub Permission is Json
+
 // A machine that hasn't given its status for this long is out of contact.
 pub const contact_limit = 5s
 
@@ -17,6 +22,13 @@ pub data Status is Json {
   oil_kpa: Int,
   odometers_mm: Map<Text, u64>,
   command: Report?,  // the latest one that the machine began
+}
+
+pub fn Status.name_of(self, permission: Permission) -> Grant? {
+  match permission {
+    :grant => @grant
+    :oil_grant => Grant.of(try @oil_grant)
+  }
 }
 
 pub fn Status.running_id(self) -> Text? {

@@ -5,7 +5,7 @@ import uuid
 import ./decisions { CancelReason, Situation }
 import ./disk
 import ./gateway
-import ./ledger { Ledger, Pending, Task, keeps_readings, tries_of }
+import ./ledger { Ledger, Pending, Task, keeps_readings, keeps_stops, tries_of }
 import ./logbook
 import ./protocol { Command, Grant, Motion, Status, contact_limit }
 import ./readiness
@@ -116,14 +116,9 @@ fn Worker.round(edit self) {
 
   claim before gateway.start(_, _) { last StateFolder.has_order(order: :hold) returned false }
 
-  // Nor under the grant of the latest stop at the machine, whether this poll or an earlier saw it.
+  // Nor under a name that a stop at the machine barred, whether this poll or an earlier saw it.
   claim before gateway.start(_, command) {
-    last gateway.status returned seen
-      and if seen.command is some(latest) and latest.state is :stopped {
-        latest.grant != command.grant
-      } else {
-        old @ledger.stopped_grant != command.grant
-      }
+    any Ledger.observe(observed, _, _, _) returned _ { observed.stopped_grant != command.grant }
   }
 
   // A save can take seconds, so none comes between the last look for a hold and a start.
@@ -168,7 +163,7 @@ fn Worker.round(edit self) {
   claim every Ledger.observe(observed, _, _, _) returned _ {
     @ledger.seen_at == observed.seen_at
       and @ledger.warmth == observed.warmth
-      and @ledger.stopped_grant == observed.stopped_grant
+      and keeps_stops(observed, @ledger)
       and every name: Text { keeps_readings(observed.slides, @ledger.slides, name) }
   }
 
@@ -326,7 +321,7 @@ fn Worker.take_retry_order(edit self) {
 fn Worker.is_save_due(self) -> Bool {
   @saved.pending is not none
     or @ledger.slides != @saved.slides
-    or @ledger.stopped_grant != @saved.stopped_grant
+    or @ledger.last_stop != @saved.last_stop
     or (@ledger.seen_at - @saved.seen_at).abs() >= save_interval
 }
 
