@@ -5,7 +5,7 @@ import web
 import ./protocol { Command, Status }
 import ./shop { Machine }
 
-const call_timeout = 2s
+pub const call_timeout = 2s
 
 fn client_for(machine: Machine, timeout: Duration = call_timeout) -> web.Client {
   web.Client { site: machine.site, timeout }

@@ -39,7 +39,7 @@ pub table Outcome | phrase: Str {
   interrupted     | "interrupted"
 }
 
-// Times are kept as durations up to `seen_at`, so an older copy still gives the right answers.
+// Durations are counted up to `seen_at`, so an older copy still gives the right answers.
 pub type Ledger {
   pub readonly seen_at: Moment,
   pub readonly warmth: Warmth,
@@ -53,12 +53,15 @@ pub type Ledger {
   pub readonly last_stop: Report? = none,
   // A command may turn out to have been stopped just before its cancel arrived.
   pub readonly last_canceled: Canceled? = none,
+  // When the last pulse was sent. A pending one may have been sent since this was saved.
+  pub readonly pulsed_at: Moment? = none,
 }
   // This is tested as a ledger is read, since a panic later on would leave every machine untended.
   claim if @pending?.task is some(:oil(name)) { @slides.has(name) }
 
   // Only what the machine reports can earn credit or lower a total.
   claim every method except [observe, settle, pass_time] { @warmth == old @warmth }
+  claim every method except [date_pulse] { @pulsed_at == old @pulsed_at }
   claim every method except [observe] { @seen_at == old @seen_at }
   claim every method except [observe, take_in_stop] { keeps_stops(old self, self) }
   claim every method except [observe, settle] {
@@ -74,6 +77,10 @@ pub spec fn keeps_stops(before: Ledger, after: Ledger) -> Bool {
   after.stopped_grant == before.stopped_grant
     and after.stopped_oil_grant == before.stopped_oil_grant
     and after.last_stop == before.last_stop
+}
+
+pub spec fn is_same_but_for_pulse_date(before: Ledger, after: Ledger) -> Bool {
+  identical(after, Ledger { ..before, pulsed_at: after.pulsed_at })
 }
 
 // The stop that this status reports, unless an earlier one did.
@@ -455,6 +462,8 @@ pub fn Ledger.begin(edit self, id: Str, grant: Grant, task: Task, permission: Pe
 
   @pending = Pending { id, grant, permission, task }
 }
+
+pub fn Ledger.date_pulse(edit self, sent_at: Moment) { @pulsed_at = sent_at }
 
 // Records that the machine has accepted the cancel of this command, which earns nothing.
 pub fn Ledger.abandon(edit self, id: Str, rest: Duration) {

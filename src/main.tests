@@ -8,6 +8,7 @@ import server/scenarios {
 import unix
 import ./bookings { Booking }
 import ./fake_machines { FakeMachines }
+import ./ledger { Ledger }
 import ./samples { engraver_json, job_mill_json, mill_json }
 
 with Peers = FakeMachines.new(["a", "b"])
@@ -29,6 +30,13 @@ fn in_engraving_shop(story: fn()) {
   Peers.set_model(:engraver)
   in_shop(() => {
     write_file("shop/shop.json", shop_json().replace(mill_json, engraver_json))
+    story()
+  })
+}
+
+fn in_job_shop(story: fn()) {
+  in_shop(() => {
+    write_file("shop/shop.json", shop_json().replace(mill_json, job_mill_json()))
     story()
   })
 }
@@ -960,6 +968,24 @@ test "travel counts toward the next warm-up even if the keeper missed the end of
     _ = start_command("shop run")
     wait(1m)
     expect Peers.history("a") == "X Y 500 2000 6000 X 1000 4000"
+  })
+}
+
+test "a pulse is dated by when it was sent, through a slow save and a crash" with scenarios {
+  in_job_shop(() => {
+    set_disk_fault(:slow(1s))
+    keeper = start_command("shop run")
+    expect becomes_true(20s, () => Peers.is_running("a"))
+    seen_at = Clock.now()
+    set_disk_fault(:ok)
+    wait(1500ms)
+    keeper.signal(:kill)
+    Peers.set_grant("a", none)
+    wait(10s)
+    _ = start_command("shop run")
+    wait(2s)
+    saved = json.decode_saved<Ledger>(read_file("shop/state/a.ledger") else "")
+    expect saved.pulsed_at is some(sent_at) and (sent_at - seen_at).abs() <= 1s
   })
 }
 

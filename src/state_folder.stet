@@ -1,12 +1,12 @@
 // The files under SHOP/state. Each machine has its own, so no task waits for another's.
 import error
 import io
-import json
+import json { Json }
 import ./disk
 import ./ledger { Ledger }
 import ./readiness { Row }
 
-const ledger_limit = 10s
+pub const ledger_limit = 10s
 
 pub type StateFolder { top: Path }
 
@@ -88,6 +88,26 @@ pub fn StateFolder.load_row(self, machine: Str) -> Row? {
   }
 
   json.try_decode<Row>(try saved.utf8())
+}
+
+data SentPulse { id: Text, sent_at: Moment }
+
+SentPulse is Json { is_saved = true }
+
+// This is written while the pulse runs, so it isn't synced.
+pub fn StateFolder.note_pulse(self, machine: Str, id: Str, sent_at: Moment) {
+  note = json.encode(SentPulse { id, sent_at })
+  disk.within(disk.patience, () => io.save(@file(machine, "pulse"), note, durable: false))
+}
+
+// Returns none if this pulse's note is lost or unusable, and the caller has to assume the worst.
+pub fn StateFolder.pulse_sent_at(self, machine: Str, id: Str) -> Moment? {
+  saved = disk.within(disk.patience, () => io.read_text(@file(machine, "pulse"))) catch _ {
+    return none
+  }
+
+  note = try json.try_decode<SentPulse>(saved)
+  if note.id == id { note.sent_at } else { none }
 }
 
 // An operator's order is an empty file, so it works whether or not the keeper is running.

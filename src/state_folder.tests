@@ -40,3 +40,13 @@ test "no field of a ledger may be below 0, and none can be large enough to cause
   for _, edit odometer in status.odometers_mm { odometer = 1000 }
   _ = loaded.observe(mill(), status, noon + 1m)
 }
+
+test "a pulse's note dates only that pulse, and only if it's whole" {
+  io.make_folders("shop/state")
+  folder = StateFolder.new("shop")
+  expect folder.pulse_sent_at("a", "sent") is none
+  folder.note_pulse("a", "sent", noon)
+  expect folder.pulse_sent_at("a", "sent") == noon and folder.pulse_sent_at("a", "next") is none
+  io.save("shop/state/a.pulse", "")
+  expect folder.pulse_sent_at("a", "sent") is none
+}

@@ -5,7 +5,9 @@ import uuid
 import ./decisions { CancelReason, Situation }
 import ./disk
 import ./gateway
-import ./ledger { Ledger, Pending, Task, keeps_readings, keeps_stops, tries_of }
+import ./ledger {
+  Ledger, Pending, Task, is_same_but_for_pulse_date, keeps_readings, keeps_stops, tries_of,
+}
 import ./logbook
 import ./protocol { Command, Grant, Motion, Status, contact_limit }
 import ./readiness
@@ -18,14 +20,18 @@ pub const poll_interval = 1s
 const save_interval = 1m
 pub const shutdown_step_limit = 6s
 
+// The longest from a poll until its command is sent: two looks for a hold, a save and the call.
+const send_limit = disk.patience * 2 + state_folder.ledger_limit + gateway.call_timeout
+
 pub type Worker {
   machine: Machine,
   folder: StateFolder,
   ledger: Ledger,
   saved: Ledger,
   last_contact: MonotonicTime,
-  situation: Situation? = none,  // what the latest round saw, if it got that far
-  trouble: Text? = none,         // why the latest round failed
+  last_pulse: MonotonicTime? = none,  // the ledger's `pulsed_at`, by a clock that can't be set
+  situation: Situation? = none,       // what the latest round saw, if it got that far
+  trouble: Text? = none,              // why the latest round failed
 }
   claim every method {
     identical(@machine, old @machine) and identical(@folder, old @folder)
@@ -54,6 +60,7 @@ pub fn Worker.new(take machine: Machine, folder: StateFolder) -> Worker {
 
 // Tends the machine until the task is canceled, and then cancels what's running on it.
 pub fn Worker.run(edit self) {
+  @recall_last_pulse()
   loop {
     @try_round()
     if tasks.sleep(poll_interval) is not :woke { break }
@@ -69,6 +76,17 @@ pub fn Worker.run(edit self) {
 }
 
 pub fn Worker.has_stopped_cleanly(self) -> Bool { @ledger.pending is none and @saved == @ledger }
+
+fn Worker.recall_last_pulse(edit self) {
+  if @ledger.pending is some(sent) and sent.task is :oil(_) {
+    noted = @folder.pulse_sent_at(@machine.name, sent.id)
+    @ledger.date_pulse(noted else min(@ledger.seen_at + send_limit, Clock.now()))
+  }
+
+  sent_at = @ledger.pulsed_at else return
+  ago = max(Clock.now() - sent_at, 0s)  // A clock that was set back hasn't rested the pump.
+  @last_pulse = Clock.monotonic() - ago
+}
 
 // A failed round never ends the task. Its trouble goes on the board, and in the log when it's news.
 fn Worker.try_round(edit self) {
@@ -177,7 +195,8 @@ fn Worker.round(edit self) {
   }
 
   claim not gateway.start called
-    or (last StateFolder.save_ledger(_, _, saved) returned _ and identical(@ledger, saved))
+    or (last StateFolder.save_ledger(_, _, saved) returned _
+      and is_same_but_for_pulse_date(saved, @ledger))
 
   // A pulse uses up a try on the disk before it's sent, and an operator's order is spent first.
   claim before gateway.start(_, command) {
@@ -284,11 +303,21 @@ fn Worker.start(edit self, task: Task, grant: Grant) {
   if @folder.has_order(@machine.name, :hold) { return }
   @ledger = begun
   @log("starting {task}")
-  gateway.start(@machine, Command {
-    id,
-    grant,
-    motion: decisions.motion_for(@machine.tables, task),
-  })
+  command = Command { id, grant, motion: decisions.motion_for(@machine.tables, task) }
+  gateway.start(@machine, command) catch e {
+    if task is :oil(_) { @begin_gap(id) }
+    fail e
+  }
+
+  if task is :oil(_) { @begin_gap(id) }
+}
+
+// The gap doesn't run from the poll, since saving and sending a pulse can take seconds.
+fn Worker.begin_gap(edit self, id: Str) {
+  now = Clock.now()
+  @ledger.date_pulse(now)
+  @last_pulse = Clock.monotonic()
+  if @machine.tables.oil.allows_job_pulses() { @folder.note_pulse(@machine.name, id, now) }
 }
 
 fn Worker.cancel(edit self, id: Str, reason: CancelReason) {
