@@ -1,16 +1,22 @@
 // Decides what one machine should do next.
 import ./bookings { Booking }
 import ./ledger { Ledger, Pending, Task }
-import ./protocol { Grant, Motion, Pulse, Status }
+import ./protocol { Grant, Motion, Permission, Pulse, Status }
 import ./tables { Tables, minutes }
 import ./warmth { Step }
 
 // How long a command may run past its time before the keeper gives up on it.
 const overrun_limit = 15s
 
-pub data Situation { now: Moment, status: Status, is_held: Bool, jobs: List<Booking> }
+pub data Situation {
+  now: Moment,
+  status: Status,
+  is_held: Bool,
+  jobs: List<Booking>,
+  since_pulse: Duration?,
+}
 
-pub type Action = wait | start(Task, Grant) | cancel(id: Text, CancelReason)
+pub type Action = wait | start(Task, Grant, Permission) | cancel(id: Text, CancelReason)
 
 // `rest` keeps the keeper from hammering a gateway that mishandles its commands.
 pub table CancelReason | phrase: Str                           | rest: Duration {
@@ -29,16 +35,38 @@ pub table Obstacle | phrase: Str {
   in_use           | "in use"
   no_grant         | "no grant"
   stopped          | "stopped at the machine, needs a new grant"
+  no_oil_grant     | "no oil grant"
+  oiling_stopped   | "stopped at the machine, needs a new oil grant"
+}
+
+// Whether this status gives that permission under that name, and so lets its command run on.
+pub spec fn permits(status: Status, permission: Permission, name: Text) -> Bool {
+  match permission {
+    :grant => status.grant == name and not status.in_use
+    :oil_grant => status.oil_grant == name
+  }
 }
 
 // Returns the reason that nothing may start now, if there is one.
-pub fn Situation.obstacle(self, ledger: Ledger) -> Obstacle? {
+pub fn Situation.obstacle(self, tables: Tables, ledger: Ledger) -> Obstacle? {
   if @is_held { return :held }
-  if @status.in_use { return :in_use }
+  if @status.in_use {
+    if not tables.oil.allows_job_pulses() { return :in_use }
+    oil_grant = @status.name_of(:oil_grant) else return :no_oil_grant
+    return if ledger.stopped_oil_grant == oil_grant { :oiling_stopped } else { none }
+  }
+
   grant = @status.grant else return :no_grant
 
   // Whoever pressed stop may be reaching in, so the same grant isn't used again.
   if ledger.stopped_grant == grant { :stopped } else { none }
+}
+
+// How much longer the pump has to rest before a pulse during a job.
+pub fn Situation.gap_left(self, tables: Tables) -> Duration {
+  gap = tables.oil.job_gap_seconds else return 0s
+  rested = @since_pulse else return 0s
+  max(1s * Int(gap) - rested, 0s)
 }
 
 // The machine's next stage, and when to begin so that the routine ends just ahead of the job.
@@ -80,6 +108,14 @@ fn due_task(tables: Tables, ledger: Ledger, situation: Situation) -> Task? {
   if situation.now >= warm_up.due_at { :warm(warm_up.step) } else { none }
 }
 
+fn due_job_pulse(tables: Tables, ledger: Ledger, situation: Situation) -> Task? {
+  if situation.gap_left(tables) > 0s or not is_line_relieved(tables, situation.status) {
+    return none
+  }
+
+  :oil(try slide_to_oil(tables, ledger))
+}
+
 pub fn motion_for(tables: Tables, task: Task) -> Motion {
   match task {
     :warm(step) => :stage(step.stage())
@@ -88,9 +124,9 @@ pub fn motion_for(tables: Tables, task: Task) -> Motion {
 }
 
 fn reason_to_cancel(tables: Tables, running: Pending, situation: Situation) -> CancelReason? {
-  if situation.status.grant != running.grant { return :grant_ended }
+  if situation.status.name_of(running.permission) != running.grant { return :grant_ended }
   if situation.is_held { return :held }
-  if situation.status.in_use { return :in_use }
+  if situation.status.in_use and running.permission is :grant { return :in_use }
   if running.age > motion_for(tables, running.task).duration() + overrun_limit { return :overran }
   none
 }
@@ -98,30 +134,39 @@ fn reason_to_cancel(tables: Tables, running: Pending, situation: Situation) -> C
 // `ledger` has to have observed the situation's status already.
 pub fn decide(tables: Tables, ledger: Ledger, situation: Situation) -> Action {
   spec status = situation.status
-  claim if result is :start(_, grant) {
-    status.grant == grant and not status.in_use and not situation.is_held
+  claim if result is :start(_, grant, permission) {
+    permits(status, permission, grant) and not situation.is_held
+  }
+
+  // An oil grant starts only a pulse, during a job, once the builder's gap has passed.
+  claim if result is :start(task, _, :oil_grant) {
+    task is :oil(_)
+      and status.in_use
+      and tables.oil.job_gap_seconds is some(gap)
+      and if situation.since_pulse is some(rested) { rested >= 1s * Int(gap) }
   }
 
   // Only one thing runs at a time, and nothing starts again behind an operator who stopped it.
-  claim if result is :start(_, grant) {
-    ledger.pending is none and status.command?.state != :running and ledger.stopped_grant != grant
+  claim if result is :start(_, grant, permission) {
+    ledger.pending is none
+      and status.command?.state != :running
+      and ledger.barred_name(permission) != grant
   }
 
-  // A running command is left alone only while the grant that it was started under lasts.
+  // A running command is left alone only while the permission that it was started under lasts.
   claim if status.command is some(latest) and latest.state is :running {
     (result is :cancel(id, _) and id == latest.id)
       or (ledger.pending is some(sent)
         and sent.id == latest.id
-        and status.grant == sent.grant
-        and not status.in_use
+        and permits(status, sent.permission, sent.grant)
         and not situation.is_held)
   }
 
-  claim if result is :start(:warm(step), _) {
+  claim if result is :start(:warm(step), _, _) {
     tables.routines.has(step.routine) and (step.index == 0 or ledger.warmth.resume_at == step)
   }
 
-  claim if result is :start(:oil(name), _) {
+  claim if result is :start(:oil(name), _, _) {
     ledger.slides.get(name) is some(slide)
       and slide.unconfirmed_pulses < tables.oil.max_tries
       and status.oil_kpa < tables.oil.confirm_kpa
@@ -139,7 +184,14 @@ pub fn decide(tables: Tables, ledger: Ledger, situation: Situation) -> Action {
   // The machine doesn't list this command, but the request could still be on its way.
   if ledger.pending is some(pending) { return :cancel(pending.id, :never_began) }
 
-  if situation.obstacle(ledger) is not none or ledger.rest > 0s { return :wait }
-  task = due_task(tables, ledger, situation) else return :wait
-  :start(task, situation.status.grant else panic("having no grant is an obstacle"))
+  if situation.obstacle(tables, ledger) is not none or ledger.rest > 0s { return :wait }
+  (due, permission) = if situation.status.in_use {
+    (due_job_pulse(tables, ledger, situation), Permission.oil_grant)
+  } else {
+    (due_task(tables, ledger, situation), Permission.grant)
+  }
+
+  task = due else return :wait
+  grant = situation.status.name_of(permission) else panic("having no grant is an obstacle")
+  :start(task, grant, permission)
 }

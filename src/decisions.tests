@@ -1,12 +1,12 @@
 import ./samples {
-  idle_status, job_in, mill, next_stage, noon, oiled_ledger, reporting, run_to_end,
+  idle_status, job_in, job_mill, mill, next_stage, noon, oiled_ledger, reporting, run_to_end,
 }
 
-fn decision(take ledger: Ledger, situation: Situation) -> Text {
-  _ = ledger.observe(mill(), situation.status, situation.now)
-  match decide(mill(), ledger, situation) {
+fn decision(take ledger: Ledger, situation: Situation, tables: Tables = mill()) -> Text {
+  _ = ledger.observe(tables, situation.status, situation.now)
+  match decide(tables, ledger, situation) {
     :wait => "wait"
-    :start(task, _) => "{task}"
+    :start(task, _, _) => "{task}"
     :cancel(id, reason) => "cancel {id}: {reason.name}"
   }
 }
@@ -82,4 +82,51 @@ test "a slide that's out of tries is passed over" {
   expect decision(ledger, job_in(1h)) == "oil pulse to Y"
   ledger.allow_more_pulses()
   expect decision(ledger, job_in(1h)) == "oil pulse to X"
+}
+
+fn at_work(status: Status = idle_status()) -> Status {
+  Status { ..status, grant: none, oil_grant: "j1", in_use: true }
+}
+
+test "what a job pulse waits for" {
+  idle = Status { ..idle_status(), oil_grant: "j1" }
+  (situation, expected) = each(
+    (job_in(0s, at_work()), "oil pulse to X"),
+    (Situation { ..job_in(0s, at_work()), since_pulse: 20s }, "oil pulse to X"),
+    (Situation { ..job_in(0s, at_work()), since_pulse: 19_999ms }, "wait"),
+    (Situation { ..job_in(0s, at_work()), is_held: true }, "wait"),
+    (job_in(0s, Status { ..at_work(), oil_kpa: 1200 }), "wait"),
+    (job_in(0s, Status { ..at_work(), grant: "j1", oil_grant: none }), "wait"),
+    (job_in(0s, Status { ..idle, grant: none }), "wait"),
+    (Situation { ..job_in(0s, idle), since_pulse: 0s }, "oil pulse to X"),
+  )
+  expect decision(Ledger.new(noon), situation, job_mill()) == expected
+}
+
+test "an oil grant starts no stage, and nothing just after a failed command" {
+  expect decision(oiled_ledger(), job_in(0s, at_work()), job_mill()) == "wait"
+  var ledger = Ledger.new(noon)
+  ledger.abandon("stray", CancelReason.unexpected.rest)
+  expect decision(ledger, job_in(0s, at_work()), job_mill()) == "wait"
+}
+
+test "each reason to cancel a pulse, by the permission that it was sent under" {
+  running = at_work(reporting("sent", :running))
+  (permission, situation, expected) = each(
+    (Permission.oil_grant, job_in(0s, running), "wait"),
+    (Permission.oil_grant, job_in(0s, Status { ..running, in_use: false }), "wait"),
+    (Permission.oil_grant, job_in(0s, Status { ..running, grant: "n1" }), "wait"),
+    (Permission.oil_grant, job_in(0s, Status { ..running, oil_grant: "j2" }), "grant_ended"),
+    (
+      Permission.oil_grant,
+      job_in(0s, Status { ..running, grant: "j1", oil_grant: none }),
+      "grant_ended",
+    ),
+    (Permission.oil_grant, Situation { ..job_in(0s, running), is_held: true }, "held"),
+    (Permission.oil_grant, Situation { ..job_in(0s, running), now: noon + 18s }, "overran"),
+    (Permission.grant, job_in(0s, Status { ..running, grant: "j1" }), "in_use"),
+  )
+  var ledger = oiled_ledger()
+  ledger.begin("sent", "j1", :oil("X"), permission)
+  expect decision(ledger, situation, job_mill()).trim_prefix("cancel sent: ") == expected
 }

@@ -3,18 +3,20 @@
 // and fails the test at a start that would harm it.
 import json
 import server/scenarios { FakeResponse, PeerRequest, Peers }
-import ./protocol { Command, Grant, Motion, Report, State, Status }
+import ./protocol { Command, Grant, Motion, Permission, Report, State, Status }
 import ./samples { idle_status }
 
 // The samples' tables, written out again so that a slip in reading them would show.
-pub table Model | max_pause: Duration | warming_work: Duration {
-  mill          | 10m                 | 20m
-  engraver      | 1m                  | 1m
+pub table Model | max_pause: Duration | warming_work: Duration | job_gap: Duration? | x_every_m: Int
+    | y_every_m: Int {
+  mill     | 10m | 20m | none | 100 | 50
+  job_mill | 10m | 20m | 20s  | 400 | 300
+  engraver | 1m  | 1m  | none | 100 | 50
 }
 
 fn Model.routine_with(self, rpm: u32) -> List<u32> {
   routines: List<List<u32>> = match self {
-    :mill => [[3000], [1000, 4000], [500, 2000, 6000]]
+    :mill | :job_mill => [[3000], [1000, 4000], [500, 2000, 6000]]
     :engraver => [[500, 6000]]
   }
 
@@ -27,10 +29,13 @@ const start_delay = 2s
 type FakeMachine {
   model: Model = :mill,
   status: Status,
-  offered_grant: Grant? = none,        // what the latest poll was told that it could start under
-  running: (Command, Moment)? = none,  // with the time that it ends
+  offered: (Permission, Grant)? = none,  // what the latest poll was told that it could start under
+  running: (Command, Moment)? = none,    // with the time that it ends
   canceled_ids: Set<Text> = Set(),
-  stopped_grants: Set<Text> = Set(),
+  barred: List<(Permission, Grant)> = [],
+  running_under: Permission = :grant,
+  is_stop_unreported: Bool = false,
+  pulse_times: List<MonotonicTime> = [],
   pump_kpa: Int = 1500,
   is_garbled: Bool = false,
   // Each pulse's slide and each stage's speed, in parentheses if it was cut short.
@@ -70,8 +75,17 @@ fn FakeMachine.catch_up(edit self, now: Moment) {
   if @running is some((_, ends)) and now >= ends { @end(:completed, ends) }
 }
 
+fn FakeMachine.named(self, permission: Permission) -> (Permission, Grant)? {
+  (permission, try @status.name_of(permission))
+}
+
 fn FakeMachine.answer_poll(edit self) -> FakeResponse {
-  @offered_grant = if @status.in_use { none } else { @status.grant }
+  @offered = @named(if @status.in_use { :oil_grant } else { :grant })
+  if replace(edit @is_stop_unreported, false)
+      and @named(if @running_under is :grant { :oil_grant } else { :grant }) is some(other) {
+    @barred.push(other)
+  }
+
   FakeResponse { body: json.encode(@status) }
 }
 
@@ -80,11 +94,24 @@ fn FakeMachine.start(edit self, request: PeerRequest) -> FakeResponse {
   if @canceled_ids.has(command.id) { return FakeResponse { status: 409 } }
 
   // The keeper can't know what has changed since its poll. Any other wrong start is its fault.
-  expect @offered_grant == command.grant and not @stopped_grants.has(command.grant)
-  if @status.grant != command.grant or @status.in_use { return FakeResponse { status: 409 } }
+  (permission, name) = @offered else panic("a start came with no permission")
+  expect name == command.grant and not @barred.has((permission, name))
+  if permission is :oil_grant {
+    gap = @model.job_gap else panic("the builder allows no pulse during a job")
+    expect command.motion is :pulse(_)
+    expect @pulse_times.all(earlier => Clock.monotonic() - earlier >= gap)
+  }
+
+  is_ready = @status.in_use == (permission is :oil_grant)
+  if @named(permission) != @offered or not is_ready { return FakeResponse { status: 409 } }
 
   expect @running is none
-  if command.motion is :stage(stage) { @begin_stage(stage.rpm, request.at) }
+  match command.motion {
+    :stage(stage) => @begin_stage(stage.rpm, request.at)
+    :pulse(_) => @pulse_times.push(Clock.monotonic())
+  }
+
+  @running_under = permission
   @status.command = Report { id: command.id, grant: command.grant, state: :running }
   @running = (command, request.at + command.motion.duration())
   FakeResponse {}
@@ -124,7 +151,11 @@ fn FakeMachine.cancel(edit self, id: Str, now: Moment) -> FakeResponse {
 fn FakeMachine.end(edit self, state: State, now: Moment) {
   (command, _) = @running.take() else panic("nothing is running")
   if command.motion is :stage(_) { @stage_ended_at = now }
-  if state is :stopped { @stopped_grants.add(command.grant) }
+  if state is :stopped {
+    @barred.push((@running_under, command.grant))
+    @is_stop_unreported = true
+  }
+
   if state is :completed { @benefit_from(command.motion, now) }
 
   label = match command.motion {
@@ -159,9 +190,9 @@ pub fn FakeMachines.is_warm_and_oiled(self, name: Str) -> Bool {
   machine = @machines[name]
   machine.stages_needed(Clock.now()) == 0
     and machine.unoiled_mm.get("X") is some(x)
-    and x < 100_000
+    and x < machine.model.x_every_m * 1000
     and machine.unoiled_mm.get("Y") is some(y)
-    and y < 50_000
+    and y < machine.model.y_every_m * 1000
 }
 
 pub fn FakeMachines.rpm(self, name: Str) -> Int { @machines[name].status.spindle_rpm }
@@ -181,6 +212,16 @@ pub fn FakeMachines.set_model(edit self, model: Model) {
 
 pub fn FakeMachines.set_grant(edit self, name: Str, take grant: Grant?) {
   @machines[name].status.grant = grant
+}
+
+pub fn FakeMachines.set_oil_grant(edit self, name: Str, take oil_grant: Text?) {
+  @machines[name].status.oil_grant = oil_grant
+}
+
+// The whole seconds between the starts of the last two pulses.
+pub fn FakeMachines.last_gap_seconds(self, name: Str) -> Int {
+  [earlier, later] = @machines[name].pulse_times.last_items(2) else panic("too few pulses")
+  (later - earlier) / 1s
 }
 
 pub fn FakeMachines.set_pump(edit self, name: Str, kpa: Int) {

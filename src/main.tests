@@ -35,6 +35,7 @@ fn in_engraving_shop(story: fn()) {
 }
 
 fn in_job_shop(story: fn()) {
+  Peers.set_model(:job_mill)
   in_shop(() => {
     write_file("shop/shop.json", shop_json().replace(mill_json, job_mill_json()))
     story()
@@ -971,6 +972,10 @@ test "travel counts toward the next warm-up even if the keeper missed the end of
   })
 }
 
+fn saved_ledger() -> Ledger {
+  json.try_decode<Ledger>(read_file("shop/state/a.ledger") else "") else panic("no good ledger")
+}
+
 test "a pulse is dated by when it was sent, through a slow save and a crash" with scenarios {
   in_job_shop(() => {
     set_disk_fault(:slow(1s))
@@ -984,8 +989,71 @@ test "a pulse is dated by when it was sent, through a slow save and a crash" wit
     wait(10s)
     _ = start_command("shop run")
     wait(2s)
-    saved = json.decode_saved<Ledger>(read_file("shop/state/a.ledger") else "")
-    expect saved.pulsed_at is some(sent_at) and (sent_at - seen_at).abs() <= 1s
+    expect saved_ledger().pulsed_at is some(sent_at) and (sent_at - seen_at).abs() <= 1s
+  })
+}
+
+// Returns with machine a in a job, under oil grant j1 alone. Its slides were oiled over 20 s ago.
+fn start_job() -> HostProcess {
+  keeper = start_command("shop run")
+  wait(10s)
+  Peers.set_grant("a", none)
+  Peers.set_oil_grant("a", "j1")
+  Peers.take_over("a", rpm: 4000)
+  wait(20s)
+  expect Peers.history("a") == "X Y"
+  keeper
+}
+
+fn await_pulse(limit: Duration = 1200ms) { expect becomes_true(limit, () => Peers.is_running("a")) }
+
+// Returns early in a job pulse to X, which has traveled 400 m.
+fn start_job_pulse() -> HostProcess {
+  keeper = start_job()
+  Peers.move_slide("a", "X", 400_000)
+  await_pulse()
+  keeper
+}
+
+test "a slide is oiled during a job, and keeps what it travels meanwhile" with scenarios {
+  in_job_shop(() => {
+    _ = start_job_pulse()
+    expect board_line("a") == "a in use - - oil X (400 of 400 m) oil pulse to X"
+    Peers.move_slide("a", "X", 30_000)
+    wait(3s)
+    expect Peers.history("a") == "X Y X" and board_line("a") == "a in use - - - -"
+    expect saved_ledger().slides["X"].travel == 30_000
+  })
+}
+
+test "an oil grant starts nothing unless the builder gives a gap" with scenarios {
+  in_shop(() => {
+    _ = start_job()
+    Peers.move_slide("a", "X", 400_000)
+    wait(30s)
+    expect Peers.history("a") == "X Y" and board_line("a") == "a in use - - oil X (400 of 100 m) -"
+  })
+}
+
+test "a job pulse is canceled when its oil grant is replaced, and sent again after the gap"
+    with scenarios {
+  in_job_shop(() => {
+    _ = start_job_pulse()
+    Peers.set_oil_grant("a", "j2")
+    wait(3s)
+    expect Peers.history("a") == "X Y (X)" and saved_ledger().slides["X"].travel == 400_000
+    wait(22s)
+    expect Peers.history("a") == "X Y (X) X" and Peers.last_gap_seconds("a") == 20
+  })
+}
+
+test "a job pulse outlasts its job, and a new grant" with scenarios {
+  in_job_shop(() => {
+    _ = start_job_pulse()
+    Peers.hand_back("a")
+    Peers.set_grant("a", "n1")
+    wait(10s)
+    expect Peers.history("a") == "X Y X" and saved_ledger().slides["X"].travel == 0
   })
 }
 

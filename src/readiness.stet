@@ -105,7 +105,8 @@ pub fn row_for(tables: Tables, ledger: Ledger, situation: Situation) -> Row {
 
   readiness = readiness_of(tables, ledger, situation)
   var overdue = overdue_oil(tables, ledger), notes = List<Text>()
-  if situation.obstacle(ledger) is some(obstacle) and obstacle is not :in_use {
+  if situation.obstacle(tables, ledger) is some(obstacle)
+      and obstacle is :held | :no_grant | :stopped {
     notes.push(obstacle.phrase)
   }
 

@@ -61,7 +61,7 @@ test "no series of statuses and times makes the rules panic" (situations: List<S
     _ = ledger.observe(mill(), situation.status, situation.now)
     match decisions.decide(mill(), ledger, situation) {
       :wait => {}
-      :start(task, grant) => ledger.begin("sent", grant, task)
+      :start(task, grant, permission) => ledger.begin("sent", grant, task, permission)
       :cancel(id, reason) => ledger.abandon(id, reason.rest)
     }
 

@@ -78,5 +78,5 @@ pub fn run_to_end(edit ledger: Ledger, task: Task, peak_kpa: Int = 1500) {
 // The situation at noon, with a job that starts this much later.
 pub fn job_in(time: Duration, status: Status = idle_status()) -> Situation {
   job = Booking { machine: "mill", job: "brackets", start: noon + time, end: noon + time + 8h }
-  Situation { now: noon, status, is_held: false, jobs: [job] }
+  Situation { now: noon, status, is_held: false, jobs: [job], since_pulse: none }
 }

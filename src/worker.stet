@@ -2,14 +2,14 @@
 import backoff
 import tasks
 import uuid
-import ./decisions { CancelReason, Situation }
+import ./decisions { CancelReason, Situation, permits }
 import ./disk
 import ./gateway
 import ./ledger {
   Ledger, Pending, Task, is_same_but_for_pulse_date, keeps_readings, keeps_stops, tries_of,
 }
 import ./logbook
-import ./protocol { Command, Grant, Motion, Status, contact_limit }
+import ./protocol { Command, Grant, Motion, Permission, Status, contact_limit }
 import ./readiness
 import ./schedule { Schedule }
 import ./shop { Machine }
@@ -127,16 +127,26 @@ fn Worker.publish_row(self, trouble: Text?) {
 }
 
 fn Worker.round(edit self) {
-  // Nothing starts without a grant that was just seen, on a machine that's free and not on hold.
-  claim before gateway.start(_, command) {
-    last gateway.status returned seen and seen.grant == command.grant and not seen.in_use
+  // Nothing starts on hold, or without a permission that was just seen. An idle machine needs its
+  // grant, and one that's in use gets only a pulse under its oil grant, if its builder allows that.
+  claim before gateway.start(machine, command) {
+    last gateway.status returned seen
+      and if seen.in_use {
+        seen.oil_grant == command.grant
+          and command.motion is :pulse(_)
+          and machine.tables.oil.job_gap_seconds is not none
+      } else {
+        seen.grant == command.grant
+      }
   }
 
   claim before gateway.start(_, _) { last StateFolder.has_order(order: :hold) returned false }
 
   // Nor under a name that a stop at the machine barred, whether this poll or an earlier saw it.
   claim before gateway.start(_, command) {
-    any Ledger.observe(observed, _, _, _) returned _ { observed.stopped_grant != command.grant }
+    any Ledger.observe(observed, _, seen, _) returned _ {
+      command.grant != if seen.in_use { observed.stopped_oil_grant } else { observed.stopped_grant }
+    }
   }
 
   // A save can take seconds, so none comes between the last look for a hold and a start.
@@ -188,10 +198,10 @@ fn Worker.round(edit self) {
   // What's sent is what was chosen, and it's on the disk as the command that's to get the credit.
   claim gateway.start.calls.size <= 1
   claim before gateway.start(_, command) {
-    last decisions.decide returned :start(task, _)
+    last decisions.decide returned :start(task, _, permission)
       and carries_out(command.motion, task, own.tables)
       and last StateFolder.save_ledger(_, _, saved) returned _
-      and saved.pending == Pending { id: command.id, grant: command.grant, task }
+      and saved.pending == Pending { id: command.id, grant: command.grant, permission, task }
   }
 
   claim not gateway.start called
@@ -214,15 +224,14 @@ fn Worker.round(edit self) {
       and StateFolder.remove_order(order: :retry_oil) returned _
   }
 
-  // Whatever is seen running gets a cancel, unless the grant that it was sent under still stands,
-  // on a machine that's free and known not to be on hold.
+  // Whatever is seen running gets a cancel, unless the permission that it was sent under still
+  // stands, on a machine that's known not to be on hold.
   claim after gateway.status(_) returned seen {
     if seen.command is some(latest) and latest.state is :running {
       gateway.cancel(id: latest.id) called
         or (old @ledger.pending is some(sent)
           and sent.id == latest.id
-          and seen.grant == sent.grant
-          and not seen.in_use
+          and permits(seen, sent.permission, sent.grant)
           and StateFolder.has_order(order: :hold) returned false)
     }
   }
@@ -251,11 +260,13 @@ fn Worker.round(edit self) {
     fail e
   }
 
-  situation = Situation { now, status, is_held, jobs: Schedule.next_jobs(@machine.name, now) }
+  jobs = Schedule.next_jobs(@machine.name, now)
+  since_pulse = if @last_pulse is some(sent_at) { Clock.monotonic() - sent_at } else { none }
+  situation = Situation { now, status, is_held, jobs, since_pulse }
   @situation = situation
   match decisions.decide(@machine.tables, @ledger, situation) {
     :wait => {}
-    :start(task, grant) => @start(task, grant)
+    :start(task, grant, permission) => @start(task, grant, permission)
     :cancel(id, reason) => @cancel(id, reason)
   }
 
@@ -289,14 +300,14 @@ fn Worker.poll(edit self) -> Status {
 }
 
 // The command is saved first, so that after a crash the keeper knows of everything that it sent.
-fn Worker.start(edit self, task: Task, grant: Grant) {
+fn Worker.start(edit self, task: Task, grant: Grant, permission: Permission) {
   claim before gateway.start(_, command) {
     last StateFolder.save_ledger(_, _, saved) returned _ and saved.pending?.id == command.id
   }
 
   id = "{uuid.v4(Random.bytes(16))}"
   var begun = copy @ledger
-  begun.begin(id, grant, task)
+  begun.begin(id, grant, task, permission)
   @save(begun)
 
   // The gateway refuses a start if anything else has changed meanwhile, but it knows of no holds.
