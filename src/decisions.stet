@@ -1,8 +1,9 @@
 // Decides what one machine should do next.
 import ./bookings { Booking }
 import ./ledger { Ledger, Pending, Task }
+import ./oil { Slide }
 import ./protocol { Grant, Motion, Permission, Pulse, Status }
-import ./tables { Tables, minutes }
+import ./tables { Positive, Tables, minutes }
 import ./warmth { Step }
 
 // How long a command may run past its time before the keeper gives up on it.
@@ -90,18 +91,34 @@ pub fn is_line_relieved(tables: Tables, status: Status) -> Bool {
   status.oil_kpa < tables.oil.confirm_kpa
 }
 
-fn slide_to_oil(tables: Tables, ledger: Ledger) -> Text? {
-  for name, every_m in tables.oil.every_m {
+pub data DueSlide { name: Text, slide: Slide, every_m: Positive }
+
+// The due slides that have tries left, in the table's order.
+pub fn slides_to_oil(tables: Tables, ledger: Ledger) -> List<DueSlide> {
+  tables.oil.every_m.filter_map((name, every_m) => {
     slide = ledger.slides.get(name) else panic("a status has an odometer for every slide")
-    if slide.is_due(every_m) and slide.has_tries_left(tables.oil) { return name }
+    if not slide.is_due(every_m) or not slide.has_tries_left(tables.oil) { return none }
+    DueSlide { name, slide, every_m }
+  })
+}
+
+fn DueSlide.is_drier(self, other: DueSlide) -> Bool {
+  @slide.is_drier(@every_m, other.slide, other.every_m)
+}
+
+fn driest(slides: [DueSlide]) -> DueSlide? {
+  var best = try slides.first()
+  for due in slides {
+    if due.is_drier(best) or (not best.is_drier(due) and due.name < best.name) { best = due }
   }
 
-  none
+  best
 }
 
 fn due_task(tables: Tables, ledger: Ledger, situation: Situation) -> Task? {
-  if is_line_relieved(tables, situation.status) and slide_to_oil(tables, ledger) is some(slide) {
-    return :oil(slide)
+  if is_line_relieved(tables, situation.status)
+      and slides_to_oil(tables, ledger).first() is some(due) {
+    return :oil(due.name)
   }
 
   warm_up = try plan_warm_up(tables, ledger, situation)
@@ -113,7 +130,8 @@ fn due_job_pulse(tables: Tables, ledger: Ledger, situation: Situation) -> Task? 
     return none
   }
 
-  :oil(try slide_to_oil(tables, ledger))
+  due = try driest(slides_to_oil(tables, ledger))
+  :oil(due.name)
 }
 
 pub fn motion_for(tables: Tables, task: Task) -> Motion {

@@ -130,3 +130,30 @@ test "each reason to cancel a pulse, by the permission that it was sent under" {
   ledger.begin("sent", "j1", :oil("X"), permission)
   expect decision(ledger, situation, job_mill()).trim_prefix("cancel sent: ") == expected
 }
+
+test "a job pulse goes to the driest slide, and an idle one to the first in the table" {
+  (x, y, expected) = each(
+    (600_000, 451_000, "Y"),
+    (600_000, 450_001, "Y"),
+    (600_000, 450_000, "X"),
+    (800_000, 599_999, "X"),
+    (399_999, 300_000, "Y"),
+  )
+  var tables = job_mill(), status = idle_status()
+  tables.oil.every_m = Map.of_pairs([("Y", 300), ("X", 400)])
+  status.odometers_mm = Map.of_pairs([("X", u64(x)), ("Y", u64(y))])
+  expect decision(oiled_ledger(), job_in(0s, at_work(status)), tables) == "oil pulse to {expected}"
+  expect decision(oiled_ledger(), job_in(0s, status), tables) == "oil pulse to Y"
+}
+
+test "slides with no record are the driest, and tie however far they go" {
+  var tables = job_mill(), status = at_work(), ledger = oiled_ledger()
+  for name in ["Z2", "Z1", "Z3"] {
+    tables.oil.every_m[name] = 400
+    status.odometers_mm[name] = 0
+  }
+
+  _ = ledger.observe(tables, status, noon)
+  for name in ["X", "Z2"] { status.odometers_mm[name] = 4_800_000 }
+  expect decision(ledger, job_in(0s, status), tables) == "oil pulse to Z1"
+}

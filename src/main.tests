@@ -1057,6 +1057,29 @@ test "a job pulse outlasts its job, and a new grant" with scenarios {
   })
 }
 
+test "a dry slide's job pulses use up its tries, and the next slide then gets its turn"
+    with scenarios {
+  in_job_shop(() => {
+    _ = start_job()
+    Peers.set_pump("a", 1199)
+    Peers.move_slide("a", "X", 800_000)
+    Peers.move_slide("a", "Y", 300_000)
+    wait(50s)
+    expect Peers.history("a") == "X Y X X X" and board_line("a").contains("400 m, PULSES FAILED")
+    Peers.set_pump("a", 1500)
+    wait(15s)
+    expect Peers.history("a") == "X Y X X X Y" and Peers.last_gap_seconds("a") == 20
+
+    Peers.hand_back("a")
+    Peers.set_grant("a", "n1")
+    wait(30s)
+    expect Peers.history("a") == "X Y X X X Y"
+    expect run_command("shop retry-oil a") == CommandResult {}
+    wait(5s)
+    expect Peers.history("a") == "X Y X X X Y X"
+  })
+}
+
 // What can happen to machine a, or to the keeper.
 type Event =
   | wait_a_stage

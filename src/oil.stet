@@ -1,6 +1,6 @@
 // One slide's travel since it was last oiled, and the pulses that have been tried on it.
 import json { Json }
-import ./tables { Millimeters, OilTable, meters }
+import ./tables { Millimeters, OilTable, Positive, meters }
 
 pub type Slide {
   pub readonly odometer: u64,
@@ -36,6 +36,20 @@ pub fn Slide.read_odometer(edit self, odometer: u64) -> Millimeters {
 // Nobody knows how far a slide went before the keeper first saw it, so a new one is due.
 pub fn Slide.is_due(self, every_m: u32) -> Bool {
   not @was_ever_oiled or @travel >= meters(every_m)
+}
+
+// A slide with no record is the driest. Any other goes by the multiple of its distance.
+pub fn Slide.is_drier(self, every_m: Positive, other: Slide, other_every_m: Positive) -> Bool {
+  claim result
+    == (other.was_ever_oiled
+      and (not @was_ever_oiled or @travel * other_every_m > other.travel * every_m))
+
+  if not other.was_ever_oiled { return false }
+  if not @was_ever_oiled { return true }
+
+  // Only the remainders are cross-multiplied, since the totals could overflow.
+  (@travel / every_m, @travel % every_m * other_every_m)
+    > (other.travel / other_every_m, other.travel % other_every_m * every_m)
 }
 
 pub fn Slide.has_tries_left(self, oil: OilTable) -> Bool { @unconfirmed_pulses < oil.max_tries }

@@ -47,3 +47,11 @@ test "weak pulses reset nothing, and use up the tries" {
   slide.allow_more_tries()
   expect slide.has_tries_left(mill().oil) and slide.travel == 100_000
 }
+
+test "the largest totals are compared to the millimeter" {
+  longer = Slide { ..oiled_at(0), travel: (i128(1) << 126) - 1 }
+  shorter = Slide { ..longer, travel: longer.travel - 1 }
+  every_m = u32.max_value()
+  expect longer.is_drier(every_m, shorter, every_m)
+    and not shorter.is_drier(every_m, longer, every_m)
+}
