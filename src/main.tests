@@ -1080,6 +1080,55 @@ test "a dry slide's job pulses use up its tries, and the next slide then gets it
   })
 }
 
+test "neither kind of permission stands in for the other" with scenarios {
+  in_job_shop(() => {
+    _ = start_job()
+    Peers.set_grant("a", "j1")
+    Peers.set_oil_grant("a", none)
+    Peers.move_slide("a", "X", 400_000)
+    wait(5s)
+    expect board_line("a") == "a in use - - oil X (400 of 400 m) no oil grant"
+
+    Peers.set_grant("a", none)
+    Peers.set_oil_grant("a", "j1")
+    Peers.hand_back("a")
+    book(["a"], 0s)
+    wait(10s)
+    expect Peers.history("a") == "X Y" and board_line("a").ends_with("1/3 of long) no grant")
+  })
+}
+
+test "after a job pulse is stopped, each permission needs a new name" with scenarios {
+  (is_restarted, is_forgotten) = each((false, false), (true, false), (true, true))
+  in_job_shop(() => {
+    _ = start_job_pulse()
+    Peers.set_grant("a", "n1")
+    Peers.press_stop("a")
+    wait(2s)
+    if is_forgotten { Peers.restart_gateway("a") }
+    if is_restarted {
+      power_loss()
+      _ = start_command("shop run")
+    }
+
+    wait(2s)
+    expect board_line("a").ends_with("400 m) stopped at the machine, needs a new oil grant")
+    Peers.hand_back("a")
+    wait(4s)
+    expect Peers.history("a") == "X Y (X)" and board_line("a").ends_with("needs a new grant")
+    Peers.set_grant("a", "n2")
+    await_pulse()
+
+    wait(3s)
+    Peers.take_over("a", rpm: 4000)
+    Peers.move_slide("a", "X", 400_000)
+    wait(each(5s, 30s))
+    expect Peers.history("a") == "X Y (X) X"
+    Peers.set_oil_grant("a", "j2")
+    await_pulse(limit: 13s)
+  })
+}
+
 // What can happen to machine a, or to the keeper.
 type Event =
   | wait_a_stage

@@ -97,6 +97,22 @@ pub fn unknown_row(tables: Tables, ledger: Ledger, take job: Booking?, now: Mome
   Row { as_of: now, readiness: :unknown, job, overdue: overdue_oil(tables, ledger) }
 }
 
+// During a job, only a hold is worth a note, unless a pulse is waiting.
+fn reason_to_wait(tables: Tables, ledger: Ledger, situation: Situation) -> Text? {
+  obstacle = situation.obstacle(tables, ledger)
+  if situation.is_held or not situation.status.in_use { return (try obstacle).phrase }
+
+  is_running = ledger.pending is not none
+    or (situation.status.running_id() is some(id) and ledger.last_canceled?.id != id)
+  is_pulse_waiting = tables.oil.allows_job_pulses()
+    and not is_running
+    and not decisions.slides_to_oil(tables, ledger).is_empty()
+  if not is_pulse_waiting { return none }
+  if obstacle is some(found) { return found.phrase }
+  gap_left = situation.gap_left(tables)
+  if gap_left > 0s { "next pulse in {brief(gap_left)}" } else { none }
+}
+
 pub fn row_for(tables: Tables, ledger: Ledger, situation: Situation) -> Row {
   claim result.as_of == situation.now
   claim if result.readiness is :ready {
@@ -105,10 +121,7 @@ pub fn row_for(tables: Tables, ledger: Ledger, situation: Situation) -> Row {
 
   readiness = readiness_of(tables, ledger, situation)
   var overdue = overdue_oil(tables, ledger), notes = List<Text>()
-  if situation.obstacle(tables, ledger) is some(obstacle)
-      and obstacle is :held | :no_grant | :stopped {
-    notes.push(obstacle.phrase)
-  }
+  if reason_to_wait(tables, ledger, situation) is some(reason) { notes.push(reason) }
 
   if ledger.pending is some(sent) {
     notes.push("{sent.task}")

@@ -1,11 +1,11 @@
 import ./protocol { Status }
 import ./samples {
-  idle_status, job_in, mill, next_stage, noon, oiled_ledger, reporting, run_to_end,
+  idle_status, job_in, job_mill, mill, next_stage, noon, oiled_ledger, reporting, run_to_end,
 }
 
-fn shown(take ledger: Ledger, situation: Situation) -> Text {
-  _ = ledger.observe(mill(), situation.status, situation.now)
-  row = row_for(mill(), ledger, situation)
+fn shown(take ledger: Ledger, situation: Situation, tables: Tables = mill()) -> Text {
+  _ = ledger.observe(tables, situation.status, situation.now)
+  row = row_for(tables, ledger, situation)
   "{row.readiness.label}|{row.overdue.join("; ")}|{row.notes.join("; ")}"
 }
 
@@ -44,12 +44,57 @@ test "a slide that's out of tries stands out" {
   expect overdue_oil(mill(), ledger) == ["oil X (no record, PULSES FAILED)", "oil Y (no record)"]
 }
 
+// A job in which X has gone this far, 8 s after a pulse.
+fn working(x_mm: u64, oil_grant: Text?, take status: Status = idle_status()) -> Situation {
+  status.odometers_mm["X"] = x_mm
+  Situation {
+    ..job_in(0s, Status { ..status, oil_grant, in_use: true }),
+    jobs: [],
+    since_pulse: 8s,
+  }
+}
+
+fn job_notes(ledger: Ledger, situation: Situation) -> Text {
+  shown(ledger, situation, job_mill()).cut_last('|').1 else panic("a row has three parts")
+}
+
+test "during a job, the notes begin with what a due pulse is waiting for" {
+  (situation, notes) = each(
+    (working(400_000, none), "no oil grant"),
+    (
+      working(400_000, "j1", reporting("sent", :stopped)),
+      "stopped at the machine, needs a new oil grant",
+    ),
+    (working(400_000, "j1"), "next pulse in 12s"),
+    (
+      working(400_000, "j1", Status { ..idle_status(), oil_kpa: 1200 }),
+      "next pulse in 12s; the oil line is still under pressure",
+    ),
+    (Situation { ..working(400_000, none), is_held: true }, "on hold"),
+    (working(400_000, none, reporting("stray", :running)), ""),
+    (working(399_999, none), ""),
+  )
+  expect job_notes(oiled_ledger(), situation) == notes
+}
+
+test "no pulse is waiting while one runs, or once its slide is out of tries" {
+  situation = working(400_000, none, reporting("sent", :running))
+  var ledger = oiled_ledger()
+  for after_cancel in ["no oil grant", "no oil grant", ""] {
+    ledger.begin("sent", "j1", :oil("X"), :oil_grant)
+    expect job_notes(ledger, situation) == "oil pulse to X"
+    ledger.abandon("sent", 0s)
+    expect job_notes(ledger, situation) == after_cancel
+  }
+}
+
 test "times are brief" {
   expect [59s, 60s, 65m, 52h].map(time => brief(time)) == ["59s", "1m", "1h05m", "2d04h"]
 }
 
 // A panic in one machine's task would leave all the others untended.
 test "no series of statuses and times makes the rules panic" (situations: List<Situation>) {
+  tables = each(mill(), job_mill())
   var ledger = Ledger.new(noon)
   for drawn in situations {
     var situation = copy drawn
@@ -58,13 +103,13 @@ test "no series of statuses and times makes the rules panic" (situations: List<S
     for slide in ["X", "Y"] { _ = situation.status.odometers_mm.get_or_insert(slide, 0) }
     if edit situation.status.command is some(report) { report.id = "sent" }
 
-    _ = ledger.observe(mill(), situation.status, situation.now)
-    match decisions.decide(mill(), ledger, situation) {
+    _ = ledger.observe(tables, situation.status, situation.now)
+    match decisions.decide(tables, ledger, situation) {
       :wait => {}
       :start(task, grant, permission) => ledger.begin("sent", grant, task, permission)
       :cancel(id, reason) => ledger.abandon(id, reason.rest)
     }
 
-    expect row_for(mill(), ledger, situation).is_current(situation.now)
+    expect row_for(tables, ledger, situation).is_current(situation.now)
   }
 }
