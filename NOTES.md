@@ -24,7 +24,7 @@
 - A `job_gap_seconds` of null is a bad value. An empty `oil_grant` makes a status unusable only on a model with a gap, and never keeps `hold` from canceling.
 - A job pulse goes to the driest due slide that has tries left. Slides with no record tie, however far they've been seen to go, and names sort by their bytes. Idle pulses go in shop.json's order, and don't wait for the gap.
 - The gap runs from when the call that sent the last pulse, of either kind, was answered or failed. If a crash loses that time, the pulse is taken to have been sent as late as it could have been, which adds up to 16 s. So is one that was under way in a ledger from before job pulses.
-- Setting the clock doesn't change a gap while the keeper runs. Across a restart the gap goes by the date, and a clock that was set back costs at most one gap.
+- Setting the clock doesn't change a gap while the keeper runs. Across a restart, the gap goes by the date or the computer's uptime, whichever has advanced less, so a clock that was set back or a reboot can cost one more gap. If the uptime has gone down, it goes by the date alone.
 - Neither the job's end nor a change of `grant` cancels a job pulse. A stage or an idle pulse is canceled when the machine comes into use, whatever `oil_grant` says.
 - Failed oiling doesn't stop a warm-up, though the machine isn't shown as ready.
 - If a booking is moved or removed during a warm-up, the running stage still finishes.

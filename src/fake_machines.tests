@@ -186,6 +186,11 @@ pub fn FakeMachines.is_running(self, name: Str) -> Bool {
   @machines[name].running is some((_, ends)) and Clock.now() < ends
 }
 
+// Whether the latest command was begun under an oil grant.
+pub fn FakeMachines.is_job_pulse(self, name: Str) -> Bool {
+  @machines[name].running_under is :oil_grant
+}
+
 pub fn FakeMachines.is_warm_and_oiled(self, name: Str) -> Bool {
   machine = @machines[name]
   machine.stages_needed(Clock.now()) == 0
@@ -197,6 +202,7 @@ pub fn FakeMachines.is_warm_and_oiled(self, name: Str) -> Bool {
 
 pub fn FakeMachines.rpm(self, name: Str) -> Int { @machines[name].status.spindle_rpm }
 pub fn FakeMachines.history(self, name: Str) -> Text { @machines[name].history.join(" ") }
+pub fn FakeMachines.catch_up(edit self, name: Str) { @machines[name].catch_up(Clock.now()) }
 pub fn FakeMachines.garble_status(edit self, name: Str) { @machines[name].is_garbled = true }
 pub fn FakeMachines.press_stop(edit self, name: Str) { @machines[name].end(:stopped, Clock.now()) }
 

@@ -1,6 +1,7 @@
 // All that the keeper remembers about one machine, and how each status changes it.
 import json { Json }
 import time { Seconds }
+import ./clocks
 import ./oil { Slide }
 import ./protocol { Grant, Permission, Report, Status }
 import ./tables { Millimeters, Tables }
@@ -54,7 +55,7 @@ pub type Ledger {
   // A command may turn out to have been stopped just before its cancel arrived.
   pub readonly last_canceled: Canceled? = none,
   // When the last pulse was sent. A pending one may have been sent since this was saved.
-  pub readonly pulsed_at: Moment? = none,
+  pub readonly pulsed_at: clocks.Reading? = none,
 }
   // This is tested as a ledger is read, since a panic later on would leave every machine untended.
   claim if @pending?.task is some(:oil(name)) { @slides.has(name) }
@@ -227,6 +228,7 @@ pub fn Ledger.is_plausible(self) -> Bool {
     @warmth.spell else 0s,
     @pending?.age else 0s,
     @rest,
+    @pulsed_at?.uptime else 0s,
   ]
   totals = @slides.map((_, slide) => slide.travel) + [@warmth.moved]
   times.all(time => time >= 0s) and totals.all(total => total < i128(1) << 126)
@@ -463,7 +465,7 @@ pub fn Ledger.begin(edit self, id: Str, grant: Grant, task: Task, permission: Pe
   @pending = Pending { id, grant, permission, task }
 }
 
-pub fn Ledger.date_pulse(edit self, sent_at: Moment) { @pulsed_at = sent_at }
+pub fn Ledger.date_pulse(edit self, sent_at: clocks.Reading) { @pulsed_at = sent_at }
 
 // Records that the machine has accepted the cancel of this command, which earns nothing.
 pub fn Ledger.abandon(edit self, id: Str, rest: Duration) {

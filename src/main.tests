@@ -2,7 +2,7 @@
 import json
 import server/scenarios {
   Behavior, CommandResult, HostProcess, Peers, becomes_true, read_file_bytes, set_disk_fault,
-  main_host, peer_address, power_loss, read_file, remove_file, run_command, set_peer,
+  main_host, move_clock, peer_address, power_loss, read_file, remove_file, run_command, set_peer,
   set_peer_behavior, start_command, wait, write_file,
 }
 import unix
@@ -989,7 +989,7 @@ test "a pulse is dated by when it was sent, through a slow save and a crash" wit
     wait(10s)
     _ = start_command("shop run")
     wait(2s)
-    expect saved_ledger().pulsed_at is some(sent_at) and (sent_at - seen_at).abs() <= 1s
+    expect saved_ledger().pulsed_at?.date is some(sent_at) and (sent_at - seen_at).abs() <= 1s
   })
 }
 
@@ -1129,11 +1129,151 @@ test "after a job pulse is stopped, each permission needs a new name" with scena
   })
 }
 
+// Y is then a little drier than X.
+fn dry_both_slides() {
+  Peers.move_slide("a", "X", 600_000)
+  Peers.move_slide("a", "Y", 451_000)
+}
+
+test "a restart doesn't change the gap, whether it comes during the pulse or after it"
+    with scenarios {
+  signal: unix.SignalKind = each(:kill, :term)
+  delay = each(500ms, 5s)
+  in_job_shop(() => {
+    keeper = start_job()
+    dry_both_slides()
+    await_pulse()
+    wait(delay)
+    keeper.signal(signal)
+    wait(7500ms)
+    _ = start_command("shop run")
+    wait(1s)
+    expect board_line("a").contains("m) next pulse in ")
+    await_pulse(limit: 20s)
+    expect Peers.last_gap_seconds("a") == 20
+    wait(3s)
+    expect Peers.history("a")
+      == if signal is :term and delay < 2s { "X Y (Y) Y" } else { "X Y Y X" }
+  })
+}
+
+type Mishap =
+  | nothing
+  | crash
+  | power_cut
+  | lost_note
+  | clock_ahead
+  | clock_back
+  | crash_and_clock_ahead
+  | crash_and_clock_back
+
+// The fake also checks the gap at every job pulse.
+test "nothing cuts the gap short, even after a pulse that was slow to save" with scenarios {
+  mishap = each(Mishap.all)
+  in_job_shop(() => {
+    keeper = start_job()
+    set_disk_fault(:slow(3s))
+    dry_both_slides()
+    await_pulse(limit: 10s)
+    set_disk_fault(:ok)
+    wait(500ms)
+
+    is_restarted = mishap is not :nothing | :clock_ahead | :clock_back
+    if is_restarted { keeper.signal(:kill) }
+
+    // The fake times its pulse by the date, so that has to end before the date is set.
+    wait(3s)
+    Peers.catch_up("a")
+    match mishap {
+      :nothing | :crash => {}
+      :power_cut => power_loss()
+      :lost_note => remove_file("shop/state/a.pulse")
+      :clock_ahead | :crash_and_clock_ahead => move_clock(1h)
+      :clock_back | :crash_and_clock_back => move_clock(-1h)
+    }
+
+    if is_restarted { _ = start_command("shop run") }
+    await_pulse(limit: 25s)
+    expect Peers.last_gap_seconds("a")
+      == if mishap is :power_cut | :lost_note | :crash_and_clock_back { 23 } else { 20 }
+  })
+}
+
+test "a pulse that never began starts a gap too" with scenarios {
+  in_job_shop(() => {
+    tables = job_mill_json().replace(`gap_seconds": 20`, `gap_seconds": 45`)
+    write_file("shop/shop.json", shop_json().replace(mill_json, tables))
+    _ = start_job()
+    wait(30s)
+    set_peer_behavior("a", Behavior { response: :status(500), path: "/start" })
+    dry_both_slides()
+    wait(2s)
+    set_peer_behavior("a", Behavior { path: "/start" })
+    wait(42s)
+    expect Peers.history("a") == "X Y" and not Peers.is_running("a")
+    await_pulse(limit: 3s)
+  })
+}
+
+test "a job pulse is canceled at a hold, and after lost contact" with scenarios {
+  is_held = each(true, false)
+  in_job_shop(() => {
+    keeper = start_job()
+    keeper.signal(:kill)
+    tables = job_mill_json().replace(`"pulse_seconds": 2`, `"pulse_seconds": 15`)
+    write_file("shop/shop.json", shop_json().replace(mill_json, tables))
+    _ = start_command("shop run")
+    dry_both_slides()
+    await_pulse()
+    if is_held {
+      expect run_command("shop hold a") == CommandResult {}
+    } else {
+      Peers.garble_status("a")
+    }
+
+    wait(30s)
+    expect Peers.history("a") == "X Y (Y)" and not Peers.is_running("a")
+  })
+}
+
+test "job pulses don't change what counts as work" with scenarios {
+  in_job_shop(() => {
+    keeper = start_job()
+    dry_both_slides()
+    wait(40s)
+    keeper.signal(:term)
+    expect keeper.wait_for_exit(1s) == 0 and Peers.history("a") == "X Y Y X"
+
+    // The first 10 s don't count, and the job may begin and end just after a poll.
+    expect 48s < saved_ledger().warmth.worked <= 50s
+  })
+}
+
+test "whatever fails during a job, the gap is kept, and the slides end up oiled" with scenarios {
+  in_job_shop(() => {
+    Peers.set_oil_grant("a", "j1")
+    Peers.take_over("a", rpm: 4000)
+    Peers.set_grant("b", none)
+    first = simulate(() => {
+      keeper = start_command("shop run")
+      wait(4s)
+      keeper
+    })
+
+    first.signal(:kill)
+    wait(1s)
+    _ = start_command("shop run")
+    expect becomes_true(3m, () => ["X", "Y"].all(slide => Peers.history("a").words().has(slide)))
+  })
+}
+
 // What can happen to machine a, or to the keeper.
 type Event =
   | wait_a_stage
   | end_grant
   | new_grant
+  | end_oil_grant
+  | new_oil_grant
   | hold
   | release
   | take_over
@@ -1157,6 +1297,7 @@ type Story = List<Event> where it.size <= 12
 type Floor {
   keeper: HostProcess,
   has_grant: Bool = true,
+  has_oil_grant: Bool = false,
   is_held: Bool = false,
   is_in_use: Bool = false,
 }
@@ -1167,6 +1308,10 @@ fn Floor.play(edit self, event: Event, number: Int) {
     :end_grant | :new_grant => {
       @has_grant = event is :new_grant
       Peers.set_grant("a", if @has_grant { "grant {number}" } else { none })
+    }
+    :end_oil_grant | :new_oil_grant => {
+      @has_oil_grant = event is :new_oil_grant
+      Peers.set_oil_grant("a", if @has_oil_grant { "grant {number}" } else { none })
     }
     :hold | :release => {
       @is_held = event is :hold
@@ -1180,6 +1325,7 @@ fn Floor.play(edit self, event: Event, number: Int) {
     :press_stop => if Peers.is_running("a") {
       Peers.press_stop("a")
       @has_grant = false
+      @has_oil_grant = false
     }
     :restart_gateway => Peers.restart_gateway("a")
     :move_far => Peers.move_slide("a", "X", 500_000)
@@ -1221,5 +1367,32 @@ test "whatever happens to a machine, nothing runs without leave, and `ready` is 
     }
 
     expect not Peers.history("b").contains("(")  // Nothing was ever cut short there.
+  })
+}
+
+test "whatever happens around a job, only a pulse with an oil grant runs during it" (story: Story)
+    with scenarios {
+  in_job_shop(() => {
+    var floor = Floor { keeper: start_command("shop run") }
+    for event in [Event.take_over, :new_grant, :new_oil_grant] { floor.play(event, -1) }
+    await_pulse()
+    for number, event in story {
+      floor.play(event, number)
+      wait(1200ms)
+      if Peers.is_running("a") {
+        expect not floor.is_held
+        expect if Peers.is_job_pulse("a") {
+          floor.has_oil_grant
+        } else {
+          floor.has_grant and not floor.is_in_use
+        }
+      }
+    }
+
+    for event in [Event.take_over, :release, :new_oil_grant] { floor.play(event, story.size) }
+    Peers.set_pump("a", 1500)
+    expect run_command("shop retry-oil a") == CommandResult {}
+    wait(50s)
+    expect board_line("a").starts_with("a in use") and not board_line("a").contains("oil")
   })
 }

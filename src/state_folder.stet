@@ -2,6 +2,7 @@
 import error
 import io
 import json { Json }
+import ./clocks
 import ./disk
 import ./ledger { Ledger }
 import ./readiness { Row }
@@ -90,18 +91,18 @@ pub fn StateFolder.load_row(self, machine: Str) -> Row? {
   json.try_decode<Row>(try saved.utf8())
 }
 
-data SentPulse { id: Text, sent_at: Moment }
+data SentPulse { id: Text, sent_at: clocks.Reading }
 
 SentPulse is Json { is_saved = true }
 
 // This is written while the pulse runs, so it isn't synced.
-pub fn StateFolder.note_pulse(self, machine: Str, id: Str, sent_at: Moment) {
+pub fn StateFolder.note_pulse(self, machine: Str, id: Str, sent_at: clocks.Reading) {
   note = json.encode(SentPulse { id, sent_at })
   disk.within(disk.patience, () => io.save(@file(machine, "pulse"), note, durable: false))
 }
 
 // Returns none if this pulse's note is lost or unusable, and the caller has to assume the worst.
-pub fn StateFolder.pulse_sent_at(self, machine: Str, id: Str) -> Moment? {
+pub fn StateFolder.pulse_sent_at(self, machine: Str, id: Str) -> clocks.Reading? {
   saved = disk.within(disk.patience, () => io.read_text(@file(machine, "pulse"))) catch _ {
     return none
   }

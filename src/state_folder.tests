@@ -45,8 +45,9 @@ test "a pulse's note dates only that pulse, and only if it's whole" {
   io.make_folders("shop/state")
   folder = StateFolder.new("shop")
   expect folder.pulse_sent_at("a", "sent") is none
-  folder.note_pulse("a", "sent", noon)
-  expect folder.pulse_sent_at("a", "sent") == noon and folder.pulse_sent_at("a", "next") is none
+  sent_at = clocks.read_both()
+  folder.note_pulse("a", "sent", sent_at)
+  expect folder.pulse_sent_at("a", "sent") == sent_at and folder.pulse_sent_at("a", "next") is none
   io.save("shop/state/a.pulse", "")
   expect folder.pulse_sent_at("a", "sent") is none
 }

@@ -2,6 +2,7 @@
 import backoff
 import tasks
 import uuid
+import ./clocks
 import ./decisions { CancelReason, Situation, permits }
 import ./disk
 import ./gateway
@@ -79,12 +80,12 @@ pub fn Worker.has_stopped_cleanly(self) -> Bool { @ledger.pending is none and @s
 
 fn Worker.recall_last_pulse(edit self) {
   if @ledger.pending is some(sent) and sent.task is :oil(_) {
-    noted = @folder.pulse_sent_at(@machine.name, sent.id)
-    @ledger.date_pulse(noted else min(@ledger.seen_at + send_limit, Clock.now()))
+    latest = clocks.Reading { date: min(@ledger.seen_at + send_limit, Clock.now()), uptime: none }
+    @ledger.date_pulse(@folder.pulse_sent_at(@machine.name, sent.id) else latest)
   }
 
   sent_at = @ledger.pulsed_at else return
-  ago = max(Clock.now() - sent_at, 0s)  // A clock that was set back hasn't rested the pump.
+  ago = clocks.read_both().since(sent_at)
   @last_pulse = Clock.monotonic() - ago
 }
 
@@ -325,7 +326,7 @@ fn Worker.start(edit self, task: Task, grant: Grant, permission: Permission) {
 
 // The gap doesn't run from the poll, since saving and sending a pulse can take seconds.
 fn Worker.begin_gap(edit self, id: Str) {
-  now = Clock.now()
+  now = clocks.read_both()
   @ledger.date_pulse(now)
   @last_pulse = Clock.monotonic()
   if @machine.tables.oil.allows_job_pulses() { @folder.note_pulse(@machine.name, id, now) }
