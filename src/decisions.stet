@@ -106,9 +106,37 @@ fn DueSlide.is_drier(self, other: DueSlide) -> Bool {
   @slide.is_drier(@every_m, other.slide, other.every_m)
 }
 
+spec fn goes_no_later(first: DueSlide, second: DueSlide) -> Bool {
+  if first.slide.was_ever_oiled != second.slide.was_ever_oiled {
+    return second.slide.was_ever_oiled
+  }
+
+  lead = first.slide.travel * second.every_m - second.slide.travel * first.every_m
+  if first.slide.was_ever_oiled and lead != 0 { lead > 0 } else { first.name <= second.name }
+}
+
+proof fn order_is_transitive(first: DueSlide, second: DueSlide, third: DueSlide) {
+  claim if goes_no_later(first, second) and goes_no_later(second, third) {
+    goes_no_later(first, third)
+  }
+}
+
 fn driest(slides: [DueSlide]) -> DueSlide? {
+  claim if result is some(chosen) { slides.has(chosen) } else { slides.is_empty() }
+  claim if result is some(chosen) {
+    every other in slides { goes_no_later(chosen, other) }
+  }
+
   var best = try slides.first()
-  for due in slides {
+  for at, due in slides {
+    invariant slides.has(best) and every earlier in slides[..at] { goes_no_later(best, earlier) }
+
+    prove every earlier in slides[..at] {
+      if goes_no_later(due, best) { goes_no_later(due, earlier) }
+    } by {
+      order_is_transitive(due, best, earlier)
+    }
+
     if due.is_drier(best) or (not best.is_drier(due) and due.name < best.name) { best = due }
   }
 

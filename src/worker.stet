@@ -150,6 +150,29 @@ fn Worker.round(edit self) {
     }
   }
 
+  // No job pulse is sent within the builder's gap. Each pulse starts that again, answered or not.
+  claim before gateway.start(machine, _) {
+    last gateway.status returned seen
+      and if seen.in_use and old @last_pulse is some(earlier) {
+        machine.tables.oil.job_gap_seconds is some(gap)
+          and any Clock.monotonic returned time { time - earlier >= 1s * Int(gap) }
+      }
+  }
+
+  claim after gateway.start(_, command) returned _ {
+    if command.motion is :pulse(_) {
+      any Clock.monotonic returned time { @last_pulse == time }
+    }
+  }
+
+  claim after gateway.start(_, command) failed _ {
+    if command.motion is :pulse(_) {
+      any Clock.monotonic returned time { @last_pulse == time }
+    }
+  }
+
+  claim @last_pulse == old @last_pulse or any Clock.monotonic returned time { @last_pulse == time }
+
   // A save can take seconds, so none comes between the last look for a hold and a start.
   claim after StateFolder.save_ledger(_, _, _) returned _ {
     not gateway.start called or StateFolder.has_order(order: :hold) called
