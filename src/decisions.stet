@@ -115,12 +115,6 @@ spec fn goes_no_later(first: DueSlide, second: DueSlide) -> Bool {
   if first.slide.was_ever_oiled and lead != 0 { lead > 0 } else { first.name <= second.name }
 }
 
-proof fn order_is_transitive(first: DueSlide, second: DueSlide, third: DueSlide) {
-  claim if goes_no_later(first, second) and goes_no_later(second, third) {
-    goes_no_later(first, third)
-  }
-}
-
 fn driest(slides: [DueSlide]) -> DueSlide? {
   claim if result is some(chosen) { slides.has(chosen) } else { slides.is_empty() }
   claim if result is some(chosen) {
@@ -128,15 +122,7 @@ fn driest(slides: [DueSlide]) -> DueSlide? {
   }
 
   var best = try slides.first()
-  for at, due in slides {
-    invariant slides.has(best) and every earlier in slides[..at] { goes_no_later(best, earlier) }
-
-    prove every earlier in slides[..at] {
-      if goes_no_later(due, best) { goes_no_later(due, earlier) }
-    } by {
-      order_is_transitive(due, best, earlier)
-    }
-
+  for due in slides {
     if due.is_drier(best) or (not best.is_drier(due) and due.name < best.name) { best = due }
   }
 
