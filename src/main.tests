@@ -1267,6 +1267,31 @@ test "whatever fails during a job, the gap is kept, and the slides end up oiled"
   })
 }
 
+const ledger_from_before_job_pulses = `
+  {"seen_at": "2027-01-08T01:54:50.400679Z",
+   "warmth": {"moved": "5099999", "warm_up_paused": 0.001604, "worked": 0, "work_paused": 0.001604},
+   "slides": {
+     "X": {"odometer": 4800000, "travel": "4800000", "travel_at_pulse": "4800000",
+           "unconfirmed_pulses": 1, "was_ever_oiled": true},
+     "Y": {"odometer": 299999, "travel": "299999", "travel_at_pulse": "0",
+           "unconfirmed_pulses": 0, "was_ever_oiled": true}},
+   "pending": {"id": "c1", "grant": "night-2", "task": {"oil": "X"}, "age": 0},
+   "rest": 0, "stopped_grant": "night-1"}
+  `
+
+test "a ledger from before job pulses is shown, and its dry slide is oiled" with scenarios {
+  in_job_shop(() => {
+    write_file("shop/state/a.ledger", ledger_from_before_job_pulses)
+    expect board_line("a") == "a unknown - - oil X (4800 of 400 m) no word from the keeper"
+
+    Peers.set_oil_grant("a", "night-1")  // Only the other kind of permission was stopped.
+    Peers.take_over("a", rpm: 4000)
+    _ = start_command("shop run")
+    wait(35s)
+    expect Peers.history("a") == "X" and board_line("a") == "a in use - - - -"
+  })
+}
+
 // What can happen to machine a, or to the keeper.
 type Event =
   | wait_a_stage
