@@ -1,6 +1,7 @@
 """Pretend machines to try the keeper on. Usage: python3 gateway.py [PORT [SECONDS_TO_LIVE]]
 
-Each /NAME is a machine. To play its operator, POST part of a status to /NAME/set.
+Each /NAME is a machine. To play its operator, POST part of a status to /NAME/set, or
+POST to /NAME/stop to press its stop.
 """
 import json
 import sys
@@ -13,6 +14,7 @@ class Machine:
     def __init__(self):
         self.status = {
             "grant": "night-1",
+            "oil_grant": None,
             "in_use": False,
             "spindle_rpm": 0,
             "oil_kpa": 0,
@@ -23,12 +25,17 @@ class Machine:
 
     def end(self, state):
         self.status["command"]["state"] = state
-        self.status["spindle_rpm"] = 0
+        if not self.status["in_use"]:
+            self.status["spindle_rpm"] = 0
         self.ends_at = None
 
+    def permits(self, grant, motion):
+        if self.status["in_use"]:
+            return motion["type"] == "pulse" and grant == self.status["oil_grant"]
+        return grant == self.status["grant"]
+
     def start(self, id, grant, motion):
-        is_busy = self.status["in_use"] or self.ends_at
-        if is_busy or grant != self.status["grant"] or id in self.used_ids:
+        if self.ends_at or not self.permits(grant, motion) or id in self.used_ids:
             return 409
         self.used_ids.add(id)
         self.ends_at = time.monotonic() + motion["seconds"]
@@ -51,6 +58,10 @@ class Machine:
         elif action == "set":
             # A real machine stops by itself when its grant ends. This one waits for the keeper.
             self.status.update(body)
+        elif action == "stop" and self.ends_at:
+            self.end("stopped")
+        elif action == "stop":
+            self.status.update(grant=None, oil_grant=None)
         elif action != "status":
             return 404
         return 200

@@ -13,7 +13,8 @@
         {"name": "long", "after_idle_minutes": 2880, "stages": [
           {"rpm": 500, "seconds": 4}, {"rpm": 2000, "seconds": 4}, {"rpm": 6000, "seconds": 4}]}
       ],
-      "oil": {"every_m": {"X": 400, "Y": 300}, "pulse_seconds": 1, "confirm_kpa": 1200}
+      "oil": {"every_m": {"X": 400, "Y": 300}, "pulse_seconds": 1, "confirm_kpa": 1200,
+              "job_gap_seconds": 10}
     }
   }
 }

@@ -26,6 +26,11 @@ await() {
   exit 1
 }
 
+set_status() {
+  python3 -c 'import sys, urllib.request as r; r.urlopen(sys.argv[1], sys.argv[2].encode(), 10)' \
+    "http://127.0.0.1:$PORT/mill-1/set" "$1"
+}
+
 await 'mill-2 *warming.*stage 2/3'
 "$PROGRAM" shop hold mill-2
 await 'mill-2 *cold.*warm-up (stage 2/3 of long) *on hold'
@@ -33,8 +38,14 @@ await 'mill-2 *cold.*warm-up (stage 2/3 of long) *on hold'
 await 'mill-1 *ready'
 await 'mill-2 *ready'
 
+set_status '{"in_use": true, "spindle_rpm": 4000, "odometers_mm": {"X": 600000, "Y": 451000}}'
+await 'mill-1 *in use.*no oil grant'
+set_status '{"oil_grant": "job-1"}'
+await 'mill-1 *in use.*oil X (600 of 400 m) *next pulse in'
+await 'mill-1 *in use.*now *- *-$'
+
 kill -TERM $keeper
 wait $keeper
-test "$(grep -c 'was confirmed by pressure' log)" = 4
+test "$(grep -c 'was confirmed by pressure' log)" = 6
 test "$(grep -c 'mill-2: starting stage 1/3' log)" = 1
 test "$(grep -c 'mill-2: starting stage 2/3' log)" = 2
