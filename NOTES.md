@@ -29,6 +29,7 @@
 - Failed oiling doesn't stop a warm-up, though the machine isn't shown as ready.
 - If a booking is moved or removed during a warm-up, the running stage still finishes.
 - A stop at the machine bars the stopped command's permission, and the other kind as the first poll that reports the stop shows it. Each stays barred until it has a new name, through later stops and restarts of the gateway or the keeper.
+- A ledger from before job pulses knows of no oil grant. So if the gateway still reports that ledger's last stop, the oil grant that it then shows is barred.
 - A hold lasts until it's released, across restarts. A command that's already on its way as a hold is placed is canceled at the keeper's next poll.
 - A hold needs only an empty file, so it can usually be placed on a full disk. If that file can't be synced, the hold is in force, but `hold` exits with 1 and says that a power cut may undo it.
 - A machine's history and its hold go by its name, so one that's renamed has neither. A hold on a former name is placed, but `hold` exits with 1 and says that the machine may still be running.
