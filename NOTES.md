@@ -1,7 +1,8 @@
 # Notes
 
 ## Open questions about the spec
-- **What should a stop bar if the keeper has no record of the command,** as after its ledger is removed? A report doesn't say which kind of permission its `grant` was. So on a model with `job_gap_seconds`, both permissions that the poll shows are barred, though one may be newer than the stop. That can cost an extra new grant.
+- **Should the board say so when every pulse to a slide is interrupted?** Such pulses can't show whether a line is broken, and the ticket sets no limit on them. So a broken line gets one more pulse for each interruption, for as long as they keep coming. I take rule 5 to hold, since each of those takes someone's act, such as a new grant or a release. A limit would also cut off a sound oiler.
+- **Should a pulse count if the gateway refuses it because its permission ended just after the poll?** It counts, as one that's never begun. A mill that runs short parts may meet this now and then.
 
 ## Rules that must always hold
 1. Nothing starts on my machine while I have it on hold, or while it's idle and doesn't grant unattended motion. Nothing starts while it's in use except a pulse under its current oil grant, where its builder allows that. An oil grant never starts a stage.
@@ -14,7 +15,9 @@
 8. A damaged ledger starts nothing on its machine, is never overwritten, and takes no care away from another machine.
 9. Brief or slow turning never makes a spindle count as warmer.
 10. No job pulse follows another pulse sooner than the builder's gap.
-11. A crash, or trouble with one machine, breaks none of these for any machine.
+11. Interruptions alone never make the board say `PULSES FAILED`.
+12. An interrupted pulse never resets a slide's total, whatever pressure it reached.
+13. A crash, or trouble with one machine, breaks none of these for any machine.
 
 ## Other rules
 - A machine with no history gets the longest routine, and each of its slides is due for oil.
@@ -29,6 +32,7 @@
 - Failed oiling doesn't stop a warm-up, though the machine isn't shown as ready.
 - If a booking is moved or removed during a warm-up, the running stage still finishes.
 - A stop at the machine bars the stopped command's permission, and the other kind as the first poll that reports the stop shows it. Each stays barred until it has a new name, through later stops and restarts of the gateway or the keeper.
+- On a model with a gap, a stop of a command that the keeper has no record of bars both permissions that the poll shows.
 - A ledger from before job pulses knows of no oil grant. So if the gateway still reports that ledger's last stop, the oil grant that it then shows is barred.
 - A hold lasts until it's released, across restarts. A command that's already on its way as a hold is placed is canceled at the keeper's next poll.
 - A hold needs only an empty file, so it can usually be placed on a full disk. If that file can't be synced, the hold is in force, but `hold` exits with 1 and says that a power cut may undo it.
@@ -36,7 +40,8 @@
 - While shop.json is broken, only a machine that has a ledger can be held. For any other name, `hold` exits with 2 and there's no hold.
 - A command is canceled after 5 s without a usable status, or if the keeper can't find out whether there's a hold.
 - A command that the machine doesn't begin, that runs 15 s past its time or that the keeper doesn't know is canceled, and nothing starts for 30 s.
-- Every pulse that's sent counts as a try, even one that's lost or interrupted. Travel made during a pulse stays on the total.
+- Travel made during a pulse stays on the total.
+- Counts of failed tries in older ledgers stand, whatever caused them. A pulse that such a ledger has as still under way doesn't count if it turns out to be interrupted.
 - An odometer that goes down is taken to have restarted at 0. Travel between its last reading and the restart can't be known.
 - Work warms a spindle once `warming_work_minutes` of it have counted in all. The count starts again after a pause that's over `max_pause_minutes`, or that reaches any routine's `after_idle_minutes`.
 - Travel that's first seen along with a warm-up's end counts toward the next warm-up.
