@@ -167,6 +167,17 @@ spec fn confirms_pulse(tables: Tables, pending: Pending?, report: Report?, name:
     and peak >= tables.oil.confirm_kpa
 }
 
+// A slide's count of tries after a report that doesn't confirm a pulse to it.
+spec fn tries_after(ledger: Ledger, report: Report?, name: Text) -> Int {
+  tries = tries_of(ledger.slides, name)
+  latest = report else return tries
+  if ledger.pending is some(sent) and sent.id == latest.id and sent.task == :oil(name) {
+    if latest.state is :stopped { return max(tries - 1, 0) }
+  }
+
+  tries
+}
+
 spec fn completes_stage_before(pending: Pending?, report: Report?, next: Step) -> Bool {
   pending is some(sent)
     and is_completed(sent, report)
@@ -250,8 +261,11 @@ pub fn Ledger.observe(edit self, tables: Tables, status: Status, now: Moment) ->
   spec is_at_work = counted > 0s
   spec max_pause = 1m * Int(tables.max_pause_minutes)
   claim every name: Text {
-    (keeps_travel(old @slides, @slides, name) and keeps_pulses(old @slides, @slides, name))
-      or confirms_pulse(tables, old @pending, status.command, name)
+    if not confirms_pulse(tables, old @pending, status.command, name) {
+      keeps_travel(old @slides, @slides, name)
+        and was_ever_oiled(@slides, name) == was_ever_oiled(old @slides, name)
+        and tries_of(@slides, name) == tries_after(old self, status.command, name)
+    }
   }
 
   // No travel is lost or made up. A confirmed pulse takes off only what came before it.
@@ -432,6 +446,7 @@ fn Ledger.settle(edit self, tables: Tables, report: Report) -> Ended? {
   if report.id != pending.id or report.state is :running { return none }
 
   @pending = none
+  if report.state is :stopped and pending.task is :oil(name) { @slides[name].give_back_try() }
   if report.state is not :completed { return Ended { task: pending.task, outcome: :interrupted } }
   outcome: Outcome = match pending.task {
     :warm(step) => {

@@ -9,7 +9,7 @@ import unix
 import ./bookings { Booking }
 import ./fake_machines { FakeMachines }
 import ./ledger { Ledger }
-import ./samples { engraver_json, job_mill_json, mill_json }
+import ./samples { engraver_json, job_mill_json, mill_json, oiled_ledger }
 
 with Peers = FakeMachines.new(["a", "b"])
 
@@ -1289,6 +1289,44 @@ test "a ledger from before job pulses is shown, and its dry slide is oiled" with
     _ = start_command("shop run")
     wait(35s)
     expect Peers.history("a") == "X" and board_line("a") == "a in use - - - -"
+  })
+}
+
+// Starts the keeper with X at 400 m, and no failed tries.
+fn start_with_x_due(max_tries: Int, pulse_seconds: Int = 5) -> HostProcess {
+  limits = `"pulse_seconds": ` + "{pulse_seconds}" + `, "max_tries": ` + "{max_tries}"
+  tables = job_mill_json().replace(`"pulse_seconds": 2`, limits)
+  write_file("shop/shop.json", shop_json().replace(mill_json, tables))
+  write_file("shop/state/a.ledger", json.encode(oiled_ledger()))
+  Peers.move_slide("a", "X", 400_000)
+  start_command("shop run")
+}
+
+// What the board says of X, which has to be shown as due at 400 m.
+fn has_x_failed() -> Bool {
+  line = board_line("a")
+  has_failed = line.contains("oil X (400 of 400 m, PULSES FAILED)")
+  expect has_failed or line.contains("oil X (400 of 400 m)")
+  has_failed
+}
+
+// Removes every obstacle, and expects X's second pulse to be confirmed.
+fn expect_second_pulse() {
+  Peers.hand_back("a")
+  Peers.set_grant("a", "morning")
+  expect run_command("shop release a") == CommandResult {}
+  expect becomes_true(1m, () => saved_ledger().slides["X"].travel == 0)
+  expect Peers.history("a") == "(X) X"
+}
+
+test "a pulse that's stopped at the machine doesn't use up its slide's only try" with scenarios {
+  in_job_shop(() => {
+    _ = start_with_x_due(max_tries: 1)
+    await_pulse()
+    Peers.press_stop("a")
+    wait(2s)
+    expect not has_x_failed()
+    expect_second_pulse()
   })
 }
 

@@ -14,7 +14,7 @@ pub type Slide {
   claim every method except [finish_pulse] {
     @travel >= old @travel and @was_ever_oiled == old @was_ever_oiled
   }
-  claim every method except [finish_pulse, allow_more_tries] {
+  claim every method except [finish_pulse, give_back_try, allow_more_tries] {
     @unconfirmed_pulses >= old @unconfirmed_pulses
   }
 
@@ -70,6 +70,13 @@ pub fn Slide.finish_pulse(edit self, oil: OilTable, peak_kpa: Int) -> Bool {
   if peak_kpa < oil.confirm_kpa { return false }
   self = Slide { odometer: @odometer, travel: @travel - @travel_at_pulse, was_ever_oiled: true }
   true
+}
+
+// A ledger that was mended by hand may not have counted the pulse.
+pub fn Slide.give_back_try(edit self) {
+  claim @unconfirmed_pulses == max(old @unconfirmed_pulses - 1, 0)
+
+  if @unconfirmed_pulses > 0 { @unconfirmed_pulses -= 1 }
 }
 
 pub fn Slide.allow_more_tries(edit self) { @unconfirmed_pulses = 0 }
