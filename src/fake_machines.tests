@@ -206,6 +206,13 @@ pub fn FakeMachines.catch_up(edit self, name: Str) { @machines[name].catch_up(Cl
 pub fn FakeMachines.garble_status(edit self, name: Str) { @machines[name].is_garbled = true }
 pub fn FakeMachines.press_stop(edit self, name: Str) { @machines[name].end(:stopped, Clock.now()) }
 
+pub fn FakeMachines.mend_status(edit self, name: Str) { @machines[name].is_garbled = false }
+
+// Keeps the running command from ending by itself.
+pub fn FakeMachines.jam(edit self, name: Str) {
+  if edit @machines[name].running is some(running) { running.1 += 24h }
+}
+
 // A gateway that restarts no longer knows of a command that has ended.
 pub fn FakeMachines.restart_gateway(edit self, name: Str) {
   edit machine = @machines[name]

@@ -20,6 +20,11 @@ pub Task is Shown {
   }
 }
 
+// Why a command is canceled. Only a fault uses up a pulse's try.
+pub type Cause = interruption | fault
+
+pub Cause is Json
+
 // A command that may have reached the machine, and whose end hasn't been seen.
 pub data Pending {
   id: Text,
@@ -27,6 +32,7 @@ pub data Pending {
   permission: Permission = :grant,
   task: Task,
   age: Seconds = 0s,
+  cancel_cause: Cause? = none,  // of a cancel that may have arrived since it was last seen running
 }
 
 pub data Canceled { id: Text, permission: Permission }
@@ -38,6 +44,7 @@ pub table Outcome | phrase: Str {
   confirmed       | "confirmed by pressure"
   unconfirmed     | "not confirmed by pressure"
   interrupted     | "interrupted"
+  canceled        | "canceled after a fault"
 }
 
 // Durations are counted up to `seen_at`, so an older copy still gives the right answers.
@@ -68,7 +75,7 @@ pub type Ledger {
   claim every method except [observe, settle] {
     every name: Text { keeps_readings(old @slides, @slides, name) }
   }
-  claim every method except [observe, settle, allow_more_pulses] {
+  claim every method except [observe, settle, abandon, allow_more_pulses] {
     every name: Text { tries_of(@slides, name) >= tries_of(old @slides, name) }
   }
 
@@ -172,7 +179,9 @@ spec fn tries_after(ledger: Ledger, report: Report?, name: Text) -> Int {
   tries = tries_of(ledger.slides, name)
   latest = report else return tries
   if ledger.pending is some(sent) and sent.id == latest.id and sent.task == :oil(name) {
-    if latest.state is :stopped { return max(tries - 1, 0) }
+    is_interrupted =
+      latest.state is :stopped or (latest.state is :canceled and sent.cancel_cause != :fault)
+    if is_interrupted { return max(tries - 1, 0) }
   }
 
   tries
@@ -324,7 +333,8 @@ pub fn Ledger.observe(edit self, tables: Tables, status: Status, now: Moment) ->
 
   // A command stays the one that was sent until it ends, and it ages with the clock too.
   claim if @pending is some(sent) {
-    old @pending is some(was) and sent == Pending { ..was, age: was.age + passed }
+    cancel_cause = if status.command?.id == sent.id { none } else { old @pending?.cancel_cause }
+    old @pending is some(was) and sent == Pending { ..was, age: was.age + passed, cancel_cause }
   }
 
   claim if old @pending is some(was) {
@@ -443,11 +453,23 @@ fn Ledger.name_to_bar(
 
 fn Ledger.settle(edit self, tables: Tables, report: Report) -> Ended? {
   pending = try @pending
-  if report.id != pending.id or report.state is :running { return none }
+  if report.id != pending.id { return none }
+  if report.state is :running {
+    @set_cancel_cause(none)
+    return none
+  }
 
   @pending = none
-  if report.state is :stopped and pending.task is :oil(name) { @slides[name].give_back_try() }
-  if report.state is not :completed { return Ended { task: pending.task, outcome: :interrupted } }
+  if report.state is :canceled and pending.cancel_cause == :fault {
+    return Ended { task: pending.task, outcome: :canceled }
+  }
+
+  // This includes a cancel that the keeper knows nothing of, as when `hold` sent it.
+  if report.state is not :completed {
+    if pending.task is :oil(name) { @slides[name].give_back_try() }
+    return Ended { task: pending.task, outcome: :interrupted }
+  }
+
   outcome: Outcome = match pending.task {
     :warm(step) => {
       // The news may be old, so the stage is taken to have ended as early as it could have.
@@ -482,9 +504,26 @@ pub fn Ledger.begin(edit self, id: Str, grant: Grant, task: Task, permission: Pe
 
 pub fn Ledger.date_pulse(edit self, sent_at: clocks.Reading) { @pulsed_at = sent_at }
 
+pub fn Ledger.set_cancel_cause(edit self, cause: Cause?) {
+  if edit @pending is some(sent) { sent.cancel_cause = cause }
+}
+
 // Records that the machine has accepted the cancel of this command, which earns nothing.
 pub fn Ledger.abandon(edit self, id: Str, rest: Duration) {
+  claim every name: Text {
+    is_interrupted = old @pending is some(sent)
+      and sent.id == id
+      and sent.task == :oil(name)
+      and sent.cancel_cause == :interruption
+    tries = tries_of(old @slides, name)
+    tries_of(@slides, name) == if is_interrupted { max(tries - 1, 0) } else { tries }
+  }
+
   if @pending is some(sent) and sent.id == id {
+    if sent.task is :oil(name) and sent.cancel_cause == :interruption {
+      @slides[name].give_back_try()
+    }
+
     @last_canceled = Canceled { id, permission: sent.permission }
     @pending = none
   }

@@ -29,6 +29,31 @@ test "only this pulse's completion, with enough pressure, resets the total" {
   expect ledger.warmth.moved == 120_000
 }
 
+fn Ledger.tries(self) -> List<u32> { @slides.map((_, slide) => slide.unconfirmed_pulses) }
+
+// X and Y have each failed once, and another pulse to X is under way.
+fn on_second_try() -> Ledger {
+  var ledger = oiled_ledger()
+  for slide in ["X", "Y"] { samples.run_to_end(edit ledger, :oil(slide), peak_kpa: 1199) }
+  ledger.begin("sent", "night", :oil("X"))
+  ledger
+}
+
+test "an interruption gives back only its own try, however often it's reported" {
+  state: State = each(:canceled, :stopped)
+  var ledger = on_second_try()
+  if each(false, true) {
+    ledger.set_cancel_cause(:interruption)
+    ledger.abandon("sent", 0s)
+  }
+
+  for _ in 0..2 {
+    ledger = json.decode_saved<Ledger>(json.encode(ledger))
+    _ = ledger.observe(mill(), reporting("sent", state, 1500), noon)
+    expect ledger.tries() == [1, 1]
+  }
+}
+
 test "a long stage that's interrupted doesn't use up the credit of the one before it" {
   var ledger = oiled_ledger(stages: 1)
   ledger.begin("sent", "night", next_stage(ledger))

@@ -1293,8 +1293,8 @@ test "a ledger from before job pulses is shown, and its dry slide is oiled" with
 }
 
 // Starts the keeper with X at 400 m, and no failed tries.
-fn start_with_x_due(max_tries: Int, pulse_seconds: Int = 5) -> HostProcess {
-  limits = `"pulse_seconds": ` + "{pulse_seconds}" + `, "max_tries": ` + "{max_tries}"
+fn start_with_x_due(max_tries: Int) -> HostProcess {
+  limits = `"pulse_seconds": 5, "max_tries": ` + "{max_tries}"
   tables = job_mill_json().replace(`"pulse_seconds": 2`, limits)
   write_file("shop/shop.json", shop_json().replace(mill_json, tables))
   write_file("shop/state/a.ledger", json.encode(oiled_ledger()))
@@ -1313,19 +1313,190 @@ fn has_x_failed() -> Bool {
 // Removes every obstacle, and expects X's second pulse to be confirmed.
 fn expect_second_pulse() {
   Peers.hand_back("a")
-  Peers.set_grant("a", "morning")
+  if not Peers.is_running("a") { Peers.set_grant("a", "morning") }
   expect run_command("shop release a") == CommandResult {}
   expect becomes_true(1m, () => saved_ledger().slides["X"].travel == 0)
   expect Peers.history("a") == "(X) X"
 }
 
-test "a pulse that's stopped at the machine doesn't use up its slide's only try" with scenarios {
+fn restart(keeper: HostProcess) -> HostProcess {
+  keeper.signal(:kill)
+  wait(1s)
+  start_command("shop run")
+}
+
+type Interruption =
+  | stop
+  | permission_ended
+  | permission_replaced
+  | in_use
+  | hold
+  | hold_without_cancel
+  | hold_while_down
+  | shutdown
+
+// Returns the keeper that's up afterward.
+fn interrupt(take keeper: HostProcess, interruption: Interruption) -> HostProcess {
+  match interruption {
+    :stop => Peers.press_stop("a")
+    :permission_ended | :permission_replaced => {
+      is_replaced = interruption is :permission_replaced
+      Peers.set_grant("a", if is_replaced { "second" } else { none })
+      Peers.set_oil_grant("a", if is_replaced { "j2" } else { none })
+    }
+    :in_use => Peers.take_over("a", rpm: 0)
+    :hold => expect run_command("shop hold a") == CommandResult {}
+    :hold_without_cancel => write_file("shop/state/a.hold", "")
+    :hold_while_down => {
+      keeper.signal(:kill)
+      for order in ["hold", "release"] { expect run_command("shop {order} a") == CommandResult {} }
+      return start_command("shop run")
+    }
+    :shutdown => {
+      keeper.signal(:term)
+      expect keeper.wait_for_exit(1s) == 0
+      return start_command("shop run")
+    }
+  }
+
+  keeper
+}
+
+test "no interruption uses up a slide's only try, for either kind of pulse" with scenarios {
+  interruption = each(Interruption.all)
+  is_job_pulse = interruption is not :in_use and each(false, true)
   in_job_shop(() => {
-    _ = start_with_x_due(max_tries: 1)
+    if is_job_pulse {
+      Peers.set_oil_grant("a", "j1")
+      Peers.take_over("a", rpm: 4000)
+    }
+
+    keeper = start_with_x_due(max_tries: 1)
     await_pulse()
-    Peers.press_stop("a")
+    _ = interrupt(keeper, interruption)
+    wait(1500ms)
+    expect not has_x_failed()
+    expect_second_pulse()
+  })
+}
+
+test "a new oil grant for each short part doesn't cut off a slide's oil" with scenarios {
+  in_job_shop(() => {
+    Peers.set_oil_grant("a", "j1")
+    Peers.take_over("a", rpm: 4000)
+    Peers.set_pump("a", 600)
+    _ = start_with_x_due(max_tries: 3)
+    for oil_grant in ["j2", "j3", "j4"] {
+      await_pulse(limit: 21s)
+      Peers.set_oil_grant("a", oil_grant)
+      wait(1500ms)
+      expect board_line("a").starts_with("a in use - - oil X (400 of 400 m) next pulse in 1")
+    }
+
+    Peers.set_pump("a", 1500)
+    await_pulse(limit: 21s)
+    wait(7s)
+    expect Peers.history("a") == "(X) (X) (X) X" and Peers.last_gap_seconds("a") == 20
+    expect saved_ledger().slides["X"].travel == 0
+  })
+}
+
+test "an interruption doesn't clear earlier failures, even at full pressure" with scenarios {
+  in_job_shop(() => {
+    Peers.set_pump("a", 1199)
+    keeper = start_with_x_due(max_tries: 3)
+    expect becomes_true(15s, () => Peers.history("a") == "X X" and Peers.is_running("a"))
+    Peers.set_pump("a", 1500)
+    Peers.set_grant("a", none)
     wait(2s)
     expect not has_x_failed()
+    _ = restart(keeper)
+    wait(6s)
+    expect not has_x_failed()
+
+    Peers.set_pump("a", 1199)
+    Peers.set_grant("a", "second")
+    wait(20s)
+    expect has_x_failed() and Peers.history("a") == "X X (X) X"
+  })
+}
+
+type Fault = overrun | lost_contact | unknown_hold
+
+// Returns just after the keeper has canceled X's pulse for this fault, which is then over.
+fn cause_fault(fault: Fault) {
+  await_pulse()
+  match fault {
+    :overrun => Peers.jam("a")
+    :lost_contact => {
+      Peers.jam("a")
+      Peers.garble_status("a")
+    }
+    :unknown_hold => main_host().edit_disk(disk => { disk.denied = ["shop/state/a.hold"] })
+  }
+
+  expect becomes_true(25s, () => Peers.history("a") == "(X)")
+  wait(100ms)
+  Peers.mend_status("a")
+  main_host().edit_disk(disk => { disk.denied = [] })
+}
+
+fn lose_cancel_replies() {
+  set_peer_behavior("a", Behavior { response: :late(1ms), path: "/cancel" })
+}
+
+test "a pulse that's canceled for a fault counts, even if the cancel's reply is lost"
+    with scenarios {
+  fault = each(Fault.all)
+  is_reply_lost = each(false, true)
+  in_job_shop(() => {
+    if is_reply_lost { lose_cancel_replies() }
+    _ = start_with_x_due(max_tries: 1)
+    cause_fault(fault)
+    wait(40s)
+    expect has_x_failed() and Peers.history("a") == "(X)"
+  })
+}
+
+test "a pulse that the gateway refuses counts" with scenarios {
+  in_job_shop(() => {
+    set_peer_behavior("a", Behavior { response: :status(409), path: "/start" })
+    _ = start_with_x_due(max_tries: 1)
+    wait(2s)
+    expect has_x_failed()
+  })
+}
+
+test "an interruption doesn't count if its cancel's reply is lost, and then contact"
+    with scenarios {
+  is_contact_lost = each(false, true)
+  in_job_shop(() => {
+    lose_cancel_replies()
+    _ = start_with_x_due(max_tries: 1)
+    await_pulse()
+    Peers.set_grant("a", none)
+    expect becomes_true(2s, () => Peers.history("a") == "(X)")
+    set_peer_behavior("a", Behavior { path: "/cancel" })
+    if is_contact_lost { Peers.garble_status("a") }
+    wait(7s)
+    expect not has_x_failed()
+    Peers.mend_status("a")
+    expect_second_pulse()
+  })
+}
+
+test "a pulse that outlasts lost contact can still be interrupted" with scenarios {
+  interruption = each(Interruption.all)
+  in_job_shop(() => {
+    keeper = start_with_x_due(max_tries: 1)
+    await_pulse()
+    Peers.jam("a")
+    set_peer("a", :down)
+    wait(7s)
+    set_peer("a", :ok)
+    wait(2s)
+    _ = interrupt(keeper, interruption)
+    wait(1500ms)
     expect_second_pulse()
   })
 }

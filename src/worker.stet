@@ -279,8 +279,11 @@ fn Worker.round(edit self) {
 
   // A hold that can't be looked for may be there.
   is_held = @folder.has_order(@machine.name, :hold) catch e {
-    if status.command is some(latest) and latest.state is :running { @cancel(latest.id, :held) }
-    @cancel_pending(:held)
+    if status.command is some(latest) and latest.state is :running {
+      @cancel(latest.id, :hold_unknown)
+    }
+
+    @cancel_pending(:hold_unknown)
     fail e
   }
 
@@ -357,6 +360,11 @@ fn Worker.begin_gap(edit self, id: Str) {
 
 fn Worker.cancel(edit self, id: Str, reason: CancelReason) {
   claim before Ledger.abandon(_, forgotten, _) { gateway.cancel(id: forgotten) returned _ }
+
+  // A cancel that fails may still have arrived, so its cause is kept, and outranks a later one's.
+  if @ledger.pending is some(sent) and sent.id == id and sent.cancel_cause is none {
+    @ledger.set_cancel_cause(reason.cause)
+  }
 
   gateway.cancel(@machine, id)
   what = if @ledger.pending is some(sent) and sent.id == id {
