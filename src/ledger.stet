@@ -36,6 +36,7 @@ pub data Pending {
 }
 
 pub data Canceled { id: Text, permission: Permission }
+pub data CanceledPulse { id: Text, slide: Text, is_counted: Bool }
 
 pub data Ended { task: Task, outcome: Outcome }
 
@@ -61,11 +62,17 @@ pub type Ledger {
   pub readonly last_stop: Report? = none,
   // A command may turn out to have been stopped just before its cancel arrived.
   pub readonly last_canceled: Canceled? = none,
+  // A pulse may likewise turn out to have ended first, in a way that changes whether it counts.
+  pub readonly canceled_pulse: CanceledPulse? = none,
   // When the last pulse was sent. A pending one may have been sent since this was saved.
   pub readonly pulsed_at: clocks.Reading? = none,
 }
-  // This is tested as a ledger is read, since a panic later on would leave every machine untended.
+  // These are tested as a ledger is read, since a later panic would leave every machine untended.
   claim if @pending?.task is some(:oil(name)) { @slides.has(name) }
+  claim if @canceled_pulse is some(pulse) {
+    @slides.get(pulse.slide) is some(slide)
+      and (pulse.is_counted or slide.unconfirmed_pulses < u32.max_value())
+  }
 
   // Only what the machine reports can earn credit or lower a total.
   claim every method except [observe, settle, pass_time] { @warmth == old @warmth }
@@ -75,7 +82,7 @@ pub type Ledger {
   claim every method except [observe, settle] {
     every name: Text { keeps_readings(old @slides, @slides, name) }
   }
-  claim every method except [observe, settle, abandon, allow_more_pulses] {
+  claim every method except [observe, recount, settle, abandon, allow_more_pulses] {
     every name: Text { tries_of(@slides, name) >= tries_of(old @slides, name) }
   }
 
@@ -175,9 +182,15 @@ spec fn confirms_pulse(tables: Tables, pending: Pending?, report: Report?, name:
 }
 
 // A slide's count of tries after a report that doesn't confirm a pulse to it.
-spec fn tries_after(ledger: Ledger, report: Report?, name: Text) -> Int {
-  tries = tries_of(ledger.slides, name)
+spec fn tries_after(tables: Tables, ledger: Ledger, report: Report?, name: Text) -> Int {
+  var tries = tries_of(ledger.slides, name)
   latest = report else return tries
+  if ledger.canceled_pulse is some(pulse) and pulse.id == latest.id and pulse.slide == name {
+    is_weak = latest.state is :completed and (latest.peak_kpa else 0) < tables.oil.confirm_kpa
+    if is_weak and not pulse.is_counted { tries += 1 }
+    if latest.state is :stopped and pulse.is_counted { tries = max(tries - 1, 0) }
+  }
+
   if ledger.pending is some(sent) and sent.id == latest.id and sent.task == :oil(name) {
     is_interrupted =
       latest.state is :stopped or (latest.state is :canceled and sent.cancel_cause != :fault)
@@ -273,7 +286,7 @@ pub fn Ledger.observe(edit self, tables: Tables, status: Status, now: Moment) ->
     if not confirms_pulse(tables, old @pending, status.command, name) {
       keeps_travel(old @slides, @slides, name)
         and was_ever_oiled(@slides, name) == was_ever_oiled(old @slides, name)
-        and tries_of(@slides, name) == tries_after(old self, status.command, name)
+        and tries_of(@slides, name) == tries_after(tables, old self, status.command, name)
     }
   }
 
@@ -377,6 +390,7 @@ pub fn Ledger.observe(edit self, tables: Tables, status: Status, now: Moment) ->
     @take_in_stop(tables, status, report)
   }
 
+  if status.command is some(report) { @recount(tables, report) }
   ended = if status.command is some(report) { @settle(tables, report) } else { none }
 
   // This comes last, since the slides may have moved after a warm-up that has only now been heard
@@ -451,6 +465,20 @@ fn Ledger.name_to_bar(
   if name is none and own is none { stop.grant } else { name }
 }
 
+// A gateway accepts the cancel of a pulse that has already ended, so its report has the last word.
+fn Ledger.recount(edit self, tables: Tables, report: Report) {
+  pulse = @canceled_pulse else return
+  if report.id != pulse.id or report.state is :running { return }
+
+  @canceled_pulse = none
+  had_pressure = report.peak_kpa is some(peak) and peak >= tables.oil.confirm_kpa
+  match report.state {
+    :stopped if pulse.is_counted => @slides[pulse.slide].give_back_try()
+    :completed if not pulse.is_counted and not had_pressure => @slides[pulse.slide].count_try()
+    else => {}
+  }
+}
+
 fn Ledger.settle(edit self, tables: Tables, report: Report) -> Ended? {
   pending = try @pending
   if report.id != pending.id { return none }
@@ -497,6 +525,7 @@ pub fn Ledger.begin(edit self, id: Str, grant: Grant, task: Task, permission: Pe
   if task is :oil(name) {
     edit slide = @slides.get(name) else panic("a pulse is only begun on a known slide")
     slide.begin_pulse()
+    @canceled_pulse = none
   }
 
   @pending = Pending { id, grant, permission, task }
@@ -520,8 +549,10 @@ pub fn Ledger.abandon(edit self, id: Str, rest: Duration) {
   }
 
   if @pending is some(sent) and sent.id == id {
-    if sent.task is :oil(name) and sent.cancel_cause == :interruption {
-      @slides[name].give_back_try()
+    if sent.task is :oil(slide) {
+      is_counted = sent.cancel_cause != :interruption
+      if not is_counted { @slides[slide].give_back_try() }
+      @canceled_pulse = CanceledPulse { id, slide, is_counted }
     }
 
     @last_canceled = Canceled { id, permission: sent.permission }
@@ -533,4 +564,5 @@ pub fn Ledger.abandon(edit self, id: Str, rest: Duration) {
 
 pub fn Ledger.allow_more_pulses(edit self) {
   for _, edit slide in @slides { slide.allow_more_tries() }
+  @canceled_pulse = none
 }

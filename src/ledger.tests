@@ -54,6 +54,28 @@ test "an interruption gives back only its own try, however often it's reported" 
   }
 }
 
+test "a pulse that had ended before its cancel arrived counts by how it ended" {
+  cases: List<(Cause, State, Int?, u32)> = [
+    (:fault, :stopped, 600, 1),
+    (:fault, :canceled, 1500, 2),
+    (:fault, :completed, 1199, 2),
+    (:fault, :completed, 1200, 2),
+    (:interruption, :completed, none, 2),
+    (:interruption, :completed, 1199, 2),
+    (:interruption, :completed, 1200, 1),
+  ]
+  (cause, state, peak, tries) = each(cases)
+  var ledger = on_second_try()
+  ledger.set_cancel_cause(cause)
+  ledger.abandon("sent", 0s)
+  for id in ["another", "sent", "sent"] {
+    ledger = json.decode_saved<Ledger>(json.encode(ledger))
+    _ = ledger.observe(mill(), reporting(id, state, peak), noon)
+  }
+
+  expect ledger.tries() == [tries, 1]
+}
+
 test "a long stage that's interrupted doesn't use up the credit of the one before it" {
   var ledger = oiled_ledger(stages: 1)
   ledger.begin("sent", "night", next_stage(ledger))

@@ -1501,6 +1501,20 @@ test "a pulse that outlasts lost contact can still be interrupted" with scenario
   })
 }
 
+test "a weak pulse counts if it completed just before an interruption's cancel" with scenarios {
+  (interruption, delay) =
+    each<(Interruption, Duration)>((:permission_replaced, 1500ms), (:shutdown, 900ms))
+  in_job_shop(() => {
+    Peers.set_pump("a", 1199)
+    set_peer_behavior("a", Behavior { response: :slow(delay), path: "/cancel" })
+    keeper = start_with_x_due(max_tries: 1)
+    wait(5300ms - delay)
+    _ = interrupt(keeper, interruption)
+    wait(10s)
+    expect Peers.history("a") == "X" and has_x_failed()
+  })
+}
+
 // What can happen to machine a, or to the keeper.
 type Event =
   | wait_a_stage

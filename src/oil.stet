@@ -58,7 +58,7 @@ pub fn Slide.has_tries_left(self, oil: OilTable) -> Bool { @unconfirmed_pulses <
 pub fn Slide.begin_pulse(edit self) {
   claim @unconfirmed_pulses == old @unconfirmed_pulses + 1 and @travel_at_pulse == old @travel
 
-  @unconfirmed_pulses += 1
+  @count_try()
   @travel_at_pulse = @travel
 }
 
@@ -71,6 +71,8 @@ pub fn Slide.finish_pulse(edit self, oil: OilTable, peak_kpa: Int) -> Bool {
   self = Slide { odometer: @odometer, travel: @travel - @travel_at_pulse, was_ever_oiled: true }
   true
 }
+
+pub fn Slide.count_try(edit self) { @unconfirmed_pulses += 1 }
 
 // A ledger that was mended by hand may not have counted the pulse.
 pub fn Slide.give_back_try(edit self) {
