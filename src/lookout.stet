@@ -25,7 +25,7 @@ pub fn Lookout.new(take machine: Machine, folder: StateFolder, take damage: Text
 // Watches the machine until the task is canceled.
 pub fn Lookout.run(edit self) {
   claim never uses gateway.start
-  claim never uses files except [StateFolder.publish_row]
+  claim never uses files except [StateFolder.publish_row, StateFolder.note_cancel]
   claim before StateFolder.publish_row(_, _, row, _) { row.readiness is :unknown }
 
   @log("nothing will start here, since {@damage}")
@@ -75,6 +75,7 @@ fn Lookout.poll(edit self) { @running_id = gateway.raw_status(@machine).running_
 fn Lookout.cancel_running(edit self) {
   id = @running_id else return
   gateway.cancel(@machine, id)
+  @folder.note_cancel(@machine.name, id, :fault)
   @log("canceled command {id}, since the ledger can't be used")
   @running_id = none
 }

@@ -119,7 +119,7 @@ fn check_name(state: StateFolder, name: Str) {
 // How long `hold` waits for the gateway, in all.
 const hold_limit = 5s
 
-fn stop_machine(name: Str) {
+fn stop_machine(state: StateFolder, name: Str) {
   // A ledger outlasts its machine's name, and a keeper that was started earlier still goes by it.
   machines = load_machines()
   machine = machines.first_where(listed => listed.name == name)
@@ -128,7 +128,10 @@ fn stop_machine(name: Str) {
   with Http = client.new_pool(quiet: true) {
     tasks.limit_waits(hold_limit, () => {
       status = gateway.raw_status(machine, hold_limit)
-      if status.running_id() is some(id) { gateway.cancel(machine, id, hold_limit) }
+      if status.running_id() is some(id) {
+        gateway.cancel(machine, id, hold_limit)
+        state.note_cancel(name, id, :interruption)
+      }
     })
   }
 }
@@ -141,7 +144,7 @@ fn hold(state: StateFolder, name: Str) {
 
   state.place_order(name, :hold)
   var troubles = List<Text>()
-  stop_machine(name) catch e {
+  stop_machine(state, name) catch e {
     troubles.push("{name} is on hold, but may still be running: {e}")
   }
 

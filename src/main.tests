@@ -1515,6 +1515,97 @@ test "a weak pulse counts if it completed just before an interruption's cancel" 
   })
 }
 
+test "a fault counts though the keeper crashes before it hears of its cancel" with scenarios {
+  fault = each(Fault.all)
+  in_job_shop(() => {
+    lose_cancel_replies()
+    keeper = start_with_x_due(max_tries: 1)
+    cause_fault(fault)
+    expect saved_ledger().pending is not none
+    _ = restart(keeper)
+    wait(10s)
+    expect has_x_failed() and Peers.history("a") == "(X)"
+  })
+}
+
+test "a pulse that's canceled for lost contact still counts after a power cut" with scenarios {
+  in_job_shop(() => {
+    _ = start_with_x_due(max_tries: 1)
+    cause_fault(:lost_contact)
+    power_loss()
+    _ = start_command("shop run")
+    wait(10s)
+    expect has_x_failed() and Peers.history("a") == "(X)"
+  })
+}
+
+test "a pulse counts if it's canceled because its ledger can't be read" with scenarios {
+  in_job_shop(() => {
+    keeper = start_with_x_due(max_tries: 1)
+    await_pulse()
+    damage_ledger("shop/state/a.ledger", :denied)
+    lookout = restart(keeper)
+    wait(1s)
+    main_host().edit_disk(disk => { disk.denied = [] })
+    _ = restart(lookout)
+    wait(10s)
+    expect has_x_failed() and Peers.history("a") == "(X)"
+  })
+}
+
+test "a note that can't be written doesn't hold up its cancel" with scenarios {
+  disk_fault: scenarios.DiskFault = each(:full, :stalled("shop/state"))
+  in_job_shop(() => {
+    _ = start_with_x_due(max_tries: 1)
+    await_pulse()
+    main_host().edit_disk(disk => { disk.denied = ["shop/state/a.hold"] })
+    set_disk_fault(disk_fault)
+    wait(3500ms)
+    expect Peers.history("a") == "(X)"
+  })
+}
+
+test "an interruption doesn't count though the power fails before it's saved" with scenarios {
+  in_job_shop(() => {
+    _ = start_with_x_due(max_tries: 1)
+    await_pulse()
+    set_disk_fault(:full)
+    Peers.take_over("a", rpm: 0)
+    wait(2s)
+    Peers.hand_back("a")
+    power_loss()
+    set_disk_fault(:ok)
+    expect not has_x_failed()
+    _ = start_command("shop run")
+    expect_second_pulse()
+  })
+}
+
+type GatewayTrouble = restarted | garbled | down
+
+test "a pulse that `hold` canceled doesn't count, whatever its gateway does next" with scenarios {
+  trouble = each(GatewayTrouble.all)
+  is_keeper_down = each(true, false)
+  in_job_shop(() => {
+    keeper = start_with_x_due(max_tries: 1)
+    await_pulse()
+    if is_keeper_down { keeper.signal(:kill) }
+    expect run_command("shop hold a") == CommandResult {}
+    match trouble {
+      :restarted => Peers.restart_gateway("a")
+      :garbled => Peers.garble_status("a")
+      :down => set_peer("a", :down)
+    }
+
+    if is_keeper_down { _ = start_command("shop run") }
+    wait(8s)
+    expect not has_x_failed()
+    Peers.mend_status("a")
+    set_peer("a", :ok)
+    expect_second_pulse()
+  })
+}
+
 // What can happen to machine a, or to the keeper.
 type Event =
   | wait_a_stage

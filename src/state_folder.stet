@@ -4,10 +4,11 @@ import io
 import json { Json }
 import ./clocks
 import ./disk
-import ./ledger { Ledger }
+import ./ledger { Cause, Ledger }
 import ./readiness { Row }
 
 pub const ledger_limit = 10s
+const cancel_note_limit = 250ms
 
 pub type StateFolder { top: Path }
 
@@ -109,6 +110,25 @@ pub fn StateFolder.pulse_sent_at(self, machine: Str, id: Str) -> clocks.Reading?
 
   note = try json.try_decode<SentPulse>(saved)
   if note.id == id { note.sent_at } else { none }
+}
+
+// A machine doesn't say why a command was canceled. The cancel may be waiting for this note, so
+// it isn't synced, and it's given up on if the disk is slow or full.
+pub fn StateFolder.note_cancel(self, machine: Str, id: Str, cause: Cause) {
+  claim never uses files except [io.save]
+  claim before io.save(path, _, _) { path == @file(machine, cause.name) }
+
+  disk.within(
+    cancel_note_limit,
+    () => io.save(@file(machine, cause.name), id, durable: false),
+  ) catch _ {}
+}
+
+// Returns false if the note is lost or unusable.
+pub fn StateFolder.has_cancel_note(self, machine: Str, id: Str, cause: Cause) -> Bool {
+  (disk.within(disk.patience, () => io.read_text(@file(machine, cause.name))) == id) catch _ {
+    false
+  }
 }
 
 // An operator's order is an empty file, so it works whether or not the keeper is running.

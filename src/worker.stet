@@ -62,7 +62,9 @@ pub fn Worker.new(take machine: Machine, folder: StateFolder) -> Worker {
 // Tends the machine until the task is canceled, and then cancels what's running on it.
 pub fn Worker.run(edit self) {
   @recall_last_pulse()
+  @recall_fault()
   loop {
+    @check_for_hold_cancel()
     @try_round()
     if tasks.sleep(poll_interval) is not :woke { break }
   }
@@ -87,6 +89,25 @@ fn Worker.recall_last_pulse(edit self) {
   sent_at = @ledger.pulsed_at else return
   ago = clocks.read_both().since(sent_at)
   @last_pulse = Clock.monotonic() - ago
+}
+
+fn Worker.recall_fault(edit self) {
+  sent = @ledger.pending else return
+  if sent.task is :oil(_)
+      and sent.cancel_cause is none
+      and @folder.has_cancel_note(@machine.name, sent.id, :fault) {
+    @ledger.set_cancel_cause(:fault)
+  }
+}
+
+// A pulse that `hold` canceled looks like a fault if its gateway has since gone quiet or restarted.
+fn Worker.check_for_hold_cancel(edit self) {
+  sent = @ledger.pending else return
+  if sent.task is :oil(_)
+      and sent.cancel_cause == :fault
+      and @folder.has_cancel_note(@machine.name, sent.id, :interruption) {
+    @ledger.set_cancel_cause(:interruption)
+  }
 }
 
 // A failed round never ends the task. Its trouble goes on the board, and in the log when it's news.
@@ -318,7 +339,14 @@ fn Worker.poll(edit self) -> Status {
   }
 
   status = gateway.status(@machine) catch e {
-    if Clock.monotonic() - @last_contact >= contact_limit { @cancel_pending(:no_contact) }
+    if Clock.monotonic() - @last_contact >= contact_limit {
+      was_oiling = @ledger.pending?.task is some(:oil(_))
+      @cancel_pending(:no_contact)
+
+      // No round gets as far as its save until contact returns, and a power cut may come first.
+      if was_oiling { @save(@ledger) }
+    }
+
     fail e
   }
 
@@ -363,10 +391,15 @@ fn Worker.cancel(edit self, id: Str, reason: CancelReason) {
 
   // A cancel that fails may still have arrived, so its cause is kept, and outranks a later one's.
   if @ledger.pending is some(sent) and sent.id == id and sent.cancel_cause is none {
+    if sent.task is :oil(_) and reason.cause is :fault {
+      @folder.note_cancel(@machine.name, id, :fault)
+    }
+
     @ledger.set_cancel_cause(reason.cause)
   }
 
   gateway.cancel(@machine, id)
+  @check_for_hold_cancel()
   what = if @ledger.pending is some(sent) and sent.id == id {
     "{sent.task}"
   } else {
