@@ -1606,6 +1606,50 @@ test "a pulse that `hold` canceled doesn't count, whatever its gateway does next
   })
 }
 
+test "whatever fails, a dry oiler completes no more pulses than it has tries" with scenarios {
+  in_job_shop(() => {
+    Peers.set_pump("a", 1199)
+    for name in ["a", "b"] { Peers.set_grant(name, none) }
+    start_with_x_due(max_tries: 2).signal(:kill)
+    wait(1s)
+    first = simulate(() => {
+      Peers.set_grant("a", "first")
+      keeper = start_command("shop run")
+      wait(500ms)
+      Peers.set_grant("a", "second")
+      wait(2s)
+      keeper
+    })
+
+    _ = restart(first)
+    expect becomes_true(1m, () => board_line("a").contains("PULSES FAILED"))
+    expect Peers.history("a").words().list().count(pulse => pulse == "X") <= 2
+    expect saved_ledger().slides["X"].travel == 400_000
+  })
+}
+
+const ledger_with_last_try_pending = `
+  {"seen_at": "2027-01-08T01:54:50.400679Z",
+   "warmth": {"moved": "700000", "warm_up_paused": 0, "worked": 0, "work_paused": 0},
+   "slides": {
+     "X": {"odometer": 400000, "travel": "400000", "travel_at_pulse": "400000",
+           "unconfirmed_pulses": 3, "was_ever_oiled": true},
+     "Y": {"odometer": 300000, "travel": "300000", "travel_at_pulse": "300000",
+           "unconfirmed_pulses": 3, "was_ever_oiled": true}},
+   "rest": 0, "last_canceled": {"id": "c3", "permission": "oil_grant"},
+   "pending": {"id": "c6", "grant": "j1", "permission": "oil_grant", "task": {"oil": "X"}, "age": 0}}
+  `
+
+test "an older ledger's counts stand, whatever caused them" with scenarios {
+  in_job_shop(() => {
+    write_file("shop/state/a.ledger", ledger_with_last_try_pending)
+    expect board_line("a").contains("oil X (400 of 400 m); oil Y (300 of 300 m, PULSES FAILED)")
+    _ = start_command("shop run")
+    wait(40s)
+    expect has_x_failed() and Peers.history("a") == ""
+  })
+}
+
 // What can happen to machine a, or to the keeper.
 type Event =
   | wait_a_stage
@@ -1733,5 +1777,30 @@ test "whatever happens around a job, only a pulse with an oil grant runs during 
     expect run_command("shop retry-oil a") == CommandResult {}
     wait(50s)
     expect board_line("a").starts_with("a in use") and not board_line("a").contains("oil")
+  })
+}
+
+test "whatever interrupts a sound oiler, the board never says that it failed" (
+  story: Story,
+  is_job: Bool,
+) with scenarios {
+  in_job_shop(() => {
+    var floor = Floor { keeper: start_with_x_due(max_tries: 1) }
+    if is_job {
+      for event in [Event.take_over, :new_oil_grant] { floor.play(event, -1) }
+    }
+
+    await_pulse(limit: 25s)
+    for number, event in story {
+      // These are faults, since a gateway that restarts may forget a pulse's end.
+      if event is :pump_runs_dry | :restart_gateway { continue }
+      floor.play(event, number)
+      wait(1200ms)
+      expect not board_line("a").contains("PULSES FAILED")
+    }
+
+    for event in [Event.hand_back, :release, :new_grant] { floor.play(event, story.size) }
+    wait(15s)
+    expect not board_line("a").contains("oil")
   })
 }
