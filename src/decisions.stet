@@ -195,6 +195,15 @@ pub fn decide(tables: Tables, ledger: Ledger, situation: Situation) -> Action {
         and not situation.is_held)
   }
 
+  // A cancel is an interruption just when its command is running, and is held or not permitted.
+  claim if result is :cancel(_, reason) {
+    (reason.cause is :interruption)
+      == (ledger.pending is some(sent)
+        and status.command?.id == sent.id
+        and status.command?.state == :running
+        and (situation.is_held or not permits(status, sent.permission, sent.grant)))
+  }
+
   claim if result is :start(:warm(step), _, _) {
     tables.routines.has(step.routine) and (step.index == 0 or ledger.warmth.resume_at == step)
   }

@@ -563,6 +563,8 @@ pub fn Ledger.abandon(edit self, id: Str, rest: Duration) {
 }
 
 pub fn Ledger.allow_more_pulses(edit self) {
+  claim every name: Text { tries_of(@slides, name) == 0 }
+
   for _, edit slide in @slides { slide.allow_more_tries() }
   @canceled_pulse = none
 }

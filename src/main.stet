@@ -142,6 +142,10 @@ fn hold(state: StateFolder, name: Str) {
     machine.name == name and StateFolder.place_order(machine: name, order: :hold) returned _
   }
 
+  claim before StateFolder.note_cancel(_, machine, noted, _) {
+    machine == name and gateway.cancel(id: noted) returned _
+  }
+
   state.place_order(name, :hold)
   var troubles = List<Text>()
   stop_machine(state, name) catch e {

@@ -269,6 +269,30 @@ fn Worker.round(edit self) {
       and StateFolder.remove_order(order: :retry_oil) returned _
   }
 
+  // An interrupted pulse has its try back once the machine accepts the cancel.
+  claim every gateway.status(_) returned seen {
+    if old @ledger.pending is some(sent)
+        and sent.task is :oil(name)
+        and seen.running_id() == sent.id {
+      is_interrupted = StateFolder.has_order(order: :hold) returned true
+        or (StateFolder.has_order(order: :hold) returned false
+          and not permits(seen, sent.permission, sent.grant))
+      if is_interrupted and gateway.cancel(id: sent.id) returned _ {
+        tries_of(@ledger.slides, name) <= max(tries_of(old @ledger.slides, name) - 1, 0)
+      }
+    }
+  }
+
+  // The keeper can't excuse a broken line by itself. Each interruption comes from outside.
+  claim before Ledger.set_cancel_cause(_, cause) {
+    if cause == :interruption {
+      old @ledger.pending is some(sent)
+        and (StateFolder.has_order(order: :hold) returned true
+          or StateFolder.has_cancel_note(id: sent.id, cause: :interruption) returned true
+          or any gateway.status(_) returned seen { not permits(seen, sent.permission, sent.grant) })
+    }
+  }
+
   // Whatever is seen running gets a cancel, unless the permission that it was sent under still
   // stands, on a machine that's known not to be on hold.
   claim after gateway.status(_) returned seen {
@@ -327,6 +351,10 @@ fn Worker.round(edit self) {
 
 // A grant that can't be seen may have ended. One lost poll isn't worth a stage, though.
 fn Worker.poll(edit self) -> Status {
+  claim if succeeds {
+    identical(@ledger, old @ledger) and gateway.cancel never called
+  }
+
   claim if fails and old @ledger.pending is some(sent) {
     gateway.cancel(id: sent.id) called
       or any Clock.monotonic returned time { time - old @last_contact < 5s }
@@ -388,6 +416,15 @@ fn Worker.begin_gap(edit self, id: Str) {
 
 fn Worker.cancel(edit self, id: Str, reason: CancelReason) {
   claim before Ledger.abandon(_, forgotten, _) { gateway.cancel(id: forgotten) returned _ }
+  claim gateway.cancel(id: id) called and succeeds == gateway.cancel(id: id) returned _
+  claim @ledger.pending?.id
+    == if succeeds and old @ledger.pending?.id == id { none } else { old @ledger.pending?.id }
+  claim every name: Text { keeps_readings(old @ledger.slides, @ledger.slides, name) }
+  claim if old @ledger.pending is some(sent) and sent.id == id and sent.task is :oil(name) {
+    if succeeds and (sent.cancel_cause else reason.cause) is :interruption {
+      tries_of(@ledger.slides, name) == max(tries_of(old @ledger.slides, name) - 1, 0)
+    }
+  }
 
   // A cancel that fails may still have arrived, so its cause is kept, and outranks a later one's.
   if @ledger.pending is some(sent) and sent.id == id and sent.cancel_cause is none {
