@@ -534,6 +534,8 @@ pub fn Ledger.begin(edit self, id: Str, grant: Grant, task: Task, permission: Pe
 pub fn Ledger.date_pulse(edit self, sent_at: clocks.Reading) { @pulsed_at = sent_at }
 
 pub fn Ledger.set_cancel_cause(edit self, cause: Cause?) {
+  claim @pending == (old @pending).map(sent => Pending { ..sent, cancel_cause: cause })
+
   if edit @pending is some(sent) { sent.cancel_cause = cause }
 }
 

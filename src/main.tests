@@ -1581,6 +1581,22 @@ test "an interruption doesn't count though the power fails before it's saved" wi
   })
 }
 
+test "a shutdown that cuts short the look for a hold is still an interruption" with scenarios {
+  in_job_shop(() => {
+    keeper = start_with_x_due(max_tries: 1)
+    wait(500ms)
+    set_disk_fault(:stalled("shop/state"))
+    wait(1s)
+    keeper.signal(:term)
+    wait(500ms)
+    set_disk_fault(:ok)
+    expect keeper.wait_for_exit(1s) == 0
+    _ = start_command("shop run")
+    await_pulse()
+    expect_second_pulse()
+  })
+}
+
 type GatewayTrouble = restarted | garbled | down
 
 test "a pulse that `hold` canceled doesn't count, whatever its gateway does next" with scenarios {

@@ -7,7 +7,7 @@ import ./decisions { CancelReason, Situation, permits }
 import ./disk
 import ./gateway
 import ./ledger {
-  Ledger, Pending, Task, is_same_but_for_pulse_date, keeps_readings, keeps_stops, tries_of,
+  Cause, Ledger, Pending, Task, is_same_but_for_pulse_date, keeps_readings, keeps_stops, tries_of,
 }
 import ./logbook
 import ./protocol { Command, Grant, Motion, Permission, Status, contact_limit }
@@ -426,15 +426,7 @@ fn Worker.cancel(edit self, id: Str, reason: CancelReason) {
     }
   }
 
-  // A cancel that fails may still have arrived, so its cause is kept, and outranks a later one's.
-  if @ledger.pending is some(sent) and sent.id == id and sent.cancel_cause is none {
-    if sent.task is :oil(_) and reason.cause is :fault {
-      @folder.note_cancel(@machine.name, id, :fault)
-    }
-
-    @ledger.set_cancel_cause(reason.cause)
-  }
-
+  @record_cause(id, reason.cause)
   gateway.cancel(@machine, id)
   @check_for_hold_cancel()
   what = if @ledger.pending is some(sent) and sent.id == id {
@@ -445,6 +437,17 @@ fn Worker.cancel(edit self, id: Str, reason: CancelReason) {
 
   @ledger.abandon(id, reason.rest)
   @log("canceled {what}, since {reason.phrase}")
+}
+
+// A cancel that fails may still have arrived, so its cause is kept, and outranks a later one's.
+fn Worker.record_cause(edit self, id: Str, cause: Cause) {
+  sent = @ledger.pending else return
+  if sent.id != id or sent.cancel_cause is not none { return }
+
+  // A shutdown makes calls fail, which is no fault. It sends its own cancel afterward.
+  if cause is :fault and tasks.is_canceled() { return }
+  if cause is :fault and sent.task is :oil(_) { @folder.note_cancel(@machine.name, id, cause) }
+  @ledger.set_cancel_cause(cause)
 }
 
 fn Worker.cancel_pending(edit self, reason: CancelReason) {
