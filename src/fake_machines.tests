@@ -36,6 +36,7 @@ type FakeMachine {
   running_under: Permission = :grant,
   is_stop_unreported: Bool = false,
   pulse_times: List<MonotonicTime> = [],
+  has_refused_pulse: Bool = false,
   pump_kpa: Int = 1500,
   is_garbled: Bool = false,
   // Each pulse's slide and each stage's speed, in parentheses if it was cut short.
@@ -103,7 +104,10 @@ fn FakeMachine.start(edit self, request: PeerRequest) -> FakeResponse {
   }
 
   is_ready = @status.in_use == (permission is :oil_grant)
-  if @named(permission) != @offered or not is_ready { return FakeResponse { status: 409 } }
+  if @named(permission) != @offered or not is_ready {
+    if command.motion is :pulse(_) { @has_refused_pulse = true }
+    return FakeResponse { status: 409 }
+  }
 
   expect @running is none
   match command.motion {
@@ -190,6 +194,8 @@ pub fn FakeMachines.is_running(self, name: Str) -> Bool {
 pub fn FakeMachines.is_job_pulse(self, name: Str) -> Bool {
   @machines[name].running_under is :oil_grant
 }
+
+pub fn FakeMachines.has_refused_pulse(self, name: Str) -> Bool { @machines[name].has_refused_pulse }
 
 pub fn FakeMachines.is_warm_and_oiled(self, name: Str) -> Bool {
   machine = @machines[name]

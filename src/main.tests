@@ -1467,6 +1467,18 @@ test "a pulse that the gateway refuses counts" with scenarios {
   })
 }
 
+test "a pulse that's refused because its grant has just ended was never begun, and counts"
+    with scenarios {
+  in_job_shop(() => {
+    set_peer_behavior("a", Behavior { response: :slow(1s), path: "/start" })
+    _ = start_with_x_due(max_tries: 1)
+    wait(500ms)
+    Peers.set_grant("a", "second")
+    wait(3s)
+    expect has_x_failed() and Peers.history("a") == ""
+  })
+}
+
 test "an interruption doesn't count if its cancel's reply is lost, and then contact"
     with scenarios {
   is_contact_lost = each(false, true)
@@ -1812,11 +1824,13 @@ test "whatever interrupts a sound oiler, the board never says that it failed" (
       if event is :pump_runs_dry | :restart_gateway { continue }
       floor.play(event, number)
       wait(1200ms)
-      expect not board_line("a").contains("PULSES FAILED")
+      if board_line("a").contains("PULSES FAILED") { expect Peers.has_refused_pulse("a") }
     }
 
     for event in [Event.hand_back, :release, :new_grant] { floor.play(event, story.size) }
     wait(15s)
-    expect not board_line("a").contains("oil")
+
+    // A pulse is refused if its permission ends just after the poll, and that one counts.
+    expect board_line("a").contains("oil") == Peers.has_refused_pulse("a")
   })
 }
