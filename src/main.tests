@@ -1824,7 +1824,7 @@ test "whatever interrupts a sound oiler, the board never says that it failed" (
       if event is :pump_runs_dry | :restart_gateway { continue }
       floor.play(event, number)
       wait(1200ms)
-      if board_line("a").contains("PULSES FAILED") { expect Peers.has_refused_pulse("a") }
+      expect not board_line("a").contains("PULSES FAILED") or Peers.has_refused_pulse("a")
     }
 
     for event in [Event.hand_back, :release, :new_grant] { floor.play(event, story.size) }
