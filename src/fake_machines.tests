@@ -195,6 +195,7 @@ pub fn FakeMachines.is_job_pulse(self, name: Str) -> Bool {
   @machines[name].running_under is :oil_grant
 }
 
+pub fn FakeMachines.pulse_count(self, name: Str) -> Int { @machines[name].pulse_times.size }
 pub fn FakeMachines.has_refused_pulse(self, name: Str) -> Bool { @machines[name].has_refused_pulse }
 
 pub fn FakeMachines.is_warm_and_oiled(self, name: Str) -> Bool {

@@ -1678,6 +1678,54 @@ test "an older ledger's counts stand, whatever caused them" with scenarios {
   })
 }
 
+fn await_pulse_number(number: Int) {
+  expect becomes_true(40s, () => Peers.pulse_count("a") == number)
+}
+
+fn is_x_cut_off_for_interruptions() -> Bool {
+  board_line("a").contains("oil X (400 of 400 m, PULSES INTERRUPTED)")
+}
+
+// Returns early in X's twelfth pulse, after two that failed and nine that were interrupted.
+fn start_twelfth_pulse() -> HostProcess {
+  Peers.set_pump("a", 0)
+  var keeper = start_with_x_due(max_tries: 3)
+  for number in 3..12 {
+    await_pulse_number(number)
+    Peers.set_grant("a", "n{number}")
+    if number == 6 { keeper = restart(keeper) }
+  }
+
+  await_pulse_number(12)
+  keeper
+}
+
+test "ten interrupted pulses cut off a slide until `retry-oil`, and other care goes on"
+    with scenarios {
+  in_job_shop(() => {
+    keeper = start_twelfth_pulse()
+    Peers.set_grant("a", "n12")
+    wait(5s)
+    expect Peers.pulse_count("a") == 12 and is_x_cut_off_for_interruptions()
+
+    keeper.signal(:kill)
+    wait(6s)
+    expect is_x_cut_off_for_interruptions()
+    Peers.set_grant("a", "n13")
+    Peers.set_pump("a", 1500)
+    Peers.move_slide("a", "Y", 300_000)
+    book(["a"], 0s)
+    _ = start_command("shop run")
+    wait(75s)
+    expect Peers.history("a") == "X X {"(X) ".repeat(10)}Y 500 2000 6000"
+    expect is_x_cut_off_for_interruptions()
+
+    expect run_command("shop retry-oil a") == CommandResult {}
+    wait(10s)
+    expect Peers.history("a").ends_with("6000 X") and board_line("a").starts_with("a ready")
+  })
+}
+
 // What can happen to machine a, or to the keeper.
 type Event =
   | wait_a_stage
