@@ -1,3 +1,5 @@
+import json
+import ./protocol { Report, State }
 import ./samples {
   idle_status, job_in, job_mill, mill, next_stage, noon, oiled_ledger, reporting, run_to_end,
 }
@@ -79,6 +81,37 @@ test "a slide that's out of tries is passed over" {
   var ledger = Ledger.new(noon)
   _ = ledger.observe(mill(), idle_status(), noon)
   for _ in 0..3 { run_to_end(edit ledger, :oil("X"), peak_kpa: 40) }
+  expect decision(ledger, job_in(1h)) == "oil pulse to Y"
+  ledger.allow_more_pulses()
+  expect decision(ledger, job_in(1h)) == "oil pulse to X"
+}
+
+// How a pulse ends, and why the keeper had canceled it by then, if it had.
+type PulseEnd { state: State, canceled_for: Cause? } where state is not :running
+type PulseEnds = List<PulseEnd> where it.size > 0
+
+test "however a broken line's pulses end, it gets them until 3 fail or 10 are interrupted" (
+  ends: PulseEnds,
+) {
+  var ledger = Ledger.new(noon), failed = 0, interrupted = 0
+  _ = ledger.observe(mill(), idle_status(), noon)
+  while failed < 3 and interrupted < 10 {
+    expect decision(ledger, job_in(1h)) == "oil pulse to X"
+    id = "pulse {failed + interrupted}"
+    end = ends[(failed + interrupted) % ends.size]
+    ledger.begin(id, "earlier", :oil("X"))
+    if end.canceled_for is some(cause) {
+      ledger.set_cancel_cause(cause)
+      ledger.abandon(id, 0s)
+    }
+
+    ledger = json.decode_saved<Ledger>(json.encode(ledger))
+    command = Report { id, grant: "earlier", state: end.state, peak_kpa: 0 }
+    _ = ledger.observe(mill(), Status { ..idle_status(), command }, noon)
+    has_failed = end.state is :completed or (end.state is :canceled and end.canceled_for == :fault)
+    if has_failed { failed += 1 } else { interrupted += 1 }
+  }
+
   expect decision(ledger, job_in(1h)) == "oil pulse to Y"
   ledger.allow_more_pulses()
   expect decision(ledger, job_in(1h)) == "oil pulse to X"

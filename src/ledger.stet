@@ -85,6 +85,9 @@ pub type Ledger {
   claim every method except [observe, recount, settle, abandon, allow_more_pulses] {
     every name: Text { tries_of(@slides, name) >= tries_of(old @slides, name) }
   }
+  claim every method except [observe, settle, allow_more_pulses] {
+    every name: Text { pulses_of(@slides, name) >= pulses_of(old @slides, name) }
+  }
 
 pub Ledger is Json { is_saved = true }
 
@@ -127,12 +130,22 @@ pub spec fn tries_of(slides: Map<Text, Slide>, name: Text) -> Int {
   slides.get(name)?.unconfirmed_pulses else 0
 }
 
+pub spec fn interruptions_of(slides: Map<Text, Slide>, name: Text) -> Int {
+  slides.get(name)?.interrupted_pulses else 0
+}
+
+// All the pulses that are held against a slide, however they ended.
+pub spec fn pulses_of(slides: Map<Text, Slide>, name: Text) -> Int {
+  tries_of(slides, name) + interruptions_of(slides, name)
+}
+
 spec fn was_ever_oiled(slides: Map<Text, Slide>, name: Text) -> Bool {
   slides.get(name)?.was_ever_oiled else false
 }
 
 spec fn keeps_pulses(before: Map<Text, Slide>, after: Map<Text, Slide>, name: Text) -> Bool {
   tries_of(after, name) == tries_of(before, name)
+    and interruptions_of(after, name) == interruptions_of(before, name)
     and was_ever_oiled(after, name) == was_ever_oiled(before, name)
 }
 
@@ -287,6 +300,7 @@ pub fn Ledger.observe(edit self, tables: Tables, status: Status, now: Moment) ->
       keeps_travel(old @slides, @slides, name)
         and was_ever_oiled(@slides, name) == was_ever_oiled(old @slides, name)
         and tries_of(@slides, name) == tries_after(tables, old self, status.command, name)
+        and pulses_of(@slides, name) >= pulses_of(old @slides, name)
     }
   }
 
@@ -565,7 +579,7 @@ pub fn Ledger.abandon(edit self, id: Str, rest: Duration) {
 }
 
 pub fn Ledger.allow_more_pulses(edit self) {
-  claim every name: Text { tries_of(@slides, name) == 0 }
+  claim every name: Text { pulses_of(@slides, name) == 0 }
 
   for _, edit slide in @slides { slide.allow_more_tries() }
   @canceled_pulse = none

@@ -7,7 +7,9 @@ pub type Slide {
   pub readonly travel: Millimeters = 0,
   // The part of `travel` that came before the latest pulse, and that its oil makes up for.
   pub readonly travel_at_pulse: Millimeters = 0,
+  // Each pulse since the last confirmed one is in one of these counts.
   pub readonly unconfirmed_pulses: u32 = 0,
+  pub readonly interrupted_pulses: u32 = 0,
   pub readonly was_ever_oiled: Bool = false,
 }
   claim @travel_at_pulse <= @travel
@@ -16,6 +18,9 @@ pub type Slide {
   }
   claim every method except [finish_pulse, give_back_try, allow_more_tries] {
     @unconfirmed_pulses >= old @unconfirmed_pulses
+  }
+  claim every method except [finish_pulse, allow_more_tries] {
+    @unconfirmed_pulses + @interrupted_pulses >= old (@unconfirmed_pulses + @interrupted_pulses)
   }
 
 pub Slide is Json
@@ -68,7 +73,14 @@ pub fn Slide.finish_pulse(edit self, oil: OilTable, peak_kpa: Int) -> Bool {
   claim if result { @travel == old (@travel - @travel_at_pulse) } else { self == old self }
 
   if peak_kpa < oil.confirm_kpa { return false }
-  self = Slide { odometer: @odometer, travel: @travel - @travel_at_pulse, was_ever_oiled: true }
+  self = Slide {
+    odometer: @odometer,
+    travel: @travel - @travel_at_pulse,
+    unconfirmed_pulses: 0,
+    interrupted_pulses: 0,
+    was_ever_oiled: true,
+  }
+
   true
 }
 

@@ -7,7 +7,8 @@ import ./decisions { CancelReason, Situation, permits }
 import ./disk
 import ./gateway
 import ./ledger {
-  Cause, Ledger, Pending, Task, is_same_but_for_pulse_date, keeps_readings, keeps_stops, tries_of,
+  Cause, Ledger, Pending, Task, is_same_but_for_pulse_date, keeps_readings, keeps_stops, pulses_of,
+  tries_of,
 }
 import ./logbook
 import ./protocol { Command, Grant, Motion, Permission, Status, contact_limit }
@@ -263,6 +264,29 @@ fn Worker.round(edit self) {
           <= own.tables.oil.max_tries
     }
   }
+
+  // No line is pumped without end. Each pulse raises a bounded count on the disk before it's sent,
+  // and only a status that confirms a pulse, or an operator's order, lowers that count.
+  claim before gateway.start(_, command) {
+    if command.motion is :pulse(pulse) {
+      last decisions.decide(_, decided_on, _) returned _
+        and last StateFolder.save_ledger(_, _, saved) returned _
+        and pulses_of(decided_on.slides, pulse.slide)
+          < pulses_of(saved.slides, pulse.slide)
+          < own.tables.oil.max_tries + 10
+    }
+  }
+
+  claim Ledger.observe called or every name: Text {
+    pulses_of(@ledger.slides, name) >= pulses_of(old @ledger.slides, name)
+  }
+
+  claim Ledger.allow_more_pulses called
+    or every Ledger.observe(observed, _, _, _) returned _ {
+      every name: Text {
+        pulses_of(@ledger.slides, name) >= pulses_of(observed.slides, name)
+      }
+    }
 
   claim before Ledger.allow_more_pulses(_) {
     StateFolder.has_order(order: :retry_oil) returned true
