@@ -1,7 +1,6 @@
 # Notes
 
 ## Open questions about the spec
-- **Should the board say so when every pulse to a slide is interrupted?** Such pulses can't show whether a line is broken, and the ticket sets no limit on them. So a broken line gets one more pulse for each interruption, for as long as they keep coming. I take rule 5 to hold, since each of those takes someone's act, such as a new grant or a release. A limit would also cut off a sound oiler.
 - **Should a pulse count if the gateway refuses it because its permission ended just after the poll?** It counts, as one that's never begun. A mill that runs short parts may meet this now and then.
 
 ## Rules that must always hold
@@ -9,7 +8,7 @@
 2. When the permission that a command was sent under ends, or I interrupt, that command is canceled.
 3. An interrupted warm-up gets credit only for the stages that it completed, so no stage is ever skipped.
 4. A slide's travel total is reset only after pressure has confirmed an oil pulse to that slide.
-5. A broken oil line isn't pumped without end.
+5. A broken oil line isn't pumped without end, however its pulses end.
 6. The board never calls a machine ready when it's cold, due for oil or out of contact.
 7. When `hold` exits with 0, the hold is recorded, and my machine has shown nothing running or has accepted the cancel.
 8. A damaged ledger starts nothing on its machine, is never overwritten, and takes no care away from another machine.
@@ -25,7 +24,7 @@
 - Oil that's due goes before the next stage, unless the line is still under pressure, and only one command runs on a machine at a time. So a spindle pauses for at least a moment between stages.
 - On a model without `job_gap_seconds`, a slide that comes due during a long job shows as overdue until the job is over.
 - A `job_gap_seconds` of null is a bad value. An empty `oil_grant` makes a status unusable only on a model with a gap, and never keeps `hold` from canceling.
-- A job pulse goes to the driest due slide that has tries left. Slides with no record tie, however far they've been seen to go, and names sort by their bytes. Idle pulses go in shop.json's order, and don't wait for the gap.
+- A job pulse goes to the driest due slide that isn't cut off. Slides with no record tie, however far they've been seen to go, and names sort by their bytes. Idle pulses go in shop.json's order, and don't wait for the gap.
 - The gap runs from when the call that sent the last pulse, of either kind, was answered or failed. If a crash loses that time, the pulse is taken to have been sent as late as it could have been, which adds up to 16 s. So is one that was under way in a ledger from before job pulses.
 - Setting the clock doesn't change a gap while the keeper runs. Across a restart, the gap goes by the date or the computer's uptime, whichever has advanced less, so a clock that was set back or a reboot can cost one more gap. If the uptime has gone down, it goes by the date alone.
 - Neither the job's end nor a change of `grant` cancels a job pulse. A stage or an idle pulse is canceled when the machine comes into use, whatever `oil_grant` says.

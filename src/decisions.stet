@@ -94,11 +94,11 @@ pub fn is_line_relieved(tables: Tables, status: Status) -> Bool {
 
 pub data DueSlide { name: Text, slide: Slide, every_m: Positive }
 
-// The due slides that have tries left, in the table's order.
+// The due slides that aren't cut off, in the table's order.
 pub fn slides_to_oil(tables: Tables, ledger: Ledger) -> List<DueSlide> {
   tables.oil.every_m.filter_map((name, every_m) => {
     slide = ledger.slides.get(name) else panic("a status has an odometer for every slide")
-    if not slide.is_due(every_m) or not slide.has_tries_left(tables.oil) { return none }
+    if not slide.is_due(every_m) or slide.is_cut_off(tables.oil) { return none }
     DueSlide { name, slide, every_m }
   })
 }

@@ -2,7 +2,7 @@
 import json { Json }
 import time { Seconds }
 import ./clocks
-import ./oil { Slide }
+import ./oil { Slide, max_interruptions }
 import ./protocol { Grant, Permission, Report, Status }
 import ./tables { Millimeters, Tables }
 import ./warmth { Step, Warmth }
@@ -277,7 +277,9 @@ pub fn Ledger.is_plausible(self) -> Bool {
     @pulsed_at?.uptime else 0s,
   ]
   totals = @slides.map((_, slide) => slide.travel) + [@warmth.moved]
-  times.all(time => time >= 0s) and totals.all(total => total < i128(1) << 126)
+  times.all(time => time >= 0s)
+    and totals.all(total => total < i128(1) << 126)
+    and @slides.all((_, slide) => slide.interrupted_pulses <= max_interruptions)
 }
 
 pub fn Ledger.barred_name(self, permission: Permission) -> Grant? {
@@ -487,8 +489,9 @@ fn Ledger.recount(edit self, tables: Tables, report: Report) {
   @canceled_pulse = none
   had_pressure = report.peak_kpa is some(peak) and peak >= tables.oil.confirm_kpa
   match report.state {
-    :stopped if pulse.is_counted => @slides[pulse.slide].give_back_try()
-    :completed if not pulse.is_counted and not had_pressure => @slides[pulse.slide].count_try()
+    :stopped if pulse.is_counted => @slides[pulse.slide].count_as_interrupted()
+    :completed if not pulse.is_counted and not had_pressure =>
+      @slides[pulse.slide].count_as_failed()
     else => {}
   }
 }
@@ -508,7 +511,7 @@ fn Ledger.settle(edit self, tables: Tables, report: Report) -> Ended? {
 
   // This includes a cancel that the keeper knows nothing of, as when `hold` sent it.
   if report.state is not :completed {
-    if pending.task is :oil(name) { @slides[name].give_back_try() }
+    if pending.task is :oil(name) { @slides[name].count_as_interrupted() }
     return Ended { task: pending.task, outcome: :interrupted }
   }
 
@@ -567,7 +570,7 @@ pub fn Ledger.abandon(edit self, id: Str, rest: Duration) {
   if @pending is some(sent) and sent.id == id {
     if sent.task is :oil(slide) {
       is_counted = sent.cancel_cause != :interruption
-      if not is_counted { @slides[slide].give_back_try() }
+      if not is_counted { @slides[slide].count_as_interrupted() }
       @canceled_pulse = CanceledPulse { id, slide, is_counted }
     }
 

@@ -1292,11 +1292,15 @@ test "a ledger from before job pulses is shown, and its dry slide is oiled" with
   })
 }
 
-// Starts the keeper with X at 400 m, and no failed tries.
-fn start_with_x_due(max_tries: Int) -> HostProcess {
+fn set_max_tries(max_tries: Int) {
   limits = `"pulse_seconds": 5, "max_tries": ` + "{max_tries}"
   tables = job_mill_json().replace(`"pulse_seconds": 2`, limits)
   write_file("shop/shop.json", shop_json().replace(mill_json, tables))
+}
+
+// Starts the keeper with X at 400 m, and no failed tries.
+fn start_with_x_due(max_tries: Int) -> HostProcess {
+  set_max_tries(max_tries)
   write_file("shop/state/a.ledger", json.encode(oiled_ledger()))
   Peers.move_slide("a", "X", 400_000)
   start_command("shop run")
@@ -1723,6 +1727,91 @@ test "ten interrupted pulses cut off a slide until `retry-oil`, and other care g
     expect run_command("shop retry-oil a") == CommandResult {}
     wait(10s)
     expect Peers.history("a").ends_with("6000 X") and board_line("a").starts_with("a ready")
+  })
+}
+
+test "a confirmed pulse clears both of a slide's counts" with scenarios {
+  in_job_shop(() => {
+    _ = start_twelfth_pulse()
+    Peers.set_pump("a", 1500)
+    wait(7s)
+    slide = saved_ledger().slides["X"]
+    expect slide.travel == 0 and slide.unconfirmed_pulses == 0 and slide.interrupted_pulses == 0
+  })
+}
+
+test "every interruption goes toward the ten, for either kind of pulse" with scenarios {
+  interruption = each(Interruption.all)
+  is_job_pulse = interruption is not :in_use and each(false, true)
+  in_job_shop(() => {
+    Peers.set_oil_grant("a", "j1")
+    if is_job_pulse { Peers.take_over("a", rpm: 4000) }
+    var keeper = start_with_x_due(max_tries: 1)
+    for number in 1..=10 {
+      await_pulse_number(number)
+      keeper = interrupt(keeper, interruption)
+      expect becomes_true(2s, () => Peers.history("a").count("(X)") == number)
+      wait(100ms)
+      if interruption is :stop | :permission_ended | :permission_replaced {
+        if interruption is :stop { wait(1s) }
+        Peers.set_grant("a", "grant {number}")
+        Peers.set_oil_grant("a", "grant {number}")
+      }
+
+      if not is_job_pulse { Peers.hand_back("a") }
+      expect run_command("shop release a") == CommandResult {}
+    }
+
+    wait(25s)
+    expect Peers.pulse_count("a") == 10 and is_x_cut_off_for_interruptions()
+  })
+}
+
+const ledger_from_before_interruptions_counted = `
+  {"seen_at": "2027-01-08T01:54:50.400679Z",
+   "warmth": {"moved": "400000", "warm_up_paused": 0, "worked": 0, "work_paused": 0},
+   "slides": {
+     "X": {"odometer": 400000, "travel": "400000", "travel_at_pulse": "400000",
+           "unconfirmed_pulses": 10, "was_ever_oiled": true}},
+   "rest": 0}
+  `
+
+test "an older ledger's tries aren't interruptions, and failure outranks those" with scenarios {
+  max_tries = each(10, 11)
+  in_job_shop(() => {
+    set_max_tries(max_tries)
+    saved = ledger_from_before_interruptions_counted
+    write_file("shop/state/a.ledger", saved)
+    expect run_command("shop retry-oil c")
+      == CommandResult { exit_code: 1, stderr: "keeper: no machine is named c\n" }
+    expect has_x_failed() == (max_tries == 10)
+
+    write_file("shop/state/a.ledger", saved.replace(`: 10,`, `: 10, "interrupted_pulses": 10,`))
+    expect if max_tries == 10 { has_x_failed() } else { is_x_cut_off_for_interruptions() }
+    expect run_command("shop retry-oil a") == CommandResult {}
+  })
+}
+
+test "whatever fails, a broken line gets no pulse beyond its last try and interruption"
+    with scenarios {
+  in_job_shop(() => {
+    set_max_tries(1)
+    saved = json.encode(oiled_ledger()).replace(`"interrupted_pulses":0`, `"interrupted_pulses":9`)
+    write_file("shop/state/a.ledger", saved)
+    Peers.move_slide("a", "X", 400_000)
+    Peers.set_pump("a", 0)
+    Peers.set_grant("b", none)
+    first = simulate(() => {
+      keeper = start_command("shop run")
+      wait(500ms)
+      Peers.set_grant("a", "second")
+      wait(2s)
+      keeper
+    })
+
+    _ = restart(first)
+    wait(40s)
+    expect Peers.pulse_count("a") <= 1 and board_line("a").contains("400 m, PULSES ")
   })
 }
 

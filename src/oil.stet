@@ -2,6 +2,9 @@
 import json { Json }
 import ./tables { Millimeters, OilTable, Positive, meters }
 
+// An interrupted pulse can't show that a line is broken, so a slide gets only this many.
+pub const max_interruptions = 10
+
 pub type Slide {
   pub readonly odometer: u64,
   pub readonly travel: Millimeters = 0,
@@ -16,7 +19,7 @@ pub type Slide {
   claim every method except [finish_pulse] {
     @travel >= old @travel and @was_ever_oiled == old @was_ever_oiled
   }
-  claim every method except [finish_pulse, give_back_try, allow_more_tries] {
+  claim every method except [finish_pulse, count_as_interrupted, allow_more_tries] {
     @unconfirmed_pulses >= old @unconfirmed_pulses
   }
   claim every method except [finish_pulse, allow_more_tries] {
@@ -59,11 +62,15 @@ pub fn Slide.is_drier(self, every_m: Positive, other: Slide, other_every_m: Posi
 
 pub fn Slide.has_tries_left(self, oil: OilTable) -> Bool { @unconfirmed_pulses < oil.max_tries }
 
+pub fn Slide.is_cut_off(self, oil: OilTable) -> Bool {
+  not @has_tries_left(oil) or @interrupted_pulses >= max_interruptions
+}
+
 // A try counts from when it's sent, since a pulse that's never heard of again may still have run.
 pub fn Slide.begin_pulse(edit self) {
   claim @unconfirmed_pulses == old @unconfirmed_pulses + 1 and @travel_at_pulse == old @travel
 
-  @count_try()
+  @unconfirmed_pulses += 1
   @travel_at_pulse = @travel
 }
 
@@ -84,13 +91,22 @@ pub fn Slide.finish_pulse(edit self, oil: OilTable, peak_kpa: Int) -> Bool {
   true
 }
 
-pub fn Slide.count_try(edit self) { @unconfirmed_pulses += 1 }
-
-// A ledger that was mended by hand may not have counted the pulse.
-pub fn Slide.give_back_try(edit self) {
+// Gives back a pulse's try. A ledger that was mended by hand may not have counted it.
+pub fn Slide.count_as_interrupted(edit self) {
   claim @unconfirmed_pulses == max(old @unconfirmed_pulses - 1, 0)
+  claim @interrupted_pulses == old @interrupted_pulses + 1
 
   if @unconfirmed_pulses > 0 { @unconfirmed_pulses -= 1 }
+  @interrupted_pulses += 1
 }
 
-pub fn Slide.allow_more_tries(edit self) { @unconfirmed_pulses = 0 }
+// Undoes `count_as_interrupted`. An older ledger may not have counted the interruption.
+pub fn Slide.count_as_failed(edit self) {
+  if @interrupted_pulses > 0 { @interrupted_pulses -= 1 }
+  @unconfirmed_pulses += 1
+}
+
+pub fn Slide.allow_more_tries(edit self) {
+  @unconfirmed_pulses = 0
+  @interrupted_pulses = 0
+}

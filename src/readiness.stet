@@ -87,7 +87,14 @@ fn overdue_oil(tables: Tables, ledger: Ledger) -> List<Text> {
     }
 
     is_being_oiled = ledger.pending?.task == :oil(name)
-    if not slide.has_tries_left(tables.oil) and not is_being_oiled { detail += ", PULSES FAILED" }
+    if slide.is_cut_off(tables.oil) and not is_being_oiled {
+      detail += if slide.has_tries_left(tables.oil) {
+        ", PULSES INTERRUPTED"
+      } else {
+        ", PULSES FAILED"
+      }
+    }
+
     "oil {name} ({detail})"
   })
 }
