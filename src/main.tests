@@ -942,6 +942,24 @@ test "a warm-up begins again once its spindle has cooled, however long a pause m
   })
 }
 
+test "a stage that's seen running after a long silence doesn't keep a cooled spindle's credit"
+    with scenarios {
+  (silence, rpm) = each((5s, 6000), (90s, 500))
+  is_keeper_down = each(true, false)
+  in_engraving_shop(() => {
+    tables = engraver_json.replace(`"seconds": 60`, `"seconds": 10`)
+    write_file("shop/shop.json", shop_json().replace(mill_json, tables))
+    keeper = start_warming(second_rpm: 6000)
+    Peers.jam("a")
+    wait(2s)
+    if is_keeper_down { keeper.signal(:kill) } else { set_peer("a", :down) }
+    wait(silence)
+    if is_keeper_down { _ = start_command("shop run") } else { set_peer("a", :ok) }
+    expect becomes_true(30s, () => Peers.history("a") == "X Y 500 (6000)")
+    expect becomes_true(35s, () => Peers.is_running("a")) and Peers.rpm("a") == rpm
+  })
+}
+
 test "a stage that's cut short doesn't renew the credit of the one before it" with scenarios {
   in_shop(() => {
     _ = start_warming()
