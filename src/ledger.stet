@@ -228,12 +228,12 @@ spec fn completes_last_stage(pending: Pending?, report: Report?) -> Bool {
     and step.index + 1 == step.routine.stages.size
 }
 
-spec fn is_running_stage(pending: Pending?, report: Report?) -> Bool {
-  pending is some(sent)
-    and sent.task is :warm(_)
-    and report is some(latest)
-    and latest.id == sent.id
-    and latest.state is :running
+// The length of the pending stage, if it's reported as running.
+spec fn running_stage_length(pending: Pending?, report: Report?) -> Duration {
+  sent = pending else return 0s
+  :warm(step) = sent.task else return 0s
+  is_running = report is some(latest) and latest.id == sent.id and latest.state is :running
+  if is_running { 1s * Int(step.routine.stages[step.index].seconds) } else { 0s }
 }
 
 // The longest that it can have been since the pending stage ended, if it's reported as completed.
@@ -319,9 +319,10 @@ pub fn Ledger.observe(edit self, tables: Tables, status: Status, now: Moment) ->
     == total_distance(old @slides, status.odometers_mm)
       + if ends_warm_up { 0 } else { old @warmth.moved }
 
-  // Credit comes from a completed stage, and runs out while no stage is running.
+  // Credit comes from a completed stage, and runs out while no stage is running. No stage accounts
+  // for more than its own length of the time between two statuses.
   spec paused = old @warmth.warm_up_paused
-    + if is_running_stage(old @pending, status.command) { 0s } else { passed }
+    + max(passed - running_stage_length(old @pending, status.command), 0s)
   claim if @warmth.resume_at is some(next) {
     (old @warmth.resume_at == next and paused <= max_pause)
       or (completes_stage_before(old @pending, status.command, next)
