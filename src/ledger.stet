@@ -417,9 +417,15 @@ pub fn Ledger.observe(edit self, tables: Tables, status: Status, now: Moment) ->
 }
 
 fn Ledger.pass_time(edit self, tables: Tables, elapsed: Duration, work: Duration, report: Report?) {
-  is_warming =
-    @pending?.task is some(:warm(_)) and report?.id == @pending?.id and report?.state == :running
-  @warmth.pass_time(tables, elapsed, is_warming, work)
+  // A stage that's running after a silence may have only just begun, or its gateway may be stuck.
+  is_running = report?.id == @pending?.id and report?.state == :running
+  warming = if is_running and @pending?.task is some(:warm(step)) {
+    min(elapsed, 1s * Int(step.stage().seconds))
+  } else {
+    0s
+  }
+
+  @warmth.pass_time(tables, elapsed, warming, work)
   @rest = max(@rest - elapsed, 0s)
   if edit @pending is some(pending) { pending.age += elapsed }
 }

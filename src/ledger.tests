@@ -77,11 +77,14 @@ test "a pulse that had ended before its cancel arrived counts by how it ended" {
 }
 
 test "a long stage that's interrupted doesn't use up the credit of the one before it" {
+  seconds: u32 = each(900, 899)
   var ledger = oiled_ledger(stages: 1)
-  ledger.begin("sent", "night", next_stage(ledger))
+  var step = copy (ledger.warmth.resume_at else panic("the first stage has credit"))
+  step.routine.stages[1].seconds = seconds
+  ledger.begin("sent", "night", :warm(step))
   _ = ledger.observe(mill(), reporting("sent", :running), noon + 15m)
   _ = ledger.observe(mill(), reporting("sent", :stopped), noon + 25m)
-  expect ledger.warmth.resume_at?.index == 1
+  expect ledger.warmth.resume_at?.index == if seconds == 900 { 1 } else { none }
 }
 
 test "a warm-up that ended while the keeper was down has cooled since" {

@@ -62,11 +62,11 @@ pub fn Warmth.pass_time(
   edit self,
   tables: Tables,
   elapsed: Duration,
-  is_warming: Bool = false,
+  warming: Duration = 0s,
   work: Duration = 0s,
 ) {
   if edit @stood is some(stood) { stood += elapsed }
-  if not is_warming { @warm_up_paused += elapsed }
+  @warm_up_paused += elapsed - warming
   @work_paused += elapsed - work
 
   if tables.is_pause_too_long(@warm_up_paused) { @resume_at = none }

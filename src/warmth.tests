@@ -31,7 +31,7 @@ test "the routine suits how long the machine will have stood when its job begins
 test "credit runs out after a long pause, but not during a long stage" {
   var warmth = after_stages(1)
   warmth.pass_time(mill(), 10m)
-  warmth.pass_time(mill(), 11m, is_warming: true)
+  warmth.pass_time(mill(), 11m, warming: 11m)
   expect warmth.next() == "stage 2/3 of long"
   warmth.pass_time(mill(), 1s)
   expect warmth.next() == "stage 1/3 of long"
