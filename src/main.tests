@@ -413,6 +413,24 @@ test "a keeper that can't cancel as it stops says so" with scenarios {
   })
 }
 
+test "a shutdown cancels a command whose cancels had been failing, or says that it couldn't"
+    with scenarios {
+  does_recover = each(true, false)
+  in_engraving_shop(() => {
+    start_warming(second_rpm: 6000).signal(:kill)
+    remove_file("shop/state/a.ledger")
+    Peers.set_grant("a", none)
+    set_peer_behavior("a", Behavior { response: :status(503), path: "/cancel" })
+    keeper = start_command("shop run")
+    wait(3400ms)
+    if does_recover { set_peer_behavior("a", Behavior { path: "/cancel" }) }
+    keeper.signal(:term)
+    expect keeper.wait_for_exit(15s) == if does_recover { 0 } else { 1 }
+    expect Peers.is_running("a") != does_recover
+    expect keeper.stderr().contains("a: a command may still be running") != does_recover
+  })
+}
+
 test "after a crash, a running stage is taken up again, or canceled if its grant is over"
     with scenarios {
   in_shop(() => {
