@@ -413,16 +413,36 @@ test "a keeper that can't cancel as it stops says so" with scenarios {
   })
 }
 
+// What the ledger has of a command that's running.
+type Record = kept | removed | damaged | of_another_command
+
 test "a shutdown cancels a command whose cancels had been failing, or says that it couldn't"
     with scenarios {
   does_recover = each(true, false)
+  record = each(Record.all)
+  (is_hold_unknown, is_status_lost) = each((false, false), (true, false), (false, true))
   in_engraving_shop(() => {
     start_warming(second_rpm: 6000).signal(:kill)
-    remove_file("shop/state/a.ledger")
+    match record {
+      :kept => {}
+      :removed => remove_file("shop/state/a.ledger")
+      :damaged => damage_ledger("shop/state/a.ledger", :cut_short)
+      :of_another_command => write_file("shop/state/a.ledger", ledger_with_last_try_pending)
+    }
+
+    if is_hold_unknown {
+      main_host().edit_disk(disk => { disk.denied = ["shop/state/a.hold"] })
+    }
+
     Peers.set_grant("a", none)
     set_peer_behavior("a", Behavior { response: :status(503), path: "/cancel" })
     keeper = start_command("shop run")
     wait(3400ms)
+    if is_status_lost {
+      Peers.garble_status("a")
+      wait(7s)
+    }
+
     if does_recover { set_peer_behavior("a", Behavior { path: "/cancel" }) }
     keeper.signal(:term)
     expect keeper.wait_for_exit(15s) == if does_recover { 0 } else { 1 }

@@ -49,6 +49,9 @@ spec fn carries_out(motion: Motion, task: Task, tables: Tables) -> Bool {
   }
 }
 
+// Whether a shutdown has to cancel this command.
+spec fn owes_cancel(worker: Worker, id: Text) -> Bool { worker.ledger.pending?.id == id }
+
 pub fn Worker.new(take machine: Machine, folder: StateFolder) -> Worker {
   claim if succeeds {
     any StateFolder.load_ledger(_, name) returned found {
@@ -79,7 +82,13 @@ pub fn Worker.run(edit self) {
   tasks.uncanceled(shutdown_step_limit, () => @save(@ledger)) catch e { @log("{e}") }
 }
 
-pub fn Worker.has_stopped_cleanly(self) -> Bool { @ledger.pending is none and @saved == @ledger }
+pub fn Worker.has_stopped_cleanly(self) -> Bool {
+  claim if result {
+    every id: Text { not owes_cancel(self, id) }
+  }
+
+  @ledger.pending is none and @saved == @ledger
+}
 
 fn Worker.recall_last_pulse(edit self) {
   if @ledger.pending is some(sent) and sent.task is :oil(_) {
@@ -338,6 +347,17 @@ fn Worker.round(edit self) {
       or any gateway.status(_) returned seen {
         seen.command is some(latest) and latest.id == sent.id and latest.state is not :running
       }
+  }
+
+  // Whatever was last seen running is owed a cancel until one is accepted, whoever started it.
+  claim every gateway.status(_) returned seen {
+    if seen.running_id() is some(id) and not gateway.cancel(id: id) returned _ {
+      owes_cancel(self, id)
+    }
+  }
+
+  claim gateway.status returned _ or every id: Text {
+    if owes_cancel(old self, id) { owes_cancel(self, id) or gateway.cancel(id: id) returned _ }
   }
 
   status = @poll()
