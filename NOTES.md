@@ -16,7 +16,8 @@
 10. No job pulse follows another pulse sooner than the builder's gap.
 11. Interruptions alone never make the board say `PULSES FAILED`.
 12. An interrupted pulse never resets a slide's total, whatever pressure it reached.
-13. A crash, or trouble with one machine, breaks none of these for any machine.
+13. A shutdown never exits with 0 while a command that it last saw running remains uncanceled.
+14. A crash, or trouble with one machine, breaks none of these for any machine.
 
 ## Other rules
 - A machine with no history gets the longest routine, and each of its slides is due for oil.

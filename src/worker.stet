@@ -32,6 +32,7 @@ pub type Worker {
   saved: Ledger,
   last_contact: MonotonicTime,
   last_pulse: MonotonicTime? = none,  // the ledger's `pulsed_at`, by a clock that can't be set
+  running_id: Text? = none,           // what the latest status showed running, until it's canceled
   situation: Situation? = none,       // what the latest round saw, if it got that far
   trouble: Text? = none,              // why the latest round failed
 }
@@ -50,7 +51,9 @@ spec fn carries_out(motion: Motion, task: Task, tables: Tables) -> Bool {
 }
 
 // Whether a shutdown has to cancel this command.
-spec fn owes_cancel(worker: Worker, id: Text) -> Bool { worker.ledger.pending?.id == id }
+spec fn owes_cancel(worker: Worker, id: Text) -> Bool {
+  worker.ledger.pending?.id == id or worker.running_id == id
+}
 
 pub fn Worker.new(take machine: Machine, folder: StateFolder) -> Worker {
   claim if succeeds {
@@ -74,7 +77,7 @@ pub fn Worker.run(edit self) {
   }
 
   tasks.uncanceled(shutdown_step_limit, () => {
-    backoff.retry_any_failure(() => @cancel_pending(:shutdown))
+    backoff.retry_any_failure(() => @cancel_all(:shutdown))
   }) catch e {
     @log("a command may still be running: {e}")
   }
@@ -87,8 +90,10 @@ pub fn Worker.has_stopped_cleanly(self) -> Bool {
     every id: Text { not owes_cancel(self, id) }
   }
 
-  @ledger.pending is none and @saved == @ledger
+  not @may_be_running() and @saved == @ledger
 }
+
+fn Worker.may_be_running(self) -> Bool { @ledger.pending is not none or @running_id is not none }
 
 fn Worker.recall_last_pulse(edit self) {
   if @ledger.pending is some(sent) and sent.task is :oil(_) {
@@ -154,7 +159,7 @@ fn Worker.publish_row(self, trouble: Text?) {
   if trouble is some(reason) { row.notes.push(reason) }
 
   // With nothing to cancel, this waits out a hung disk, as an abandoned call keeps a thread.
-  limit = if @ledger.pending is none { forever } else { disk.patience }
+  limit = if @may_be_running() { disk.patience } else { forever }
   @folder.publish_row(@machine.name, row, limit)
 }
 
@@ -413,7 +418,7 @@ fn Worker.poll(edit self) -> Status {
   status = gateway.status(@machine) catch e {
     if Clock.monotonic() - @last_contact >= contact_limit {
       was_oiling = @ledger.pending?.task is some(:oil(_))
-      @cancel_pending(:no_contact)
+      @cancel_all(:no_contact)
 
       // No round gets as far as its save until contact returns, and a power cut may come first.
       if was_oiling { @save(@ledger) }
@@ -423,6 +428,7 @@ fn Worker.poll(edit self) -> Status {
   }
 
   @last_contact = Clock.monotonic()
+  @running_id = status.running_id()
   status
 }
 
@@ -472,6 +478,7 @@ fn Worker.cancel(edit self, id: Str, reason: CancelReason) {
 
   @record_cause(id, reason.cause)
   gateway.cancel(@machine, id)
+  if @running_id == id { @running_id = none }
   @check_for_hold_cancel()
   what = if @ledger.pending is some(sent) and sent.id == id {
     "{sent.task}"
@@ -496,6 +503,20 @@ fn Worker.record_cause(edit self, id: Str, cause: Cause) {
 
 fn Worker.cancel_pending(edit self, reason: CancelReason) {
   if @ledger.pending is some(sent) { @cancel(sent.id, reason) }
+}
+
+// With no status to go by, there may be two commands to cancel, and each gets its try.
+fn Worker.cancel_all(edit self, reason: CancelReason) {
+  @cancel_pending(reason) catch e {
+    @cancel_stray()
+    fail e
+  }
+
+  @cancel_stray()
+}
+
+fn Worker.cancel_stray(edit self) {
+  if @running_id is some(id) and @ledger.pending?.id != id { @cancel(id, :unexpected) }
 }
 
 fn Worker.take_retry_order(edit self) {
