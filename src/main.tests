@@ -353,6 +353,41 @@ test "with a damaged ledger, a cancel that fails is tried again, and is still ow
   })
 }
 
+// Cuts the last byte off machine a's ledger, and returns what it had held.
+fn clip_ledger() -> Text {
+  whole = read_file("shop/state/a.ledger") else panic("there's no ledger to damage")
+  write_file("shop/state/a.ledger", whole[..whole.size - 1])
+  whole
+}
+
+test "a stop that's seen while the ledger is damaged still bars its grant" with scenarios {
+  is_mended = each(true, false)
+  in_shop(() => {
+    start_warming().signal(:kill)
+    whole = clip_ledger()
+    Peers.press_stop("a")
+    keeper = start_command("shop run")
+    wait(3s)
+    Peers.restart_gateway("a")
+    keeper.signal(:term)
+    expect keeper.wait_for_exit(1s) == 0
+    expect read_file("shop/state/a.ledger") == whole[..whole.size - 1]
+
+    if is_mended {
+      write_file("shop/state/a.ledger", whole)
+    } else {
+      remove_file("shop/state/a.ledger")
+    }
+
+    _ = start_command("shop run")
+    wait(40s)
+    expect Peers.history("a") == "X Y 500 (2000)" and not Peers.is_running("a")
+    expect board_line("a").ends_with("stopped at the machine, needs a new grant")
+    Peers.set_grant("a", "n2")
+    expect becomes_true(8s, () => Peers.rpm("a") == if is_mended { 2000 } else { 500 })
+  })
+}
+
 test "a keeper that's stopped while a ledger hangs still cancels there" with scenarios {
   in_shop(() => {
     start_warming().signal(:kill)
