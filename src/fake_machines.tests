@@ -215,6 +215,11 @@ pub fn FakeMachines.press_stop(edit self, name: Str) { @machines[name].end(:stop
 
 pub fn FakeMachines.mend_status(edit self, name: Str) { @machines[name].is_garbled = false }
 
+// Someone else's command has been started, and stopped at the machine.
+pub fn FakeMachines.report_stray_stop(edit self, name: Str, take grant: Grant) {
+  @machines[name].status.command = Report { id: "stray", grant, state: :stopped }
+}
+
 // Keeps the running command from ending by itself.
 pub fn FakeMachines.jam(edit self, name: Str) {
   if edit @machines[name].running is some(running) { running.1 += 24h }

@@ -1063,8 +1063,9 @@ test "travel counts toward the next warm-up even if the keeper missed the end of
   })
 }
 
-fn saved_ledger() -> Ledger {
-  json.try_decode<Ledger>(read_file("shop/state/a.ledger") else "") else panic("no good ledger")
+fn saved_ledger(name: Str = "a") -> Ledger {
+  json.try_decode<Ledger>(read_file("shop/state/{name}.ledger") else "")
+    else panic("no good ledger")
 }
 
 test "a pulse is dated by when it was sent, through a slow save and a crash" with scenarios {
@@ -1903,6 +1904,58 @@ test "whatever fails, a broken line gets no pulse beyond its last try and interr
     _ = restart(first)
     wait(40s)
     expect Peers.pulse_count("a") <= 1 and board_line("a").contains("400 m, PULSES ")
+  })
+}
+
+// What happens between a stop that the keeper has seen and a power cut.
+type AfterStop = nothing | new_names | new_names_and_restart | second_stop
+
+// Both machines go through the same, but only a's file is out of reach.
+test "whichever file is out of reach, a stop has the effect that it would have had" with scenarios {
+  file = each("ledger", "hold", "retry_oil")
+  is_job_pulse = each(false, true)
+  after_stop = each(AfterStop.all)
+  names = ["a", "b"]
+  in_job_shop(() => {
+    for name in names {
+      Peers.set_oil_grant(name, "j1")
+      if is_job_pulse { Peers.take_over(name, rpm: 4000) }
+    }
+
+    var keeper = start_command("shop run")
+    wait(500ms)
+    keeper.signal(:kill)
+    for name in names { Peers.press_stop(name) }
+    main_host().edit_disk(disk => { disk.denied = ["shop/state/a.{file}"] })
+    keeper = start_command("shop run")
+    wait(2s)
+    for name in names {
+      if after_stop is :nothing { break }
+      Peers.set_grant(name, "n2")
+      Peers.set_oil_grant(name, if after_stop is :second_stop { none } else { "j2" })
+      if after_stop is :second_stop { Peers.report_stray_stop(name, "n2") }
+    }
+
+    if after_stop is :new_names_and_restart { _ = restart(keeper) }
+    wait(2s)
+    for name in names {
+      Peers.restart_gateway(name)
+      Peers.set_grant(name, none)
+      Peers.set_oil_grant(name, none)
+    }
+
+    // The second time, the stop is already in the ledger.
+    for _ in 0..2 {
+      power_loss()
+      main_host().edit_disk(disk => { disk.denied = [] })
+      _ = start_command("shop run")
+      wait(2s)
+      (ledger, usual) = (saved_ledger("a"), saved_ledger("b"))
+      expect usual.stopped_grant == (if after_stop is :second_stop { "n2" } else { "night" })
+      expect ledger.stopped_grant == usual.stopped_grant
+      expect ledger.stopped_oil_grant == "j1" and usual.stopped_oil_grant == "j1"
+      expect ledger.slides == usual.slides and ledger.pulsed_at is not none
+    }
   })
 }
 
