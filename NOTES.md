@@ -17,7 +17,8 @@
 11. Interruptions alone never make the board say `PULSES FAILED`.
 12. An interrupted pulse never resets a slide's total, whatever pressure it reached.
 13. A shutdown never exits with 0 while a command that it last saw running remains uncanceled.
-14. A crash, or trouble with one machine, breaks none of these for any machine.
+14. Nothing starts under a permission that the keeper has seen stopped.
+15. A crash, or trouble with one machine, breaks none of these for any machine.
 
 ## Other rules
 - A machine with no history gets the longest routine, and each of its slides is due for oil.
@@ -52,7 +53,7 @@
 - Work that the keeper didn't see doesn't warm a spindle, and a clock that's set back counts as time passing, except toward a gap.
 - A routine that has credit is resumed, even if a longer one has come to apply during its pause. Editing a routine ends any credit for it.
 - If bookings.json can't be read, the last good bookings stay in force until a restart, and the board warns. It also warns of a booking for an unknown machine.
-- The keeper reads each ledger only as it starts. One that it has loaded is saved from memory, whatever is done to the file meanwhile. Between runs, removing state/NAME.ledger starts that machine's history again.
+- The keeper reads each ledger only as it starts. One that it has loaded is saved from memory, whatever is done to the file meanwhile. Between runs, removing state/NAME.ledger starts that machine's history again, apart from the stops in state/NAME.stops.
 - While nobody reads the log, up to 10,000 lines wait, and later ones are dropped. So are those still unread 2 s after the keeper has stopped.
 - The keeper gives the disk 2 s to say whether there's a hold, and 10 s to read or save a ledger. Nothing starts on a slower one. The board gives it 2 s for the bookings and for each row.
 - Only one keeper runs in a shop's folder. The board shows `unknown` for a machine that the keeper hasn't reported on for 5 s.

@@ -3,7 +3,7 @@ import json { Json }
 import time { Seconds }
 import ./clocks
 import ./oil { Slide, max_interruptions }
-import ./protocol { Grant, Permission, Report, Status }
+import ./protocol { Grant, Permission, Report, Status, Stop }
 import ./tables { Millimeters, Tables }
 import ./warmth { Step, Warmth }
 
@@ -60,6 +60,8 @@ pub type Ledger {
   pub readonly stopped_oil_grant: Grant? = none,
   // A gateway may also go on reporting a stop, after it has given new names.
   pub readonly last_stop: Report? = none,
+  // The last stop that has been taken from a lookout's list.
+  pub readonly last_recalled_stop: Report? = none,
   // A command may turn out to have been stopped just before its cancel arrived.
   pub readonly last_canceled: Canceled? = none,
   // A pulse may likewise turn out to have ended first, in a way that changes whether it counts.
@@ -78,11 +80,11 @@ pub type Ledger {
   claim every method except [observe, settle, pass_time] { @warmth == old @warmth }
   claim every method except [date_pulse] { @pulsed_at == old @pulsed_at }
   claim every method except [observe] { @seen_at == old @seen_at }
-  claim every method except [observe, take_in_stop] { keeps_stops(old self, self) }
+  claim every method except [observe, take_in_stop, recall_stop] { keeps_stops(old self, self) }
   claim every method except [observe, settle] {
     every name: Text { keeps_readings(old @slides, @slides, name) }
   }
-  claim every method except [observe, recount, settle, abandon, allow_more_pulses] {
+  claim every method except [observe, recall_stop, recount, settle, abandon, allow_more_pulses] {
     every name: Text { tries_of(@slides, name) >= tries_of(old @slides, name) }
   }
   claim every method except [observe, settle, allow_more_pulses] {
@@ -403,10 +405,7 @@ pub fn Ledger.observe(edit self, tables: Tables, status: Status, now: Moment) ->
   if work > 0s { @warmth.add_work(tables, work) }
   distance = read_odometers(edit @slides, status.odometers_mm)
 
-  if status.command is some(report) and report.state is :stopped {
-    @take_in_stop(tables, status, report)
-  }
-
+  if status.stop() is some(seen) { @take_in_stop(tables, seen) }
   if status.command is some(report) { @recount(tables, report) }
   ended = if status.command is some(report) { @settle(tables, report) } else { none }
 
@@ -458,12 +457,26 @@ fn read_odometers(edit slides: Map<Text, Slide>, odometers: Map<Text, u64>) -> M
 }
 
 // Someone may be reaching in, so a stop bars both kinds of permission.
-fn Ledger.take_in_stop(edit self, tables: Tables, status: Status, stop: Report) {
-  if @last_stop?.id == stop.id and @last_stop?.grant == stop.grant { return }
-  own = @permission_of(tables, stop)
-  @stopped_grant = @name_to_bar(:grant, status, stop, own)
-  @stopped_oil_grant = @name_to_bar(:oil_grant, status, stop, own)
-  @last_stop = stop
+fn Ledger.take_in_stop(edit self, tables: Tables, stop: Stop) {
+  if stop.report.is_same_command(@last_stop) { return }
+  own = @permission_of(tables, stop.report)
+  @stopped_grant = @name_to_bar(:grant, stop.grant, stop.report, own)
+  @stopped_oil_grant = @name_to_bar(:oil_grant, stop.oil_grant, stop.report, own)
+  @last_stop = stop.report
+}
+
+// The stops in a lookout's list that haven't been recalled. An older one would undo a later bar.
+pub fn Ledger.missed_stops(self, listed: [Stop]) -> List<Stop> {
+  last = listed.find_last_where(stop => stop.report.is_same_command(@last_recalled_stop))
+  if last is some(at) { listed[at + 1..] } else { listed }
+}
+
+// Takes in a stop that was seen while this ledger couldn't be used.
+pub fn Ledger.recall_stop(edit self, tables: Tables, stop: Stop) {
+  @take_in_stop(tables, stop)
+  @recount(tables, stop.report)
+  _ = @settle(tables, stop.report)
+  @last_recalled_stop = stop.report
 }
 
 // A report doesn't say which kind of permission it names. Returns none if it could be either.
@@ -479,12 +492,12 @@ fn Ledger.permission_of(self, tables: Tables, stop: Report) -> Permission? {
 fn Ledger.name_to_bar(
   self,
   permission: Permission,
-  status: Status,
+  shown: Grant?,
   stop: Report,
   own: Permission?,
 ) -> Grant? {
   if own == permission { return stop.grant }
-  name = status.name_of(permission) else @barred_name(permission)
+  name = shown else @barred_name(permission)
   if name is none and own is none { stop.grant } else { name }
 }
 

@@ -1,9 +1,11 @@
-// Stands in for the worker of a machine whose ledger can't be used. It only polls and cancels.
+// Stands in for the worker of a machine whose ledger can't be used. It only polls, cancels, and
+// lists the stops that it sees.
 import backoff
 import tasks
 import ./disk
 import ./gateway
 import ./logbook
+import ./protocol { Report, Stop }
 import ./readiness { Row }
 import ./schedule { Schedule }
 import ./shop { Machine }
@@ -15,7 +17,9 @@ pub type Lookout {
   folder: StateFolder,
   damage: Text,
   running_id: Text? = none,  // a command that was seen running, until it's known to have ended
-  trouble: Text? = none,     // why the latest round failed
+  last_stop: Report? = none,
+  unsaved_stops: List<Stop> = [],
+  trouble: Text? = none,  // why the latest round failed
 }
 
 pub fn Lookout.new(take machine: Machine, folder: StateFolder, take damage: Text) -> Lookout {
@@ -25,7 +29,11 @@ pub fn Lookout.new(take machine: Machine, folder: StateFolder, take damage: Text
 // Watches the machine until the task is canceled.
 pub fn Lookout.run(edit self) {
   claim never uses gateway.start
-  claim never uses files except [StateFolder.publish_row, StateFolder.note_cancel]
+  claim never uses files except [
+    StateFolder.publish_row,
+    StateFolder.note_cancel,
+    StateFolder.add_stop,
+  ]
   claim before StateFolder.publish_row(_, _, row, _) { row.readiness is :unknown }
 
   @log("nothing will start here, since {@damage}")
@@ -41,13 +49,23 @@ pub fn Lookout.run(edit self) {
   }) catch e {
     @log("a command may still be running: {e}")
   }
+
+  tasks.uncanceled(shutdown_step_limit, () => @save_stops()) catch e { @log("{e}") }
 }
 
-pub fn Lookout.has_stopped_cleanly(self) -> Bool { @running_id is none }
+pub fn Lookout.has_stopped_cleanly(self) -> Bool {
+  @running_id is none and @unsaved_stops.is_empty()
+}
 
 fn Lookout.try_round(edit self) {
   var trouble: Text? = none
   @round() catch e { trouble = "{e}" }
+
+  // A slow sync would delay a cancel that's still owed.
+  if @running_id is none {
+    @save_stops() catch e { trouble = trouble else "{e}" }
+  }
+
   @publish_row(trouble) catch e { trouble = trouble else "{e}" }
   if trouble != @trouble and not tasks.is_canceled() { @log(trouble else "watching again") }
   @trouble = trouble
@@ -70,7 +88,21 @@ fn Lookout.round(edit self) {
   @cancel_running()
 }
 
-fn Lookout.poll(edit self) { @running_id = gateway.raw_status(@machine).running_id() }
+fn Lookout.poll(edit self) {
+  status = gateway.raw_status(@machine)
+  @running_id = status.running_id()
+  if status.stop() is some(stop) and not stop.report.is_same_command(@last_stop) {
+    @last_stop = stop.report
+    @unsaved_stops.push(stop)
+  }
+}
+
+fn Lookout.save_stops(edit self) {
+  while @unsaved_stops.first() is some(stop) {
+    @folder.add_stop(@machine.name, stop)
+    _ = @unsaved_stops.remove(0)
+  }
+}
 
 fn Lookout.cancel_running(edit self) {
   id = @running_id else return

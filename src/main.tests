@@ -388,6 +388,54 @@ test "a stop that's seen while the ledger is damaged still bars its grant" with 
   })
 }
 
+test "a stop from when the ledger was damaged doesn't undo the bar of a later one" with scenarios {
+  in_shop(() => {
+    start_warming().signal(:kill)
+    whole = clip_ledger()
+    Peers.press_stop("a")
+    var keeper = start_command("shop run")
+    wait(2s)
+    write_file("shop/state/a.ledger", whole)
+    Peers.set_grant("a", "n2")
+    keeper = restart(keeper)
+    wait(2s)
+    Peers.press_stop("a")
+    wait(2s)
+    Peers.restart_gateway("a")
+    _ = restart(keeper)
+    wait(2s)
+    expect not Peers.is_running("a") and board_line("a").ends_with("needs a new grant")
+  })
+}
+
+test "with a damaged ledger, a stop that can't be saved is still owed at a shutdown"
+    with scenarios {
+  does_recover = each(true, false)
+  in_shop(() => {
+    start_warming().signal(:kill)
+    for name in ["a", "b"] { write_file("shop/state/{name}.ledger", "?") }
+    Peers.press_stop("a")
+    set_disk_fault(:full)
+    keeper = start_command("shop run")
+    wait(1500ms)
+    Peers.restart_gateway("a")
+    wait(2s)
+    if does_recover { set_disk_fault(:ok) }
+    keeper.signal(:term)
+    expect keeper.wait_for_exit(1s) == if does_recover { 0 } else { 1 }
+    expect (read_file("shop/state/a.stops") is not none) == does_recover
+  })
+}
+
+test "nothing starts on a machine whose list of stops is damaged" with scenarios {
+  in_shop(() => {
+    write_file("shop/state/a.stops", "?")
+    start_idle()
+    expect Peers.history("a") == "" and Peers.history("b") == "X Y"
+    expect board_line("a").starts_with("a unknown - - ? the stops of a can't be read")
+  })
+}
+
 test "a keeper that's stopped while a ledger hangs still cancels there" with scenarios {
   in_shop(() => {
     start_warming().signal(:kill)
@@ -1925,7 +1973,11 @@ test "whichever file is out of reach, a stop has the effect that it would have h
     var keeper = start_command("shop run")
     wait(500ms)
     keeper.signal(:kill)
-    for name in names { Peers.press_stop(name) }
+    for name in names {
+      Peers.press_stop(name)
+      expect run_command("shop hold {name}") == CommandResult {}  // New names then start nothing.
+    }
+
     main_host().edit_disk(disk => { disk.denied = ["shop/state/a.{file}"] })
     keeper = start_command("shop run")
     wait(2s)

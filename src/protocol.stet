@@ -37,6 +37,20 @@ pub fn Status.running_id(self) -> Text? {
 
 pub data Report is Json { id: Text, grant: Grant, state: State, peak_kpa: Int? = none }
 
+pub fn Report.is_same_command(self, other: Report?) -> Bool {
+  other?.id == @id and other?.grant == @grant
+}
+
+// A stop at the machine, with the names that were shown along with it.
+pub data Stop is Json { report: Report, grant: Grant?, oil_grant: Grant? }
+  where report.state is :stopped
+
+pub fn Status.stop(self) -> Stop? {
+  report = try @command
+  if report.state is not :stopped { return none }
+  Stop { report, grant: @grant, oil_grant: @name_of(:oil_grant) }
+}
+
 // A command is `canceled` by the keeper, and `stopped` by anything at the machine.
 pub type State = running | completed | canceled | stopped
 

@@ -5,6 +5,7 @@ import json { Json }
 import ./clocks
 import ./disk
 import ./ledger { Cause, Ledger }
+import ./protocol { Stop }
 import ./readiness { Row }
 
 pub const ledger_limit = 10s
@@ -27,6 +28,10 @@ fn StateFolder.file(self, machine: Str, kind: Str) -> Path {
   "{@top}/{name}"
 }
 
+fn read_if_there(file: Path) -> List<u8>? {
+  disk.within(ledger_limit, () => io.read(file)) catch io.Error { reason: :missing, .. } { none }
+}
+
 pub fn StateFolder.load_ledger(self, machine: Str) -> Ledger? {
   // A machine's totals, tries and stop start again only if its ledger isn't there.
   claim if succeeds and result is none {
@@ -35,12 +40,11 @@ pub fn StateFolder.load_ledger(self, machine: Str) -> Ledger? {
     }
   }
 
-  saved = disk.within(ledger_limit, () => io.read(@file(machine, "ledger"))) catch e {
-    if e is io.Error(failure) and failure.reason is :missing { return none }
+  saved = read_if_there(@file(machine, "ledger")) catch e {
     fail error.other("the ledger of {machine} can't be read: {e}")
   }
 
-  ledger = json.decode_saved<Ledger>(saved) catch e {
+  ledger = json.decode_saved<Ledger>(try saved) catch e {
     fail error.other("the ledger of {machine} is damaged: {e}")
   }
 
@@ -62,6 +66,31 @@ pub fn StateFolder.save_ledger(self, machine: Str, ledger: Ledger) {
 }
 
 pub fn StateFolder.has_ledger(self, machine: Str) -> Bool { io.exists(@file(machine, "ledger")) }
+
+// The stops that were seen while a machine's ledger couldn't be used, oldest first.
+data StopList { stops: List<Stop> }
+
+StopList is Json { is_saved = true }
+
+pub fn StateFolder.load_stops(self, machine: Str) -> List<Stop> {
+  {
+    saved = read_if_there(@file(machine, "stops")) else return []
+    json.decode_saved<StopList>(saved).stops
+  } catch e {
+    fail error.other("the stops of {machine} can't be read: {e}")
+  }
+}
+
+// A stop that's already listed keeps the names that it was first seen with.
+pub fn StateFolder.add_stop(self, machine: Str, stop: Stop) {
+  claim never uses files except [files.read, io.save]
+  claim before io.save(path, _, durable) { path == @file(machine, "stops") and durable }
+
+  var stops = @load_stops(machine)
+  if not stops.any(listed => listed.report.is_same_command(stop.report)) { stops.push(stop) }
+  text = json.encode(StopList { stops })
+  disk.within(ledger_limit, () => io.save(@file(machine, "stops"), text))
+}
 
 // A row is replaced every second, so it isn't synced.
 pub fn StateFolder.publish_row(self, machine: Str, row: Row, limit: Duration) {

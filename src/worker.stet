@@ -11,7 +11,7 @@ import ./ledger {
   tries_of,
 }
 import ./logbook
-import ./protocol { Command, Grant, Motion, Permission, Status, contact_limit }
+import ./protocol { Command, Grant, Motion, Permission, Status, Stop, contact_limit }
 import ./readiness
 import ./schedule { Schedule }
 import ./shop { Machine }
@@ -30,6 +30,7 @@ pub type Worker {
   folder: StateFolder,
   ledger: Ledger,
   saved: Ledger,
+  missed_stops: List<Stop>,  // what a lookout saw in this ledger's place
   last_contact: MonotonicTime,
   last_pulse: MonotonicTime? = none,  // the ledger's `pulsed_at`, by a clock that can't be set
   running_id: Text? = none,           // what the latest status showed running, until it's canceled
@@ -63,16 +64,19 @@ pub fn Worker.new(take machine: Machine, folder: StateFolder) -> Worker {
   }
 
   ledger = folder.load_ledger(machine.name) else Ledger.new(Clock.now())
-  Worker { machine, folder, ledger, saved: ledger, last_contact: Clock.monotonic() }
+  missed_stops = ledger.missed_stops(folder.load_stops(machine.name))
+  Worker { machine, folder, ledger, saved: ledger, missed_stops, last_contact: Clock.monotonic() }
 }
 
 // Tends the machine until the task is canceled, and then cancels what's running on it.
 pub fn Worker.run(edit self) {
   @recall_last_pulse()
   @recall_fault()
+  for stop in @missed_stops { @ledger.recall_stop(@machine.tables, stop) }
   loop {
     @check_for_hold_cancel()
     @try_round()
+    @save_new_stop()
     if tasks.sleep(poll_interval) is not :woke { break }
   }
 
@@ -122,6 +126,13 @@ fn Worker.check_for_hold_cancel(edit self) {
       and sent.cancel_cause == :fault
       and @folder.has_cancel_note(@machine.name, sent.id, :interruption) {
     @ledger.set_cancel_cause(:interruption)
+  }
+}
+
+// A round that fails may not reach its save. If this fails too, it's tried again after the next.
+fn Worker.save_new_stop(edit self) {
+  if @ledger.last_stop != @saved.last_stop and @running_id is none {
+    @save(@ledger) catch _ {}
   }
 }
 
