@@ -235,6 +235,10 @@ pub fn FakeMachines.set_model(edit self, model: Model) {
   for _, edit machine in @machines { machine.model = model }
 }
 
+pub fn FakeMachines.set_warm_at(edit self, name: Str, time: Moment) {
+  @machines[name].warm_at = time
+}
+
 pub fn FakeMachines.set_grant(edit self, name: Str, take grant: Grant?) {
   @machines[name].status.grant = grant
 }

@@ -9,7 +9,7 @@ import unix
 import ./bookings { Booking }
 import ./fake_machines { FakeMachines }
 import ./ledger { Ledger }
-import ./samples { engraver_json, job_mill_json, mill_json, oiled_ledger }
+import ./samples { engraver_json, job_mill_json, mill_json, noon, oiled_ledger }
 
 with Peers = FakeMachines.new(["a", "b"])
 
@@ -1005,18 +1005,23 @@ test "a machine that has cooled gets a second warm-up, to suit how it has stood 
   })
 }
 
-// Leaves machine a 5 minutes from cooling, with jobs that start and end at these times from now.
-fn book_as_it_cools(times: [(Duration, Duration)]) {
-  keeper = start_warming()
-  wait(45s)
-  keeper.signal(:kill)
-  wait(55m)
+// Books machine a for jobs that start and end at these times from now.
+fn book_times(times: [(Duration, Duration)]) {
   now = Clock.now()
   booked = times.map(((start, end)) => {
     Booking { machine: "a", job: "brackets", start: now + start, end: now + end }
   })
 
   write_file("shop/bookings.json", json.encode(booked))
+}
+
+// Leaves machine a 5 minutes from cooling, with jobs at these times.
+fn book_as_it_cools(times: [(Duration, Duration)]) {
+  keeper = start_warming()
+  wait(45s)
+  keeper.signal(:kill)
+  wait(55m)
+  book_times(times)
   _ = start_command("shop run")
 }
 
@@ -1025,6 +1030,26 @@ test "a job is warmed for during the idle end of the booking before it" with sce
     book_as_it_cools([(-8h, 5m), (5m, 8h)])
     wait_minutes(5)
     expect Peers.history("a") == "X Y 500 2000 6000 3000" and board_line("a").starts_with("a ready")
+  })
+}
+
+test "short bookings don't take away the warm-up of the job after them" with scenarios {
+  earlier = each<List<(Duration, Duration)>>([], [(125s, 155s)], [(125s, 155s), (110s, 120s)])
+  in_shop(() => {
+    tables = mill_json
+      .replace(`"after_idle_minutes": 60,`, `"after_idle_minutes": 240,`)
+      .replace(`3000, "seconds": 20`, `3000, "seconds": 100`)
+    write_file("shop/shop.json", shop_json().replace(mill_json, tables))
+    saved = json.encode(oiled_ledger(stages: 3))
+    warm_at = Clock.now() - 237m - 30s
+    Peers.set_warm_at("a", warm_at)
+    write_file("shop/state/a.ledger", saved.replace(json.encode(noon), json.encode(warm_at)))
+    book_times(earlier + [(165s, 8h)])
+    _ = start_command("shop run")
+    wait(4900ms)
+    expect Peers.rpm("a") == 0
+    wait(1200ms)
+    expect Peers.rpm("a") == 3000
   })
 }
 
