@@ -33,6 +33,22 @@ test "a machine that cools while its job is late is warmed again" {
     == "stage 1/1 of short"
 }
 
+// In minutes, counted from an hour before noon.
+type Slot { start: u8, length: u8 } where length > 0
+
+test "whatever is booked, a warm-up is timed for the first job that needs one" (slots: List<Slot>) {
+  booked = slots.map(slot => {
+    start = noon - 1h + 1m * Int(slot.start)
+    Booking { machine: "mill", job: "brackets", start, end: start + 1m * Int(slot.length) }
+  })
+
+  // The spindle cools an hour after noon, and then needs 20 s, and a lead of a minute.
+  first_cold = booked.map(job => job.start).filter(start => start >= noon + 1h).min()
+  situation = Situation { ..job_in(0s), jobs: bookings.next_jobs(booked, "mill", noon) }
+  expect plan_warm_up(mill(), oiled_ledger(stages: 3), situation)?.due_at
+    == first_cold.map(start => start - 80s)
+}
+
 test "each obstacle keeps a due warm-up from starting" {
   situation = each(
     Situation { ..job_in(0s), is_held: true },
