@@ -22,7 +22,7 @@
 
 ## Other rules
 - A machine with no history gets the longest routine, and each of its slides is due for oil.
-- The routine suits how long the machine will have stood when its job starts. A job that's late, or was finished early, is still warmed for until its booking ends. A machine that's idle during one booking is also warmed for the next.
+- The routine suits how long the machine will have stood when its job starts. A job that's late, or was finished early, is still warmed for until its booking ends. A warm-up is timed for the first booking that needs one, however many come before, and runs during those if the machine is idle.
 - Oil that's due goes before the next stage, unless the line is still under pressure, and only one command runs on a machine at a time. So a spindle pauses for at least a moment between stages.
 - On a model without `job_gap_seconds`, a slide that comes due during a long job shows as overdue until the job is over.
 - A `job_gap_seconds` of null is a bad value. An empty `oil_grant` makes a status unusable only on a model with a gap, and never keeps `hold` from canceling.

@@ -1,13 +1,13 @@
 fn at(hour: Int) -> Moment { Moment.epoch() + 1h * hour }
 
-test "the next jobs are the machine's one that has begun, and its first to come" {
+test "the next jobs are all of the machine's that haven't ended, in order" {
   bookings = [
     Booking { machine: "mill", job: "second", start: at(13), end: at(15) },
     Booking { machine: "lathe", job: "other", start: at(1), end: at(20) },
     Booking { machine: "mill", job: "first", start: at(8), end: at(12) },
   ]
   (hour, expected) =
-    each((0, "first"), (8, "first second"), (11, "first second"), (12, "second"), (15, ""))
+    each((0, "first second"), (8, "first second"), (11, "first second"), (12, "second"), (15, ""))
   expect next_jobs(bookings, "mill", at(hour)).map(booking => booking.job).join(" ") == expected
   expect next_jobs([], "mill", at(hour)).is_empty()
 }
