@@ -2036,6 +2036,41 @@ test "whichever file is out of reach, a stop has the effect that it would have h
   })
 }
 
+// Returns 2 s into a warm-up. X has used up its tries, and its oiler has since been repaired.
+fn start_warming_unoiled() -> HostProcess {
+  Peers.set_pump("a", 0)
+  book(["a"], 0s)
+  keeper = start_with_x_due(max_tries: 3)
+  expect becomes_true(20s, () => Peers.rpm("a") == 500)
+  Peers.set_pump("a", 1500)
+  wait(2s)
+  expect has_x_failed()
+  keeper
+}
+
+test "`retry-oil` during a stage shows at once, and the slide is oiled before the next"
+    with scenarios {
+  in_job_shop(() => {
+    _ = start_warming_unoiled()
+    expect run_command("shop retry-oil a") == CommandResult {}
+    wait(3s)
+    expect not has_x_failed()
+    wait(25s)
+    expect Peers.history("a") == "X X X 500 X" and Peers.rpm("a") == 2000
+  })
+}
+
+test "`retry-oil` during a pulse takes effect as that pulse ends" with scenarios {
+  in_job_shop(() => {
+    Peers.set_pump("a", 0)
+    _ = start_with_x_due(max_tries: 3)
+    await_pulse()
+    expect run_command("shop retry-oil a") == CommandResult {}
+    wait(40s)
+    expect Peers.pulse_count("a") == 4 and has_x_failed()
+  })
+}
+
 // What can happen to machine a, or to the keeper.
 type Event =
   | wait_a_stage
