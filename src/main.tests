@@ -2071,6 +2071,40 @@ test "`retry-oil` during a pulse takes effect as that pulse ends" with scenarios
   })
 }
 
+type Setback = nothing | crash | shutdown | power_cut | lost_polls
+
+test "whatever follows `retry-oil`, a broken line gets one more set of tries, before any stage"
+    with scenarios {
+  delay = each(0s, 14s, 25s, 45s)
+  setback = each(Setback.all)
+  in_job_shop(() => {
+    Peers.set_grant("b", none)
+    keeper = start_warming_unoiled()
+    Peers.set_pump("a", 0)
+    wait(delay)
+    stage = if setback is :shutdown { "({Peers.rpm("a")})" } else { "{Peers.rpm("a")}" }
+    expected = "{Peers.history("a")} {stage} X X X"
+    expect run_command("shop retry-oil a") == CommandResult {}
+    if setback is :lost_polls { Peers.garble_status("a") }
+    wait(2s)
+    expect not has_x_failed()
+    match setback {
+      :nothing => {}
+      :crash => { _ = restart(keeper) }
+      :shutdown => { _ = interrupt(keeper, :shutdown) }
+      :power_cut => {
+        power_loss()
+        _ = start_command("shop run")
+      }
+      :lost_polls => Peers.mend_status("a")
+    }
+
+    wait(80s - delay)
+    expect Peers.history("a").starts_with(expected)
+    expect Peers.pulse_count("a") == 6 and has_x_failed()
+  })
+}
+
 // What can happen to machine a, or to the keeper.
 type Event =
   | wait_a_stage
