@@ -27,9 +27,10 @@
 - On a model without `job_gap_seconds`, a slide that comes due during a long job shows as overdue until the job is over.
 - A `job_gap_seconds` of null is a bad value. An empty `oil_grant` makes a status unusable only on a model with a gap, and never keeps `hold` from canceling.
 - A job pulse goes to the driest due slide that isn't cut off. Slides with no record tie, however far they've been seen to go, and names sort by their bytes. Idle pulses go in shop.json's order, and don't wait for the gap.
-- The gap runs from when the call that sent the last pulse, of either kind, was answered or failed. If a crash loses that time, the pulse is taken to have been sent as late as it could have been, which adds up to 16 s. So is one that was under way in a ledger from before job pulses.
+- The gap runs from when the call that sent the last pulse, of either kind, was answered or failed. If a crash loses that time, the pulse is taken to have been sent as late as it could have been, which adds up to 18 s. So is one that was under way in a ledger from before job pulses.
 - Setting the clock doesn't change a gap while the keeper runs. Across a restart, the gap goes by the date or the computer's uptime, whichever has advanced less, so a clock that was set back or a reboot can cost one more gap. If the uptime has gone down, it goes by the date alone.
 - Neither the job's end nor a change of `grant` cancels a job pulse. A stage or an idle pulse is canceled when the machine comes into use, whatever `oil_grant` says.
+- `retry-oil` shows on the board at the keeper's next poll, and a due slide is then pulsed before the next stage. Given during a pulse, it takes effect as that pulse ends, and clears that pulse's count too. An order that the keeper can't remove has no effect.
 - Failed oiling doesn't stop a warm-up, though the machine isn't shown as ready.
 - If a booking is moved or removed during a warm-up, the running stage still finishes.
 - A stop at the machine bars the stopped command's permission, and the other kind as the first poll that reports the stop shows it. Each stays barred until it has a new name, through later stops and restarts of the gateway or the keeper.

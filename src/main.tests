@@ -2105,6 +2105,16 @@ test "whatever follows `retry-oil`, a broken line gets one more set of tries, be
   })
 }
 
+test "a `retry-oil` order that can't be removed allows no pulse, and stops no warm-up"
+    with scenarios {
+  in_job_shop(() => {
+    _ = start_warming_unoiled()
+    write_file("shop/state/a.retry_oil/inside", "")
+    wait(70s)
+    expect Peers.history("a") == "X X X 500 2000 6000" and has_x_failed()
+  })
+}
+
 // What can happen to machine a, or to the keeper.
 type Event =
   | wait_a_stage

@@ -76,7 +76,9 @@ fn readiness_of(tables: Tables, ledger: Ledger, situation: Situation) -> Readine
   if is_oiled(tables, ledger) { :ready } else { :needs_oil }
 }
 
-fn overdue_oil(tables: Tables, ledger: Ledger) -> List<Text> {
+// `is_retrying` means that `retry-oil` has lifted every cut-off, though the ledger doesn't say so
+// yet.
+fn overdue_oil(tables: Tables, ledger: Ledger, is_retrying: Bool = false) -> List<Text> {
   tables.oil.every_m.filter_map((name, every_m) => {
     slide = ledger.slides.get(name) else return "oil {name} (no record)"
     if not slide.is_due(every_m) { return none }
@@ -87,7 +89,7 @@ fn overdue_oil(tables: Tables, ledger: Ledger) -> List<Text> {
     }
 
     is_being_oiled = ledger.pending?.task == :oil(name)
-    if slide.is_cut_off(tables.oil) and not is_being_oiled {
+    if slide.is_cut_off(tables.oil) and not is_being_oiled and not is_retrying {
       detail += if slide.has_tries_left(tables.oil) {
         ", PULSES INTERRUPTED"
       } else {
@@ -100,8 +102,14 @@ fn overdue_oil(tables: Tables, ledger: Ledger) -> List<Text> {
 }
 
 // The row of a machine that isn't answering. The oil that it was due for is still due.
-pub fn unknown_row(tables: Tables, ledger: Ledger, take job: Booking?, now: Moment) -> Row {
-  Row { as_of: now, readiness: :unknown, job, overdue: overdue_oil(tables, ledger) }
+pub fn unknown_row(
+  tables: Tables,
+  ledger: Ledger,
+  take job: Booking?,
+  now: Moment,
+  is_retrying: Bool = false,
+) -> Row {
+  Row { as_of: now, readiness: :unknown, job, overdue: overdue_oil(tables, ledger, is_retrying) }
 }
 
 // During a job, only a hold is worth a note, unless a pulse is waiting.
@@ -120,14 +128,19 @@ fn reason_to_wait(tables: Tables, ledger: Ledger, situation: Situation) -> Text?
   if gap_left > 0s { "next pulse in {brief(gap_left)}" } else { none }
 }
 
-pub fn row_for(tables: Tables, ledger: Ledger, situation: Situation) -> Row {
+pub fn row_for(
+  tables: Tables,
+  ledger: Ledger,
+  situation: Situation,
+  is_retrying: Bool = false,
+) -> Row {
   claim result.as_of == situation.now
   claim if result.readiness is :ready {
     needs_no_care(tables, ledger) and not situation.status.in_use
   }
 
   readiness = readiness_of(tables, ledger, situation)
-  var overdue = overdue_oil(tables, ledger), notes = List<Text>()
+  var overdue = overdue_oil(tables, ledger, is_retrying), notes = List<Text>()
   if reason_to_wait(tables, ledger, situation) is some(reason) { notes.push(reason) }
 
   if ledger.pending is some(sent) {

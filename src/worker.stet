@@ -22,8 +22,8 @@ pub const poll_interval = 1s
 const save_interval = 1m
 pub const shutdown_step_limit = 6s
 
-// The longest from a poll until its command is sent: two looks for a hold, a save and the call.
-const send_limit = disk.patience * 2 + state_folder.ledger_limit + gateway.call_timeout
+// The longest from a poll until its command is sent: three looks for orders, a save and the call.
+const send_limit = disk.patience * 3 + state_folder.ledger_limit + gateway.call_timeout
 
 pub type Worker {
   machine: Machine,
@@ -34,6 +34,7 @@ pub type Worker {
   last_contact: MonotonicTime,
   last_pulse: MonotonicTime? = none,  // the ledger's `pulsed_at`, by a clock that can't be set
   running_id: Text? = none,           // what the latest status showed running, until it's canceled
+  is_retry_stuck: Bool = false,       // there's a `retry-oil` order that couldn't be removed
   situation: Situation? = none,       // what the latest round saw, if it got that far
   trouble: Text? = none,              // why the latest round failed
 }
@@ -159,12 +160,14 @@ fn Worker.try_round(edit self) {
 }
 
 fn Worker.publish_row(self, trouble: Text?) {
+  is_retrying =
+    @ledger.slides.any((_, slide) => slide.is_cut_off(@machine.tables.oil)) and @is_retry_waiting()
   var row = if @situation is some(situation) {
-    readiness.row_for(@machine.tables, @ledger, situation)
+    readiness.row_for(@machine.tables, @ledger, situation, is_retrying)
   } else {
     now = Clock.now()
     job = Schedule.next_jobs(@machine.name, now).first()
-    readiness.unknown_row(@machine.tables, @ledger, job, now)
+    readiness.unknown_row(@machine.tables, @ledger, job, now, is_retrying)
   }
 
   if trouble is some(reason) { row.notes.push(reason) }
@@ -398,7 +401,10 @@ fn Worker.round(edit self) {
   @situation = situation
   match decisions.decide(@machine.tables, @ledger, situation) {
     :wait => {}
-    :start(task, grant, permission) => @start(task, grant, permission)
+    // A retry may change what's due, so it's taken below, and the next round decides afresh.
+    :start(task, grant, permission) => if not @is_retry_waiting() {
+      @start(task, grant, permission)
+    }
     :cancel(id, reason) => @cancel(id, reason)
   }
 
@@ -530,11 +536,25 @@ fn Worker.cancel_stray(edit self) {
   if @running_id is some(id) and @ledger.pending?.id != id { @cancel(id, :unexpected) }
 }
 
+// Whether the counts of pulses are to be cleared before anything else starts. An order that's given
+// during a stage stays on the disk until that ends, so a crash can't lose it.
+fn Worker.is_retry_waiting(self) -> Bool {
+  if @is_retry_stuck or @ledger.pending?.task is some(:oil(_)) { return false }
+
+  // `take_retry_order` reports the trouble, which mustn't hold up a warm-up.
+  @folder.has_order(@machine.name, :retry_oil) catch _ { false }
+}
+
 fn Worker.take_retry_order(edit self) {
+  @is_retry_stuck = false
   if not @folder.has_order(@machine.name, :retry_oil) { return }
 
   // The order is removed first, so that no failure can make it count twice.
-  @folder.remove_order(@machine.name, :retry_oil)
+  @folder.remove_order(@machine.name, :retry_oil) catch e {
+    @is_retry_stuck = true
+    fail e
+  }
+
   @ledger.allow_more_pulses()
   @log("an operator allowed more oil pulses")
 }
