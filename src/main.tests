@@ -1636,7 +1636,7 @@ test "a pulse that the gateway refuses counts" with scenarios {
   })
 }
 
-test "a pulse that's refused because its grant has just ended was never begun, and counts"
+test "a pulse that's refused because its grant has just ended is sent again after the rest"
     with scenarios {
   in_job_shop(() => {
     set_peer_behavior("a", Behavior { response: :slow(1s), path: "/start" })
@@ -1644,7 +1644,10 @@ test "a pulse that's refused because its grant has just ended was never begun, a
     wait(500ms)
     Peers.set_grant("a", "second")
     wait(3s)
-    expect has_x_failed() and Peers.history("a") == ""
+    expect not has_x_failed()
+    wait(28s)
+    expect Peers.pulse_count("a") == 0
+    await_pulse(limit: 3s)
   })
 }
 
