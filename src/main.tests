@@ -9,6 +9,7 @@ import unix
 import ./bookings { Booking }
 import ./fake_machines { FakeMachines }
 import ./ledger { Ledger }
+import ./protocol { Grant }
 import ./samples { engraver_json, job_mill_json, mill_json, noon, oiled_ledger }
 
 with Peers = FakeMachines.new(["a", "b"])
@@ -1651,6 +1652,70 @@ test "a pulse that's refused because its grant has just ended is sent again afte
   })
 }
 
+// What changes between a poll and the start that follows it.
+type Change = nothing | own_replaced | own_ended | other_replaced | use
+type Aftermath = nothing | crash | lost_contact | lost_contact_and_crash | cancels_fail
+
+fn x_counts() -> (u32, u32) {
+  slide = saved_ledger().slides["X"]
+  (slide.unconfirmed_pulses, slide.interrupted_pulses)
+}
+
+fn set_permission(is_oil_grant: Bool, take name: Grant?) {
+  if is_oil_grant { Peers.set_oil_grant("a", name) } else { Peers.set_grant("a", name) }
+}
+
+test "a refused pulse is interrupted just if the next usable status wouldn't have allowed it"
+    with scenarios {
+  is_job_pulse = each(false, true)
+  change = each(Change.all)
+  aftermath = each(Aftermath.all)
+  in_job_shop(() => {
+    Peers.set_grant("b", none)
+    Peers.set_oil_grant("a", "j1")
+    if is_job_pulse { Peers.take_over("a", rpm: 4000) }
+    set_peer_behavior("a", Behavior { response: :status(409), path: "/start" })
+    keeper = start_with_x_due(max_tries: 1)
+    wait(500ms)
+    match change {
+      :nothing => {}
+      :own_replaced => set_permission(is_job_pulse, "second")
+      :own_ended => set_permission(is_job_pulse, none)
+      :other_replaced => set_permission(not is_job_pulse, "second")
+      :use => if is_job_pulse { Peers.hand_back("a") } else { Peers.take_over("a", rpm: 0) }
+    }
+
+    if aftermath is :lost_contact | :lost_contact_and_crash { Peers.garble_status("a") }
+    if aftermath is :cancels_fail { lose_cancel_replies() }
+    if aftermath is not :crash { wait(7s) }
+    if aftermath is :crash | :lost_contact_and_crash { _ = restart(keeper) }
+    Peers.mend_status("a")
+    wait(1500ms)
+
+    // A later status has no say.
+    set_permission(is_job_pulse, "third")
+    set_peer_behavior("a", Behavior { path: "/cancel" })
+    wait(1500ms)
+    is_interrupted = change is :own_replaced | :own_ended | :use
+    expect x_counts() == if is_interrupted { (0, 1) } else { (1, 0) }
+    expect has_x_failed() != is_interrupted
+    if is_interrupted { expect board_line("a").contains("retrying in 2") }
+  })
+}
+
+test "a pulse that's lost or forgotten wasn't refused, and counts though its grant changes"
+    with scenarios {
+  response: scenarios.PeerResponse = each(:drop, :status(200))
+  in_job_shop(() => {
+    set_peer_behavior("a", Behavior { response, path: "/start" })
+    _ = start_with_x_due(max_tries: 1)
+    wait(500ms)
+    Peers.set_grant("a", "second")
+    wait(2s)
+    expect has_x_failed()
+  })
+}
+
 test "an interruption doesn't count if its cancel's reply is lost, and then contact"
     with scenarios {
   is_contact_lost = each(false, true)
@@ -2264,13 +2329,11 @@ test "whatever interrupts a sound oiler, the board never says that it failed" (
       if event is :pump_runs_dry | :restart_gateway { continue }
       floor.play(event, number)
       wait(1200ms)
-      expect not board_line("a").contains("PULSES FAILED") or Peers.has_refused_pulse("a")
+      expect not board_line("a").contains("PULSES FAILED")
     }
 
     for event in [Event.hand_back, :release, :new_grant] { floor.play(event, story.size) }
-    wait(15s)
-
-    // A pulse is refused if its permission ends just after the poll, and that one counts.
-    expect board_line("a").contains("oil") == Peers.has_refused_pulse("a")
+    wait(if Peers.has_refused_pulse("a") { 45s } else { 15s })  // A refusal costs a rest.
+    expect not board_line("a").contains("oil")
   })
 }
