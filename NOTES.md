@@ -1,7 +1,7 @@
 # Notes
 
 ## Open questions about the spec
-- **Should a pulse count if the gateway refuses it because its permission ended just after the poll?** It counts, as one that's never begun. A mill that runs short parts may meet this now and then.
+None.
 
 ## Rules that must always hold
 1. Nothing starts on my machine while I have it on hold, or while it's idle and doesn't grant unattended motion. Nothing starts while it's in use except a pulse under its current oil grant, where its builder allows that. An oil grant never starts a stage.
@@ -47,6 +47,8 @@
 - A pulse that's canceled for more than one reason goes by the first cancel since it was last seen running. An interruption outranks an overrun that the same poll shows. One that's canceled at shutdown is interrupted, even if no poll has yet shown that it began.
 - If a pulse turns out to have ended just before the keeper's cancel arrived, a stop doesn't count and too little pressure does. One that had enough pressure goes by the cancel's reason, and resets nothing.
 - A pulse that's reported as canceled is interrupted, unless the keeper has a record of a fault. One that the gateway forgets before the keeper hears how it ended counts as never begun, unless it's known to have been interrupted.
+- A start is refused if the gateway answers it with a status of 400 or above. A pulse whose start gets no answer, and that never begins, has failed, whatever became of its permission.
+- A refused pulse that's canceled for lost contact counts as failed until the next usable status. If that shows it to be interrupted, its 30 s rest begins then.
 - Counts of failed tries in older ledgers stand, whatever caused them. A pulse that such a ledger has as still under way doesn't count if it turns out to be interrupted.
 - An odometer that goes down is taken to have restarted at 0. Travel between its last reading and the restart can't be known.
 - Work warms a spindle once `warming_work_minutes` of it have counted in all. The count starts again after a pause that's over `max_pause_minutes`, or that reaches any routine's `after_idle_minutes`.

@@ -1,6 +1,6 @@
 // Decides what one machine should do next.
 import ./bookings { Booking }
-import ./ledger { Cause, Ledger, Pending, Task }
+import ./ledger { Cause, Ledger, Pending, Task, rest_time }
 import ./oil { Slide }
 import ./protocol { Grant, Motion, Permission, Pulse, Status }
 import ./tables { Positive, Tables, minutes }
@@ -19,7 +19,6 @@ pub data Situation {
 
 pub type Action = wait | start(Task, Grant, Permission) | cancel(id: Text, CancelReason)
 
-// `rest` keeps the keeper from hammering a gateway that mishandles its commands.
 pub table CancelReason | phrase: Str                           | rest: Duration | cause: Cause {
   grant_ended          | "the grant ended"                     | 0s             | :interruption
   held                 | "an operator put the machine on hold" | 0s             | :interruption
@@ -27,9 +26,9 @@ pub table CancelReason | phrase: Str                           | rest: Duration 
   shutdown             | "the keeper is stopping"              | 0s             | :interruption
   hold_unknown         | "there may be a hold"                 | 0s             | :fault
   no_contact           | "contact was lost"                    | 0s             | :fault
-  unexpected           | "it shouldn't be running"             | 30s            | :fault
-  never_began          | "the machine didn't begin it"         | 30s            | :fault
-  overran              | "it ran past its time"                | 30s            | :fault
+  unexpected           | "it shouldn't be running"             | rest_time      | :fault
+  never_began          | "the machine didn't begin it"         | rest_time      | :fault
+  overran              | "it ran past its time"                | rest_time      | :fault
 }
 
 pub table Obstacle | phrase: Str {

@@ -43,6 +43,13 @@ pub fn status(machine: Machine) -> Status {
   latest
 }
 
+// `was_refused` means that the gateway replied with an error status.
+pub data StartFailed { reason: error.Error, was_refused: Bool }
+
+pub StartFailed is Shown {
+  fn text(self) -> LogLine { "a start failed: {@reason}" }
+}
+
 // If this fails, the command may still have begun, or may begin later.
 pub fn start(machine: Machine, command: Command) {
   claim before web.Client.post(client, _, body, _) {
@@ -50,7 +57,7 @@ pub fn start(machine: Machine, command: Command) {
   }
 
   _ = client_for(machine).post("/start", :json(json.encode(command))) catch e {
-    fail error.other("a start failed: {e}")
+    fail StartFailed { reason: e, was_refused: e.code.to_int() is some(400..=599) }
   }
 }
 

@@ -7,6 +7,9 @@ import ./protocol { Grant, Permission, Report, Status, Stop }
 import ./tables { Millimeters, Tables }
 import ./warmth { Step, Warmth }
 
+// This keeps the keeper from hammering a gateway that mishandles its commands.
+pub const rest_time = 30s
+
 pub type Task = warm(Step) | oil(slide: Text)
 
 pub Task is Json
@@ -37,6 +40,7 @@ pub data Pending {
 
 pub data Canceled { id: Text, permission: Permission }
 pub data CanceledPulse { id: Text, slide: Text, is_counted: Bool }
+pub data RefusedPulse { id: Text, grant: Grant, permission: Permission }
 
 pub data Ended { task: Task, outcome: Outcome }
 
@@ -66,6 +70,8 @@ pub type Ledger {
   pub readonly last_canceled: Canceled? = none,
   // A pulse may likewise turn out to have ended first, in a way that changes whether it counts.
   pub readonly canceled_pulse: CanceledPulse? = none,
+  // A pulse that the gateway has refused since the latest status. The next one shows why.
+  pub readonly refused_pulse: RefusedPulse? = none,
   // When the last pulse was sent. A pending one may have been sent since this was saved.
   pub readonly pulsed_at: clocks.Reading? = none,
 }
@@ -84,7 +90,15 @@ pub type Ledger {
   claim every method except [observe, settle] {
     every name: Text { keeps_readings(old @slides, @slides, name) }
   }
-  claim every method except [observe, recall_stop, recount, settle, abandon, allow_more_pulses] {
+  claim every method except [
+    observe,
+    recall_stop,
+    judge_refusal,
+    recount,
+    settle,
+    abandon,
+    allow_more_pulses,
+  ] {
     every name: Text { tries_of(@slides, name) >= tries_of(old @slides, name) }
   }
   claim every method except [observe, settle, allow_more_pulses] {
@@ -196,10 +210,25 @@ spec fn confirms_pulse(tables: Tables, pending: Pending?, report: Report?, name:
     and peak >= tables.oil.confirm_kpa
 }
 
-// A slide's count of tries after a report that doesn't confirm a pulse to it.
-spec fn tries_after(tables: Tables, ledger: Ledger, report: Report?, name: Text) -> Int {
+// Whether this pulse was refused, and the status shows that its permission no longer applies.
+pub spec fn excuses_refusal(ledger: Ledger, status: Status, id: Text) -> Bool {
+  refused = ledger.refused_pulse else return false
+  still_applies = match refused.permission {
+    :grant => status.grant == refused.grant and not status.in_use
+    :oil_grant => status.oil_grant == refused.grant and status.in_use
+  }
+
+  refused.id == id and status.command?.id != id and not still_applies
+}
+
+// A slide's count of tries after a status that doesn't confirm a pulse to it.
+spec fn tries_after(tables: Tables, ledger: Ledger, status: Status, name: Text) -> Int {
   var tries = tries_of(ledger.slides, name)
-  latest = report else return tries
+  if ledger.canceled_pulse is some(pulse) and pulse.slide == name and pulse.is_counted {
+    if excuses_refusal(ledger, status, pulse.id) { tries = max(tries - 1, 0) }
+  }
+
+  latest = status.command else return tries
   if ledger.canceled_pulse is some(pulse) and pulse.id == latest.id and pulse.slide == name {
     is_weak = latest.state is :completed and (latest.peak_kpa else 0) < tables.oil.confirm_kpa
     if is_weak and not pulse.is_counted { tries += 1 }
@@ -303,7 +332,7 @@ pub fn Ledger.observe(edit self, tables: Tables, status: Status, now: Moment) ->
     if not confirms_pulse(tables, old @pending, status.command, name) {
       keeps_travel(old @slides, @slides, name)
         and was_ever_oiled(@slides, name) == was_ever_oiled(old @slides, name)
-        and tries_of(@slides, name) == tries_after(tables, old self, status.command, name)
+        and tries_of(@slides, name) == tries_after(tables, old self, status, name)
         and pulses_of(@slides, name) >= pulses_of(old @slides, name)
     }
   }
@@ -365,7 +394,14 @@ pub fn Ledger.observe(edit self, tables: Tables, status: Status, now: Moment) ->
 
   // A command stays the one that was sent until it ends, and it ages with the clock too.
   claim if @pending is some(sent) {
-    cancel_cause = if status.command?.id == sent.id { none } else { old @pending?.cancel_cause }
+    cancel_cause = if status.command?.id == sent.id {
+      none
+    } else if excuses_refusal(old self, status, sent.id) {
+      Cause.interruption
+    } else {
+      old @pending?.cancel_cause
+    }
+
     old @pending is some(was) and sent == Pending { ..was, age: was.age + passed, cancel_cause }
   }
 
@@ -405,6 +441,7 @@ pub fn Ledger.observe(edit self, tables: Tables, status: Status, now: Moment) ->
   if work > 0s { @warmth.add_work(tables, work) }
   distance = read_odometers(edit @slides, status.odometers_mm)
 
+  @judge_refusal(status)
   if status.stop() is some(seen) { @take_in_stop(tables, seen) }
   if status.command is some(report) { @recount(tables, report) }
   ended = if status.command is some(report) { @settle(tables, report) } else { none }
@@ -501,6 +538,21 @@ fn Ledger.name_to_bar(
   if name is none and own is none { stop.grant } else { name }
 }
 
+// A refused pulse was interrupted if its permission no longer applies.
+fn Ledger.judge_refusal(edit self, status: Status) {
+  refused = @refused_pulse.take() else return
+  has_begun = status.command?.id == refused.id
+  if has_begun or status.offers(refused.permission, refused.grant) { return }
+  if @pending?.id == refused.id { @set_cancel_cause(:interruption) }
+
+  // It may have been canceled for lost contact meanwhile.
+  if @canceled_pulse is some(pulse) and pulse.id == refused.id and pulse.is_counted {
+    @slides[pulse.slide].count_as_interrupted()
+    @canceled_pulse = none
+    @rest = rest_time
+  }
+}
+
 // A gateway accepts the cancel of a pulse that has already ended, so its report has the last word.
 fn Ledger.recount(edit self, tables: Tables, report: Report) {
   pulse = @canceled_pulse else return
@@ -569,6 +621,12 @@ pub fn Ledger.begin(edit self, id: Str, grant: Grant, task: Task, permission: Pe
 }
 
 pub fn Ledger.date_pulse(edit self, sent_at: clocks.Reading) { @pulsed_at = sent_at }
+
+// Records that the gateway has refused the pending pulse.
+pub fn Ledger.mark_refused(edit self) {
+  sent = @pending else panic("a command is pending from before it's sent")
+  @refused_pulse = RefusedPulse { id: sent.id, grant: sent.grant, permission: sent.permission }
+}
 
 pub fn Ledger.set_cancel_cause(edit self, cause: Cause?) {
   claim @pending == (old @pending).map(sent => Pending { ..sent, cancel_cause: cause })

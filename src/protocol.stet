@@ -31,6 +31,11 @@ pub fn Status.name_of(self, permission: Permission) -> Grant? {
   }
 }
 
+// Whether a command could be started under that permission and name.
+pub fn Status.offers(self, permission: Permission, name: Grant) -> Bool {
+  @name_of(permission) == name and @in_use == (permission is :oil_grant)
+}
+
 pub fn Status.running_id(self) -> Text? {
   if @command is some(latest) and latest.state is :running { latest.id } else { none }
 }

@@ -9,7 +9,7 @@ import ./protocol { Stop }
 import ./readiness { Row }
 
 pub const ledger_limit = 10s
-const cancel_note_limit = 250ms
+const note_limit = 250ms
 
 pub type StateFolder { top: Path }
 
@@ -147,17 +147,29 @@ pub fn StateFolder.note_cancel(self, machine: Str, id: Str, cause: Cause) {
   claim never uses files except [io.save]
   claim before io.save(path, _, _) { path == @file(machine, cause.name) }
 
-  disk.within(
-    cancel_note_limit,
-    () => io.save(@file(machine, cause.name), id, durable: false),
-  ) catch _ {}
+  write_note(@file(machine, cause.name), id)
+}
+
+pub fn StateFolder.has_cancel_note(self, machine: Str, id: Str, cause: Cause) -> Bool {
+  is_noted(@file(machine, cause.name), id)
+}
+
+// A machine doesn't report a command that it refused. This is kept as a cancel's note is.
+pub fn StateFolder.note_refusal(self, machine: Str, id: Str) {
+  write_note(@file(machine, "refusal"), id)
+}
+
+pub fn StateFolder.has_refusal_note(self, machine: Str, id: Str) -> Bool {
+  is_noted(@file(machine, "refusal"), id)
+}
+
+fn write_note(file: Path, id: Str) {
+  disk.within(note_limit, () => io.save(file, id, durable: false)) catch _ {}
 }
 
 // Returns false if the note is lost or unusable.
-pub fn StateFolder.has_cancel_note(self, machine: Str, id: Str, cause: Cause) -> Bool {
-  (disk.within(disk.patience, () => io.read_text(@file(machine, cause.name))) == id) catch _ {
-    false
-  }
+fn is_noted(file: Path, id: Str) -> Bool {
+  (disk.within(disk.patience, () => io.read_text(file)) == id) catch _ { false }
 }
 
 // An operator's order is an empty file, so it works whether or not the keeper is running.

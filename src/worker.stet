@@ -7,8 +7,8 @@ import ./decisions { CancelReason, Situation, permits }
 import ./disk
 import ./gateway
 import ./ledger {
-  Cause, Ledger, Pending, Task, is_same_but_for_pulse_date, keeps_readings, keeps_stops, pulses_of,
-  tries_of,
+  Cause, Ledger, Pending, Task, excuses_refusal, is_same_but_for_pulse_date, keeps_readings,
+  keeps_stops, pulses_of, tries_of,
 }
 import ./logbook
 import ./protocol { Command, Grant, Motion, Permission, Status, Stop, contact_limit }
@@ -73,6 +73,7 @@ pub fn Worker.new(take machine: Machine, folder: StateFolder) -> Worker {
 pub fn Worker.run(edit self) {
   @recall_last_pulse()
   @recall_fault()
+  @recall_refusal()
   for stop in @missed_stops { @ledger.recall_stop(@machine.tables, stop) }
   loop {
     @check_for_hold_cancel()
@@ -117,6 +118,13 @@ fn Worker.recall_fault(edit self) {
       and sent.cancel_cause is none
       and @folder.has_cancel_note(@machine.name, sent.id, :fault) {
     @ledger.set_cancel_cause(:fault)
+  }
+}
+
+fn Worker.recall_refusal(edit self) {
+  sent = @ledger.pending else return
+  if sent.task is :oil(_) and @folder.has_refusal_note(@machine.name, sent.id) {
+    @ledger.mark_refused()
   }
 }
 
@@ -341,7 +349,10 @@ fn Worker.round(edit self) {
       old @ledger.pending is some(sent)
         and (StateFolder.has_order(order: :hold) returned true
           or StateFolder.has_cancel_note(id: sent.id, cause: :interruption) returned true
-          or any gateway.status(_) returned seen { not permits(seen, sent.permission, sent.grant) })
+          or any gateway.status(_) returned seen {
+            not permits(seen, sent.permission, sent.grant)
+              or excuses_refusal(old @ledger, seen, sent.id)
+          })
     }
   }
 
@@ -466,7 +477,15 @@ fn Worker.start(edit self, task: Task, grant: Grant, permission: Permission) {
   @log("starting {task}")
   command = Command { id, grant, motion: decisions.motion_for(@machine.tables, task) }
   gateway.start(@machine, command) catch e {
-    if task is :oil(_) { @begin_gap(id) }
+    if task is :oil(_) {
+      if e.was_refused {
+        @ledger.mark_refused()
+        @folder.note_refusal(@machine.name, id)
+      }
+
+      @begin_gap(id)
+    }
+
     fail e
   }
 
