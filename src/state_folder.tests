@@ -1,3 +1,4 @@
+import file_details
 import system { FakeDisk }
 import ./samples { mill, next_stage, noon, oiled_ledger, reporting }
 
@@ -39,6 +40,16 @@ test "no field of a ledger may be below 0, and none can be large enough to cause
   var status = reporting("sent", each(:running, :completed))
   for _, edit odometer in status.odometers_mm { odometer = 1000 }
   _ = loaded.observe(mill(), status, noon + 1m)
+}
+
+test "a link to a missing file is unreadable, and not missing" {
+  io.make_folders("shop/state")
+  folder = StateFolder.new("shop")
+  expect folder.load_ledger("a") is none and folder.load_stops("a").is_empty()
+  file_details.make_symlink("gone", "shop/state/a.ledger")
+  file_details.make_symlink("gone", "shop/state/a.stops")
+  expect folder.load_ledger("a") fails error.Error { .. }
+  expect folder.load_stops("a") fails error.Error { .. }
 }
 
 test "a pulse's note dates only that pulse, and only if it's whole" {

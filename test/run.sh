@@ -49,3 +49,14 @@ wait $keeper
 test "$(grep -c 'was confirmed by pressure' log)" = 6
 test "$(grep -c 'mill-2: starting stage 1/3' log)" = 1
 test "$(grep -c 'mill-2: starting stage 2/3' log)" = 2
+
+# A ledger that's a link to a missing file is unreadable.
+ln -sf gone shop/state/mill-2.ledger
+timeout 120 "$PROGRAM" shop run 2> log &
+keeper=$!
+await "mill-2 *unknown.*now.*the ledger of mill-2 can't be read"
+kill -TERM $keeper
+wait $keeper
+test "$(grep -c 'mill-2: starting' log)" = 0
+test "$(readlink shop/state/mill-2.ledger)" = gone
+test ! -e shop/state/gone
