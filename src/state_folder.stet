@@ -40,6 +40,10 @@ pub fn StateFolder.load_ledger(self, machine: Str) -> Ledger? {
     }
   }
 
+  claim if succeeds and result is none {
+    any io.exists(path) returned false { path == @file(machine, "ledger") }
+  }
+
   saved = read_if_there(@file(machine, "ledger")) catch e {
     fail error.other("the ledger of {machine} can't be read: {e}")
   }
