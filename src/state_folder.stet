@@ -29,7 +29,13 @@ fn StateFolder.file(self, machine: Str, kind: Str) -> Path {
 }
 
 fn read_if_there(file: Path) -> List<u8>? {
-  disk.within(ledger_limit, () => io.read(file)) catch io.Error { reason: :missing, .. } { none }
+  disk.within(ledger_limit, () => io.read(file)) catch io.Error { reason: :missing, .. } {
+    if disk.within(disk.patience, () => io.exists(file)) {
+      fail error.other("it's a link to a missing file")
+    }
+
+    none
+  }
 }
 
 pub fn StateFolder.load_ledger(self, machine: Str) -> Ledger? {
