@@ -113,8 +113,13 @@ pub spec fn keeps_stops(before: Ledger, after: Ledger) -> Bool {
     and after.last_stop == before.last_stop
 }
 
-pub spec fn is_same_but_for_pulse_date(before: Ledger, after: Ledger) -> Bool {
-  identical(after, Ledger { ..before, pulsed_at: after.pulsed_at })
+// The reply to a start only dates a pulse, and says whether it was refused.
+pub spec fn is_same_but_for_reply(before: Ledger, after: Ledger) -> Bool {
+  identical(after, Ledger {
+    ..before,
+    pulsed_at: after.pulsed_at,
+    refused_pulse: after.refused_pulse,
+  })
 }
 
 // The stop that this status reports, unless an earlier one did.

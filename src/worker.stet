@@ -7,8 +7,8 @@ import ./decisions { CancelReason, Situation, permits }
 import ./disk
 import ./gateway
 import ./ledger {
-  Cause, Ledger, Pending, Task, excuses_refusal, is_same_but_for_pulse_date, keeps_readings,
-  keeps_stops, pulses_of, tries_of,
+  Cause, Ledger, Pending, Task, excuses_refusal, is_same_but_for_reply, keeps_readings, keeps_stops,
+  pulses_of, tries_of,
 }
 import ./logbook
 import ./protocol { Command, Grant, Motion, Permission, Status, Stop, contact_limit }
@@ -288,7 +288,7 @@ fn Worker.round(edit self) {
 
   claim not gateway.start called
     or (last StateFolder.save_ledger(_, _, saved) returned _
-      and is_same_but_for_pulse_date(saved, @ledger))
+      and is_same_but_for_reply(saved, @ledger))
 
   // A pulse uses up a try on the disk before it's sent, and an operator's order is spent first.
   claim before gateway.start(_, command) {
@@ -381,8 +381,10 @@ fn Worker.round(edit self) {
 
   // Whatever was last seen running is owed a cancel until one is accepted, whoever started it.
   claim every gateway.status(_) returned seen {
-    if seen.running_id() is some(id) and not gateway.cancel(id: id) returned _ {
-      owes_cancel(self, id)
+    if seen.command is some(latest)
+        and latest.state is :running
+        and not gateway.cancel(id: latest.id) returned _ {
+      owes_cancel(self, latest.id)
     }
   }
 
