@@ -1,5 +1,7 @@
 # Reviews
 
+Still open are the first review's bugs 2 and 3, and the second's 5, 6 and 7. The others are fixed. The owner has settled the first review's questions 3 and 4 as README.md now says, and left the rest as they are.
+
 ## 2027-01-08, of 936629b
 I ran the built program against pretend gateways, and found three bugs. None starts motion without permission, skips a stage or resets a total wrongly. Unless a case says otherwise, machine `a` is idle with a grant, and X is at 400 of 400 m, with 5 s pulses and 3 tries.
 
