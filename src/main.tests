@@ -2333,7 +2333,8 @@ test "whatever interrupts a sound oiler, the board never says that it failed" (
     }
 
     for event in [Event.hand_back, :release, :new_grant] { floor.play(event, story.size) }
-    wait(if Peers.has_refused_pulse("a") { 45s } else { 15s })  // A refusal costs a rest.
+    wait(15s)
+    if Peers.has_refused_pulse("a") { wait(30s) }  // A refusal costs a rest.
     expect not board_line("a").contains("oil")
   })
 }
