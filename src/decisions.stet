@@ -129,7 +129,7 @@ fn driest(slides: [DueSlide]) -> DueSlide? {
   best
 }
 
-fn due_task(tables: Tables, ledger: Ledger, situation: Situation) -> Task? {
+fn due_idle_task(tables: Tables, ledger: Ledger, situation: Situation) -> Task? {
   if is_line_relieved(tables, situation.status)
       and slides_to_oil(tables, ledger).first() is some(due) {
     return :oil(due.name)
@@ -214,13 +214,13 @@ pub fn decide(tables: Tables, ledger: Ledger, situation: Situation) -> Action {
       and status.oil_kpa < tables.oil.confirm_kpa
   }
 
-  if situation.status.command is some(report) and report.state is :running {
-    if ledger.pending is some(pending) and pending.id == report.id {
+  if situation.status.running_id() is some(id) {
+    if ledger.pending is some(pending) and pending.id == id {
       reason = reason_to_cancel(tables, pending, situation) else return :wait
-      return :cancel(report.id, reason)
+      return :cancel(id, reason)
     }
 
-    return :cancel(report.id, :unexpected)
+    return :cancel(id, :unexpected)
   }
 
   // The machine doesn't list this command, but the request could still be on its way.
@@ -230,7 +230,7 @@ pub fn decide(tables: Tables, ledger: Ledger, situation: Situation) -> Action {
   (due, permission) = if situation.status.in_use {
     (due_job_pulse(tables, ledger, situation), Permission.oil_grant)
   } else {
-    (due_task(tables, ledger, situation), Permission.grant)
+    (due_idle_task(tables, ledger, situation), Permission.grant)
   }
 
   task = due else return :wait

@@ -15,7 +15,7 @@ fn decision(take ledger: Ledger, situation: Situation, tables: Tables = mill()) 
 
 fn warming() -> Ledger {
   var ledger = oiled_ledger()
-  ledger.begin("sent", "night", next_stage(ledger))
+  ledger.begin("sent", "night", next_stage(ledger), :grant)
   ledger
 }
 
@@ -115,7 +115,7 @@ test "however a broken line's pulses end, it gets them until 3 fail or 10 are in
     expect decision(ledger, job_in(1h)) == "oil pulse to X"
     id = "pulse {failed + interrupted}"
     end = ends[(failed + interrupted) % ends.size]
-    ledger.begin(id, "earlier", :oil("X"))
+    ledger.begin(id, "earlier", :oil("X"), :grant)
     if end.canceled_for is some(cause) {
       ledger.set_cancel_cause(cause)
       ledger.abandon(id, 0s)

@@ -609,7 +609,7 @@ fn Ledger.settle(edit self, tables: Tables, report: Report) -> Ended? {
 }
 
 // Records a command that's about to be sent.
-pub fn Ledger.begin(edit self, id: Str, grant: Grant, task: Task, permission: Permission = :grant) {
+pub fn Ledger.begin(edit self, id: Str, grant: Grant, task: Task, permission: Permission) {
   claim @pending == Pending { id, grant, permission, task }
   claim if task is :oil(name) {
     @slides[name].unconfirmed_pulses == (old @slides)[name].unconfirmed_pulses + 1

@@ -10,7 +10,7 @@ test "only this stage's completion earns its credit" {
   id = each("sent", "another")
   state = each(State.all)
   var ledger = oiled_ledger(stages: 1)
-  ledger.begin("sent", "night", next_stage(ledger))
+  ledger.begin("sent", "night", next_stage(ledger), :grant)
   _ = ledger.observe(mill(), reporting(id, state), noon + 20s)
   expect ledger.warmth.resume_at?.index == if id == "sent" and state is :completed { 2 } else { 1 }
   expect (ledger.pending is none) == (id == "sent" and state is not :running)
@@ -22,7 +22,7 @@ test "only this pulse's completion, with enough pressure, resets the total" {
   peak: Int? = each(none, 1199, 1200)
   var ledger = oiled_ledger()
   _ = ledger.observe(mill(), with_x_at(120_000, idle_status()), noon)
-  ledger.begin("sent", "night", :oil("X"))
+  ledger.begin("sent", "night", :oil("X"), :grant)
   _ = ledger.observe(mill(), with_x_at(120_000, reporting(id, state, peak)), noon + 2s)
   is_confirmed = id == "sent" and state is :completed and peak == 1200
   expect ledger.slides["X"].travel == if is_confirmed { 0 } else { 120_000 }
@@ -35,7 +35,7 @@ fn Ledger.tries(self) -> List<u32> { @slides.map((_, slide) => slide.unconfirmed
 fn on_second_try() -> Ledger {
   var ledger = oiled_ledger()
   for slide in ["X", "Y"] { samples.run_to_end(edit ledger, :oil(slide), peak_kpa: 1199) }
-  ledger.begin("sent", "night", :oil("X"))
+  ledger.begin("sent", "night", :oil("X"), :grant)
   ledger
 }
 
@@ -81,7 +81,7 @@ test "a long stage that's interrupted doesn't use up the credit of the one befor
   var ledger = oiled_ledger(stages: 1)
   var step = copy (ledger.warmth.resume_at else panic("the first stage has credit"))
   step.routine.stages[1].seconds = seconds
-  ledger.begin("sent", "night", :warm(step))
+  ledger.begin("sent", "night", :warm(step), :grant)
   _ = ledger.observe(mill(), reporting("sent", :running), noon + 15m)
   _ = ledger.observe(mill(), reporting("sent", :stopped), noon + 25m)
   expect ledger.warmth.resume_at?.index == if seconds == 900 { 1 } else { none }
@@ -89,7 +89,7 @@ test "a long stage that's interrupted doesn't use up the credit of the one befor
 
 test "a warm-up that ended while the keeper was down has cooled since" {
   var ledger = oiled_ledger(stages: 2)
-  ledger.begin("sent", "night", next_stage(ledger))
+  ledger.begin("sent", "night", next_stage(ledger), :grant)
   _ = ledger.observe(mill(), reporting("sent", :completed), noon + 3h)
   expect ledger.warmth.stood == 3h - 20s
 }
@@ -97,7 +97,7 @@ test "a warm-up that ended while the keeper was down has cooled since" {
 test "travel that's heard of along with a warm-up's end may have come after it" {
   var ledger = oiled_ledger(stages: 2)
   _ = ledger.observe(mill(), with_x_at(70_000, idle_status()), noon)
-  ledger.begin("sent", "night", next_stage(ledger))
+  ledger.begin("sent", "night", next_stage(ledger), :grant)
   _ = ledger.observe(mill(), with_x_at(670_000, reporting("sent", :completed)), noon + 3h)
   expect ledger.warmth.moved == 600_000
 }
@@ -194,7 +194,7 @@ test "a later stop doesn't lift the bar on a permission that it doesn't show" {
   expect ledger.see_stop("first", "j1", "n1", "j1") == "n1 j1"
   ledger.begin("second", "j2", :oil("X"), :oil_grant)
   expect ledger.see_stop("second", "j2", none, "j2") == "n1 j2"
-  ledger.begin("third", "n2", :oil("X"))
+  ledger.begin("third", "n2", :oil("X"), :grant)
   expect ledger.see_stop("third", "n2", "n2", none) == "n2 j2"
 }
 
@@ -211,7 +211,7 @@ test "a stop that a ledger from before job pulses knew of doesn't bar the grant 
 
 test "a ledger reads back as it was saved" {
   var ledger = oiled_ledger(stages: 1)
-  ledger.begin("sent", "night", next_stage(ledger))
+  ledger.begin("sent", "night", next_stage(ledger), :grant)
   _ = ledger.observe(mill(), with_x_at(u64.max_value(), idle_status()), noon + 1500us)
   expect json.encode(json.decode_saved<Ledger>(json.encode(ledger))) == json.encode(ledger)
 }

@@ -2,11 +2,12 @@
 import json { Json }
 import ./tables { Stage }
 
-// Names one unbroken period of permission for unattended motion. Each period has a new name, so a
-// grant that ends and returns between two polls is still seen to have ended.
+// Names one unbroken period of either kind of permission. Each period has a new name, so one that
+// ends and returns between two polls is still seen to have ended.
 pub type Grant = Text where it.size > 0
 
-// `oil_grant` is for pulses during work. It's separate from `grant`, even if their names match.
+// `grant` is for unattended motion while a machine is idle, and `oil_grant` for pulses during work.
+// They're separate, even if their names match.
 pub type Permission = grant | oil_grant
 
 pub Permission is Json

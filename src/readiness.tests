@@ -24,7 +24,7 @@ test "a warm-up that can't start is overdue, and the row says why" {
 
 test "a warm-up that's running isn't overdue" {
   var ledger = oiled_ledger()
-  ledger.begin("sent", "night", next_stage(ledger))
+  ledger.begin("sent", "night", next_stage(ledger), :grant)
   expect shown(ledger, job_in(1m, reporting("sent", :running))) == "warming||stage 1/3 of long"
 }
 

@@ -71,7 +71,7 @@ pub fn oiled_ledger(stages: Int = 0) -> Ledger {
 }
 
 pub fn run_to_end(edit ledger: Ledger, task: Task, peak_kpa: Int = 1500) {
-  ledger.begin("earlier", "night", task)
+  ledger.begin("earlier", "night", task, :grant)
   _ = ledger.observe(mill(), reporting("earlier", :completed, peak_kpa), noon)
 }
 

@@ -22,7 +22,7 @@ test "a ledger with a time below 0, or a total that's about to overflow, is dama
 
 test "no field of a ledger may be below 0, and none can be large enough to cause a panic" {
   var ledger = oiled_ledger(stages: 3)
-  ledger.begin("sent", "night", next_stage(oiled_ledger()))
+  ledger.begin("sent", "night", next_stage(oiled_ledger()), :grant)
   var parts = json.encode(ledger).split_text(`":`).map(part => "{part}")
   at = each(2..parts.size)  // The first field is a date, and any date will do.
   value = each(

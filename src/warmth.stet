@@ -62,8 +62,8 @@ pub fn Warmth.pass_time(
   edit self,
   tables: Tables,
   elapsed: Duration,
-  warming: Duration = 0s,
-  work: Duration = 0s,
+  warming: Duration,
+  work: Duration,
 ) {
   if edit @stood is some(stood) { stood += elapsed }
   @warm_up_paused += elapsed - warming

@@ -4,6 +4,10 @@ fn Warmth.next(self, ahead: Duration = 0s) -> Text {
   @next_step(mill(), ahead).map(step => "{step}") else "warm"
 }
 
+fn Warmth.stand(edit self, tables: Tables, time: Duration) {
+  @pass_time(tables, time, warming: 0s, work: 0s)
+}
+
 fn after_stages(count: Int, ago: Duration = 0s) -> Warmth {
   var warmth = Warmth.new()
   for _ in 0..count {
@@ -22,7 +26,7 @@ test "stages follow in order, and only the last makes the spindle warm" {
 
 test "the routine suits how long the machine will have stood when its job begins" {
   var warmth = after_stages(3)
-  warmth.pass_time(mill(), 50m)
+  warmth.stand(mill(), 50m)
   expect warmth.next(9m) == "warm" and warmth.next(10m) == "stage 1/1 of short"
   warmth.add_travel(500_000)
   expect warmth.next(10m) == "stage 1/2 of worn"
@@ -30,10 +34,10 @@ test "the routine suits how long the machine will have stood when its job begins
 
 test "credit runs out after a long pause, but not during a long stage" {
   var warmth = after_stages(1)
-  warmth.pass_time(mill(), 10m)
-  warmth.pass_time(mill(), 11m, warming: 11m)
+  warmth.stand(mill(), 10m)
+  warmth.pass_time(mill(), 11m, warming: 11m, work: 0s)
   expect warmth.next() == "stage 2/3 of long"
-  warmth.pass_time(mill(), 1s)
+  warmth.stand(mill(), 1s)
   expect warmth.next() == "stage 1/3 of long"
 }
 
@@ -46,7 +50,7 @@ test "credit ends as a pause reaches the idle time of any routine, even one that
     warmth.complete(tables, first, ago: pause)
   } else {
     warmth.complete(tables, first, ago: 0s)
-    warmth.pass_time(tables, pause)
+    warmth.stand(tables, pause)
   }
 
   expect warmth.next() == if pause < 1h { "stage 2/3 of long" } else { "stage 1/3 of long" }
@@ -66,11 +70,11 @@ test "credit doesn't carry over to an edited routine" {
 test "work warms a spindle only if it lasts" {
   var warmth = Warmth.new()
   warmth.add_work(mill(), 19m)
-  warmth.pass_time(mill(), 11m)
+  warmth.stand(mill(), 11m)
   warmth.add_work(mill(), 19m)
   expect warmth.next() == "stage 1/3 of long"
 
-  warmth.pass_time(mill(), 2m)  // A tool change doesn't start the count again.
+  warmth.stand(mill(), 2m)  // A tool change doesn't start the count again.
   warmth.add_work(mill(), 1m)
   expect warmth.next() == "warm"
 }
@@ -79,7 +83,7 @@ test "a moment's work doesn't warm a spindle that has cooled, however long a pau
   tables = Tables { ..mill(), max_pause_minutes: 120 }
   var warmth = Warmth.new()
   warmth.add_work(tables, 20m)
-  warmth.pass_time(tables, 1h)
+  warmth.stand(tables, 1h)
   warmth.add_work(tables, 1s)
   expect warmth.next() == "stage 1/1 of short"
 }

@@ -400,10 +400,7 @@ fn Worker.round(edit self) {
 
   // A hold that can't be looked for may be there.
   is_held = @folder.has_order(@machine.name, :hold) catch e {
-    if status.command is some(latest) and latest.state is :running {
-      @cancel(latest.id, :hold_unknown)
-    }
-
+    if status.running_id() is some(id) { @cancel(id, :hold_unknown) }
     @cancel_pending(:hold_unknown)
     fail e
   }
