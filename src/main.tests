@@ -14,14 +14,16 @@ import ./samples { engraver_json, job_mill_json, mill_json, noon, oiled_ledger }
 
 with Peers = FakeMachines.new(["a", "b"])
 
-fn shop_json() -> Text {
+fn shop_json(tables: Str = mill_json) -> Text {
   `{"machines": {"a": {"url": "<a>", "model": "mill"}, "b": {"url": "<b>", "model": "mill"}}, `
       .replace("<a>", peer_address("a"))
       .replace("<b>", peer_address("b"))
     + `"models": {"mill": `
-    + mill_json
+    + tables
     + "}}"
 }
+
+fn set_tables(tables: Str) { write_file("shop/shop.json", shop_json(tables)) }
 
 fn in_shop(story: fn()) {
   scenarios.run(main, autostart: false, files: [("shop/shop.json", shop_json())], story)
@@ -30,7 +32,7 @@ fn in_shop(story: fn()) {
 fn in_engraving_shop(story: fn()) {
   Peers.set_model(:engraver)
   in_shop(() => {
-    write_file("shop/shop.json", shop_json().replace(mill_json, engraver_json))
+    set_tables(engraver_json)
     story()
   })
 }
@@ -38,20 +40,24 @@ fn in_engraving_shop(story: fn()) {
 fn in_job_shop(story: fn()) {
   Peers.set_model(:job_mill)
   in_shop(() => {
-    write_file("shop/shop.json", shop_json().replace(mill_json, job_mill_json()))
+    set_tables(job_mill_json())
     story()
   })
 }
 
-fn book(names: [Str], starts_in: Duration) {
-  start = Clock.now() + starts_in
-  booked = names.map(machine => Booking { machine, job: "brackets", start, end: start + 8h })
+// Books each of these machines, and no other, for jobs that start and end at these times from now.
+fn book(names: [Str], times: [(Duration, Duration)] = [(0s, 8h)]) {
+  now = Clock.now()
+  booked = names.flat_map(machine => times.map(((start, end)) => {
+    Booking { machine, job: "brackets", start: now + start, end: now + end }
+  }))
+
   write_file("shop/bookings.json", json.encode(booked))
 }
 
 // Starts the keeper with both machines wanted at once, and returns early in their second stages.
 fn start_warming(second_rpm: Int = 2000) -> HostProcess {
-  book(["a", "b"], 0s)
+  book(["a", "b"])
   keeper = start_command("shop run")
   expect becomes_true(1m, () => Peers.rpm("a") == second_rpm and Peers.rpm("b") == second_rpm)
   keeper
@@ -90,7 +96,7 @@ test "a model is refused if all of its routines ask for a distance" with scenari
 
 test "a job gap has to be a whole number above 0" with scenarios {
   in_shop(() => {
-    text = shop_json().replace(mill_json, job_mill_json())
+    text = shop_json(job_mill_json())
     for gap in ["20", "1", "0", "-20", "1.5", `"20"`, "null"] {
       write_file("shop/shop.json", text.replace(`gap_seconds": 20`, `gap_seconds": ` + gap))
       outcome = run_command("shop verify")
@@ -124,7 +130,7 @@ test "two machines can't have one URL, however it's written" with scenarios {
 
 test "machines are oiled, and then warmed side by side just ahead of their jobs" with scenarios {
   in_shop(() => {
-    book(["a", "b"], 3m)
+    book(["a", "b"], [(3m, 8h)])
     _ = start_command("shop run")
     wait(59s)
     expect Peers.history("a") == "X Y" and Peers.rpm("a") == 0
@@ -194,7 +200,7 @@ test "new bookings are picked up, and outlast a broken file" with scenarios {
   in_shop(() => {
     keeper = start_command("shop run")
     wait(10s)
-    book(["b"], 130s)
+    book(["b"], [(130s, 8h)])
     wait(3s)
     write_file("shop/bookings.json", "[")
     wait(10s)
@@ -227,7 +233,7 @@ test "whichever file hangs, a cancel is sent, and work goes on once it answers" 
     "shop/state/b.ledger",
   )
   in_shop(() => {
-    book(["a"], 0s)
+    book(["a"])
     _ = start_command("shop run")
     expect becomes_true(10s, () => Peers.rpm("a") == 500)
     set_disk_fault(:stalled(path))
@@ -291,18 +297,23 @@ test "after a crash, one damaged ledger doesn't leave the machines untended" wit
   })
 }
 
-type Damage = emptied | cut_short | not_text | impossible | denied | hung
+type Damage = emptied | cut_short | last_byte_lost | not_text | impossible | denied | hung
 
-fn damage_ledger(path: Str, damage: Damage) {
+// Returns what the ledger had held.
+fn damage_ledger(name: Str, damage: Damage) -> Text {
+  path = "shop/state/{name}.ledger"
   saved = read_file(path) else panic("there's no ledger to damage")
   match damage {
     :emptied => write_file(path, "")
     :cut_short => write_file(path, saved[..saved.size / 2])
+    :last_byte_lost => write_file(path, saved[..saved.size - 1])
     :not_text => write_file(path, [0xff, 0, 0xfe])
     :impossible => write_file(path, saved.replace(`"rest":0`, `"rest":-1`))
     :denied => main_host().edit_disk(disk => { disk.denied = [path] })
     :hung => set_disk_fault(:stalled(path))
   }
+
+  saved
 }
 
 test "whatever is wrong with a ledger, it's kept, its machine is stopped and the other is tended"
@@ -312,7 +323,7 @@ test "whatever is wrong with a ledger, it's kept, its machine is stopped and the
   path = "shop/state/{name}.ledger"
   in_shop(() => {
     start_warming().signal(:kill)
-    damage_ledger(path, damage)
+    _ = damage_ledger(name, damage)
     damaged = read_file_bytes(path)
     Peers.set_grant(other, "second")
     keeper = start_command("shop run")
@@ -354,18 +365,11 @@ test "with a damaged ledger, a cancel that fails is tried again, and is still ow
   })
 }
 
-// Cuts the last byte off machine a's ledger, and returns what it had held.
-fn clip_ledger() -> Text {
-  whole = read_file("shop/state/a.ledger") else panic("there's no ledger to damage")
-  write_file("shop/state/a.ledger", whole[..whole.size - 1])
-  whole
-}
-
 test "a stop that's seen while the ledger is damaged still bars its grant" with scenarios {
   is_mended = each(true, false)
   in_shop(() => {
     start_warming().signal(:kill)
-    whole = clip_ledger()
+    whole = damage_ledger("a", :last_byte_lost)
     Peers.press_stop("a")
     keeper = start_command("shop run")
     wait(3s)
@@ -392,7 +396,7 @@ test "a stop that's seen while the ledger is damaged still bars its grant" with 
 test "a stop from when the ledger was damaged doesn't undo the bar of a later one" with scenarios {
   in_shop(() => {
     start_warming().signal(:kill)
-    whole = clip_ledger()
+    whole = damage_ledger("a", :last_byte_lost)
     Peers.press_stop("a")
     var keeper = start_command("shop run")
     wait(2s)
@@ -440,7 +444,7 @@ test "nothing starts on a machine whose list of stops is damaged" with scenarios
 test "a keeper that's stopped while a ledger hangs still cancels there" with scenarios {
   in_shop(() => {
     start_warming().signal(:kill)
-    damage_ledger("shop/state/a.ledger", :hung)
+    _ = damage_ledger("a", :hung)
     keeper = start_command("shop run")
     wait(1s)
     keeper.signal(:term)
@@ -476,7 +480,7 @@ test "a signal cancels what's running, and the next run keeps the credit" with s
 test "no signal that can be caught lets a stage outlast its grant" with scenarios {
   signal = each(unix.SignalKind.all.filter(kind => kind.can_be_received))
   in_shop(() => {
-    book(["a"], 0s)
+    book(["a"])
     keeper = start_command("shop run")
     expect becomes_true(10s, () => Peers.rpm("a") == 500)
     keeper.signal(signal)
@@ -510,7 +514,7 @@ test "a shutdown cancels a command whose cancels had been failing, or says that 
     match record {
       :kept => {}
       :removed => remove_file("shop/state/a.ledger")
-      :damaged => damage_ledger("shop/state/a.ledger", :cut_short)
+      :damaged => { _ = damage_ledger("a", :cut_short) }
       :of_another_command => write_file("shop/state/a.ledger", ledger_with_last_try_pending)
     }
 
@@ -573,7 +577,7 @@ test "a full disk stops starts, and not cancels" with scenarios {
 // The fake checks the order of the stages at every start.
 test "whatever fails, no stage is skipped, and the machines end up oiled and warm" with scenarios {
   in_shop(() => {
-    book(["a", "b"], 0s)
+    book(["a", "b"])
     first = simulate(() => {
       keeper = start_command("shop run")
       wait(28s)
@@ -583,7 +587,7 @@ test "whatever fails, no stage is skipped, and the machines end up oiled and war
     first.signal(:kill)
     wait(1s)
 
-    book(["a", "b"], 0s)  // The date may have jumped.
+    book(["a", "b"])  // The date may have jumped.
     _ = start_command("shop run")
     for name in ["a", "b"] {
       expect becomes_true(3m, () => Peers.history(name).ends_with("6000"))
@@ -738,7 +742,7 @@ test "a hold on a machine's former name isn't reported as a success" with scenar
     if is_restarted {
       keeper.signal(:term)
       expect keeper.wait_for_exit(1s) == 0
-      book(["c"], 0s)
+      book(["c"])
       _ = start_command("shop run")
       wait(10s)
     }
@@ -787,7 +791,7 @@ test "a hold that can't be synced still stops the machine" with scenarios {
 
 test "whatever fails, a hold that's reported as placed outlasts a power cut" with scenarios {
   in_shop(() => {
-    book(["a", "b"], 0s)
+    book(["a", "b"])
     outcome = simulate(() => run_command("shop hold a"))
     if outcome.exit_code != 0 { expect run_command("shop hold a") == CommandResult {} }
     power_loss()
@@ -887,7 +891,7 @@ test "a warm machine isn't ready while its oiler is dry" with scenarios {
 test "the board warns of files that it can't use" with scenarios {
   in_shop(() => {
     expect board_line("Warning:").starts_with("Warning: the bookings can't be read")
-    book(["c"], 1h)
+    book(["c"], [(1h, 8h)])
     expect board_line("Warning:") == "Warning: c is booked, but isn't in shop.json"
     write_file("shop/state/a.ledger", "?")
     expect board_line("a").contains("is damaged") and board_line("b").contains("no record")
@@ -926,7 +930,7 @@ test "a job stands in for a warm-up only if its spindle turns for long enough" w
     (u32(0), 21, "X Y 500 2000 6000"),
   )
   in_shop(() => {
-    book(["a"], 0s)
+    book(["a"])
     Peers.take_over("a", rpm)
     _ = start_command("shop run")
     wait_minutes(length)
@@ -988,7 +992,7 @@ test "a machine that has cooled gets a second warm-up, to suit how it has stood 
   in_shop(() => {
     keeper = start_warming()
     wait(1m)
-    book([], 0s)
+    book([])
     Peers.move_slide("a", "X", moved)
     wait(10s)
     expect board_line("a").starts_with("a ready")
@@ -999,21 +1003,11 @@ test "a machine that has cooled gets a second warm-up, to suit how it has stood 
     wait(2s)
     expect board_line("a").starts_with("a cold") and Peers.rpm("a") == 0
 
-    book(["a"], 0s)
+    book(["a"])
     wait(70s)
     expect Peers.history("a") == "X Y 500 2000 6000 {expected}"
     expect Peers.history("b") == "X Y 500 2000 6000" and board_line("a").starts_with("a ready")
   })
-}
-
-// Books machine a for jobs that start and end at these times from now.
-fn book_times(times: [(Duration, Duration)]) {
-  now = Clock.now()
-  booked = times.map(((start, end)) => {
-    Booking { machine: "a", job: "brackets", start: now + start, end: now + end }
-  })
-
-  write_file("shop/bookings.json", json.encode(booked))
 }
 
 // Leaves machine a 5 minutes from cooling, with jobs at these times.
@@ -1022,7 +1016,7 @@ fn book_as_it_cools(times: [(Duration, Duration)]) {
   wait(45s)
   keeper.signal(:kill)
   wait(55m)
-  book_times(times)
+  book(["a"], times)
   _ = start_command("shop run")
 }
 
@@ -1040,12 +1034,12 @@ test "short bookings don't take away the warm-up of the job after them" with sce
     tables = mill_json
       .replace(`"after_idle_minutes": 60,`, `"after_idle_minutes": 240,`)
       .replace(`3000, "seconds": 20`, `3000, "seconds": 100`)
-    write_file("shop/shop.json", shop_json().replace(mill_json, tables))
+    set_tables(tables)
     saved = json.encode(oiled_ledger(stages: 3))
     warm_at = Clock.now() - 237m - 30s
     Peers.set_warm_at("a", warm_at)
     write_file("shop/state/a.ledger", saved.replace(json.encode(noon), json.encode(warm_at)))
-    book_times(earlier + [(165s, 8h)])
+    book(["a"], earlier + [(165s, 8h)])
     _ = start_command("shop run")
     wait(4900ms)
     expect Peers.rpm("a") == 0
@@ -1095,7 +1089,7 @@ test "a stage that's seen running after a long silence doesn't keep a cooled spi
   is_keeper_down = each(true, false)
   in_engraving_shop(() => {
     tables = engraver_json.replace(`"seconds": 60`, `"seconds": 10`)
-    write_file("shop/shop.json", shop_json().replace(mill_json, tables))
+    set_tables(tables)
     keeper = start_warming(second_rpm: 6000)
     Peers.jam("a")
     wait(2s)
@@ -1258,7 +1252,7 @@ test "neither kind of permission stands in for the other" with scenarios {
     Peers.set_grant("a", none)
     Peers.set_oil_grant("a", "j1")
     Peers.hand_back("a")
-    book(["a"], 0s)
+    book(["a"])
     wait(10s)
     expect Peers.history("a") == "X Y" and board_line("a").ends_with("1/3 of long) no grant")
   })
@@ -1368,7 +1362,7 @@ test "nothing cuts the gap short, even after a pulse that was slow to save" with
 test "a pulse that never began starts a gap too" with scenarios {
   in_job_shop(() => {
     tables = job_mill_json().replace(`gap_seconds": 20`, `gap_seconds": 45`)
-    write_file("shop/shop.json", shop_json().replace(mill_json, tables))
+    set_tables(tables)
     _ = start_job()
     wait(30s)
     set_peer_behavior("a", Behavior { response: :status(500), path: "/start" })
@@ -1387,7 +1381,7 @@ test "a job pulse is canceled at a hold, and after lost contact" with scenarios 
     keeper = start_job()
     keeper.signal(:kill)
     tables = job_mill_json().replace(`"pulse_seconds": 2`, `"pulse_seconds": 15`)
-    write_file("shop/shop.json", shop_json().replace(mill_json, tables))
+    set_tables(tables)
     _ = start_command("shop run")
     dry_both_slides()
     await_pulse()
@@ -1461,7 +1455,7 @@ test "a ledger from before job pulses is shown, and its dry slide is oiled" with
 fn set_max_tries(max_tries: Int) {
   limits = `"pulse_seconds": 5, "max_tries": ` + "{max_tries}"
   tables = job_mill_json().replace(`"pulse_seconds": 2`, limits)
-  write_file("shop/shop.json", shop_json().replace(mill_json, tables))
+  set_tables(tables)
 }
 
 // Starts the keeper with X at 400 m, and no failed tries.
@@ -1472,12 +1466,16 @@ fn start_with_x_due(max_tries: Int) -> HostProcess {
   start_command("shop run")
 }
 
-// What the board says of X, which has to be shown as due at 400 m.
-fn has_x_failed() -> Bool {
+table OverdueX       | words: Str {
+  due                | "oil X (400 of 400 m)"
+  pulses_failed      | "oil X (400 of 400 m, PULSES FAILED)"
+  pulses_interrupted | "oil X (400 of 400 m, PULSES INTERRUPTED)"
+}
+
+// Returns none unless the board shows machine a's X as overdue at 400 m.
+fn x_on_board() -> OverdueX? {
   line = board_line("a")
-  has_failed = line.contains("oil X (400 of 400 m, PULSES FAILED)")
-  expect has_failed or line.contains("oil X (400 of 400 m)")
-  has_failed
+  OverdueX.all.first_where(overdue => line.contains(overdue.words))
 }
 
 // Removes every obstacle, and expects X's second pulse to be confirmed.
@@ -1545,7 +1543,7 @@ test "no interruption uses up a slide's only try, for either kind of pulse" with
     await_pulse()
     _ = interrupt(keeper, interruption)
     wait(1500ms)
-    expect not has_x_failed()
+    expect x_on_board() == :due
     expect_second_pulse()
   })
 }
@@ -1579,15 +1577,15 @@ test "an interruption doesn't clear earlier failures, even at full pressure" wit
     Peers.set_pump("a", 1500)
     Peers.set_grant("a", none)
     wait(2s)
-    expect not has_x_failed()
+    expect x_on_board() == :due
     _ = restart(keeper)
     wait(6s)
-    expect not has_x_failed()
+    expect x_on_board() == :due
 
     Peers.set_pump("a", 1199)
     Peers.set_grant("a", "second")
     wait(20s)
-    expect has_x_failed() and Peers.history("a") == "X X (X) X"
+    expect x_on_board() == :pulses_failed and Peers.history("a") == "X X (X) X"
   })
 }
 
@@ -1624,7 +1622,7 @@ test "a pulse that's canceled for a fault counts, even if the cancel's reply is 
     _ = start_with_x_due(max_tries: 1)
     cause_fault(fault)
     wait(40s)
-    expect has_x_failed() and Peers.history("a") == "(X)"
+    expect x_on_board() == :pulses_failed and Peers.history("a") == "(X)"
   })
 }
 
@@ -1633,7 +1631,7 @@ test "a pulse that the gateway refuses counts" with scenarios {
     set_peer_behavior("a", Behavior { response: :status(409), path: "/start" })
     _ = start_with_x_due(max_tries: 1)
     wait(2s)
-    expect has_x_failed()
+    expect x_on_board() == :pulses_failed
   })
 }
 
@@ -1645,7 +1643,7 @@ test "a pulse that's refused because its grant has just ended is sent again afte
     wait(500ms)
     Peers.set_grant("a", "second")
     wait(3s)
-    expect not has_x_failed()
+    expect x_on_board() == :due
     wait(28s)
     expect Peers.pulse_count("a") == 0
     await_pulse(limit: 3s)
@@ -1698,7 +1696,7 @@ test "a refused pulse is interrupted just if the next usable status wouldn't hav
     wait(1500ms)
     is_interrupted = change is :own_replaced | :own_ended | :use
     expect x_counts() == if is_interrupted { (0, 1) } else { (1, 0) }
-    expect has_x_failed() != is_interrupted
+    expect x_on_board() == if is_interrupted { :due } else { :pulses_failed }
     if is_interrupted { expect board_line("a").contains("retrying in 2") }
   })
 }
@@ -1712,7 +1710,7 @@ test "a pulse that's lost or forgotten wasn't refused, and counts though its gra
     wait(500ms)
     Peers.set_grant("a", "second")
     wait(2s)
-    expect has_x_failed()
+    expect x_on_board() == :pulses_failed
   })
 }
 
@@ -1728,7 +1726,7 @@ test "an interruption doesn't count if its cancel's reply is lost, and then cont
     set_peer_behavior("a", Behavior { path: "/cancel" })
     if is_contact_lost { Peers.garble_status("a") }
     wait(7s)
-    expect not has_x_failed()
+    expect x_on_board() == :due
     Peers.mend_status("a")
     expect_second_pulse()
   })
@@ -1760,7 +1758,7 @@ test "a weak pulse counts if it completed just before an interruption's cancel" 
     wait(5300ms - delay)
     _ = interrupt(keeper, interruption)
     wait(10s)
-    expect Peers.history("a") == "X" and has_x_failed()
+    expect Peers.history("a") == "X" and x_on_board() == :pulses_failed
   })
 }
 
@@ -1773,7 +1771,7 @@ test "a fault counts though the keeper crashes before it hears of its cancel" wi
     expect saved_ledger().pending is not none
     _ = restart(keeper)
     wait(10s)
-    expect has_x_failed() and Peers.history("a") == "(X)"
+    expect x_on_board() == :pulses_failed and Peers.history("a") == "(X)"
   })
 }
 
@@ -1784,7 +1782,7 @@ test "a pulse that's canceled for lost contact still counts after a power cut" w
     power_loss()
     _ = start_command("shop run")
     wait(10s)
-    expect has_x_failed() and Peers.history("a") == "(X)"
+    expect x_on_board() == :pulses_failed and Peers.history("a") == "(X)"
   })
 }
 
@@ -1792,13 +1790,13 @@ test "a pulse counts if it's canceled because its ledger can't be read" with sce
   in_job_shop(() => {
     keeper = start_with_x_due(max_tries: 1)
     await_pulse()
-    damage_ledger("shop/state/a.ledger", :denied)
+    _ = damage_ledger("a", :denied)
     lookout = restart(keeper)
     wait(1s)
     main_host().edit_disk(disk => { disk.denied = [] })
     _ = restart(lookout)
     wait(10s)
-    expect has_x_failed() and Peers.history("a") == "(X)"
+    expect x_on_board() == :pulses_failed and Peers.history("a") == "(X)"
   })
 }
 
@@ -1824,7 +1822,7 @@ test "an interruption doesn't count though the power fails before it's saved" wi
     Peers.hand_back("a")
     power_loss()
     set_disk_fault(:ok)
-    expect not has_x_failed()
+    expect x_on_board() == :due
     _ = start_command("shop run")
     expect_second_pulse()
   })
@@ -1864,7 +1862,7 @@ test "a pulse that `hold` canceled doesn't count, whatever its gateway does next
 
     if is_keeper_down { _ = start_command("shop run") }
     wait(8s)
-    expect not has_x_failed()
+    expect x_on_board() == :due
     Peers.mend_status("a")
     set_peer("a", :ok)
     expect_second_pulse()
@@ -1911,16 +1909,12 @@ test "an older ledger's counts stand, whatever caused them" with scenarios {
     expect board_line("a").contains("oil X (400 of 400 m); oil Y (300 of 300 m, PULSES FAILED)")
     _ = start_command("shop run")
     wait(40s)
-    expect has_x_failed() and Peers.history("a") == ""
+    expect x_on_board() == :pulses_failed and Peers.history("a") == ""
   })
 }
 
 fn await_pulse_number(number: Int) {
   expect becomes_true(40s, () => Peers.pulse_count("a") == number)
-}
-
-fn is_x_cut_off_for_interruptions() -> Bool {
-  board_line("a").contains("oil X (400 of 400 m, PULSES INTERRUPTED)")
 }
 
 // Returns early in X's twelfth pulse, after two that failed and nine that were interrupted.
@@ -1943,19 +1937,19 @@ test "ten interrupted pulses cut off a slide until `retry-oil`, and other care g
     keeper = start_twelfth_pulse()
     Peers.set_grant("a", "n12")
     wait(5s)
-    expect Peers.pulse_count("a") == 12 and is_x_cut_off_for_interruptions()
+    expect Peers.pulse_count("a") == 12 and x_on_board() == :pulses_interrupted
 
     keeper.signal(:kill)
     wait(6s)
-    expect is_x_cut_off_for_interruptions()
+    expect x_on_board() == :pulses_interrupted
     Peers.set_grant("a", "n13")
     Peers.set_pump("a", 1500)
     Peers.move_slide("a", "Y", 300_000)
-    book(["a"], 0s)
+    book(["a"])
     _ = start_command("shop run")
     wait(75s)
     expect Peers.history("a") == "X X {"(X) ".repeat(10)}Y 500 2000 6000"
-    expect is_x_cut_off_for_interruptions()
+    expect x_on_board() == :pulses_interrupted
 
     expect run_command("shop retry-oil a") == CommandResult {}
     wait(10s)
@@ -1996,7 +1990,7 @@ test "every interruption goes toward the ten, for either kind of pulse" with sce
     }
 
     wait(25s)
-    expect Peers.pulse_count("a") == 10 and is_x_cut_off_for_interruptions()
+    expect Peers.pulse_count("a") == 10 and x_on_board() == :pulses_interrupted
   })
 }
 
@@ -2015,12 +2009,10 @@ test "an older ledger's tries aren't interruptions, and failure outranks those" 
     set_max_tries(max_tries)
     saved = ledger_from_before_interruptions_counted
     write_file("shop/state/a.ledger", saved)
-    expect run_command("shop retry-oil c")
-      == CommandResult { exit_code: 1, stderr: "keeper: no machine is named c\n" }
-    expect has_x_failed() == (max_tries == 10)
+    expect x_on_board() == if max_tries == 10 { :pulses_failed } else { :due }
 
     write_file("shop/state/a.ledger", saved.replace(`: 10,`, `: 10, "interrupted_pulses": 10,`))
-    expect if max_tries == 10 { has_x_failed() } else { is_x_cut_off_for_interruptions() }
+    expect x_on_board() == if max_tries == 10 { :pulses_failed } else { :pulses_interrupted }
     expect run_command("shop retry-oil a") == CommandResult {}
   })
 }
@@ -2107,12 +2099,12 @@ test "whichever file is out of reach, a stop has the effect that it would have h
 // Returns 2 s into a warm-up. X has used up its tries, and its oiler has since been repaired.
 fn start_warming_unoiled() -> HostProcess {
   Peers.set_pump("a", 0)
-  book(["a"], 0s)
+  book(["a"])
   keeper = start_with_x_due(max_tries: 3)
   expect becomes_true(20s, () => Peers.rpm("a") == 500)
   Peers.set_pump("a", 1500)
   wait(2s)
-  expect has_x_failed()
+  expect x_on_board() == :pulses_failed
   keeper
 }
 
@@ -2122,9 +2114,16 @@ test "`retry-oil` during a stage shows at once, and the slide is oiled before th
     _ = start_warming_unoiled()
     expect run_command("shop retry-oil a") == CommandResult {}
     wait(3s)
-    expect not has_x_failed()
+    expect x_on_board() == :due
     wait(25s)
     expect Peers.history("a") == "X X X 500 X" and Peers.rpm("a") == 2000
+  })
+}
+
+test "`retry-oil` needs a real machine" with scenarios {
+  in_job_shop(() => {
+    expect run_command("shop retry-oil c")
+      == CommandResult { exit_code: 1, stderr: "keeper: no machine is named c\n" }
   })
 }
 
@@ -2135,7 +2134,7 @@ test "`retry-oil` during a pulse takes effect as that pulse ends" with scenarios
     await_pulse()
     expect run_command("shop retry-oil a") == CommandResult {}
     wait(40s)
-    expect Peers.pulse_count("a") == 4 and has_x_failed()
+    expect Peers.pulse_count("a") == 4 and x_on_board() == :pulses_failed
   })
 }
 
@@ -2155,7 +2154,7 @@ test "whatever follows `retry-oil`, a broken line gets one more set of tries, be
     expect run_command("shop retry-oil a") == CommandResult {}
     if setback is :lost_polls { Peers.garble_status("a") }
     wait(2s)
-    expect not has_x_failed()
+    expect x_on_board() == :due
     match setback {
       :nothing => {}
       :crash => { _ = restart(keeper) }
@@ -2169,7 +2168,7 @@ test "whatever follows `retry-oil`, a broken line gets one more set of tries, be
 
     wait(80s - delay)
     expect Peers.history("a").starts_with(expected)
-    expect Peers.pulse_count("a") == 6 and has_x_failed()
+    expect Peers.pulse_count("a") == 6 and x_on_board() == :pulses_failed
   })
 }
 
@@ -2179,7 +2178,7 @@ test "a `retry-oil` order that can't be removed allows no pulse, and stops no wa
     _ = start_warming_unoiled()
     write_file("shop/state/a.retry_oil/inside", "")
     wait(70s)
-    expect Peers.history("a") == "X X X 500 2000 6000" and has_x_failed()
+    expect Peers.history("a") == "X X X 500 2000 6000" and x_on_board() == :pulses_failed
   })
 }
 
@@ -2249,7 +2248,7 @@ fn Floor.play(edit self, event: Event, number: Int) {
     :outage(outage, is_power_cut) => {
       if is_power_cut { power_loss() } else { @keeper.signal(:kill) }
       wait(outage.length)
-      book(["a", "b"], 0s)
+      book(["a", "b"])
       @keeper = start_command("shop run")
     }
   }
@@ -2261,7 +2260,7 @@ test "whatever happens to a machine, nothing runs without leave, and `ready` is 
   head_start: u8,
 ) with scenarios {
   in_shop(() => {
-    book(["a", "b"], 0s)
+    book(["a", "b"])
     var floor = Floor { keeper: start_command("shop run") }
     wait(1s * Int(head_start % 80))
     for number, event in story {
