@@ -1317,19 +1317,21 @@ test "a restart doesn't change the gap, whether it comes during the pulse or aft
   })
 }
 
-type Mishap =
-  | nothing
-  | crash
-  | power_cut
-  | lost_note
-  | clock_ahead
-  | clock_back
-  | crash_and_clock_ahead
-  | crash_and_clock_back
+// What happens to the record of a pulse's time.
+type TimeTrouble = nothing | lost_note | clock_ahead | clock_back
 
 // The fake also checks the gap at every job pulse.
 test "nothing cuts the gap short, even after a pulse that was slow to save" with scenarios {
-  mishap = each(Mishap.all)
+  (halt, trouble, gap_seconds) = each<(Halt?, TimeTrouble, Int)>(
+    (none, :nothing, 20),
+    (none, :clock_ahead, 20),
+    (none, :clock_back, 20),
+    (:crash, :nothing, 20),
+    (:crash, :clock_ahead, 20),
+    (:crash, :clock_back, 23),
+    (:crash, :lost_note, 23),
+    (:power_cut, :nothing, 23),
+  )
   in_job_shop(() => {
     keeper = start_job()
     set_disk_fault(:slow(3s))
@@ -1337,25 +1339,21 @@ test "nothing cuts the gap short, even after a pulse that was slow to save" with
     await_pulse(limit: 10s)
     set_disk_fault(:ok)
     wait(500ms)
-
-    is_restarted = mishap is not :nothing | :clock_ahead | :clock_back
-    if is_restarted { keeper.signal(:kill) }
+    if halt is some(how) { bring_down(keeper, how) }
 
     // The fake times its pulse by the date, so that has to end before the date is set.
     wait(3s)
     Peers.catch_up("a")
-    match mishap {
-      :nothing | :crash => {}
-      :power_cut => power_loss()
+    match trouble {
+      :nothing => {}
       :lost_note => remove_file("shop/state/a.pulse")
-      :clock_ahead | :crash_and_clock_ahead => move_clock(1h)
-      :clock_back | :crash_and_clock_back => move_clock(-1h)
+      :clock_ahead => move_clock(1h)
+      :clock_back => move_clock(-1h)
     }
 
-    if is_restarted { _ = start_command("shop run") }
+    if halt is not none { _ = start_command("shop run") }
     await_pulse(limit: 25s)
-    expect Peers.last_gap_seconds("a")
-      == if mishap is :power_cut | :lost_note | :crash_and_clock_back { 23 } else { 20 }
+    expect Peers.last_gap_seconds("a") == gap_seconds
   })
 }
 
@@ -1487,9 +1485,27 @@ fn expect_second_pulse() {
   expect Peers.history("a") == "(X) X"
 }
 
-fn restart(keeper: HostProcess) -> HostProcess {
-  keeper.signal(:kill)
-  wait(1s)
+// The ways that a keeper can go down, and how long `restart` leaves it so.
+table Halt  | downtime: Duration {
+  crash     | 1s
+  power_cut | 0s
+  shutdown  | 0s
+}
+
+fn bring_down(keeper: HostProcess, halt: Halt) {
+  match halt {
+    :crash => keeper.signal(:kill)
+    :power_cut => power_loss()
+    :shutdown => {
+      keeper.signal(:term)
+      expect keeper.wait_for_exit(1s) == 0
+    }
+  }
+}
+
+fn restart(keeper: HostProcess, halt: Halt = :crash) -> HostProcess {
+  bring_down(keeper, halt)
+  wait(halt.downtime)
   start_command("shop run")
 }
 
@@ -1520,11 +1536,7 @@ fn interrupt(take keeper: HostProcess, interruption: Interruption) -> HostProces
       for order in ["hold", "release"] { expect run_command("shop {order} a") == CommandResult {} }
       return start_command("shop run")
     }
-    :shutdown => {
-      keeper.signal(:term)
-      expect keeper.wait_for_exit(1s) == 0
-      return start_command("shop run")
-    }
+    :shutdown => return restart(keeper, :shutdown)
   }
 
   keeper
@@ -1652,7 +1664,7 @@ test "a pulse that's refused because its grant has just ended is sent again afte
 
 // What changes between a poll and the start that follows it.
 type Change = nothing | own_replaced | own_ended | other_replaced | use
-type Aftermath = nothing | crash | lost_contact | lost_contact_and_crash | cancels_fail
+type LinkTrouble = nothing | lost_contact | cancels_fail
 
 fn x_counts() -> (u32, u32) {
   slide = saved_ledger().slides["X"]
@@ -1667,7 +1679,13 @@ test "a refused pulse is interrupted just if the next usable status wouldn't hav
     with scenarios {
   is_job_pulse = each(false, true)
   change = each(Change.all)
-  aftermath = each(Aftermath.all)
+  (trouble, halt) = each<(LinkTrouble, Halt?)>(
+    (:nothing, none),
+    (:nothing, :crash),
+    (:lost_contact, none),
+    (:lost_contact, :crash),
+    (:cancels_fail, none),
+  )
   in_job_shop(() => {
     Peers.set_grant("b", none)
     Peers.set_oil_grant("a", "j1")
@@ -1683,10 +1701,12 @@ test "a refused pulse is interrupted just if the next usable status wouldn't hav
       :use => if is_job_pulse { Peers.hand_back("a") } else { Peers.take_over("a", rpm: 0) }
     }
 
-    if aftermath is :lost_contact | :lost_contact_and_crash { Peers.garble_status("a") }
-    if aftermath is :cancels_fail { lose_cancel_replies() }
-    if aftermath is not :crash { wait(7s) }
-    if aftermath is :crash | :lost_contact_and_crash { _ = restart(keeper) }
+    if trouble is :lost_contact { Peers.garble_status("a") }
+    if trouble is :cancels_fail { lose_cancel_replies() }
+
+    // A halt has to come before the next usable status.
+    if halt is none or trouble is :lost_contact { wait(7s) }
+    if halt is some(how) { _ = restart(keeper, how) }
     Peers.mend_status("a")
     wait(1500ms)
 
@@ -2138,33 +2158,24 @@ test "`retry-oil` during a pulse takes effect as that pulse ends" with scenarios
   })
 }
 
-type Setback = nothing | crash | shutdown | power_cut | lost_polls
-
 test "whatever follows `retry-oil`, a broken line gets one more set of tries, before any stage"
     with scenarios {
   delay = each(0s, 14s, 25s, 45s)
-  setback = each(Setback.all)
+  halt = each<Halt?>(none, :crash, :power_cut, :shutdown)
+  are_polls_lost = halt is none and each(false, true)
   in_job_shop(() => {
     Peers.set_grant("b", none)
     keeper = start_warming_unoiled()
     Peers.set_pump("a", 0)
     wait(delay)
-    stage = if setback is :shutdown { "({Peers.rpm("a")})" } else { "{Peers.rpm("a")}" }
+    stage = if halt == :shutdown { "({Peers.rpm("a")})" } else { "{Peers.rpm("a")}" }
     expected = "{Peers.history("a")} {stage} X X X"
     expect run_command("shop retry-oil a") == CommandResult {}
-    if setback is :lost_polls { Peers.garble_status("a") }
+    if are_polls_lost { Peers.garble_status("a") }
     wait(2s)
     expect x_on_board() == :due
-    match setback {
-      :nothing => {}
-      :crash => { _ = restart(keeper) }
-      :shutdown => { _ = interrupt(keeper, :shutdown) }
-      :power_cut => {
-        power_loss()
-        _ = start_command("shop run")
-      }
-      :lost_polls => Peers.mend_status("a")
-    }
+    Peers.mend_status("a")
+    if halt is some(how) { _ = restart(keeper, how) }
 
     wait(80s - delay)
     expect Peers.history("a").starts_with(expected)
@@ -2246,7 +2257,7 @@ fn Floor.play(edit self, event: Event, number: Int) {
     :move_far => Peers.move_slide("a", "X", 500_000)
     :pump_runs_dry => Peers.set_pump("a", 40)
     :outage(outage, is_power_cut) => {
-      if is_power_cut { power_loss() } else { @keeper.signal(:kill) }
+      bring_down(@keeper, if is_power_cut { :power_cut } else { :crash })
       wait(outage.length)
       book(["a", "b"])
       @keeper = start_command("shop run")
