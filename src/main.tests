@@ -1,20 +1,24 @@
 // These tests run the real main on a simulated computer.
 import json
+import unix
 import server/scenarios {
-  Behavior, CommandResult, HostProcess, Peers, becomes_true, read_file_bytes, set_disk_fault,
-  main_host, move_clock, peer_address, power_loss, read_file, remove_file, run_command, set_peer,
+  Behavior, CommandResult, HostProcess, Peers, becomes_true, main_host, move_clock, peer_address,
+  power_loss, read_file, read_file_bytes, remove_file, run_command, set_disk_fault, set_peer,
   set_peer_behavior, start_command, wait, write_file,
 }
-import unix
 import ./bookings { Booking }
 import ./fake_machines { FakeMachines }
 import ./ledger { Ledger }
 import ./protocol { Grant }
 import ./samples { engraver_json, job_mill_json, mill_json, noon, oiled_ledger }
+import ./scenes/pulse_helpers {
+  Interruption, await_pulse, dry_both_slides, interrupt, ledger_with_last_try_pending,
+  lose_cancel_replies, set_max_tries, start_job, start_job_pulse, start_with_x_due, x_on_board,
+}
 
 with Peers = FakeMachines.new(["a", "b"])
 
-fn shop_json(tables: Str = mill_json) -> Text {
+pub fn shop_json(tables: Str = mill_json) -> Text {
   `{"machines": {"a": {"url": "<a>", "model": "mill"}, "b": {"url": "<b>", "model": "mill"}}, `
       .replace("<a>", peer_address("a"))
       .replace("<b>", peer_address("b"))
@@ -23,13 +27,13 @@ fn shop_json(tables: Str = mill_json) -> Text {
     + "}}"
 }
 
-fn set_tables(tables: Str) { write_file("shop/shop.json", shop_json(tables)) }
+pub fn set_tables(tables: Str) { write_file("shop/shop.json", shop_json(tables)) }
 
-fn in_shop(story: fn()) {
+pub fn in_shop(story: fn()) {
   scenarios.run(main, autostart: false, files: [("shop/shop.json", shop_json())], story)
 }
 
-fn in_engraving_shop(story: fn()) {
+pub fn in_engraving_shop(story: fn()) {
   Peers.set_model(:engraver)
   in_shop(() => {
     set_tables(engraver_json)
@@ -37,7 +41,7 @@ fn in_engraving_shop(story: fn()) {
   })
 }
 
-fn in_job_shop(story: fn()) {
+pub fn in_job_shop(story: fn()) {
   Peers.set_model(:job_mill)
   in_shop(() => {
     set_tables(job_mill_json())
@@ -46,7 +50,7 @@ fn in_job_shop(story: fn()) {
 }
 
 // Books each of these machines, and no other, for jobs that start and end at these times from now.
-fn book(names: [Str], times: [(Duration, Duration)] = [(0s, 8h)]) {
+pub fn book(names: [Str], times: [(Duration, Duration)] = [(0s, 8h)]) {
   now = Clock.now()
   booked = names.flat_map(machine => times.map(((start, end)) => {
     Booking { machine, job: "brackets", start: now + start, end: now + end }
@@ -55,12 +59,79 @@ fn book(names: [Str], times: [(Duration, Duration)] = [(0s, 8h)]) {
   write_file("shop/bookings.json", json.encode(booked))
 }
 
+// Starts the keeper with nothing booked, and returns once the slides are oiled.
+pub fn start_idle() {
+  _ = start_command("shop run")
+  wait(10s)
+}
+
 // Starts the keeper with both machines wanted at once, and returns early in their second stages.
-fn start_warming(second_rpm: Int = 2000) -> HostProcess {
+pub fn start_warming(second_rpm: Int = 2000) -> HostProcess {
   book(["a", "b"])
   keeper = start_command("shop run")
   expect becomes_true(1m, () => Peers.rpm("a") == second_rpm and Peers.rpm("b") == second_rpm)
   keeper
+}
+
+// A long `wait` would skip polls.
+pub fn wait_minutes(count: Int) {
+  for _ in 0..count { wait(1m) }
+}
+
+// The ways that a keeper can go down, and how long `restart` leaves it so.
+pub table Halt | downtime: Duration {
+  crash        | 1s
+  power_cut    | 0s
+  shutdown     | 0s
+}
+
+pub fn bring_down(keeper: HostProcess, halt: Halt) {
+  match halt {
+    :crash => keeper.signal(:kill)
+    :power_cut => power_loss()
+    :shutdown => {
+      keeper.signal(:term)
+      expect keeper.wait_for_exit(1s) == 0
+    }
+  }
+}
+
+pub fn restart(keeper: HostProcess, halt: Halt = :crash) -> HostProcess {
+  bring_down(keeper, halt)
+  wait(halt.downtime)
+  start_command("shop run")
+}
+
+pub type Damage = emptied | cut_short | last_byte_lost | not_text | impossible | denied | hung
+
+// Returns what the ledger had held.
+pub fn damage_ledger(name: Str, damage: Damage) -> Text {
+  path = "shop/state/{name}.ledger"
+  saved = read_file(path) else panic("there's no ledger to damage")
+  match damage {
+    :emptied => write_file(path, "")
+    :cut_short => write_file(path, saved[..saved.size / 2])
+    :last_byte_lost => write_file(path, saved[..saved.size - 1])
+    :not_text => write_file(path, [0xff, 0, 0xfe])
+    :impossible => write_file(path, saved.replace(`"rest":0`, `"rest":-1`))
+    :denied => main_host().edit_disk(disk => { disk.denied = [path] })
+    :hung => set_disk_fault(:stalled(path))
+  }
+
+  saved
+}
+
+pub fn saved_ledger(name: Str = "a") -> Ledger {
+  json.try_decode<Ledger>(read_file("shop/state/{name}.ledger") else "")
+    else panic("no good ledger")
+}
+
+// Returns a machine's line of the board, without the padding.
+pub fn board_line(name: Str) -> Text {
+  outcome = run_command("shop board")
+  expect outcome.exit_code == 0
+  line = outcome.stdout.lines().first_where(text => text.starts_with("{name} ")) else ""
+  line.words().list().join(" ")
 }
 
 test "a mistake in shop.json is named" with scenarios {
@@ -295,25 +366,6 @@ test "after a crash, one damaged ledger doesn't leave the machines untended" wit
     expect keeper.stderr().count("the ledger of a is damaged") == 1
     expect Peers.history("a") == "X Y 500 (6000)" and not Peers.is_running("a")
   })
-}
-
-type Damage = emptied | cut_short | last_byte_lost | not_text | impossible | denied | hung
-
-// Returns what the ledger had held.
-fn damage_ledger(name: Str, damage: Damage) -> Text {
-  path = "shop/state/{name}.ledger"
-  saved = read_file(path) else panic("there's no ledger to damage")
-  match damage {
-    :emptied => write_file(path, "")
-    :cut_short => write_file(path, saved[..saved.size / 2])
-    :last_byte_lost => write_file(path, saved[..saved.size - 1])
-    :not_text => write_file(path, [0xff, 0, 0xfe])
-    :impossible => write_file(path, saved.replace(`"rest":0`, `"rest":-1`))
-    :denied => main_host().edit_disk(disk => { disk.denied = [path] })
-    :hung => set_disk_fault(:stalled(path))
-  }
-
-  saved
 }
 
 test "whatever is wrong with a ledger, it's kept, its machine is stopped and the other is tended"
@@ -822,14 +874,6 @@ test "a dry oiler gets three pulses, even across a crash, until an operator allo
   })
 }
 
-// Returns a machine's line of the board, without the padding.
-fn board_line(name: Str) -> Text {
-  outcome = run_command("shop board")
-  expect outcome.exit_code == 0
-  line = outcome.stdout.lines().first_where(text => text.starts_with("{name} ")) else ""
-  line.words().list().join(" ")
-}
-
 test "the board follows the machines" with scenarios {
   in_shop(() => {
     _ = start_warming()
@@ -898,11 +942,6 @@ test "the board warns of files that it can't use" with scenarios {
   })
 }
 
-// A long `wait` would skip polls.
-fn wait_minutes(count: Int) {
-  for _ in 0..count { wait(1m) }
-}
-
 test "taking a machine cancels its stage, and nothing starts until it's handed back"
     with scenarios {
   in_shop(() => {
@@ -939,12 +978,6 @@ test "a job stands in for a warm-up only if its spindle turns for long enough" w
     wait(90s)
     expect Peers.history("a") == expected and board_line("a").starts_with("a ready")
   })
-}
-
-// Starts the keeper with nothing booked, and returns once the slides are oiled.
-fn start_idle() {
-  _ = start_command("shop run")
-  wait(10s)
 }
 
 fn turn_spindle(rpm: u32, time: Duration) {
@@ -1131,11 +1164,6 @@ test "travel counts toward the next warm-up even if the keeper missed the end of
   })
 }
 
-fn saved_ledger(name: Str = "a") -> Ledger {
-  json.try_decode<Ledger>(read_file("shop/state/{name}.ledger") else "")
-    else panic("no good ledger")
-}
-
 test "a pulse is dated by when it was sent, through a slow save and a crash" with scenarios {
   in_job_shop(() => {
     set_disk_fault(:slow(1s))
@@ -1151,28 +1179,6 @@ test "a pulse is dated by when it was sent, through a slow save and a crash" wit
     wait(2s)
     expect saved_ledger().pulsed_at?.date is some(sent_at) and (sent_at - seen_at).abs() <= 1s
   })
-}
-
-// Returns with machine a in a job, under oil grant j1 alone. Its slides were oiled over 20 s ago.
-fn start_job() -> HostProcess {
-  keeper = start_command("shop run")
-  wait(10s)
-  Peers.set_grant("a", none)
-  Peers.set_oil_grant("a", "j1")
-  Peers.take_over("a", rpm: 4000)
-  wait(20s)
-  expect Peers.history("a") == "X Y"
-  keeper
-}
-
-fn await_pulse(limit: Duration = 1200ms) { expect becomes_true(limit, () => Peers.is_running("a")) }
-
-// Returns early in a job pulse to X, which has traveled 400 m.
-fn start_job_pulse() -> HostProcess {
-  keeper = start_job()
-  Peers.move_slide("a", "X", 400_000)
-  await_pulse()
-  keeper
 }
 
 test "a slide is oiled during a job, and keeps what it travels meanwhile" with scenarios {
@@ -1287,12 +1293,6 @@ test "after a job pulse is stopped, each permission needs a new name" with scena
     Peers.set_oil_grant("a", "j2")
     await_pulse(limit: 13s)
   })
-}
-
-// Y is then a little drier than X.
-fn dry_both_slides() {
-  Peers.move_slide("a", "X", 600_000)
-  Peers.move_slide("a", "Y", 451_000)
 }
 
 test "a restart doesn't change the gap, whether it comes during the pulse or after it"
@@ -1450,32 +1450,6 @@ test "a ledger from before job pulses is shown, and its dry slide is oiled" with
   })
 }
 
-fn set_max_tries(max_tries: Int) {
-  limits = `"pulse_seconds": 5, "max_tries": ` + "{max_tries}"
-  tables = job_mill_json().replace(`"pulse_seconds": 2`, limits)
-  set_tables(tables)
-}
-
-// Starts the keeper with X at 400 m, and no failed tries.
-fn start_with_x_due(max_tries: Int) -> HostProcess {
-  set_max_tries(max_tries)
-  write_file("shop/state/a.ledger", json.encode(oiled_ledger()))
-  Peers.move_slide("a", "X", 400_000)
-  start_command("shop run")
-}
-
-table OverdueX       | words: Str {
-  due                | "oil X (400 of 400 m)"
-  pulses_failed      | "oil X (400 of 400 m, PULSES FAILED)"
-  pulses_interrupted | "oil X (400 of 400 m, PULSES INTERRUPTED)"
-}
-
-// Returns none unless the board shows machine a's X as overdue at 400 m.
-fn x_on_board() -> OverdueX? {
-  line = board_line("a")
-  OverdueX.all.first_where(overdue => line.contains(overdue.words))
-}
-
 // Removes every obstacle, and expects X's second pulse to be confirmed.
 fn expect_second_pulse() {
   Peers.hand_back("a")
@@ -1483,63 +1457,6 @@ fn expect_second_pulse() {
   expect run_command("shop release a") == CommandResult {}
   expect becomes_true(1m, () => saved_ledger().slides["X"].travel == 0)
   expect Peers.history("a") == "(X) X"
-}
-
-// The ways that a keeper can go down, and how long `restart` leaves it so.
-table Halt  | downtime: Duration {
-  crash     | 1s
-  power_cut | 0s
-  shutdown  | 0s
-}
-
-fn bring_down(keeper: HostProcess, halt: Halt) {
-  match halt {
-    :crash => keeper.signal(:kill)
-    :power_cut => power_loss()
-    :shutdown => {
-      keeper.signal(:term)
-      expect keeper.wait_for_exit(1s) == 0
-    }
-  }
-}
-
-fn restart(keeper: HostProcess, halt: Halt = :crash) -> HostProcess {
-  bring_down(keeper, halt)
-  wait(halt.downtime)
-  start_command("shop run")
-}
-
-type Interruption =
-  | stop
-  | permission_ended
-  | permission_replaced
-  | in_use
-  | hold
-  | hold_without_cancel
-  | hold_while_down
-  | shutdown
-
-// Returns the keeper that's up afterward.
-fn interrupt(take keeper: HostProcess, interruption: Interruption) -> HostProcess {
-  match interruption {
-    :stop => Peers.press_stop("a")
-    :permission_ended | :permission_replaced => {
-      is_replaced = interruption is :permission_replaced
-      Peers.set_grant("a", if is_replaced { "second" } else { none })
-      Peers.set_oil_grant("a", if is_replaced { "j2" } else { none })
-    }
-    :in_use => Peers.take_over("a", rpm: 0)
-    :hold => expect run_command("shop hold a") == CommandResult {}
-    :hold_without_cancel => write_file("shop/state/a.hold", "")
-    :hold_while_down => {
-      keeper.signal(:kill)
-      for order in ["hold", "release"] { expect run_command("shop {order} a") == CommandResult {} }
-      return start_command("shop run")
-    }
-    :shutdown => return restart(keeper, :shutdown)
-  }
-
-  keeper
 }
 
 test "no interruption uses up a slide's only try, for either kind of pulse" with scenarios {
@@ -1619,10 +1536,6 @@ fn cause_fault(fault: Fault) {
   wait(100ms)
   Peers.mend_status("a")
   main_host().edit_disk(disk => { disk.denied = [] })
-}
-
-fn lose_cancel_replies() {
-  set_peer_behavior("a", Behavior { response: :late(1ms), path: "/cancel" })
 }
 
 test "a pulse that's canceled for a fault counts, even if the cancel's reply is lost"
@@ -1910,18 +1823,6 @@ test "whatever fails, a dry oiler completes no more pulses than it has tries" wi
     expect saved_ledger().slides["X"].travel == 400_000
   })
 }
-
-const ledger_with_last_try_pending = `
-  {"seen_at": "2027-01-08T01:54:50.400679Z",
-   "warmth": {"moved": "700000", "warm_up_paused": 0, "worked": 0, "work_paused": 0},
-   "slides": {
-     "X": {"odometer": 400000, "travel": "400000", "travel_at_pulse": "400000",
-           "unconfirmed_pulses": 3, "was_ever_oiled": true},
-     "Y": {"odometer": 300000, "travel": "300000", "travel_at_pulse": "300000",
-           "unconfirmed_pulses": 3, "was_ever_oiled": true}},
-   "rest": 0, "last_canceled": {"id": "c3", "permission": "oil_grant"},
-   "pending": {"id": "c6", "grant": "j1", "permission": "oil_grant", "task": {"oil": "X"}, "age": 0}}
-  `
 
 test "an older ledger's counts stand, whatever caused them" with scenarios {
   in_job_shop(() => {
