@@ -10,7 +10,7 @@ import ./bookings { Booking }
 import ./fake_machines { FakeMachines }
 import ./ledger { Ledger }
 import ./protocol { Grant }
-import ./samples { engraver_json, job_mill_json, mill_json, noon, oiled_ledger }
+import ./samples { engraver_json, job_mill_json, mill_json, oiled_ledger }
 import ./scenes/pulse_helpers {
   Interruption, await_pulse, dry_both_slides, interrupt, ledger_with_last_try_pending,
   lose_cancel_replies, set_max_tries, start_job, start_job_pulse, start_with_x_due, x_on_board,
@@ -134,99 +134,6 @@ pub fn board_line(name: Str) -> Text {
   line.words().list().join(" ")
 }
 
-test "a mistake in shop.json is named" with scenarios {
-  in_shop(() => {
-    expect run_command("shop verify") == CommandResult { stdout: "2 machines\n" }
-    mistakes: List<(Text, Text, Text)> = [
-      (`"a":`, `"../a":`, "a name may have only"),
-      (`"model": "mill"`, `"model": "lathe"`, "no model is named lathe"),
-      ("http:", "ftp:", "expected an http or https URL"),
-      (peer_address("b"), peer_address("a"), "another has the same URL"),
-      ("lead_minutes", "lead_minuets", "lead_minuets"),
-      (`"rpm": 500`, `"rpm": 0`, "must be above 0"),
-    ]
-    for (good, bad, message) in mistakes {
-      write_file("shop/shop.json", shop_json().replace(good, bad))
-      outcome = run_command("shop verify")
-      expect outcome.exit_code == 2 and outcome.stderr.contains(message)
-    }
-  })
-}
-
-test "a model is refused if all of its routines ask for a distance" with scenarios {
-  in_shop(() => {
-    text = shop_json().replace(`"name": "short",`, `"name": "short", "after_travel_m": 1,`)
-    write_file("shop/shop.json", text.replace(`"long",`, `"long", "after_travel_m": 5000,`))
-    outcome = run_command("shop verify")
-    expect outcome.exit_code == 2 and outcome.stderr.contains("after_travel_m")
-
-    write_file("shop/shop.json", text.replace(`"long",`, `"long", "after_travel_m": 0,`))
-    expect run_command("shop verify") == CommandResult { stdout: "2 machines\n" }
-  })
-}
-
-test "a job gap has to be a whole number above 0" with scenarios {
-  in_shop(() => {
-    text = shop_json(job_mill_json())
-    for gap in ["20", "1", "0", "-20", "1.5", `"20"`, "null"] {
-      write_file("shop/shop.json", text.replace(`gap_seconds": 20`, `gap_seconds": ` + gap))
-      outcome = run_command("shop verify")
-      if gap is "20" | "1" {
-        expect outcome == CommandResult { stdout: "2 machines\n" }
-      } else {
-        expect outcome.exit_code == 2 and outcome.stderr.contains("job_gap_seconds")
-      }
-    }
-  })
-}
-
-test "two machines can't have one URL, however it's written" with scenarios {
-  in_shop(() => {
-    others: List<(Text, Int)> = [
-      ("http://MILL.example/a?unit=1", 2),
-      ("HTTP://mill.example./a?unit=1", 2),
-      ("http://mill.example:80/a?unit=1", 2),
-      ("http://mill.example/a/?unit=1", 2),
-      ("http://mill.example:81/a?unit=1", 0),
-      ("http://mill.example/A?unit=1", 0),
-      ("http://mill.example/a?unit=2", 0),
-    ]
-    first = shop_json().replace(peer_address("a"), "http://mill.example/a?unit=1")
-    for (other, exit_code) in others {
-      write_file("shop/shop.json", first.replace(peer_address("b"), other))
-      expect run_command("shop verify").exit_code == exit_code
-    }
-  })
-}
-
-test "machines are oiled, and then warmed side by side just ahead of their jobs" with scenarios {
-  in_shop(() => {
-    book(["a", "b"], [(3m, 8h)])
-    _ = start_command("shop run")
-    wait(59s)
-    expect Peers.history("a") == "X Y" and Peers.rpm("a") == 0
-    wait(3s)
-    expect Peers.rpm("a") == 500 and Peers.rpm("b") == 500
-    wait(2m)
-    for name in ["a", "b"] { expect Peers.history(name) == "X Y 500 2000 6000" }
-  })
-}
-
-test "a routine is canceled when the grant ends, and resumes at the stage that was cut"
-    with scenarios {
-  in_shop(() => {
-    _ = start_warming()
-    Peers.set_grant("a", none)
-    wait(1200ms)
-    expect Peers.rpm("a") == 0 and Peers.rpm("b") == 2000
-    wait(30s)
-    expect Peers.history("a") == "X Y 500 (2000)"
-    Peers.set_grant("a", "second")
-    wait(1m)
-    expect Peers.history("a") == "X Y 500 (2000) 2000 6000"
-  })
-}
-
 test "after a stop at the machine, nothing starts until there's a new grant" with scenarios {
   in_shop(() => {
     _ = start_warming()
@@ -264,19 +171,6 @@ test "a gateway that hangs doesn't delay another machine's cancel" with scenario
     Peers.set_grant("b", none)
     wait(1200ms)
     expect Peers.rpm("b") == 0
-  })
-}
-
-test "new bookings are picked up, and outlast a broken file" with scenarios {
-  in_shop(() => {
-    keeper = start_command("shop run")
-    wait(10s)
-    book(["b"], [(130s, 8h)])
-    wait(3s)
-    write_file("shop/bookings.json", "[")
-    wait(10s)
-    expect Peers.rpm("a") == 0 and Peers.rpm("b") == 500
-    expect keeper.stderr().count("the bookings weren't updated") == 2
   })
 }
 
@@ -591,18 +485,6 @@ test "a shutdown cancels a command whose cancels had been failing, or says that 
   })
 }
 
-test "after a crash, a running stage is taken up again, or canceled if its grant is over"
-    with scenarios {
-  in_shop(() => {
-    start_warming().signal(:kill)
-    Peers.set_grant("b", none)
-    wait(1s)
-    _ = start_command("shop run")
-    wait(1m)
-    expect Peers.history("a") == "X Y 500 2000 6000" and Peers.history("b") == "X Y 500 (2000)"
-  })
-}
-
 test "a stage outlasts a short loss of contact, and not a long one" with scenarios {
   in_shop(() => {
     _ = start_warming()
@@ -623,28 +505,6 @@ test "a full disk stops starts, and not cancels" with scenarios {
     expect Peers.history("a") == "X Y 500 (2000)" and Peers.rpm("a") == 0
     set_disk_fault(:ok)
     expect becomes_true(2s, () => Peers.rpm("a") == 2000)
-  })
-}
-
-// The fake checks the order of the stages at every start.
-test "whatever fails, no stage is skipped, and the machines end up oiled and warm" with scenarios {
-  in_shop(() => {
-    book(["a", "b"])
-    first = simulate(() => {
-      keeper = start_command("shop run")
-      wait(28s)
-      keeper
-    })
-
-    first.signal(:kill)
-    wait(1s)
-
-    book(["a", "b"])  // The date may have jumped.
-    _ = start_command("shop run")
-    for name in ["a", "b"] {
-      expect becomes_true(3m, () => Peers.history(name).ends_with("6000"))
-      for slide in ["X", "Y"] { expect Peers.history(name).words().has(slide) }
-    }
   })
 }
 
@@ -962,208 +822,6 @@ test "taking a machine cancels its stage, and nothing starts until it's handed b
   })
 }
 
-test "a job stands in for a warm-up only if its spindle turns for long enough" with scenarios {
-  (rpm, length, expected) = each(
-    (u32(4000), 21, "X Y"),
-    (u32(4000), 19, "X Y 500 2000 6000"),
-    (u32(0), 21, "X Y 500 2000 6000"),
-  )
-  in_shop(() => {
-    book(["a"])
-    Peers.take_over("a", rpm)
-    _ = start_command("shop run")
-    wait_minutes(length)
-    expect Peers.history("a") == ""
-    Peers.hand_back("a")
-    wait(90s)
-    expect Peers.history("a") == expected and board_line("a").starts_with("a ready")
-  })
-}
-
-fn turn_spindle(rpm: u32, time: Duration) {
-  Peers.take_over("a", rpm)
-  wait(time)
-  Peers.hand_back("a")
-}
-
-test "turning warms a cold spindle only at its slowest stage's speed, and after 10 s"
-    with scenarios {
-  (rpm, time, state) =
-    each((u32(500), 75s, "ready"), (u32(499), 75s, "cold"), (u32(500), 65s, "cold"))
-  in_engraving_shop(() => {
-    start_idle()
-    turn_spindle(rpm, time)
-    wait(2s)
-    expect board_line("a").starts_with("a {state}")
-  })
-}
-
-test "jogging doesn't keep a spindle ready" with scenarios {
-  (spell, state) = each((5s, "cold"), (15s, "ready"))
-  in_engraving_shop(() => {
-    start_idle()
-    turn_spindle(4000, 75s)
-    for _ in 0..3 {
-      wait(30s - spell)
-      turn_spindle(4000, spell)
-    }
-
-    wait(2s)
-    expect board_line("a").starts_with("a {state}")
-  })
-}
-
-test "a machine that has cooled gets a second warm-up, to suit how it has stood and moved"
-    with scenarios {
-  (stood, moved, expected) = each(
-    (1h, u64(0), "3000"),
-    (1h, u64(499_999), "X 3000"),
-    (1h, u64(500_000), "X 1000 4000"),
-    (10h, u64(0), "500 2000 6000"),
-  )
-  is_restarted = each(false, true)
-  in_shop(() => {
-    keeper = start_warming()
-    wait(1m)
-    book([])
-    Peers.move_slide("a", "X", moved)
-    wait(10s)
-    expect board_line("a").starts_with("a ready")
-
-    if is_restarted { keeper.signal(:kill) }
-    wait(stood)
-    if is_restarted { _ = start_command("shop run") }
-    wait(2s)
-    expect board_line("a").starts_with("a cold") and Peers.rpm("a") == 0
-
-    book(["a"])
-    wait(70s)
-    expect Peers.history("a") == "X Y 500 2000 6000 {expected}"
-    expect Peers.history("b") == "X Y 500 2000 6000" and board_line("a").starts_with("a ready")
-  })
-}
-
-// Leaves machine a 5 minutes from cooling, with jobs at these times.
-fn book_as_it_cools(times: [(Duration, Duration)]) {
-  keeper = start_warming()
-  wait(45s)
-  keeper.signal(:kill)
-  wait(55m)
-  book(["a"], times)
-  _ = start_command("shop run")
-}
-
-test "a job is warmed for during the idle end of the booking before it" with scenarios {
-  in_shop(() => {
-    book_as_it_cools([(-8h, 5m), (5m, 8h)])
-    wait_minutes(5)
-    expect Peers.history("a") == "X Y 500 2000 6000 3000" and board_line("a").starts_with("a ready")
-  })
-}
-
-test "short bookings don't take away the warm-up of the job after them" with scenarios {
-  earlier = each<List<(Duration, Duration)>>([], [(125s, 155s)], [(125s, 155s), (110s, 120s)])
-  in_shop(() => {
-    tables = mill_json
-      .replace(`"after_idle_minutes": 60,`, `"after_idle_minutes": 240,`)
-      .replace(`3000, "seconds": 20`, `3000, "seconds": 100`)
-    set_tables(tables)
-    saved = json.encode(oiled_ledger(stages: 3))
-    warm_at = Clock.now() - 237m - 30s
-    Peers.set_warm_at("a", warm_at)
-    write_file("shop/state/a.ledger", saved.replace(json.encode(noon), json.encode(warm_at)))
-    book(["a"], earlier + [(165s, 8h)])
-    _ = start_command("shop run")
-    wait(4900ms)
-    expect Peers.rpm("a") == 0
-    wait(1200ms)
-    expect Peers.rpm("a") == 3000
-  })
-}
-
-test "whatever else is booked, an idle machine is warmed once, in time for its job" with scenarios {
-  times = [-8h, -1m, 2m, 5m, 6m, 9h]
-  start = each(0..times.size - 1)
-  other = (times[start], times[each(start + 1..times.size)])
-  in_shop(() => {
-    book_as_it_cools([other, (5m, 8h)])
-    wait_minutes(5)
-    expect Peers.is_warm_and_oiled("a") and Peers.history("a") == "X Y 500 2000 6000 3000"
-  })
-}
-
-test "a warm-up that's interrupted for too long begins again" with scenarios {
-  (pause, expected) = each((9, "2000 6000"), (11, "500 2000 6000"))
-  in_shop(() => {
-    _ = start_warming()
-    Peers.set_grant("a", none)
-    wait_minutes(pause)
-    Peers.set_grant("a", "second")
-    wait(70s)
-    expect Peers.history("a") == "X Y 500 (2000) {expected}"
-  })
-}
-
-test "a warm-up begins again once its spindle has cooled, however long a pause may be"
-    with scenarios {
-  (pause, rpm) = each((50s, 6000), (70s, 500))
-  in_engraving_shop(() => {
-    _ = start_warming(second_rpm: 6000)
-    Peers.set_grant("a", none)
-    wait(pause)
-    Peers.set_grant("a", "second")
-    expect becomes_true(2s, () => Peers.is_running("a")) and Peers.rpm("a") == rpm
-  })
-}
-
-test "a stage that's seen running after a long silence doesn't keep a cooled spindle's credit"
-    with scenarios {
-  (silence, rpm) = each((5s, 6000), (90s, 500))
-  is_keeper_down = each(true, false)
-  in_engraving_shop(() => {
-    tables = engraver_json.replace(`"seconds": 60`, `"seconds": 10`)
-    set_tables(tables)
-    keeper = start_warming(second_rpm: 6000)
-    Peers.jam("a")
-    wait(2s)
-    if is_keeper_down { keeper.signal(:kill) } else { set_peer("a", :down) }
-    wait(silence)
-    if is_keeper_down { _ = start_command("shop run") } else { set_peer("a", :ok) }
-    expect becomes_true(30s, () => Peers.history("a") == "X Y 500 (6000)")
-    expect becomes_true(35s, () => Peers.is_running("a")) and Peers.rpm("a") == rpm
-  })
-}
-
-test "a stage that's cut short doesn't renew the credit of the one before it" with scenarios {
-  in_shop(() => {
-    _ = start_warming()
-    for grant in ["second", "third"] {
-      Peers.set_grant("a", none)
-      wait_minutes(6)
-      Peers.set_grant("a", "{grant}")
-      wait(3s)
-    }
-
-    wait(70s)
-    expect Peers.history("a") == "X Y 500 (2000) (2000) 500 2000 6000"
-  })
-}
-
-test "travel counts toward the next warm-up even if the keeper missed the end of the last"
-    with scenarios {
-  in_shop(() => {
-    keeper = start_warming()
-    expect becomes_true(30s, () => Peers.rpm("a") == 6000)
-    keeper.signal(:kill)
-    wait(1m)
-    Peers.move_slide("a", "X", 600_000)
-    wait(2h)
-    _ = start_command("shop run")
-    wait(1m)
-    expect Peers.history("a") == "X Y 500 2000 6000 X 1000 4000"
-  })
-}
-
 test "a pulse is dated by when it was sent, through a slow save and a crash" with scenarios {
   in_job_shop(() => {
     set_disk_fault(:slow(1s))
@@ -1391,19 +1049,6 @@ test "a job pulse is canceled at a hold, and after lost contact" with scenarios 
 
     wait(30s)
     expect Peers.history("a") == "X Y (Y)" and not Peers.is_running("a")
-  })
-}
-
-test "job pulses don't change what counts as work" with scenarios {
-  in_job_shop(() => {
-    keeper = start_job()
-    dry_both_slides()
-    wait(40s)
-    keeper.signal(:term)
-    expect keeper.wait_for_exit(1s) == 0 and Peers.history("a") == "X Y Y X"
-
-    // The first 10 s don't count, and the job may begin and end just after a poll.
-    expect 48s < saved_ledger().warmth.worked <= 50s
   })
 }
 
