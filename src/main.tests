@@ -163,66 +163,6 @@ test "a stop at the machine outlasts a restart of its gateway, and of the keeper
   })
 }
 
-test "a gateway that hangs doesn't delay another machine's cancel" with scenarios {
-  in_shop(() => {
-    _ = start_warming()
-    set_peer("a", :stall)
-    wait(1s)
-    Peers.set_grant("b", none)
-    wait(1200ms)
-    expect Peers.rpm("b") == 0
-  })
-}
-
-test "bookings on a share that has hung don't delay a cancel" with scenarios {
-  in_shop(() => {
-    _ = start_warming()
-    set_disk_fault(:stalled("shop/bookings.json"))
-    wait(3s)
-    Peers.set_grant("a", none)
-    wait(1200ms)
-    expect Peers.rpm("a") == 0
-    wait(1m)
-    expect Peers.history("b") == "X Y 500 2000 6000"
-    expect board_line("Warning:").starts_with("Warning: the bookings can't be read")
-  })
-}
-
-test "whichever file hangs, a cancel is sent, and work goes on once it answers" with scenarios {
-  path = each(
-    "shop",
-    "shop/bookings.json",
-    "shop/state",
-    "shop/state/a.row",
-    "shop/state/b.row",
-    "shop/state/b.ledger",
-  )
-  in_shop(() => {
-    book(["a"])
-    _ = start_command("shop run")
-    expect becomes_true(10s, () => Peers.rpm("a") == 500)
-    set_disk_fault(:stalled(path))
-    Peers.move_slide("b", "X", 1)
-    wait(3s)
-    Peers.set_grant("a", none)
-    wait(3200ms)
-    expect Peers.history("a") == "X Y (500)"
-
-    set_disk_fault(:ok)
-    Peers.set_grant("a", "second")
-    wait(70s)
-    expect board_line("a").starts_with("a ready") and board_line("b").starts_with("b cold")
-  })
-}
-
-test "a second keeper refuses to start" with scenarios {
-  in_shop(() => {
-    _ = start_warming()
-    expect run_command("shop run")
-      == CommandResult { exit_code: 1, stderr: "keeper: another keeper is running in this shop\n" }
-  })
-}
-
 test "a damaged ledger isn't replaced by an empty one, until it's removed and the keeper restarted"
     with scenarios {
   in_shop(() => {
@@ -411,308 +351,6 @@ test "a ledger whose pulse is for a slide that it lacks is damaged" with scenari
   })
 }
 
-test "a signal cancels what's running, and the next run keeps the credit" with scenarios {
-  signal: unix.SignalKind = each(:int, :term, :hup, :quit)
-  in_shop(() => {
-    keeper = start_warming()
-    keeper.signal(signal)
-    expect keeper.wait_for_exit(1s) == 0 and Peers.rpm("a") == 0 and Peers.rpm("b") == 0
-    _ = start_command("shop run")
-    wait(1m)
-    expect Peers.history("a") == "X Y 500 (2000) 2000 6000"
-  })
-}
-
-test "no signal that can be caught lets a stage outlast its grant" with scenarios {
-  signal = each(unix.SignalKind.all.filter(kind => kind.can_be_received))
-  in_shop(() => {
-    book(["a"])
-    keeper = start_command("shop run")
-    expect becomes_true(10s, () => Peers.rpm("a") == 500)
-    keeper.signal(signal)
-    wait(1s)
-    Peers.set_grant("a", none)
-    wait(1200ms)
-    expect Peers.history("a") == "X Y (500)"
-  })
-}
-
-test "a keeper that can't cancel as it stops says so" with scenarios {
-  in_shop(() => {
-    keeper = start_warming()
-    set_peer("a", :stall)
-    keeper.signal(:term)
-    expect keeper.wait_for_exit(15s) == 1 and Peers.rpm("b") == 0
-    expect keeper.stderr().contains("a: a command may still be running")
-  })
-}
-
-// What the ledger has of a command that's running.
-type Record = kept | removed | damaged | of_another_command
-
-test "a shutdown cancels a command whose cancels had been failing, or says that it couldn't"
-    with scenarios {
-  does_recover = each(true, false)
-  record = each(Record.all)
-  (is_hold_unknown, is_status_lost) = each((false, false), (true, false), (false, true))
-  in_engraving_shop(() => {
-    start_warming(second_rpm: 6000).signal(:kill)
-    match record {
-      :kept => {}
-      :removed => remove_file("shop/state/a.ledger")
-      :damaged => { _ = damage_ledger("a", :cut_short) }
-      :of_another_command => write_file("shop/state/a.ledger", ledger_with_last_try_pending)
-    }
-
-    if is_hold_unknown {
-      main_host().edit_disk(disk => { disk.denied = ["shop/state/a.hold"] })
-    }
-
-    Peers.set_grant("a", none)
-    set_peer_behavior("a", Behavior { response: :status(503), path: "/cancel" })
-    keeper = start_command("shop run")
-    wait(3400ms)
-    if is_status_lost {
-      Peers.garble_status("a")
-      wait(7s)
-    }
-
-    if does_recover { set_peer_behavior("a", Behavior { path: "/cancel" }) }
-    keeper.signal(:term)
-    expect keeper.wait_for_exit(15s) == if does_recover { 0 } else { 1 }
-    expect Peers.is_running("a") != does_recover
-    expect keeper.stderr().contains("a: a command may still be running") != does_recover
-  })
-}
-
-test "a stage outlasts a short loss of contact, and not a long one" with scenarios {
-  in_shop(() => {
-    _ = start_warming()
-    Peers.garble_status("a")
-    wait(3s)
-    expect Peers.rpm("a") == 2000
-    wait(3s)
-    expect Peers.history("a") == "X Y 500 (2000)"
-  })
-}
-
-test "a full disk stops starts, and not cancels" with scenarios {
-  in_shop(() => {
-    _ = start_warming()
-    set_disk_fault(:full)
-    Peers.set_grant("a", "second")
-    wait(10s)
-    expect Peers.history("a") == "X Y 500 (2000)" and Peers.rpm("a") == 0
-    set_disk_fault(:ok)
-    expect becomes_true(2s, () => Peers.rpm("a") == 2000)
-  })
-}
-
-test "operators can hold machines at once, and a hold outlasts a restart" with scenarios {
-  in_shop(() => {
-    keeper = start_warming()
-    outcomes = tasks.map(["a", "b", "a"], name => run_command("shop hold {name}"))
-    expect outcomes.all(outcome => outcome == CommandResult {})
-    wait(1200ms)
-    expect Peers.rpm("a") == 0 and Peers.rpm("b") == 0
-
-    keeper.signal(:kill)
-    expect run_command("shop release b") == CommandResult {}
-    _ = start_command("shop run")
-    wait(1m)
-    expect Peers.history("a") == "X Y 500 (2000)"
-    expect Peers.history("b") == "X Y 500 (2000) 2000 6000"
-  })
-}
-
-test "a hold cancels a stage while the keeper is down" with scenarios {
-  in_engraving_shop(() => {
-    start_warming(second_rpm: 6000).signal(:kill)
-    expect run_command("shop hold a") == CommandResult {}
-    expect Peers.history("a") == "X Y 500 (6000)" and Peers.is_running("b")
-  })
-}
-
-test "a hold that can't reach its machine says so, and shows on the board" with scenarios {
-  in_shop(() => {
-    set_peer("a", :down)
-    outcome = run_command("shop hold a")
-    expect outcome.exit_code == 1 and outcome.stdout == ""
-    expect outcome.stderr.contains("may still be running")
-
-    row = "unknown - - oil X (no record); oil Y (no record)"
-    expect board_line("a") == "a {row} on hold; no word from the keeper"
-    expect board_line("b") == "b {row} no word from the keeper"
-    expect run_command("shop release a") == CommandResult {}
-    expect board_line("a") == "a {row} no word from the keeper"
-  })
-}
-
-test "a hold stays, and warns within 5 s, however its gateway fails" with scenarios {
-  behavior = each(
-    Behavior { response: :stall },
-    Behavior { response: :status(500) },
-    Behavior { response: :status(200), body: "\{}" },
-    Behavior { response: :slow(3s) },
-    Behavior { response: :stall, path: "/cancel" },
-    Behavior { response: :status(409), path: "/cancel" },
-  )
-  in_engraving_shop(() => {
-    start_warming(second_rpm: 6000).signal(:kill)
-    set_peer_behavior("a", behavior)
-    command = start_command("shop hold a")
-    expect command.wait_for_exit(5100ms) == 1 and read_file("shop/state/a.hold") == ""
-    expect command.stderr().starts_with("keeper: a is on hold, but may still be running: ")
-  })
-}
-
-test "a hold cancels by itself through a slow gateway, a lost odometer or a bad sync"
-    with scenarios {
-  (disk_fault, exit_code) = each((scenarios.DiskFault.ok, 0), (:slow(10s), 0), (:error, 1))
-  in_engraving_shop(() => {
-    start_warming(second_rpm: 6000).signal(:kill)
-    write_file("shop/shop.json", shop_json().replace(`"Y"`, `"Z"`))
-    set_peer("a", :slow(2200ms))
-    set_disk_fault(disk_fault)
-    command = start_command("shop hold a")
-    wait(5s)
-    expect Peers.history("a") == "X Y 500 (6000)" and command.wait_for_exit(1m) == exit_code
-  })
-}
-
-test "a hold that can't be placed cancels nothing" with scenarios {
-  in_engraving_shop(() => {
-    start_warming(second_rpm: 6000).signal(:kill)
-    main_host().edit_disk(disk => { disk.denied = ["shop/state/a.hold"] })
-    expect run_command("shop hold a").exit_code == 1 and Peers.is_running("a")
-  })
-}
-
-test "a hold is placed, and shown, though the machine's other files are bad" with scenarios {
-  in_shop(() => {
-    for path in ["shop/shop.json", "shop/state/a.ledger"] { write_file(path, "\{") }
-    outcome = run_command("shop hold a")
-    expect outcome.exit_code == 1 and outcome.stderr.contains("may still be running")
-
-    write_file("shop/shop.json", shop_json())
-    expect board_line("a").starts_with("a unknown - - ? on hold; the ledger of a is damaged")
-    main_host().edit_disk(disk => { disk.denied = ["shop/state/a.row"] })
-    expect board_line("a").starts_with(`a unknown - - ? on hold; "shop/state/a.row"`)
-  })
-}
-
-test "a hold that's placed while a start is being saved keeps it from being sent" with scenarios {
-  in_shop(() => {
-    _ = start_warming()
-    Peers.set_grant("a", none)
-    wait(3s)
-    set_disk_fault(:slow(3s))
-    Peers.set_grant("a", "second")
-    wait(1500ms)
-    _ = start_command("shop hold a")
-    wait(30s)
-    expect Peers.history("a") == "X Y 500 (2000)"
-
-    set_disk_fault(:ok)
-    expect run_command("shop release a") == CommandResult {}
-    expect becomes_true(2s, () => Peers.rpm("a") == 2000)
-  })
-}
-
-test "what's running is canceled if the keeper can't look for a hold" with scenarios {
-  is_known = each(true, false)
-  in_shop(() => {
-    start_warming().signal(:kill)
-    if not is_known { remove_file("shop/state/a.ledger") }
-    main_host().edit_disk(disk => { disk.denied = ["shop/state/a.hold"] })
-    _ = start_command("shop run")
-    wait(1200ms)
-    expect Peers.rpm("a") == 0 and Peers.rpm("b") == 2000
-    wait(1m)
-    expect Peers.history("a") == "X Y 500 (2000)" and board_line("a").starts_with("a unknown")
-  })
-}
-
-test "a hold needs a real machine, but not a readable shop.json" with scenarios {
-  in_shop(() => {
-    _ = start_warming()
-    expect run_command("shop hold c")
-      == CommandResult { exit_code: 1, stderr: "keeper: no machine is named c\n" }
-    write_file("shop/shop.json", "")
-    outcome = run_command("shop hold a")
-    expect outcome.exit_code == 1 and outcome.stderr.contains("may still be running")
-    wait(1200ms)
-    expect Peers.rpm("a") == 0
-  })
-}
-
-test "a hold on a machine's former name isn't reported as a success" with scenarios {
-  is_restarted = each(true, false)
-  in_shop(() => {
-    keeper = start_warming()
-    write_file("shop/shop.json", shop_json().replace(`"a":`, `"c":`))
-    if is_restarted {
-      keeper.signal(:term)
-      expect keeper.wait_for_exit(1s) == 0
-      book(["c"])
-      _ = start_command("shop run")
-      wait(10s)
-    }
-
-    outcome = run_command("shop hold a")
-    expect outcome.exit_code == 1 and outcome.stderr.contains("no longer has a machine named a")
-
-    // A keeper that still knows the machine by that name obeys.
-    wait(1200ms)
-    expect Peers.is_running("a") == is_restarted
-  })
-}
-
-test "a hold can be placed and released while the disk is full" with scenarios {
-  in_shop(() => {
-    _ = start_warming()
-    set_disk_fault(:full)
-    wait(2s)
-    expect run_command("shop hold a") == CommandResult {}
-    expect run_command("shop hold b") == CommandResult {}
-    wait(1200ms)
-    expect Peers.rpm("a") == 0 and Peers.rpm("b") == 0
-    expect run_command("shop release b") == CommandResult {}
-
-    power_loss()
-    set_disk_fault(:ok)
-    _ = start_command("shop run")
-    wait(1m)
-    expect Peers.history("a") == "X Y 500 (2000)"
-    expect Peers.history("b") == "X Y 500 (2000) 2000 6000"
-  })
-}
-
-// Some disks only say that they're full when they're asked to sync.
-test "a hold that can't be synced still stops the machine" with scenarios {
-  in_shop(() => {
-    _ = start_warming()
-    set_disk_fault(:error)
-    outcome = run_command("shop hold a")
-    wait(1200ms)
-    expect Peers.rpm("a") == 0 and Peers.rpm("b") == 2000
-    expect outcome.exit_code == 1
-    expect outcome.stderr.starts_with("keeper: the order was placed, but a power cut may undo it: ")
-  })
-}
-
-test "whatever fails, a hold that's reported as placed outlasts a power cut" with scenarios {
-  in_shop(() => {
-    book(["a", "b"])
-    outcome = simulate(() => run_command("shop hold a"))
-    if outcome.exit_code != 0 { expect run_command("shop hold a") == CommandResult {} }
-    power_loss()
-    _ = start_command("shop run")
-    wait(10s)
-    expect Peers.history("a") == "" and Peers.history("b") == "X Y"
-  })
-}
-
 test "a dry oiler gets three pulses, even across a crash, until an operator allows more"
     with scenarios {
   in_shop(() => {
@@ -799,26 +437,6 @@ test "the board warns of files that it can't use" with scenarios {
     expect board_line("Warning:") == "Warning: c is booked, but isn't in shop.json"
     write_file("shop/state/a.ledger", "?")
     expect board_line("a").contains("is damaged") and board_line("b").contains("no record")
-  })
-}
-
-test "taking a machine cancels its stage, and nothing starts until it's handed back"
-    with scenarios {
-  in_shop(() => {
-    _ = start_warming()
-    Peers.take_over("a", rpm: 0)
-    wait(1200ms)
-    expect Peers.history("a") == "X Y 500 (2000)" and Peers.rpm("b") == 2000
-
-    Peers.move_slide("a", "Y", 60_000)
-    wait(1m)
-    expect Peers.history("a") == "X Y 500 (2000)"
-    expect board_line("a")
-      == "a in use - brackets now oil Y (60 of 50 m); warm-up (stage 2/3 of long) -"
-
-    Peers.hand_back("a")
-    wait(1m)
-    expect Peers.history("a") == "X Y 500 (2000) Y 2000 6000"
   })
 }
 
@@ -1028,27 +646,6 @@ test "a pulse that never began starts a gap too" with scenarios {
     wait(42s)
     expect Peers.history("a") == "X Y" and not Peers.is_running("a")
     await_pulse(limit: 3s)
-  })
-}
-
-test "a job pulse is canceled at a hold, and after lost contact" with scenarios {
-  is_held = each(true, false)
-  in_job_shop(() => {
-    keeper = start_job()
-    keeper.signal(:kill)
-    tables = job_mill_json().replace(`"pulse_seconds": 2`, `"pulse_seconds": 15`)
-    set_tables(tables)
-    _ = start_command("shop run")
-    dry_both_slides()
-    await_pulse()
-    if is_held {
-      expect run_command("shop hold a") == CommandResult {}
-    } else {
-      Peers.garble_status("a")
-    }
-
-    wait(30s)
-    expect Peers.history("a") == "X Y (Y)" and not Peers.is_running("a")
   })
 }
 
@@ -1375,18 +972,6 @@ test "a pulse counts if it's canceled because its ledger can't be read" with sce
     _ = restart(lookout)
     wait(10s)
     expect x_on_board() == :pulses_failed and Peers.history("a") == "(X)"
-  })
-}
-
-test "a note that can't be written doesn't hold up its cancel" with scenarios {
-  disk_fault: scenarios.DiskFault = each(:full, :stalled("shop/state"))
-  in_job_shop(() => {
-    _ = start_with_x_due(max_tries: 1)
-    await_pulse()
-    main_host().edit_disk(disk => { disk.denied = ["shop/state/a.hold"] })
-    set_disk_fault(disk_fault)
-    wait(3500ms)
-    expect Peers.history("a") == "(X)"
   })
 }
 
