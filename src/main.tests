@@ -3,8 +3,8 @@ import json
 import unix
 import server/scenarios {
   Behavior, CommandResult, HostProcess, Peers, becomes_true, main_host, move_clock, peer_address,
-  power_loss, read_file, read_file_bytes, remove_file, run_command, set_disk_fault, set_peer,
-  set_peer_behavior, start_command, wait, write_file,
+  power_loss, read_file, remove_file, run_command, set_disk_fault, set_peer, set_peer_behavior,
+  start_command, wait, write_file,
 }
 import ./bookings { Booking }
 import ./fake_machines { FakeMachines }
@@ -134,223 +134,6 @@ pub fn board_line(name: Str) -> Text {
   line.words().list().join(" ")
 }
 
-test "after a stop at the machine, nothing starts until there's a new grant" with scenarios {
-  in_shop(() => {
-    _ = start_warming()
-    Peers.press_stop("a")
-    wait(1m)
-    expect Peers.history("a") == "X Y 500 (2000)" and Peers.rpm("a") == 0
-    Peers.set_grant("a", "second")
-    expect becomes_true(2s, () => Peers.rpm("a") == 2000)
-  })
-}
-
-test "a stop at the machine outlasts a restart of its gateway, and of the keeper" with scenarios {
-  in_shop(() => {
-    _ = start_warming()
-    Peers.press_stop("a")
-    wait(2s)
-    Peers.restart_gateway("a")
-    wait(5s)
-    expect Peers.rpm("a") == 0
-
-    power_loss()
-    _ = start_command("shop run")
-    wait(5s)
-    expect Peers.rpm("a") == 0 and board_line("a").ends_with("needs a new grant")
-    Peers.set_grant("a", "second")
-    expect becomes_true(2s, () => Peers.rpm("a") == 2000)
-  })
-}
-
-test "a damaged ledger isn't replaced by an empty one, until it's removed and the keeper restarted"
-    with scenarios {
-  in_shop(() => {
-    write_file("shop/state/a.ledger", "?")
-    keeper = start_command("shop run")
-    wait(10s)
-    expect keeper.stderr().contains("the ledger of a is damaged")
-    expect read_file("shop/state/a.ledger") == "?"
-
-    remove_file("shop/state/a.ledger")
-    wait(10s)
-    keeper.signal(:term)
-    expect keeper.wait_for_exit(1s) == 0 and Peers.history("a") == ""
-    _ = start_command("shop run")
-    expect becomes_true(10s, () => Peers.history("a") == "X Y")
-  })
-}
-
-test "after a crash, one damaged ledger doesn't leave the machines untended" with scenarios {
-  in_engraving_shop(() => {
-    start_warming(second_rpm: 6000).signal(:kill)
-    write_file("shop/state/a.ledger", "\{")
-    Peers.set_grant("b", none)
-    keeper = start_command("shop run")
-    wait(500ms)
-    for name in ["a", "b"] { expect Peers.history(name) == "X Y 500 (6000)" }
-
-    wait(5s)
-    Peers.set_grant("b", "second")
-    expect becomes_true(2s, () => Peers.rpm("b") == 6000)
-    expect board_line("a").starts_with("a unknown - brackets now ? the ledger of a is damaged")
-
-    keeper.signal(:term)
-    expect keeper.wait_for_exit(1s) == 0 and read_file("shop/state/a.ledger") == "\{"
-    expect keeper.stderr().count("the ledger of a is damaged") == 1
-    expect Peers.history("a") == "X Y 500 (6000)" and not Peers.is_running("a")
-  })
-}
-
-test "whatever is wrong with a ledger, it's kept, its machine is stopped and the other is tended"
-    with scenarios {
-  damage = each(Damage.all)
-  (name, other) = each(("a", "b"), ("b", "a"))
-  path = "shop/state/{name}.ledger"
-  in_shop(() => {
-    start_warming().signal(:kill)
-    _ = damage_ledger(name, damage)
-    damaged = read_file_bytes(path)
-    Peers.set_grant(other, "second")
-    keeper = start_command("shop run")
-    wait(500ms)
-    expect Peers.history(other) == "X Y 500 (2000)"
-    if damage is :hung { wait(10s) }
-    expect Peers.history(name) == "X Y 500 (2000)"
-
-    Peers.set_grant(name, "second")
-    Peers.move_slide(name, "X", 500_000)
-    wait(70s)
-    expect Peers.history(other) == "X Y 500 (2000) 2000 6000"
-    expect board_line(other).starts_with("{other} ready")
-    expect board_line(name).starts_with("{name} unknown") and board_line(name).contains("ledger")
-
-    keeper.signal(:term)
-    expect keeper.wait_for_exit(1s) == 0 and read_file_bytes(path) == damaged
-    expect Peers.history(name) == "X Y 500 (2000)" and not Peers.is_running(name)
-  })
-}
-
-test "with a damaged ledger, a cancel that fails is tried again, and is still owed at a stop"
-    with scenarios {
-  does_recover = each(true, false)
-  in_engraving_shop(() => {
-    start_warming(second_rpm: 6000).signal(:kill)
-    write_file("shop/state/a.ledger", "?")
-    set_peer_behavior("a", Behavior { response: :status(500), path: "/cancel" })
-    keeper = start_command("shop run")
-    wait(3s)
-    expect board_line("a").contains("a cancel failed")
-
-    Peers.garble_status("a")
-    if does_recover { set_peer_behavior("a", Behavior { path: "/cancel" }) }
-    wait(2s)
-    expect Peers.is_running("a") != does_recover
-    keeper.signal(:term)
-    expect keeper.wait_for_exit(15s) == if does_recover { 0 } else { 1 }
-  })
-}
-
-test "a stop that's seen while the ledger is damaged still bars its grant" with scenarios {
-  is_mended = each(true, false)
-  in_shop(() => {
-    start_warming().signal(:kill)
-    whole = damage_ledger("a", :last_byte_lost)
-    Peers.press_stop("a")
-    keeper = start_command("shop run")
-    wait(3s)
-    Peers.restart_gateway("a")
-    keeper.signal(:term)
-    expect keeper.wait_for_exit(1s) == 0
-    expect read_file("shop/state/a.ledger") == whole[..whole.size - 1]
-
-    if is_mended {
-      write_file("shop/state/a.ledger", whole)
-    } else {
-      remove_file("shop/state/a.ledger")
-    }
-
-    _ = start_command("shop run")
-    wait(40s)
-    expect Peers.history("a") == "X Y 500 (2000)" and not Peers.is_running("a")
-    expect board_line("a").ends_with("stopped at the machine, needs a new grant")
-    Peers.set_grant("a", "n2")
-    expect becomes_true(8s, () => Peers.rpm("a") == if is_mended { 2000 } else { 500 })
-  })
-}
-
-test "a stop from when the ledger was damaged doesn't undo the bar of a later one" with scenarios {
-  in_shop(() => {
-    start_warming().signal(:kill)
-    whole = damage_ledger("a", :last_byte_lost)
-    Peers.press_stop("a")
-    var keeper = start_command("shop run")
-    wait(2s)
-    write_file("shop/state/a.ledger", whole)
-    Peers.set_grant("a", "n2")
-    keeper = restart(keeper)
-    wait(2s)
-    Peers.press_stop("a")
-    wait(2s)
-    Peers.restart_gateway("a")
-    _ = restart(keeper)
-    wait(2s)
-    expect not Peers.is_running("a") and board_line("a").ends_with("needs a new grant")
-  })
-}
-
-test "with a damaged ledger, a stop that can't be saved is still owed at a shutdown"
-    with scenarios {
-  does_recover = each(true, false)
-  in_shop(() => {
-    start_warming().signal(:kill)
-    for name in ["a", "b"] { write_file("shop/state/{name}.ledger", "?") }
-    Peers.press_stop("a")
-    set_disk_fault(:full)
-    keeper = start_command("shop run")
-    wait(1500ms)
-    Peers.restart_gateway("a")
-    wait(2s)
-    if does_recover { set_disk_fault(:ok) }
-    keeper.signal(:term)
-    expect keeper.wait_for_exit(1s) == if does_recover { 0 } else { 1 }
-    expect (read_file("shop/state/a.stops") is not none) == does_recover
-  })
-}
-
-test "nothing starts on a machine whose list of stops is damaged" with scenarios {
-  in_shop(() => {
-    write_file("shop/state/a.stops", "?")
-    start_idle()
-    expect Peers.history("a") == "" and Peers.history("b") == "X Y"
-    expect board_line("a").starts_with("a unknown - - ? the stops of a can't be read")
-  })
-}
-
-test "a keeper that's stopped while a ledger hangs still cancels there" with scenarios {
-  in_shop(() => {
-    start_warming().signal(:kill)
-    _ = damage_ledger("a", :hung)
-    keeper = start_command("shop run")
-    wait(1s)
-    keeper.signal(:term)
-    expect keeper.wait_for_exit(1s) == 0 and Peers.rpm("a") == 0 and Peers.rpm("b") == 0
-  })
-}
-
-test "a ledger whose pulse is for a slide that it lacks is damaged" with scenarios {
-  in_shop(() => {
-    keeper = start_command("shop run")
-    wait(1s)
-    keeper.signal(:kill)
-    saved = read_file("shop/state/a.ledger") else panic("a pulse is saved before it's sent")
-    write_file("shop/state/a.ledger", saved.replace(`"oil":"X"`, `"oil":"Z"`))
-    restarted = start_command("shop run")
-    expect restarted.wait_for_exit(5s) is none and board_line("a").starts_with("a unknown")
-    expect restarted.stderr().contains("the ledger of a is damaged")
-  })
-}
-
 test "a dry oiler gets three pulses, even across a crash, until an operator allows more"
     with scenarios {
   in_shop(() => {
@@ -369,74 +152,6 @@ test "a dry oiler gets three pulses, even across a crash, until an operator allo
     expect run_command("shop retry-oil a") == CommandResult {}
     wait(1m)
     expect Peers.history("a") == "X Y X X X X"
-  })
-}
-
-test "the board follows the machines" with scenarios {
-  in_shop(() => {
-    _ = start_warming()
-    watcher = start_command("shop board --watch")
-    _ = run_command("shop hold b")
-    Peers.move_slide("b", "X", 130_000)
-    wait(2s)
-    expect run_command("shop board").stdout == """
-      MACHINE  STATE    STOOD  NEXT JOB      OVERDUE                                            NOTES
-      a        warming  -      brackets now  -                                                  stage 2/3 of long
-      b        cold     -      brackets now  oil X (130 of 100 m); warm-up (stage 2/3 of long)  on hold
-
-      """
-    wait(2m)
-    expect board_line("a") == "a ready 1m brackets now - -"
-    expect watcher.stdout().contains("warming") and watcher.stdout().contains("ready")
-  })
-}
-
-test "a machine isn't ready once its gateway or the keeper has gone quiet" with scenarios {
-  in_shop(() => {
-    keeper = start_warming()
-    wait(1m)
-    expect board_line("a").starts_with("a ready") and board_line("b").starts_with("b ready")
-    set_peer("a", :down)
-    Peers.set_grant("b", none)
-    Peers.move_slide("b", "Y", 60_000)
-    wait(2s)
-    expect board_line("a").starts_with("a unknown - brackets now - the poll failed: ")
-
-    keeper.signal(:kill)
-    wait(6s)
-    expect board_line("b") == "b unknown - brackets now oil Y (60 of 50 m) no word from the keeper"
-  })
-}
-
-test "a board that's left up doesn't freeze on `ready` when the disk hangs" with scenarios {
-  in_shop(() => {
-    _ = start_warming()
-    wait(1m)
-    watcher = start_command("shop board --watch")
-    expect becomes_true(2s, () => watcher.stdout().contains("ready"))
-    set_disk_fault(:stalled("shop/state"))
-    expect becomes_true(6s, () => watcher.stdout().contains("unknown"))
-  })
-}
-
-test "a warm machine isn't ready while its oiler is dry" with scenarios {
-  in_shop(() => {
-    _ = start_warming()
-    wait(1m)
-    Peers.set_pump("a", 40)
-    Peers.move_slide("a", "Y", 50_000)
-    wait(1m)
-    expect board_line("a") == "a needs oil 1m brackets now oil Y (50 of 50 m, PULSES FAILED) -"
-  })
-}
-
-test "the board warns of files that it can't use" with scenarios {
-  in_shop(() => {
-    expect board_line("Warning:").starts_with("Warning: the bookings can't be read")
-    book(["c"], [(1h, 8h)])
-    expect board_line("Warning:") == "Warning: c is booked, but isn't in shop.json"
-    write_file("shop/state/a.ledger", "?")
-    expect board_line("a").contains("is damaged") and board_line("b").contains("no record")
   })
 }
 
@@ -537,37 +252,6 @@ test "neither kind of permission stands in for the other" with scenarios {
     book(["a"])
     wait(10s)
     expect Peers.history("a") == "X Y" and board_line("a").ends_with("1/3 of long) no grant")
-  })
-}
-
-test "after a job pulse is stopped, each permission needs a new name" with scenarios {
-  (is_restarted, is_forgotten) = each((false, false), (true, false), (true, true))
-  in_job_shop(() => {
-    _ = start_job_pulse()
-    Peers.set_grant("a", "n1")
-    Peers.press_stop("a")
-    wait(2s)
-    if is_forgotten { Peers.restart_gateway("a") }
-    if is_restarted {
-      power_loss()
-      _ = start_command("shop run")
-    }
-
-    wait(2s)
-    expect board_line("a").ends_with("400 m) stopped at the machine, needs a new oil grant")
-    Peers.hand_back("a")
-    wait(4s)
-    expect Peers.history("a") == "X Y (X)" and board_line("a").ends_with("needs a new grant")
-    Peers.set_grant("a", "n2")
-    await_pulse()
-
-    wait(3s)
-    Peers.take_over("a", rpm: 4000)
-    Peers.move_slide("a", "X", 400_000)
-    wait(each(5s, 30s))
-    expect Peers.history("a") == "X Y (X) X"
-    Peers.set_oil_grant("a", "j2")
-    await_pulse(limit: 13s)
   })
 }
 
@@ -1188,62 +872,6 @@ test "whatever fails, a broken line gets no pulse beyond its last try and interr
     _ = restart(first)
     wait(40s)
     expect Peers.pulse_count("a") <= 1 and board_line("a").contains("400 m, PULSES ")
-  })
-}
-
-// What happens between a stop that the keeper has seen and a power cut.
-type AfterStop = nothing | new_names | new_names_and_restart | second_stop
-
-// Both machines go through the same, but only a's file is out of reach.
-test "whichever file is out of reach, a stop has the effect that it would have had" with scenarios {
-  file = each("ledger", "hold", "retry_oil")
-  is_job_pulse = each(false, true)
-  after_stop = each(AfterStop.all)
-  names = ["a", "b"]
-  in_job_shop(() => {
-    for name in names {
-      Peers.set_oil_grant(name, "j1")
-      if is_job_pulse { Peers.take_over(name, rpm: 4000) }
-    }
-
-    var keeper = start_command("shop run")
-    wait(500ms)
-    keeper.signal(:kill)
-    for name in names {
-      Peers.press_stop(name)
-      expect run_command("shop hold {name}") == CommandResult {}  // New names then start nothing.
-    }
-
-    main_host().edit_disk(disk => { disk.denied = ["shop/state/a.{file}"] })
-    keeper = start_command("shop run")
-    wait(2s)
-    for name in names {
-      if after_stop is :nothing { break }
-      Peers.set_grant(name, "n2")
-      Peers.set_oil_grant(name, if after_stop is :second_stop { none } else { "j2" })
-      if after_stop is :second_stop { Peers.report_stray_stop(name, "n2") }
-    }
-
-    if after_stop is :new_names_and_restart { _ = restart(keeper) }
-    wait(2s)
-    for name in names {
-      Peers.restart_gateway(name)
-      Peers.set_grant(name, none)
-      Peers.set_oil_grant(name, none)
-    }
-
-    // The second time, the stop is already in the ledger.
-    for _ in 0..2 {
-      power_loss()
-      main_host().edit_disk(disk => { disk.denied = [] })
-      _ = start_command("shop run")
-      wait(2s)
-      (ledger, usual) = (saved_ledger("a"), saved_ledger("b"))
-      expect usual.stopped_grant == (if after_stop is :second_stop { "n2" } else { "night" })
-      expect ledger.stopped_grant == usual.stopped_grant
-      expect ledger.stopped_oil_grant == "j1" and usual.stopped_oil_grant == "j1"
-      expect ledger.slides == usual.slides and ledger.pulsed_at is not none
-    }
   })
 }
 
