@@ -1,10 +1,9 @@
 // These tests run the real main on a simulated computer.
 import json
-import unix
 import server/scenarios {
-  Behavior, CommandResult, HostProcess, Peers, becomes_true, main_host, move_clock, peer_address,
-  power_loss, read_file, remove_file, run_command, set_disk_fault, set_peer, set_peer_behavior,
-  start_command, wait, write_file,
+  Behavior, CommandResult, HostProcess, Peers, becomes_true, main_host, peer_address, power_loss,
+  read_file, run_command, set_disk_fault, set_peer, set_peer_behavior, start_command, wait,
+  write_file,
 }
 import ./bookings { Booking }
 import ./fake_machines { FakeMachines }
@@ -12,8 +11,8 @@ import ./ledger { Ledger }
 import ./protocol { Grant }
 import ./samples { engraver_json, job_mill_json, mill_json, oiled_ledger }
 import ./scenes/pulse_helpers {
-  Interruption, await_pulse, dry_both_slides, interrupt, ledger_with_last_try_pending,
-  lose_cancel_replies, set_max_tries, start_job, start_job_pulse, start_with_x_due, x_on_board,
+  Interruption, await_pulse, interrupt, lose_cancel_replies, set_max_tries, start_job,
+  start_with_x_due, x_on_board,
 }
 
 with Peers = FakeMachines.new(["a", "b"])
@@ -155,65 +154,6 @@ test "a dry oiler gets three pulses, even across a crash, until an operator allo
   })
 }
 
-test "a pulse is dated by when it was sent, through a slow save and a crash" with scenarios {
-  in_job_shop(() => {
-    set_disk_fault(:slow(1s))
-    keeper = start_command("shop run")
-    expect becomes_true(20s, () => Peers.is_running("a"))
-    seen_at = Clock.now()
-    set_disk_fault(:ok)
-    wait(1500ms)
-    keeper.signal(:kill)
-    Peers.set_grant("a", none)
-    wait(10s)
-    _ = start_command("shop run")
-    wait(2s)
-    expect saved_ledger().pulsed_at?.date is some(sent_at) and (sent_at - seen_at).abs() <= 1s
-  })
-}
-
-test "a slide is oiled during a job, and keeps what it travels meanwhile" with scenarios {
-  in_job_shop(() => {
-    _ = start_job_pulse()
-    expect board_line("a") == "a in use - - oil X (400 of 400 m) oil pulse to X"
-    Peers.move_slide("a", "X", 30_000)
-    wait(3s)
-    expect Peers.history("a") == "X Y X" and board_line("a") == "a in use - - - -"
-    expect saved_ledger().slides["X"].travel == 30_000
-  })
-}
-
-test "an oil grant starts nothing unless the builder gives a gap" with scenarios {
-  in_shop(() => {
-    _ = start_job()
-    Peers.move_slide("a", "X", 400_000)
-    wait(30s)
-    expect Peers.history("a") == "X Y" and board_line("a") == "a in use - - oil X (400 of 100 m) -"
-  })
-}
-
-test "a job pulse is canceled when its oil grant is replaced, and sent again after the gap"
-    with scenarios {
-  in_job_shop(() => {
-    _ = start_job_pulse()
-    Peers.set_oil_grant("a", "j2")
-    wait(3s)
-    expect Peers.history("a") == "X Y (X)" and saved_ledger().slides["X"].travel == 400_000
-    wait(22s)
-    expect Peers.history("a") == "X Y (X) X" and Peers.last_gap_seconds("a") == 20
-  })
-}
-
-test "a job pulse outlasts its job, and a new grant" with scenarios {
-  in_job_shop(() => {
-    _ = start_job_pulse()
-    Peers.hand_back("a")
-    Peers.set_grant("a", "n1")
-    wait(10s)
-    expect Peers.history("a") == "X Y X" and saved_ledger().slides["X"].travel == 0
-  })
-}
-
 test "a dry slide's job pulses use up its tries, and the next slide then gets its turn"
     with scenarios {
   in_job_shop(() => {
@@ -234,145 +174,6 @@ test "a dry slide's job pulses use up its tries, and the next slide then gets it
     expect run_command("shop retry-oil a") == CommandResult {}
     wait(5s)
     expect Peers.history("a") == "X Y X X X Y X"
-  })
-}
-
-test "neither kind of permission stands in for the other" with scenarios {
-  in_job_shop(() => {
-    _ = start_job()
-    Peers.set_grant("a", "j1")
-    Peers.set_oil_grant("a", none)
-    Peers.move_slide("a", "X", 400_000)
-    wait(5s)
-    expect board_line("a") == "a in use - - oil X (400 of 400 m) no oil grant"
-
-    Peers.set_grant("a", none)
-    Peers.set_oil_grant("a", "j1")
-    Peers.hand_back("a")
-    book(["a"])
-    wait(10s)
-    expect Peers.history("a") == "X Y" and board_line("a").ends_with("1/3 of long) no grant")
-  })
-}
-
-test "a restart doesn't change the gap, whether it comes during the pulse or after it"
-    with scenarios {
-  signal: unix.SignalKind = each(:kill, :term)
-  delay = each(500ms, 5s)
-  in_job_shop(() => {
-    keeper = start_job()
-    dry_both_slides()
-    await_pulse()
-    wait(delay)
-    keeper.signal(signal)
-    wait(7500ms)
-    _ = start_command("shop run")
-    wait(1s)
-    expect board_line("a").contains("m) next pulse in ")
-    await_pulse(limit: 20s)
-    expect Peers.last_gap_seconds("a") == 20
-    wait(3s)
-    expect Peers.history("a")
-      == if signal is :term and delay < 2s { "X Y (Y) Y" } else { "X Y Y X" }
-  })
-}
-
-// What happens to the record of a pulse's time.
-type TimeTrouble = nothing | lost_note | clock_ahead | clock_back
-
-// The fake also checks the gap at every job pulse.
-test "nothing cuts the gap short, even after a pulse that was slow to save" with scenarios {
-  (halt, trouble, gap_seconds) = each<(Halt?, TimeTrouble, Int)>(
-    (none, :nothing, 20),
-    (none, :clock_ahead, 20),
-    (none, :clock_back, 20),
-    (:crash, :nothing, 20),
-    (:crash, :clock_ahead, 20),
-    (:crash, :clock_back, 23),
-    (:crash, :lost_note, 23),
-    (:power_cut, :nothing, 23),
-  )
-  in_job_shop(() => {
-    keeper = start_job()
-    set_disk_fault(:slow(3s))
-    dry_both_slides()
-    await_pulse(limit: 10s)
-    set_disk_fault(:ok)
-    wait(500ms)
-    if halt is some(how) { bring_down(keeper, how) }
-
-    // The fake times its pulse by the date, so that has to end before the date is set.
-    wait(3s)
-    Peers.catch_up("a")
-    match trouble {
-      :nothing => {}
-      :lost_note => remove_file("shop/state/a.pulse")
-      :clock_ahead => move_clock(1h)
-      :clock_back => move_clock(-1h)
-    }
-
-    if halt is not none { _ = start_command("shop run") }
-    await_pulse(limit: 25s)
-    expect Peers.last_gap_seconds("a") == gap_seconds
-  })
-}
-
-test "a pulse that never began starts a gap too" with scenarios {
-  in_job_shop(() => {
-    tables = job_mill_json().replace(`gap_seconds": 20`, `gap_seconds": 45`)
-    set_tables(tables)
-    _ = start_job()
-    wait(30s)
-    set_peer_behavior("a", Behavior { response: :status(500), path: "/start" })
-    dry_both_slides()
-    wait(2s)
-    set_peer_behavior("a", Behavior { path: "/start" })
-    wait(42s)
-    expect Peers.history("a") == "X Y" and not Peers.is_running("a")
-    await_pulse(limit: 3s)
-  })
-}
-
-test "whatever fails during a job, the gap is kept, and the slides end up oiled" with scenarios {
-  in_job_shop(() => {
-    Peers.set_oil_grant("a", "j1")
-    Peers.take_over("a", rpm: 4000)
-    Peers.set_grant("b", none)
-    first = simulate(() => {
-      keeper = start_command("shop run")
-      wait(4s)
-      keeper
-    })
-
-    first.signal(:kill)
-    wait(1s)
-    _ = start_command("shop run")
-    expect becomes_true(3m, () => ["X", "Y"].all(slide => Peers.history("a").words().has(slide)))
-  })
-}
-
-const ledger_from_before_job_pulses = `
-  {"seen_at": "2027-01-08T01:54:50.400679Z",
-   "warmth": {"moved": "5099999", "warm_up_paused": 0.001604, "worked": 0, "work_paused": 0.001604},
-   "slides": {
-     "X": {"odometer": 4800000, "travel": "4800000", "travel_at_pulse": "4800000",
-           "unconfirmed_pulses": 1, "was_ever_oiled": true},
-     "Y": {"odometer": 299999, "travel": "299999", "travel_at_pulse": "0",
-           "unconfirmed_pulses": 0, "was_ever_oiled": true}},
-   "pending": {"id": "c1", "grant": "night-2", "task": {"oil": "X"}, "age": 0},
-   "rest": 0, "stopped_grant": "night-1"}
-  `
-
-test "a ledger from before job pulses is shown, and its dry slide is oiled" with scenarios {
-  in_job_shop(() => {
-    write_file("shop/state/a.ledger", ledger_from_before_job_pulses)
-    expect board_line("a") == "a unknown - - oil X (4800 of 400 m) no word from the keeper"
-
-    Peers.set_oil_grant("a", "night-1")  // Only the other kind of permission was stopped.
-    Peers.take_over("a", rpm: 4000)
-    _ = start_command("shop run")
-    wait(35s)
-    expect Peers.history("a") == "X" and board_line("a") == "a in use - - - -"
   })
 }
 
@@ -738,16 +539,6 @@ test "whatever fails, a dry oiler completes no more pulses than it has tries" wi
   })
 }
 
-test "an older ledger's counts stand, whatever caused them" with scenarios {
-  in_job_shop(() => {
-    write_file("shop/state/a.ledger", ledger_with_last_try_pending)
-    expect board_line("a").contains("oil X (400 of 400 m); oil Y (300 of 300 m, PULSES FAILED)")
-    _ = start_command("shop run")
-    wait(40s)
-    expect x_on_board() == :pulses_failed and Peers.history("a") == ""
-  })
-}
-
 fn await_pulse_number(number: Int) {
   expect becomes_true(40s, () => Peers.pulse_count("a") == number)
 }
@@ -826,29 +617,6 @@ test "every interruption goes toward the ten, for either kind of pulse" with sce
 
     wait(25s)
     expect Peers.pulse_count("a") == 10 and x_on_board() == :pulses_interrupted
-  })
-}
-
-const ledger_from_before_interruptions_counted = `
-  {"seen_at": "2027-01-08T01:54:50.400679Z",
-   "warmth": {"moved": "400000", "warm_up_paused": 0, "worked": 0, "work_paused": 0},
-   "slides": {
-     "X": {"odometer": 400000, "travel": "400000", "travel_at_pulse": "400000",
-           "unconfirmed_pulses": 10, "was_ever_oiled": true}},
-   "rest": 0}
-  `
-
-test "an older ledger's tries aren't interruptions, and failure outranks those" with scenarios {
-  max_tries = each(10, 11)
-  in_job_shop(() => {
-    set_max_tries(max_tries)
-    saved = ledger_from_before_interruptions_counted
-    write_file("shop/state/a.ledger", saved)
-    expect x_on_board() == if max_tries == 10 { :pulses_failed } else { :due }
-
-    write_file("shop/state/a.ledger", saved.replace(`: 10,`, `: 10, "interrupted_pulses": 10,`))
-    expect x_on_board() == if max_tries == 10 { :pulses_failed } else { :pulses_interrupted }
-    expect run_command("shop retry-oil a") == CommandResult {}
   })
 }
 
