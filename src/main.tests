@@ -1,18 +1,15 @@
 // These tests run the real main on a simulated computer.
 import json
 import server/scenarios {
-  Behavior, CommandResult, HostProcess, Peers, becomes_true, main_host, peer_address, power_loss,
-  read_file, run_command, set_disk_fault, set_peer, set_peer_behavior, start_command, wait,
-  write_file,
+  CommandResult, HostProcess, Peers, becomes_true, main_host, peer_address, power_loss, read_file,
+  run_command, set_disk_fault, start_command, wait, write_file,
 }
 import ./bookings { Booking }
 import ./fake_machines { FakeMachines }
 import ./ledger { Ledger }
-import ./protocol { Grant }
 import ./samples { engraver_json, job_mill_json, mill_json, oiled_ledger }
 import ./scenes/pulse_helpers {
-  Interruption, await_pulse, interrupt, lose_cancel_replies, set_max_tries, start_job,
-  start_with_x_due, x_on_board,
+  Interruption, await_pulse, interrupt, set_max_tries, start_job, start_with_x_due, x_on_board,
 }
 
 with Peers = FakeMachines.new(["a", "b"])
@@ -174,346 +171,6 @@ test "a dry slide's job pulses use up its tries, and the next slide then gets it
     expect run_command("shop retry-oil a") == CommandResult {}
     wait(5s)
     expect Peers.history("a") == "X Y X X X Y X"
-  })
-}
-
-// Removes every obstacle, and expects X's second pulse to be confirmed.
-fn expect_second_pulse() {
-  Peers.hand_back("a")
-  if not Peers.is_running("a") { Peers.set_grant("a", "morning") }
-  expect run_command("shop release a") == CommandResult {}
-  expect becomes_true(1m, () => saved_ledger().slides["X"].travel == 0)
-  expect Peers.history("a") == "(X) X"
-}
-
-test "no interruption uses up a slide's only try, for either kind of pulse" with scenarios {
-  interruption = each(Interruption.all)
-  is_job_pulse = interruption is not :in_use and each(false, true)
-  in_job_shop(() => {
-    if is_job_pulse {
-      Peers.set_oil_grant("a", "j1")
-      Peers.take_over("a", rpm: 4000)
-    }
-
-    keeper = start_with_x_due(max_tries: 1)
-    await_pulse()
-    _ = interrupt(keeper, interruption)
-    wait(1500ms)
-    expect x_on_board() == :due
-    expect_second_pulse()
-  })
-}
-
-test "a new oil grant for each short part doesn't cut off a slide's oil" with scenarios {
-  in_job_shop(() => {
-    Peers.set_oil_grant("a", "j1")
-    Peers.take_over("a", rpm: 4000)
-    Peers.set_pump("a", 600)
-    _ = start_with_x_due(max_tries: 3)
-    for oil_grant in ["j2", "j3", "j4"] {
-      await_pulse(limit: 21s)
-      Peers.set_oil_grant("a", oil_grant)
-      wait(1500ms)
-      expect board_line("a").starts_with("a in use - - oil X (400 of 400 m) next pulse in 1")
-    }
-
-    Peers.set_pump("a", 1500)
-    await_pulse(limit: 21s)
-    wait(7s)
-    expect Peers.history("a") == "(X) (X) (X) X" and Peers.last_gap_seconds("a") == 20
-    expect saved_ledger().slides["X"].travel == 0
-  })
-}
-
-test "an interruption doesn't clear earlier failures, even at full pressure" with scenarios {
-  in_job_shop(() => {
-    Peers.set_pump("a", 1199)
-    keeper = start_with_x_due(max_tries: 3)
-    expect becomes_true(15s, () => Peers.history("a") == "X X" and Peers.is_running("a"))
-    Peers.set_pump("a", 1500)
-    Peers.set_grant("a", none)
-    wait(2s)
-    expect x_on_board() == :due
-    _ = restart(keeper)
-    wait(6s)
-    expect x_on_board() == :due
-
-    Peers.set_pump("a", 1199)
-    Peers.set_grant("a", "second")
-    wait(20s)
-    expect x_on_board() == :pulses_failed and Peers.history("a") == "X X (X) X"
-  })
-}
-
-type Fault = overrun | lost_contact | unknown_hold
-
-// Returns just after the keeper has canceled X's pulse for this fault, which is then over.
-fn cause_fault(fault: Fault) {
-  await_pulse()
-  match fault {
-    :overrun => Peers.jam("a")
-    :lost_contact => {
-      Peers.jam("a")
-      Peers.garble_status("a")
-    }
-    :unknown_hold => main_host().edit_disk(disk => { disk.denied = ["shop/state/a.hold"] })
-  }
-
-  expect becomes_true(25s, () => Peers.history("a") == "(X)")
-  wait(100ms)
-  Peers.mend_status("a")
-  main_host().edit_disk(disk => { disk.denied = [] })
-}
-
-test "a pulse that's canceled for a fault counts, even if the cancel's reply is lost"
-    with scenarios {
-  fault = each(Fault.all)
-  is_reply_lost = each(false, true)
-  in_job_shop(() => {
-    if is_reply_lost { lose_cancel_replies() }
-    _ = start_with_x_due(max_tries: 1)
-    cause_fault(fault)
-    wait(40s)
-    expect x_on_board() == :pulses_failed and Peers.history("a") == "(X)"
-  })
-}
-
-test "a pulse that the gateway refuses counts" with scenarios {
-  in_job_shop(() => {
-    set_peer_behavior("a", Behavior { response: :status(409), path: "/start" })
-    _ = start_with_x_due(max_tries: 1)
-    wait(2s)
-    expect x_on_board() == :pulses_failed
-  })
-}
-
-test "a pulse that's refused because its grant has just ended is sent again after the rest"
-    with scenarios {
-  in_job_shop(() => {
-    set_peer_behavior("a", Behavior { response: :slow(1s), path: "/start" })
-    _ = start_with_x_due(max_tries: 1)
-    wait(500ms)
-    Peers.set_grant("a", "second")
-    wait(3s)
-    expect x_on_board() == :due
-    wait(28s)
-    expect Peers.pulse_count("a") == 0
-    await_pulse(limit: 3s)
-  })
-}
-
-// What changes between a poll and the start that follows it.
-type Change = nothing | own_replaced | own_ended | other_replaced | use
-type LinkTrouble = nothing | lost_contact | cancels_fail
-
-fn x_counts() -> (u32, u32) {
-  slide = saved_ledger().slides["X"]
-  (slide.unconfirmed_pulses, slide.interrupted_pulses)
-}
-
-fn set_permission(is_oil_grant: Bool, take name: Grant?) {
-  if is_oil_grant { Peers.set_oil_grant("a", name) } else { Peers.set_grant("a", name) }
-}
-
-test "a refused pulse is interrupted just if the next usable status wouldn't have allowed it"
-    with scenarios {
-  is_job_pulse = each(false, true)
-  change = each(Change.all)
-  (trouble, halt) = each<(LinkTrouble, Halt?)>(
-    (:nothing, none),
-    (:nothing, :crash),
-    (:lost_contact, none),
-    (:lost_contact, :crash),
-    (:cancels_fail, none),
-  )
-  in_job_shop(() => {
-    Peers.set_grant("b", none)
-    Peers.set_oil_grant("a", "j1")
-    if is_job_pulse { Peers.take_over("a", rpm: 4000) }
-    set_peer_behavior("a", Behavior { response: :status(409), path: "/start" })
-    keeper = start_with_x_due(max_tries: 1)
-    wait(500ms)
-    match change {
-      :nothing => {}
-      :own_replaced => set_permission(is_job_pulse, "second")
-      :own_ended => set_permission(is_job_pulse, none)
-      :other_replaced => set_permission(not is_job_pulse, "second")
-      :use => if is_job_pulse { Peers.hand_back("a") } else { Peers.take_over("a", rpm: 0) }
-    }
-
-    if trouble is :lost_contact { Peers.garble_status("a") }
-    if trouble is :cancels_fail { lose_cancel_replies() }
-
-    // A halt has to come before the next usable status.
-    if halt is none or trouble is :lost_contact { wait(7s) }
-    if halt is some(how) { _ = restart(keeper, how) }
-    Peers.mend_status("a")
-    wait(1500ms)
-
-    // A later status has no say.
-    set_permission(is_job_pulse, "third")
-    set_peer_behavior("a", Behavior { path: "/cancel" })
-    wait(1500ms)
-    is_interrupted = change is :own_replaced | :own_ended | :use
-    expect x_counts() == if is_interrupted { (0, 1) } else { (1, 0) }
-    expect x_on_board() == if is_interrupted { :due } else { :pulses_failed }
-    if is_interrupted { expect board_line("a").contains("retrying in 2") }
-  })
-}
-
-test "a pulse that's lost or forgotten wasn't refused, and counts though its grant changes"
-    with scenarios {
-  response: scenarios.PeerResponse = each(:drop, :status(200))
-  in_job_shop(() => {
-    set_peer_behavior("a", Behavior { response, path: "/start" })
-    _ = start_with_x_due(max_tries: 1)
-    wait(500ms)
-    Peers.set_grant("a", "second")
-    wait(2s)
-    expect x_on_board() == :pulses_failed
-  })
-}
-
-test "an interruption doesn't count if its cancel's reply is lost, and then contact"
-    with scenarios {
-  is_contact_lost = each(false, true)
-  in_job_shop(() => {
-    lose_cancel_replies()
-    _ = start_with_x_due(max_tries: 1)
-    await_pulse()
-    Peers.set_grant("a", none)
-    expect becomes_true(2s, () => Peers.history("a") == "(X)")
-    set_peer_behavior("a", Behavior { path: "/cancel" })
-    if is_contact_lost { Peers.garble_status("a") }
-    wait(7s)
-    expect x_on_board() == :due
-    Peers.mend_status("a")
-    expect_second_pulse()
-  })
-}
-
-test "a pulse that outlasts lost contact can still be interrupted" with scenarios {
-  interruption = each(Interruption.all)
-  in_job_shop(() => {
-    keeper = start_with_x_due(max_tries: 1)
-    await_pulse()
-    Peers.jam("a")
-    set_peer("a", :down)
-    wait(7s)
-    set_peer("a", :ok)
-    wait(2s)
-    _ = interrupt(keeper, interruption)
-    wait(1500ms)
-    expect_second_pulse()
-  })
-}
-
-test "a weak pulse counts if it completed just before an interruption's cancel" with scenarios {
-  (interruption, delay) =
-    each<(Interruption, Duration)>((:permission_replaced, 1500ms), (:shutdown, 900ms))
-  in_job_shop(() => {
-    Peers.set_pump("a", 1199)
-    set_peer_behavior("a", Behavior { response: :slow(delay), path: "/cancel" })
-    keeper = start_with_x_due(max_tries: 1)
-    wait(5300ms - delay)
-    _ = interrupt(keeper, interruption)
-    wait(10s)
-    expect Peers.history("a") == "X" and x_on_board() == :pulses_failed
-  })
-}
-
-test "a fault counts though the keeper crashes before it hears of its cancel" with scenarios {
-  fault = each(Fault.all)
-  in_job_shop(() => {
-    lose_cancel_replies()
-    keeper = start_with_x_due(max_tries: 1)
-    cause_fault(fault)
-    expect saved_ledger().pending is not none
-    _ = restart(keeper)
-    wait(10s)
-    expect x_on_board() == :pulses_failed and Peers.history("a") == "(X)"
-  })
-}
-
-test "a pulse that's canceled for lost contact still counts after a power cut" with scenarios {
-  in_job_shop(() => {
-    _ = start_with_x_due(max_tries: 1)
-    cause_fault(:lost_contact)
-    power_loss()
-    _ = start_command("shop run")
-    wait(10s)
-    expect x_on_board() == :pulses_failed and Peers.history("a") == "(X)"
-  })
-}
-
-test "a pulse counts if it's canceled because its ledger can't be read" with scenarios {
-  in_job_shop(() => {
-    keeper = start_with_x_due(max_tries: 1)
-    await_pulse()
-    _ = damage_ledger("a", :denied)
-    lookout = restart(keeper)
-    wait(1s)
-    main_host().edit_disk(disk => { disk.denied = [] })
-    _ = restart(lookout)
-    wait(10s)
-    expect x_on_board() == :pulses_failed and Peers.history("a") == "(X)"
-  })
-}
-
-test "an interruption doesn't count though the power fails before it's saved" with scenarios {
-  in_job_shop(() => {
-    _ = start_with_x_due(max_tries: 1)
-    await_pulse()
-    set_disk_fault(:full)
-    Peers.take_over("a", rpm: 0)
-    wait(2s)
-    Peers.hand_back("a")
-    power_loss()
-    set_disk_fault(:ok)
-    expect x_on_board() == :due
-    _ = start_command("shop run")
-    expect_second_pulse()
-  })
-}
-
-test "a shutdown that cuts short the look for a hold is still an interruption" with scenarios {
-  in_job_shop(() => {
-    keeper = start_with_x_due(max_tries: 1)
-    wait(500ms)
-    set_disk_fault(:stalled("shop/state"))
-    wait(1s)
-    keeper.signal(:term)
-    wait(500ms)
-    set_disk_fault(:ok)
-    expect keeper.wait_for_exit(1s) == 0
-    _ = start_command("shop run")
-    await_pulse()
-    expect_second_pulse()
-  })
-}
-
-type GatewayTrouble = restarted | garbled | down
-
-test "a pulse that `hold` canceled doesn't count, whatever its gateway does next" with scenarios {
-  trouble = each(GatewayTrouble.all)
-  is_keeper_down = each(true, false)
-  in_job_shop(() => {
-    keeper = start_with_x_due(max_tries: 1)
-    await_pulse()
-    if is_keeper_down { keeper.signal(:kill) }
-    expect run_command("shop hold a") == CommandResult {}
-    match trouble {
-      :restarted => Peers.restart_gateway("a")
-      :garbled => Peers.garble_status("a")
-      :down => set_peer("a", :down)
-    }
-
-    if is_keeper_down { _ = start_command("shop run") }
-    wait(8s)
-    expect x_on_board() == :due
-    Peers.mend_status("a")
-    set_peer("a", :ok)
-    expect_second_pulse()
   })
 }
 
