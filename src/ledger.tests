@@ -215,3 +215,10 @@ test "a ledger reads back as it was saved" {
   _ = ledger.observe(mill(), with_x_at(u64.max_value(), idle_status()), noon + 1500us)
   expect json.encode(json.decode_saved<Ledger>(json.encode(ledger))) == json.encode(ledger)
 }
+
+test "a pending command's cancel is saved in the words that earlier builds used" {
+  (cause, word) = each((Cause.interruption, "interruption"), (:fault, "fault"))
+  var ledger = on_second_try()
+  ledger.set_cancel_cause(cause)
+  expect json.encode(ledger).contains(`"cancel_cause":` + json.quote(word))
+}

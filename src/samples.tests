@@ -46,6 +46,16 @@ pub fn job_mill() -> Tables {
   json.decode<Tables>(job_mill_json()) catch e { panic("bad sample: {e}") }
 }
 
+// A model with one short stage, whose slides each need oil every 400 m.
+pub fn plain_json(slides: [Str]) -> Text {
+  `
+    {
+      "routines": [{"name": "r0", "after_idle_minutes": 240, "stages": [{"rpm": 500, "seconds": 60}]}],
+      "oil": {"every_m": <slides>, "pulse_seconds": 5, "confirm_kpa": 1200}
+    }
+    `.replace("<slides>", json.encode(Map.of(slides, slide => ("{slide}", 400))))
+}
+
 pub const noon = Moment.epoch() + 12h
 
 pub fn idle_status() -> Status {

@@ -3,7 +3,8 @@ import server/scenarios {
   Peers, becomes_true, run_command, set_disk_fault, set_peer, start_command, wait, write_file,
 }
 import ../fake_machines { FakeMachines }
-import ../main { board_line, book, in_shop, start_warming }
+import ../main { board_line, book, in_shop, set_tables, start_warming }
+import ../samples { plain_json }
 
 with Peers = FakeMachines.new(["a", "b"])
 
@@ -72,5 +73,20 @@ test "the board warns of files that it can't use" with scenarios {
     expect board_line("Warning:") == "Warning: c is booked, but isn't in shop.json"
     write_file("shop/state/a.ledger", "?")
     expect board_line("a").contains("is damaged") and board_line("b").contains("no record")
+  })
+}
+
+test "the next job is the machine's earliest booking that hasn't ended" with scenarios {
+  booked = `
+    [{"machine": "a", "job": "housings", "start": "2022<day>", "end": "2999<day>"},
+     {"machine": "a", "job": "ended", "start": "2019<day>", "end": "2020<day>"},
+     {"machine": "lathe-9", "job": "shafts", "start": "2020<day>", "end": "2999<day>"},
+     {"machine": "a", "job": "brackets", "start": "2021<day>", "end": "2999<day>"}]
+    `
+  in_shop(() => {
+    set_tables(plain_json(["X"]))
+    write_file("shop/bookings.json", booked.replace("<day>", "-01-01T00:00:00Z"))
+    expect board_line("a") == "a unknown - brackets now oil X (no record) no word from the keeper"
+    expect board_line("Warning:") == "Warning: lathe-9 is booked, but isn't in shop.json"
   })
 }

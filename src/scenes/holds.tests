@@ -133,6 +133,15 @@ test "a hold needs a real machine, but not a readable shop.json" with scenarios 
   })
 }
 
+test "a machine with no ledger can't be held while shop.json is broken" with scenarios {
+  in_shop(() => {
+    write_file("shop/shop.json", "\{")
+    outcome = run_command("shop hold a")
+    expect outcome.exit_code == 2 and outcome.stdout == "" and outcome.stderr.contains("shop.json")
+    expect read_file("shop/state/a.hold") is none
+  })
+}
+
 test "a hold on a machine's former name isn't reported as a success" with scenarios {
   is_restarted = each(true, false)
   in_shop(() => {

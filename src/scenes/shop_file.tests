@@ -59,6 +59,7 @@ test "two machines can't have one URL, however it's written" with scenarios {
       ("HTTP://mill.example./a?unit=1", 2),
       ("http://mill.example:80/a?unit=1", 2),
       ("http://mill.example/a/?unit=1", 2),
+      ("http://mill.example:80/a/?unit=1", 2),
       ("http://mill.example:81/a?unit=1", 0),
       ("http://mill.example/A?unit=1", 0),
       ("http://mill.example/a?unit=2", 0),
@@ -66,7 +67,8 @@ test "two machines can't have one URL, however it's written" with scenarios {
     first = shop_json().replace(peer_address("a"), "http://mill.example/a?unit=1")
     for (other, exit_code) in others {
       write_file("shop/shop.json", first.replace(peer_address("b"), other))
-      expect run_command("shop verify").exit_code == exit_code
+      outcome = run_command("shop verify")
+      expect outcome.exit_code == exit_code and outcome.stderr.contains("URL") == (exit_code == 2)
     }
   })
 }
