@@ -1,4 +1,6 @@
 // All that the keeper remembers about one machine, and how each status changes it.
+part ledger/spindle, ledger/travel
+
 import json { Json }
 import time { Seconds }
 import ./clocks
@@ -136,17 +138,6 @@ spec fn sent_under(ledger: Ledger, id: Text) -> Permission? {
   if ledger.last_canceled?.id == id { ledger.last_canceled?.permission } else { none }
 }
 
-spec fn keeps_travel(before: Map<Text, Slide>, after: Map<Text, Slide>, name: Text) -> Bool {
-  was = before.get(name) else return true
-  after.get(name) is some(now) and now.travel >= was.travel
-}
-
-pub spec fn keeps_readings(before: Map<Text, Slide>, after: Map<Text, Slide>, name: Text) -> Bool {
-  before.get(name)?.odometer == after.get(name)?.odometer
-    and before.get(name)?.travel == after.get(name)?.travel
-    and was_ever_oiled(before, name) == was_ever_oiled(after, name)
-}
-
 pub spec fn tries_of(slides: Map<Text, Slide>, name: Text) -> Int {
   slides.get(name)?.unconfirmed_pulses else 0
 }
@@ -168,36 +159,6 @@ spec fn keeps_pulses(before: Map<Text, Slide>, after: Map<Text, Slide>, name: Te
   tries_of(after, name) == tries_of(before, name)
     and interruptions_of(after, name) == interruptions_of(before, name)
     and was_ever_oiled(after, name) == was_ever_oiled(before, name)
-}
-
-spec fn travel_before_pulse(slides: Map<Text, Slide>, name: Text) -> Int {
-  slides.get(name)?.travel_at_pulse else 0
-}
-
-// How far a slide has gone to reach this reading. One that's new hasn't been seen to move.
-spec fn distance_to(slides: Map<Text, Slide>, name: Text, reading: Int) -> Int {
-  slide = slides.get(name) else return 0
-  if reading < slide.odometer { reading } else { reading - slide.odometer }
-}
-
-spec fn travel_at(slides: Map<Text, Slide>, name: Text, reading: Int) -> Int {
-  (slides.get(name)?.travel else 0) + distance_to(slides, name, reading)
-}
-
-spec fn has_read(
-  before: Map<Text, Slide>,
-  after: Map<Text, Slide>,
-  name: Text,
-  reading: Int,
-) -> Bool {
-  after.get(name) is some(slide)
-    and slide.odometer == reading
-    and slide.travel == travel_at(before, name, reading)
-    and slide.travel_at_pulse == travel_before_pulse(before, name)
-}
-
-spec fn total_distance(slides: Map<Text, Slide>, odometers: Map<Text, u64>) -> Int {
-  odometers.entry_list().sum(entry => distance_to(slides, entry.key, entry.value))
 }
 
 // Whether the machine says that the pending command ran to its end.
@@ -247,52 +208,6 @@ spec fn tries_after(tables: Tables, ledger: Ledger, status: Status, name: Text) 
   }
 
   tries
-}
-
-spec fn completes_stage_before(pending: Pending?, report: Report?, next: Step) -> Bool {
-  pending is some(sent)
-    and is_completed(sent, report)
-    and sent.task is :warm(step)
-    and step.routine == next.routine
-    and step.index + 1 == next.index
-}
-
-spec fn completes_last_stage(pending: Pending?, report: Report?) -> Bool {
-  pending is some(sent)
-    and is_completed(sent, report)
-    and sent.task is :warm(step)
-    and step.index + 1 == step.routine.stages.size
-}
-
-// The length of the pending stage, if it's reported as running.
-spec fn running_stage_length(pending: Pending?, report: Report?) -> Duration {
-  sent = pending else return 0s
-  :warm(step) = sent.task else return 0s
-  is_running = report is some(latest) and latest.id == sent.id and latest.state is :running
-  if is_running { 1s * Int(step.routine.stages[step.index].seconds) } else { 0s }
-}
-
-// The longest that it can have been since the pending stage ended, if it's reported as completed.
-spec fn since_stage_ended(pending: Pending?, report: Report?, passed: Duration) -> Duration? {
-  sent = try pending
-  :warm(step) = sent.task else return none
-  if not is_completed(sent, report) { return none }
-  max(sent.age + passed - 1s * Int(step.routine.stages[step.index].seconds), 0s)
-}
-
-// A spell lasts while the machine is watched in use, at its slowest stage's speed or more.
-spec fn spell_at(tables: Tables, status: Status, before: Seconds?, passed: Duration) -> Duration? {
-  is_slow = every routine in tables.routines {
-    every stage in routine.stages { status.spindle_rpm < stage.rpm }
-  }
-
-  if is_slow or not status.in_use { return none }
-  if before is some(length) and passed <= 5s { length + passed } else { 0s }
-}
-
-spec fn ends_work(tables: Tables, pause: Duration) -> Bool {
-  pause > 1m * Int(tables.max_pause_minutes)
-    or any routine in tables.routines { pause >= 1m * Int(routine.after_idle_minutes) }
 }
 
 pub fn Ledger.new(now: Moment) -> Ledger {
@@ -455,47 +370,6 @@ pub fn Ledger.observe(edit self, tables: Tables, status: Status, now: Moment) ->
   // of.
   @warmth.add_travel(distance)
   ended
-}
-
-fn Ledger.pass_time(edit self, tables: Tables, elapsed: Duration, work: Duration, report: Report?) {
-  // A stage that's running after a silence may have only just begun, or its gateway may be stuck.
-  is_running = report?.id == @pending?.id and report?.state == :running
-  warming = if is_running and @pending?.task is some(:warm(step)) {
-    min(elapsed, 1s * Int(step.stage().seconds))
-  } else {
-    0s
-  }
-
-  @warmth.pass_time(tables, elapsed, warming, work)
-  @rest = max(@rest - elapsed, 0s)
-  if edit @pending is some(pending) { pending.age += elapsed }
-}
-
-// Returns how far all the slides have moved since the last reading.
-fn read_odometers(edit slides: Map<Text, Slide>, odometers: Map<Text, u64>) -> Millimeters {
-  claim every name: Text { keeps_travel(old slides, slides, name) }
-  claim every name: Text { keeps_pulses(old slides, slides, name) }
-  claim result == total_distance(old slides, odometers)
-  claim every name, reading in odometers { has_read(old slides, slides, name, reading) }
-
-  var moved: Millimeters = 0
-  for name, odometer in odometers {
-    invariant moved
-        + _rest.entry_list().sum(entry => distance_to(old slides, entry.key, entry.value))
-      == total_distance(old slides, odometers)
-    invariant every other, reading in odometers {
-      if _rest.has(other) {
-        slides.get(other) == (old slides).get(other)
-      } else {
-        has_read(old slides, slides, other, reading)
-      }
-    }
-
-    edit slide = slides.get_or_insert(name, Slide.new(odometer))
-    moved += slide.read_odometer(odometer)
-  }
-
-  moved
 }
 
 // Someone may be reaching in, so a stop bars both kinds of permission.
