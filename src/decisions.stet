@@ -1,6 +1,7 @@
 // Decides what one machine should do next.
 import ./bookings { Booking }
-import ./ledger { Cause, Ledger, Pending, Task, rest_time }
+import ./commands { Cause, Pending, Task }
+import ./ledger { Ledger, rest_time }
 import ./oil { Slide }
 import ./protocol { Grant, Motion, Permission, Pulse, Status }
 import ./tables { Positive, Tables, minutes }

@@ -1,8 +1,9 @@
 // The tables, statuses and ledgers that the tests share.
 import json
 import ./bookings { Booking }
+import ./commands { Task }
 import ./decisions { Situation }
-import ./ledger { Ledger, Task }
+import ./ledger { Ledger }
 import ./protocol { Report, State, Status }
 import ./tables { Tables }
 

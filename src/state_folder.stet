@@ -3,8 +3,9 @@ import error
 import io
 import json { Json }
 import ./clocks
+import ./commands { Cause }
 import ./disk
-import ./ledger { Cause, Ledger }
+import ./ledger { Ledger }
 import ./protocol { Stop }
 import ./readiness { Row }
 

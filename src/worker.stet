@@ -3,12 +3,12 @@ import backoff
 import tasks
 import uuid
 import ./clocks
+import ./commands { Cause, Pending, Task }
 import ./decisions { CancelReason, Situation, permits }
 import ./disk
 import ./gateway
 import ./ledger {
-  Cause, Ledger, Pending, Task, excuses_refusal, is_same_but_for_reply, keeps_readings, keeps_stops,
-  pulses_of, tries_of,
+  Ledger, excuses_refusal, is_same_but_for_reply, keeps_readings, keeps_stops, pulses_of, tries_of,
 }
 import ./logbook
 import ./protocol { Command, Grant, Motion, Permission, Status, Stop, contact_limit }
