@@ -1,5 +1,5 @@
 // All that the keeper remembers about one machine, and how each status changes it.
-part ledger/pulses, ledger/spindle, ledger/travel
+part ledger/pulses, ledger/spindle, ledger/stops, ledger/travel
 
 import json { Json }
 import time { Seconds }
@@ -70,26 +70,6 @@ pub type Ledger {
 
 pub Ledger is Json { is_saved = true }
 
-pub spec fn keeps_stops(before: Ledger, after: Ledger) -> Bool {
-  after.stopped_grant == before.stopped_grant
-    and after.stopped_oil_grant == before.stopped_oil_grant
-    and after.last_stop == before.last_stop
-}
-
-// The stop that this status reports, unless an earlier one did.
-pub spec fn new_stop(ledger: Ledger, status: Status) -> Report? {
-  latest = try status.command
-  is_known =
-    ledger.last_stop is some(known) and known.id == latest.id and known.grant == latest.grant
-  if latest.state is :stopped and not is_known { latest } else { none }
-}
-
-// The permission that a command was sent under, if it's pending or was the last to be canceled.
-spec fn sent_under(ledger: Ledger, id: Text) -> Permission? {
-  if ledger.pending?.id == id { return ledger.pending?.permission }
-  if ledger.last_canceled?.id == id { ledger.last_canceled?.permission } else { none }
-}
-
 pub fn Ledger.new(now: Moment) -> Ledger {
   Ledger { seen_at: now, warmth: Warmth.new(), slides: Map() }
 }
@@ -111,13 +91,6 @@ pub fn Ledger.is_plausible(self) -> Bool {
   times.all(time => time >= 0s)
     and totals.all(total => total < i128(1) << 126)
     and @slides.all((_, slide) => slide.interrupted_pulses <= max_interruptions)
-}
-
-pub fn Ledger.barred_name(self, permission: Permission) -> Grant? {
-  match permission {
-    :grant => @stopped_grant
-    :oil_grant => @stopped_oil_grant
-  }
 }
 
 // Takes in a status, and returns how the pending command ended, if it has.
@@ -210,28 +183,10 @@ pub fn Ledger.observe(edit self, tables: Tables, status: Status, now: Moment) ->
       == (status.command is some(latest) and latest.id == was.id and latest.state is not :running)
   }
 
-  // Only the first report of a stop changes what's barred. It bars the command's own permission,
-  // and the other kind as this status shows it.
+  // Only the first report of a stop changes what's barred.
   spec stop = new_stop(old self, status)
   claim if stop is none { keeps_stops(old self, self) } else { @last_stop == stop }
-  claim if stop is some(latest) {
-    bars_shown_grant = @stopped_grant == (status.grant else old @stopped_grant)
-    bars_shown_oil_grant = if status.oil_grant is some(name) and name != "" {
-      @stopped_oil_grant == name
-    } else {
-      @stopped_oil_grant == old @stopped_oil_grant
-    }
-
-    was_barred_earlier = old @last_stop is none and old @stopped_grant == latest.grant
-    match sent_under(old self, latest.id) {
-      some(:oil_grant) => @stopped_oil_grant == latest.grant and bars_shown_grant
-      none if tables.oil.job_gap_seconds is not none and not was_barred_earlier => {
-        (status.grant is none or bars_shown_grant)
-          and (status.name_of(:oil_grant) is none or bars_shown_oil_grant)
-      }
-      else => @stopped_grant == latest.grant and bars_shown_oil_grant
-    }
-  }
+  claim if stop is some(latest) { bars_both_kinds(tables, old self, self, status, latest) }
 
   // A clock that's set back counts as time passing, so that it can only make a spindle look colder.
   elapsed = (now - @seen_at).abs()
@@ -250,51 +205,6 @@ pub fn Ledger.observe(edit self, tables: Tables, status: Status, now: Moment) ->
   // of.
   @warmth.add_travel(distance)
   ended
-}
-
-// Someone may be reaching in, so a stop bars both kinds of permission.
-fn Ledger.take_in_stop(edit self, tables: Tables, stop: Stop) {
-  if stop.report.is_same_command(@last_stop) { return }
-  own = @permission_of(tables, stop.report)
-  @stopped_grant = @name_to_bar(:grant, stop.grant, stop.report, own)
-  @stopped_oil_grant = @name_to_bar(:oil_grant, stop.oil_grant, stop.report, own)
-  @last_stop = stop.report
-}
-
-// The stops in a lookout's list that haven't been recalled. An older one would undo a later bar.
-pub fn Ledger.missed_stops(self, listed: [Stop]) -> List<Stop> {
-  last = listed.find_last_where(stop => stop.report.is_same_command(@last_recalled_stop))
-  if last is some(at) { listed[at + 1..] } else { listed }
-}
-
-// Takes in a stop that was seen while this ledger couldn't be used.
-pub fn Ledger.recall_stop(edit self, tables: Tables, stop: Stop) {
-  @take_in_stop(tables, stop)
-  @recount(tables, stop.report)
-  _ = @settle(tables, stop.report)
-  @last_recalled_stop = stop.report
-}
-
-// A report doesn't say which kind of permission it names. Returns none if it could be either.
-fn Ledger.permission_of(self, tables: Tables, stop: Report) -> Permission? {
-  if @pending is some(sent) and sent.id == stop.id { return sent.permission }
-  if @last_canceled is some(canceled) and canceled.id == stop.id { return canceled.permission }
-
-  // A ledger from before job pulses kept nothing of a stop but its grant.
-  is_older_stop = @last_stop is none and @stopped_grant == stop.grant
-  if is_older_stop or not tables.oil.allows_job_pulses() { :grant } else { none }
-}
-
-fn Ledger.name_to_bar(
-  self,
-  permission: Permission,
-  shown: Grant?,
-  stop: Report,
-  own: Permission?,
-) -> Grant? {
-  if own == permission { return stop.grant }
-  name = shown else @barred_name(permission)
-  if name is none and own is none { stop.grant } else { name }
 }
 
 fn Ledger.settle(edit self, tables: Tables, report: Report) -> Ended? {

@@ -117,5 +117,6 @@ test "a ledger whose pulse is for a slide that it lacks is damaged" with scenari
     restarted = start_command("shop run")
     expect restarted.wait_for_exit(5s) is none and board_line("a").starts_with("a unknown")
     expect restarted.stderr().contains("the ledger of a is damaged")
+    expect board_line("a").ends_with(`breaks a rule on "slides" and "pending"`)
   })
 }
