@@ -210,7 +210,7 @@ pub fn decide(tables: Tables, ledger: Ledger, situation: Situation) -> Action {
 
   claim if result is :start(:oil(name), _, _) {
     ledger.slides.get(name) is some(slide)
-      and slide.unconfirmed_pulses < tables.oil.max_tries
+      and slide.failed_pulses < tables.oil.max_tries
       and slide.interrupted_pulses < 10
       and status.oil_kpa < tables.oil.confirm_kpa
   }

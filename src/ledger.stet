@@ -42,7 +42,7 @@ pub type Ledger {
   claim if @pending?.task is some(:oil(name)) { @slides.has(name) }
   claim if @canceled_pulse is some(pulse) {
     @slides.get(pulse.slide) is some(slide)
-      and (pulse.is_counted or slide.unconfirmed_pulses < u32.max_value())
+      and (pulse.is_counted or slide.failed_pulses < u32.max_value())
   }
 
   // Only what the machine reports can earn credit or lower a total.
@@ -234,8 +234,7 @@ fn Ledger.settle(edit self, tables: Tables, report: Report) -> Ended? {
     }
     :oil(name) => {
       edit slide = @slides.get(name) else panic("a pulse is only begun on a known slide")
-      is_confirmed = report.peak_kpa is some(peak) and slide.finish_pulse(tables.oil, peak)
-      if is_confirmed { :confirmed } else { :unconfirmed }
+      if slide.finish_pulse(tables.oil, report.peak_kpa) { :confirmed } else { :unconfirmed }
     }
   }
 
@@ -246,7 +245,7 @@ fn Ledger.settle(edit self, tables: Tables, report: Report) -> Ended? {
 pub fn Ledger.begin(edit self, id: Str, grant: Grant, task: Task, permission: Permission) {
   claim @pending == Pending { id, grant, permission, task }
   claim if task is :oil(name) {
-    @slides[name].unconfirmed_pulses == (old @slides)[name].unconfirmed_pulses + 1
+    @slides[name].failed_pulses == (old @slides)[name].failed_pulses + 1
       and @slides[name].travel_at_pulse == @slides[name].travel
   }
 

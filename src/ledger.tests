@@ -29,7 +29,7 @@ test "only this pulse's completion, with enough pressure, resets the total" {
   expect ledger.warmth.moved == 120_000
 }
 
-fn Ledger.tries(self) -> List<u32> { @slides.map((_, slide) => slide.unconfirmed_pulses) }
+fn Ledger.tries(self) -> List<u32> { @slides.map((_, slide) => slide.failed_pulses) }
 
 // X and Y have each failed once, and another pulse to X is under way.
 fn on_second_try() -> Ledger {

@@ -10,8 +10,9 @@ pub type Slide {
   pub readonly travel: Millimeters = 0,
   // The part of `travel` that came before the latest pulse, and that its oil makes up for.
   pub readonly travel_at_pulse: Millimeters = 0,
-  // Each pulse since the last confirmed one is in one of these counts.
-  pub readonly unconfirmed_pulses: u32 = 0,
+  // Each pulse since the last confirmed one is in one of these counts. It's in the first from when
+  // it's sent, until something shows that it was interrupted.
+  pub readonly failed_pulses: u32 = 0,
   pub readonly interrupted_pulses: u32 = 0,
   pub readonly was_ever_oiled: Bool = false,
 }
@@ -20,13 +21,13 @@ pub type Slide {
     @travel >= old @travel and @was_ever_oiled == old @was_ever_oiled
   }
   claim every method except [finish_pulse, count_as_interrupted, allow_more_tries] {
-    @unconfirmed_pulses >= old @unconfirmed_pulses
+    @failed_pulses >= old @failed_pulses
   }
   claim every method except [finish_pulse, allow_more_tries] {
-    @unconfirmed_pulses + @interrupted_pulses >= old (@unconfirmed_pulses + @interrupted_pulses)
+    @failed_pulses + @interrupted_pulses >= old (@failed_pulses + @interrupted_pulses)
   }
 
-pub Slide is Json
+pub Slide is Json { failed_pulses as "unconfirmed_pulses" }
 
 pub fn Slide.new(odometer: u64) -> Slide { Slide { odometer } }
 
@@ -60,7 +61,7 @@ pub fn Slide.is_drier(self, every_m: Positive, other: Slide, other_every_m: Posi
     > (other.travel / other_every_m, other.travel % other_every_m * every_m)
 }
 
-pub fn Slide.has_tries_left(self, oil: OilTable) -> Bool { @unconfirmed_pulses < oil.max_tries }
+pub fn Slide.has_tries_left(self, oil: OilTable) -> Bool { @failed_pulses < oil.max_tries }
 
 pub fn Slide.is_cut_off(self, oil: OilTable) -> Bool {
   not @has_tries_left(oil) or @interrupted_pulses >= max_interruptions
@@ -68,22 +69,22 @@ pub fn Slide.is_cut_off(self, oil: OilTable) -> Bool {
 
 // A try counts from when it's sent, since a pulse that's never heard of again may still have run.
 pub fn Slide.begin_pulse(edit self) {
-  claim @unconfirmed_pulses == old @unconfirmed_pulses + 1 and @travel_at_pulse == old @travel
+  claim @failed_pulses == old @failed_pulses + 1 and @travel_at_pulse == old @travel
 
-  @unconfirmed_pulses += 1
+  @failed_pulses += 1
   @travel_at_pulse = @travel
 }
 
 // Takes the peak pressure of a pulse that ran to its end, and returns whether that confirms it.
-pub fn Slide.finish_pulse(edit self, oil: OilTable, peak_kpa: Int) -> Bool {
-  claim result == (peak_kpa >= oil.confirm_kpa)
+pub fn Slide.finish_pulse(edit self, oil: OilTable, peak_kpa: Int?) -> Bool {
+  claim result == (peak_kpa is some(peak) and peak >= oil.confirm_kpa)
   claim if result { @travel == old (@travel - @travel_at_pulse) } else { self == old self }
 
-  if peak_kpa < oil.confirm_kpa { return false }
+  if not oil.is_enough_pressure(peak_kpa) { return false }
   self = Slide {
     odometer: @odometer,
     travel: @travel - @travel_at_pulse,
-    unconfirmed_pulses: 0,
+    failed_pulses: 0,
     interrupted_pulses: 0,
     was_ever_oiled: true,
   }
@@ -93,20 +94,20 @@ pub fn Slide.finish_pulse(edit self, oil: OilTable, peak_kpa: Int) -> Bool {
 
 // Gives back a pulse's try. A ledger that was mended by hand may not have counted it.
 pub fn Slide.count_as_interrupted(edit self) {
-  claim @unconfirmed_pulses == max(old @unconfirmed_pulses - 1, 0)
+  claim @failed_pulses == max(old @failed_pulses - 1, 0)
   claim @interrupted_pulses == old @interrupted_pulses + 1
 
-  if @unconfirmed_pulses > 0 { @unconfirmed_pulses -= 1 }
+  if @failed_pulses > 0 { @failed_pulses -= 1 }
   @interrupted_pulses += 1
 }
 
 // Undoes `count_as_interrupted`. An older ledger may not have counted the interruption.
 pub fn Slide.count_as_failed(edit self) {
   if @interrupted_pulses > 0 { @interrupted_pulses -= 1 }
-  @unconfirmed_pulses += 1
+  @failed_pulses += 1
 }
 
 pub fn Slide.allow_more_tries(edit self) {
-  @unconfirmed_pulses = 0
+  @failed_pulses = 0
   @interrupted_pulses = 0
 }

@@ -28,6 +28,10 @@ pub OilTable is Json { null_is_none = false }
 
 pub fn OilTable.allows_job_pulses(self) -> Bool { @job_gap_seconds is not none }
 
+pub fn OilTable.is_enough_pressure(self, peak_kpa: Int?) -> Bool {
+  peak_kpa is some(peak) and peak >= @confirm_kpa
+}
+
 pub data Tables is Json {
   routines: List<Routine>,
   oil: OilTable,

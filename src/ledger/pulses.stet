@@ -36,7 +36,7 @@ fn Ledger.recount(edit self, tables: Tables, report: Report) {
   if report.id != pulse.id or report.state is :running { return }
 
   @canceled_pulse = none
-  had_pressure = report.peak_kpa is some(peak) and peak >= tables.oil.confirm_kpa
+  had_pressure = tables.oil.is_enough_pressure(report.peak_kpa)
   match report.state {
     :stopped if pulse.is_counted => @slides[pulse.slide].count_as_interrupted()
     :completed if not pulse.is_counted and not had_pressure =>
@@ -53,7 +53,7 @@ pub fn Ledger.allow_more_pulses(edit self) {
 }
 
 pub spec fn tries_of(slides: Map<Text, Slide>, name: Text) -> Int {
-  slides.get(name)?.unconfirmed_pulses else 0
+  slides.get(name)?.failed_pulses else 0
 }
 
 pub spec fn interruptions_of(slides: Map<Text, Slide>, name: Text) -> Int {

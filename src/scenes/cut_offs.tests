@@ -128,7 +128,7 @@ test "a confirmed pulse clears both of a slide's counts" with scenarios {
     Peers.set_pump("a", 1500)
     wait(7s)
     slide = saved_ledger().slides["X"]
-    expect slide.travel == 0 and slide.unconfirmed_pulses == 0 and slide.interrupted_pulses == 0
+    expect slide.travel == 0 and slide.failed_pulses == 0 and slide.interrupted_pulses == 0
   })
 }
 

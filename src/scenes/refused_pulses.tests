@@ -13,7 +13,7 @@ type LinkTrouble = nothing | lost_contact | cancels_fail
 
 fn x_counts() -> (u32, u32) {
   slide = saved_ledger().slides["X"]
-  (slide.unconfirmed_pulses, slide.interrupted_pulses)
+  (slide.failed_pulses, slide.interrupted_pulses)
 }
 
 fn set_permission(is_oil_grant: Bool, take name: Grant?) {
