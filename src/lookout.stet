@@ -31,9 +31,10 @@ pub fn Lookout.run(edit self) {
   claim never uses gateway.start
   claim never uses files except [
     StateFolder.publish_row,
-    StateFolder.note_cancel,
+    StateFolder.leave_note,
     StateFolder.add_stop,
   ]
+  claim before StateFolder.leave_note(_, _, _, note) { note is :canceled_for_fault }
   claim before StateFolder.publish_row(_, _, row, _) { row.readiness is :unknown }
 
   @log("nothing will start here, since {@damage}")
@@ -107,7 +108,7 @@ fn Lookout.save_stops(edit self) {
 fn Lookout.cancel_running(edit self) {
   id = @running_id else return
   gateway.cancel(@machine, id)
-  @folder.note_cancel(@machine.name, id, :fault)
+  @folder.leave_note(@machine.name, id, :canceled_for_fault)
   @log("canceled command {id}, since the ledger can't be used")
   @running_id = none
 }

@@ -130,7 +130,7 @@ fn stop_machine(state: StateFolder, name: Str) {
       status = gateway.raw_status(machine, hold_limit)
       if status.running_id() is some(id) {
         gateway.cancel(machine, id, hold_limit)
-        state.note_cancel(name, id, :interruption)
+        state.leave_note(name, id, :canceled_by_hold)
       }
     })
   }
@@ -142,7 +142,7 @@ fn hold(state: StateFolder, name: Str) {
     machine.name == name and StateFolder.place_order(machine: name, order: :hold) returned _
   }
 
-  claim before StateFolder.note_cancel(_, machine, noted, _) {
+  claim before StateFolder.leave_note(_, machine, noted, _) {
     machine == name and gateway.cancel(id: noted) returned _
   }
 

@@ -3,7 +3,6 @@ import error
 import io
 import json { Json }
 import ./clocks
-import ./commands { Cause }
 import ./disk
 import ./ledger { Ledger }
 import ./protocol { Stop }
@@ -152,34 +151,26 @@ pub fn StateFolder.pulse_sent_at(self, machine: Str, id: Str) -> clocks.Reading?
   if note.id == id { note.sent_at } else { none }
 }
 
-// A machine doesn't say why a command was canceled. The cancel may be waiting for this note, so
-// it isn't synced, and it's given up on if the disk is slow or full.
-pub fn StateFolder.note_cancel(self, machine: Str, id: Str, cause: Cause) {
+// What a machine doesn't report of a command. Each file names the last command that it was true of.
+pub table Note       | extension: Str {
+  canceled_for_fault | "fault"
+  canceled_by_hold   | "interruption"
+  refused            | "refusal"
+}
+
+// A cancel may be waiting for this, so it isn't synced, and it's given up on if the disk is slow or
+// full.
+pub fn StateFolder.leave_note(self, machine: Str, id: Str, note: Note) {
   claim never uses files except [io.save]
-  claim before io.save(path, _, _) { path == @file(machine, cause.name) }
+  claim before io.save(path, _, _) { path == @file(machine, note.extension) }
 
-  write_note(@file(machine, cause.name), id)
-}
-
-pub fn StateFolder.has_cancel_note(self, machine: Str, id: Str, cause: Cause) -> Bool {
-  is_noted(@file(machine, cause.name), id)
-}
-
-// A machine doesn't report a command that it refused. This is kept as a cancel's note is.
-pub fn StateFolder.note_refusal(self, machine: Str, id: Str) {
-  write_note(@file(machine, "refusal"), id)
-}
-
-pub fn StateFolder.has_refusal_note(self, machine: Str, id: Str) -> Bool {
-  is_noted(@file(machine, "refusal"), id)
-}
-
-fn write_note(file: Path, id: Str) {
+  file = @file(machine, note.extension)
   disk.within(note_limit, () => io.save(file, id, durable: false)) catch _ {}
 }
 
 // Returns false if the note is lost or unusable.
-fn is_noted(file: Path, id: Str) -> Bool {
+pub fn StateFolder.has_note(self, machine: Str, id: Str, note: Note) -> Bool {
+  file = @file(machine, note.extension)
   (disk.within(disk.patience, () => io.read_text(file)) == id) catch _ { false }
 }
 

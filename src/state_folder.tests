@@ -62,3 +62,16 @@ test "a pulse's note dates only that pulse, and only if it's whole" {
   io.save("shop/state/a.pulse", "")
   expect folder.pulse_sent_at("a", "sent") is none
 }
+
+test "each note is in the file that earlier builds used, and is only about its own command" {
+  (note, name) = each<(Note, Str)>(
+    (:canceled_for_fault, "a.fault"),
+    (:canceled_by_hold, "a.interruption"),
+    (:refused, "a.refusal"),
+  )
+  io.make_folders("shop/state")
+  folder = StateFolder.new("shop")
+  folder.leave_note("a", "sent", note)
+  expect io.read_text("shop/state/{name}") == "sent" and not folder.has_note("a", "next", note)
+  expect Note.all.filter(kind => folder.has_note("a", "sent", kind)) == [note]
+}

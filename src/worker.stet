@@ -116,14 +116,14 @@ fn Worker.recall_fault(edit self) {
   sent = @ledger.pending else return
   if sent.task is :oil(_)
       and sent.cancel_cause is none
-      and @folder.has_cancel_note(@machine.name, sent.id, :fault) {
+      and @folder.has_note(@machine.name, sent.id, :canceled_for_fault) {
     @ledger.set_cancel_cause(:fault)
   }
 }
 
 fn Worker.recall_refusal(edit self) {
   sent = @ledger.pending else return
-  if sent.task is :oil(_) and @folder.has_refusal_note(@machine.name, sent.id) {
+  if sent.task is :oil(_) and @folder.has_note(@machine.name, sent.id, :refused) {
     @ledger.mark_refused()
   }
 }
@@ -133,7 +133,7 @@ fn Worker.check_for_hold_cancel(edit self) {
   sent = @ledger.pending else return
   if sent.task is :oil(_)
       and sent.cancel_cause == :fault
-      and @folder.has_cancel_note(@machine.name, sent.id, :interruption) {
+      and @folder.has_note(@machine.name, sent.id, :canceled_by_hold) {
     @ledger.set_cancel_cause(:interruption)
   }
 }
@@ -348,7 +348,7 @@ fn Worker.round(edit self) {
     if cause == :interruption {
       old @ledger.pending is some(sent)
         and (StateFolder.has_order(order: :hold) returned true
-          or StateFolder.has_cancel_note(id: sent.id, cause: :interruption) returned true
+          or StateFolder.has_note(id: sent.id, note: :canceled_by_hold) returned true
           or any gateway.status(_) returned seen {
             not permits(seen, sent.permission, sent.grant)
               or excuses_refusal(old @ledger, seen, sent.id)
@@ -479,7 +479,7 @@ fn Worker.start(edit self, task: Task, grant: Grant, permission: Permission) {
     if task is :oil(_) {
       if e.was_refused {
         @ledger.mark_refused()
-        @folder.note_refusal(@machine.name, id)
+        @folder.leave_note(@machine.name, id, :refused)
       }
 
       @begin_gap(id)
@@ -532,7 +532,10 @@ fn Worker.record_cause(edit self, id: Str, cause: Cause) {
 
   // A shutdown makes calls fail, which is no fault. It sends its own cancel afterward.
   if cause is :fault and tasks.is_canceled() { return }
-  if cause is :fault and sent.task is :oil(_) { @folder.note_cancel(@machine.name, id, cause) }
+  if cause is :fault and sent.task is :oil(_) {
+    @folder.leave_note(@machine.name, id, :canceled_for_fault)
+  }
+
   @ledger.set_cancel_cause(cause)
 }
 
