@@ -2,6 +2,7 @@
 import json { Json }
 import time { Seconds }
 import ./protocol { Grant, Permission, Report }
+import ./verdicts { Verdict }
 import ./warmth { Step }
 
 pub type Task = warm(Step) | oil(slide: Text)
@@ -17,11 +18,6 @@ pub Task is Shown {
   }
 }
 
-// Why a command is canceled. Only a fault uses up a pulse's try.
-pub type Cause = interruption | fault
-
-pub Cause is Json
-
 // A command that may have reached the machine, and whose end hasn't been seen.
 pub data Pending {
   id: Text,
@@ -29,8 +25,10 @@ pub data Pending {
   permission: Permission = :grant,
   task: Task,
   age: Seconds = 0s,
-  cancel_cause: Cause? = none,  // of a cancel that may have arrived since it was last seen running
+  verdict: Verdict? = none,  // of a cancel that may have arrived since it was last seen running
 }
+
+pub Pending is Json { verdict as "cancel_cause" }
 
 // Whether the machine says that the pending command ran to its end.
 pub spec fn is_completed(pending: Pending, report: Report?) -> Bool {
@@ -38,8 +36,23 @@ pub spec fn is_completed(pending: Pending, report: Report?) -> Bool {
 }
 
 pub data Canceled { id: Text, permission: Permission }
-pub data CanceledPulse { id: Text, slide: Text, is_counted: Bool }
 pub data RefusedPulse { id: Text, grant: Grant, permission: Permission }
+
+pub type CanceledPulse {
+  pub readonly id: Text,
+  pub readonly slide: Text,
+  has_failed: Bool,  // its verdict, which the files in state/ have as a Bool
+}
+
+pub CanceledPulse is Json { has_failed as "is_counted" }
+
+pub fn CanceledPulse.new(id: Str, slide: Str, verdict: Verdict) -> CanceledPulse {
+  CanceledPulse { id, slide, has_failed: verdict is :failed }
+}
+
+pub fn CanceledPulse.verdict(self) -> Verdict {
+  if @has_failed { :failed } else { :interrupted }
+}
 
 pub data Ended { task: Task, outcome: Outcome }
 

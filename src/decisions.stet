@@ -1,10 +1,11 @@
 // Decides what one machine should do next.
 import ./bookings { Booking }
-import ./commands { Cause, Pending, Task }
+import ./commands { Pending, Task }
 import ./ledger { Ledger, rest_time }
 import ./oil { Slide }
 import ./protocol { Grant, Motion, Permission, Pulse, Status }
 import ./tables { Positive, Tables, minutes }
+import ./verdicts { Verdict }
 import ./warmth { Step }
 
 // How long a command may run past its time before the keeper gives up on it.
@@ -20,16 +21,16 @@ pub data Situation {
 
 pub type Action = wait | start(Task, Grant, Permission) | cancel(id: Text, CancelReason)
 
-pub table CancelReason | phrase: Str                           | rest: Duration | cause: Cause {
-  grant_ended          | "the grant ended"                     | 0s             | :interruption
-  held                 | "an operator put the machine on hold" | 0s             | :interruption
-  in_use               | "the machine is in use"               | 0s             | :interruption
-  shutdown             | "the keeper is stopping"              | 0s             | :interruption
-  hold_unknown         | "there may be a hold"                 | 0s             | :fault
-  no_contact           | "contact was lost"                    | 0s             | :fault
-  unexpected           | "it shouldn't be running"             | rest_time      | :fault
-  never_began          | "the machine didn't begin it"         | rest_time      | :fault
-  overran              | "it ran past its time"                | rest_time      | :fault
+pub table CancelReason | phrase: Str                           | rest: Duration | verdict: Verdict {
+  grant_ended          | "the grant ended"                     | 0s             | :interrupted
+  held                 | "an operator put the machine on hold" | 0s             | :interrupted
+  in_use               | "the machine is in use"               | 0s             | :interrupted
+  shutdown             | "the keeper is stopping"              | 0s             | :interrupted
+  hold_unknown         | "there may be a hold"                 | 0s             | :failed
+  no_contact           | "contact was lost"                    | 0s             | :failed
+  unexpected           | "it shouldn't be running"             | rest_time      | :failed
+  never_began          | "the machine didn't begin it"         | rest_time      | :failed
+  overran              | "it ran past its time"                | rest_time      | :failed
 }
 
 pub table Obstacle | phrase: Str {
@@ -197,7 +198,7 @@ pub fn decide(tables: Tables, ledger: Ledger, situation: Situation) -> Action {
 
   // A cancel is an interruption just when its command is running, and is held or not permitted.
   claim if result is :cancel(_, reason) {
-    (reason.cause is :interruption)
+    (reason.verdict is :interrupted)
       == (ledger.pending is some(sent)
         and status.command?.id == sent.id
         and status.command?.state == :running

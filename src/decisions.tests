@@ -103,7 +103,7 @@ test "a slide that's out of tries is passed over" {
 }
 
 // How a pulse ends, and why the keeper had canceled it by then, if it had.
-type PulseEnd { state: State, canceled_for: Cause? } where state is not :running
+type PulseEnd { state: State, canceled_for: Verdict? } where state is not :running
 type PulseEnds = List<PulseEnd> where it.size > 0
 
 test "however a broken line's pulses end, it gets them until 3 fail or 10 are interrupted" (
@@ -116,15 +116,15 @@ test "however a broken line's pulses end, it gets them until 3 fail or 10 are in
     id = "pulse {failed + interrupted}"
     end = ends[(failed + interrupted) % ends.size]
     ledger.begin(id, "earlier", :oil("X"), :grant)
-    if end.canceled_for is some(cause) {
-      ledger.set_cancel_cause(cause)
+    if end.canceled_for is some(verdict) {
+      ledger.set_verdict(verdict)
       ledger.abandon(id, 0s)
     }
 
     ledger = json.decode_saved<Ledger>(json.encode(ledger))
     command = Report { id, grant: "earlier", state: end.state, peak_kpa: 0 }
     _ = ledger.observe(mill(), Status { ..idle_status(), command }, noon)
-    has_failed = end.state is :completed or (end.state is :canceled and end.canceled_for == :fault)
+    has_failed = end.state is :completed or (end.state is :canceled and end.canceled_for == :failed)
     if has_failed { failed += 1 } else { interrupted += 1 }
   }
 

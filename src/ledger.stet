@@ -5,11 +5,12 @@ import json { Json }
 import time { Seconds }
 import ./clocks
 import ./commands {
-  Canceled, CanceledPulse, Cause, Ended, Outcome, Pending, RefusedPulse, Task, is_completed,
+  Canceled, CanceledPulse, Ended, Outcome, Pending, RefusedPulse, Task, is_completed,
 }
 import ./oil { Slide, max_interruptions }
 import ./protocol { Grant, Permission, Report, Status, Stop }
 import ./tables { Millimeters, Tables }
+import ./verdicts { Verdict }
 import ./warmth { Step, Warmth }
 
 // This keeps the keeper from hammering a gateway that mishandles its commands.
@@ -42,7 +43,7 @@ pub type Ledger {
   claim if @pending?.task is some(:oil(name)) { @slides.has(name) }
   claim if @canceled_pulse is some(pulse) {
     @slides.get(pulse.slide) is some(slide)
-      and (pulse.is_counted or slide.failed_pulses < u32.max_value())
+      and (pulse.verdict() is :failed or slide.failed_pulses < u32.max_value())
   }
 
   // Only what the machine reports can earn credit or lower a total.
@@ -167,15 +168,15 @@ pub fn Ledger.observe(edit self, tables: Tables, status: Status, now: Moment) ->
 
   // A command stays the one that was sent until it ends, and it ages with the clock too.
   claim if @pending is some(sent) {
-    cancel_cause = if status.command?.id == sent.id {
+    verdict = if status.command?.id == sent.id {
       none
     } else if excuses_refusal(old self, status, sent.id) {
-      Cause.interruption
+      Verdict.interrupted
     } else {
-      old @pending?.cancel_cause
+      old @pending?.verdict
     }
 
-    old @pending is some(was) and sent == Pending { ..was, age: was.age + passed, cancel_cause }
+    old @pending is some(was) and sent == Pending { ..was, age: was.age + passed, verdict }
   }
 
   claim if old @pending is some(was) {
@@ -211,12 +212,12 @@ fn Ledger.settle(edit self, tables: Tables, report: Report) -> Ended? {
   pending = try @pending
   if report.id != pending.id { return none }
   if report.state is :running {
-    @set_cancel_cause(none)
+    @set_verdict(none)
     return none
   }
 
   @pending = none
-  if report.state is :canceled and pending.cancel_cause == :fault {
+  if report.state is :canceled and pending.verdict == :failed {
     return Ended { task: pending.task, outcome: :canceled }
   }
 
@@ -264,16 +265,16 @@ pub fn Ledger.abandon(edit self, id: Str, rest: Duration) {
     is_interrupted = old @pending is some(sent)
       and sent.id == id
       and sent.task == :oil(name)
-      and sent.cancel_cause == :interruption
+      and sent.verdict == :interrupted
     tries = tries_of(old @slides, name)
     tries_of(@slides, name) == if is_interrupted { max(tries - 1, 0) } else { tries }
   }
 
   if @pending is some(sent) and sent.id == id {
     if sent.task is :oil(slide) {
-      is_counted = sent.cancel_cause != :interruption
-      if not is_counted { @slides[slide].count_as_interrupted() }
-      @canceled_pulse = CanceledPulse { id, slide, is_counted }
+      verdict = sent.verdict else :failed
+      if verdict is :interrupted { @slides[slide].count_as_interrupted() }
+      @canceled_pulse = CanceledPulse.new(id, slide, verdict)
     }
 
     @last_canceled = Canceled { id, permission: sent.permission }

@@ -43,7 +43,7 @@ test "an interruption gives back only its own try, however often it's reported" 
   state: State = each(:canceled, :stopped)
   var ledger = on_second_try()
   if each(false, true) {
-    ledger.set_cancel_cause(:interruption)
+    ledger.set_verdict(:interrupted)
     ledger.abandon("sent", 0s)
   }
 
@@ -55,18 +55,18 @@ test "an interruption gives back only its own try, however often it's reported" 
 }
 
 test "a pulse that had ended before its cancel arrived counts by how it ended" {
-  cases: List<(Cause, State, Int?, u32)> = [
-    (:fault, :stopped, 600, 1),
-    (:fault, :canceled, 1500, 2),
-    (:fault, :completed, 1199, 2),
-    (:fault, :completed, 1200, 2),
-    (:interruption, :completed, none, 2),
-    (:interruption, :completed, 1199, 2),
-    (:interruption, :completed, 1200, 1),
+  cases: List<(Verdict, State, Int?, u32)> = [
+    (:failed, :stopped, 600, 1),
+    (:failed, :canceled, 1500, 2),
+    (:failed, :completed, 1199, 2),
+    (:failed, :completed, 1200, 2),
+    (:interrupted, :completed, none, 2),
+    (:interrupted, :completed, 1199, 2),
+    (:interrupted, :completed, 1200, 1),
   ]
-  (cause, state, peak, tries) = each(cases)
+  (verdict, state, peak, tries) = each(cases)
   var ledger = on_second_try()
-  ledger.set_cancel_cause(cause)
+  ledger.set_verdict(verdict)
   ledger.abandon("sent", 0s)
   for id in ["another", "sent", "sent"] {
     ledger = json.decode_saved<Ledger>(json.encode(ledger))
@@ -217,8 +217,8 @@ test "a ledger reads back as it was saved" {
 }
 
 test "a pending command's cancel is saved in the words that earlier builds used" {
-  (cause, word) = each((Cause.interruption, "interruption"), (:fault, "fault"))
+  (verdict, word) = each((Verdict.interrupted, "interruption"), (:failed, "fault"))
   var ledger = on_second_try()
-  ledger.set_cancel_cause(cause)
+  ledger.set_verdict(verdict)
   expect json.encode(ledger).contains(`"cancel_cause":` + json.quote(word))
 }

@@ -16,6 +16,8 @@ pub type Slide {
   pub readonly interrupted_pulses: u32 = 0,
   pub readonly was_ever_oiled: Bool = false,
 }
+  // This words the claim for the board, as JSON's reader doesn't once a field has an `as`.
+  where travel_at_pulse <= travel, `breaks a rule on "travel" and "travel_at_pulse"`
   claim @travel_at_pulse <= @travel
   claim every method except [finish_pulse] {
     @travel >= old @travel and @was_ever_oiled == old @was_ever_oiled

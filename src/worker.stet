@@ -3,7 +3,7 @@ import backoff
 import tasks
 import uuid
 import ./clocks
-import ./commands { Cause, Pending, Task }
+import ./commands { Pending, Task }
 import ./decisions { CancelReason, Situation, permits }
 import ./disk
 import ./gateway
@@ -17,6 +17,7 @@ import ./schedule { Schedule }
 import ./shop { Machine }
 import ./state_folder { StateFolder }
 import ./tables { Tables }
+import ./verdicts { Verdict }
 
 pub const poll_interval = 1s
 const save_interval = 1m
@@ -115,9 +116,9 @@ fn Worker.recall_last_pulse(edit self) {
 fn Worker.recall_fault(edit self) {
   sent = @ledger.pending else return
   if sent.task is :oil(_)
-      and sent.cancel_cause is none
+      and sent.verdict is none
       and @folder.has_note(@machine.name, sent.id, :canceled_for_fault) {
-    @ledger.set_cancel_cause(:fault)
+    @ledger.set_verdict(:failed)
   }
 }
 
@@ -132,9 +133,9 @@ fn Worker.recall_refusal(edit self) {
 fn Worker.check_for_hold_cancel(edit self) {
   sent = @ledger.pending else return
   if sent.task is :oil(_)
-      and sent.cancel_cause == :fault
+      and sent.verdict == :failed
       and @folder.has_note(@machine.name, sent.id, :canceled_by_hold) {
-    @ledger.set_cancel_cause(:interruption)
+    @ledger.set_verdict(:interrupted)
   }
 }
 
@@ -344,8 +345,8 @@ fn Worker.round(edit self) {
   }
 
   // The keeper can't excuse a broken line by itself. Each interruption comes from outside.
-  claim before Ledger.set_cancel_cause(_, cause) {
-    if cause == :interruption {
+  claim before Ledger.set_verdict(_, verdict) {
+    if verdict == :interrupted {
       old @ledger.pending is some(sent)
         and (StateFolder.has_order(order: :hold) returned true
           or StateFolder.has_note(id: sent.id, note: :canceled_by_hold) returned true
@@ -506,12 +507,12 @@ fn Worker.cancel(edit self, id: Str, reason: CancelReason) {
     == if succeeds and old @ledger.pending?.id == id { none } else { old @ledger.pending?.id }
   claim every name: Text { keeps_readings(old @ledger.slides, @ledger.slides, name) }
   claim if old @ledger.pending is some(sent) and sent.id == id and sent.task is :oil(name) {
-    if succeeds and (sent.cancel_cause else reason.cause) is :interruption {
+    if succeeds and (sent.verdict else reason.verdict) is :interrupted {
       tries_of(@ledger.slides, name) == max(tries_of(old @ledger.slides, name) - 1, 0)
     }
   }
 
-  @record_cause(id, reason.cause)
+  @record_cause(id, reason.verdict)
   gateway.cancel(@machine, id)
   if @running_id == id { @running_id = none }
   @check_for_hold_cancel()
@@ -525,18 +526,18 @@ fn Worker.cancel(edit self, id: Str, reason: CancelReason) {
   @log("canceled {what}, since {reason.phrase}")
 }
 
-// A cancel that fails may still have arrived, so its cause is kept, and outranks a later one's.
-fn Worker.record_cause(edit self, id: Str, cause: Cause) {
+// A cancel that fails may still have arrived, so its verdict is kept, and outranks a later one's.
+fn Worker.record_cause(edit self, id: Str, verdict: Verdict) {
   sent = @ledger.pending else return
-  if sent.id != id or sent.cancel_cause is not none { return }
+  if sent.id != id or sent.verdict is not none { return }
 
   // A shutdown makes calls fail, which is no fault. It sends its own cancel afterward.
-  if cause is :fault and tasks.is_canceled() { return }
-  if cause is :fault and sent.task is :oil(_) {
+  if verdict is :failed and tasks.is_canceled() { return }
+  if verdict is :failed and sent.task is :oil(_) {
     @folder.leave_note(@machine.name, id, :canceled_for_fault)
   }
 
-  @ledger.set_cancel_cause(cause)
+  @ledger.set_verdict(verdict)
 }
 
 fn Worker.cancel_pending(edit self, reason: CancelReason) {

@@ -9,10 +9,10 @@ pub fn Ledger.mark_refused(edit self) {
   @refused_pulse = RefusedPulse { id: sent.id, grant: sent.grant, permission: sent.permission }
 }
 
-pub fn Ledger.set_cancel_cause(edit self, cause: Cause?) {
-  claim @pending == (old @pending).map(sent => Pending { ..sent, cancel_cause: cause })
+pub fn Ledger.set_verdict(edit self, verdict: Verdict?) {
+  claim @pending == (old @pending).map(sent => Pending { ..sent, verdict })
 
-  if edit @pending is some(sent) { sent.cancel_cause = cause }
+  if edit @pending is some(sent) { sent.verdict = verdict }
 }
 
 // A refused pulse was interrupted if its permission no longer applies.
@@ -20,10 +20,10 @@ fn Ledger.judge_refusal(edit self, status: Status) {
   refused = @refused_pulse.take() else return
   has_begun = status.command?.id == refused.id
   if has_begun or status.offers(refused.permission, refused.grant) { return }
-  if @pending?.id == refused.id { @set_cancel_cause(:interruption) }
+  if @pending?.id == refused.id { @set_verdict(:interrupted) }
 
   // It may have been canceled for lost contact meanwhile.
-  if @canceled_pulse is some(pulse) and pulse.id == refused.id and pulse.is_counted {
+  if @canceled_pulse is some(pulse) and pulse.id == refused.id and pulse.verdict() is :failed {
     @slides[pulse.slide].count_as_interrupted()
     @canceled_pulse = none
     @rest = rest_time
@@ -38,8 +38,8 @@ fn Ledger.recount(edit self, tables: Tables, report: Report) {
   @canceled_pulse = none
   had_pressure = tables.oil.is_enough_pressure(report.peak_kpa)
   match report.state {
-    :stopped if pulse.is_counted => @slides[pulse.slide].count_as_interrupted()
-    :completed if not pulse.is_counted and not had_pressure =>
+    :stopped if pulse.verdict() is :failed => @slides[pulse.slide].count_as_interrupted()
+    :completed if pulse.verdict() is :interrupted and not had_pressure =>
       @slides[pulse.slide].count_as_failed()
     else => {}
   }
@@ -99,20 +99,20 @@ pub spec fn excuses_refusal(ledger: Ledger, status: Status, id: Text) -> Bool {
 // A slide's count of tries after a status that doesn't confirm a pulse to it.
 spec fn tries_after(tables: Tables, ledger: Ledger, status: Status, name: Text) -> Int {
   var tries = tries_of(ledger.slides, name)
-  if ledger.canceled_pulse is some(pulse) and pulse.slide == name and pulse.is_counted {
+  if ledger.canceled_pulse is some(pulse) and pulse.slide == name and pulse.verdict() is :failed {
     if excuses_refusal(ledger, status, pulse.id) { tries = max(tries - 1, 0) }
   }
 
   latest = status.command else return tries
   if ledger.canceled_pulse is some(pulse) and pulse.id == latest.id and pulse.slide == name {
     is_weak = latest.state is :completed and (latest.peak_kpa else 0) < tables.oil.confirm_kpa
-    if is_weak and not pulse.is_counted { tries += 1 }
-    if latest.state is :stopped and pulse.is_counted { tries = max(tries - 1, 0) }
+    if is_weak and pulse.verdict() is :interrupted { tries += 1 }
+    if latest.state is :stopped and pulse.verdict() is :failed { tries = max(tries - 1, 0) }
   }
 
   if ledger.pending is some(sent) and sent.id == latest.id and sent.task == :oil(name) {
     is_interrupted =
-      latest.state is :stopped or (latest.state is :canceled and sent.cancel_cause != :fault)
+      latest.state is :stopped or (latest.state is :canceled and sent.verdict != :failed)
     if is_interrupted { return max(tries - 1, 0) }
   }
 

@@ -4,6 +4,7 @@ import server/scenarios { CommandResult, Peers, run_command, start_command, wait
 import ../fake_machines { FakeMachines }
 import ../main { board_line, in_job_shop, in_shop, saved_ledger, set_tables }
 import ../samples { plain_json }
+import ../verdicts { Verdict }
 import ./pulse_helpers { ledger_with_last_try_pending, set_max_tries, x_on_board }
 
 with Peers = FakeMachines.new(["a", "b"])
@@ -110,13 +111,15 @@ test "each slide's saved counts decide whether it's cut off, and why" with scena
 
 test "a ledger's stops, cancels and refusal are read, and written back as they were"
     with scenarios {
-  others = stops_and_cancels.replace("true", each("true", "false"))
+  (is_counted, verdict) = each(("true", Verdict.failed), ("false", :interrupted))
+  others = stops_and_cancels.replace("true", is_counted)
   in_shop(() => {
     set_tables(plain_json(["X"]))
     saved = ledger_json([dry_slide("X", 3, 1)], others)
     write_file("shop/state/a.ledger", saved)
     expect board_line("a")
       == "a unknown - - oil X (400 of 400 m, PULSES FAILED) no word from the keeper"
+    expect saved_ledger().canceled_pulse is some(pulse) and pulse.verdict() == verdict
     expect json.encode(saved_ledger()) == saved.words().list().join("")
   })
 }
@@ -130,6 +133,14 @@ test "an eleventh interruption is damage, and only to its own ledger" with scena
     expect board_line("a")
       == "a unknown - - ? the ledger of a is damaged: a time or a total is impossible"
     expect board_line("b") == "b unknown - - - no word from the keeper"
+  })
+}
+
+test "the board says which rule a damaged slide breaks" with scenarios {
+  in_shop(() => {
+    slide = dry_slide("X", 0, 0).replace(`"travel": "400000"`, `"travel": "1"`)
+    write_file("shop/state/a.ledger", ledger_json([slide]))
+    expect board_line("a").ends_with(`breaks a rule on "travel" and "travel_at_pulse"`)
   })
 }
 
