@@ -117,7 +117,7 @@ test "however a broken line's pulses end, it gets them until 3 fail or 10 are in
     end = ends[(failed + interrupted) % ends.size]
     ledger.begin(id, "earlier", :oil("X"), :grant)
     if end.canceled_for is some(verdict) {
-      ledger.set_verdict(verdict)
+      ledger.weigh(:cancel_sent(verdict, is_shutting_down: false))
       ledger.abandon(id, 0s)
     }
 

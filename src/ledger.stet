@@ -10,7 +10,7 @@ import ./commands {
 import ./oil { Slide, max_interruptions }
 import ./protocol { Grant, Permission, Report, Status, Stop }
 import ./tables { Millimeters, Tables }
-import ./verdicts { Verdict }
+import ./verdicts { Evidence, Verdict }
 import ./warmth { Step, Warmth }
 
 // This keeps the keeper from hammering a gateway that mishandles its commands.
@@ -57,7 +57,7 @@ pub type Ledger {
   claim every method except [
     observe,
     recall_stop,
-    judge_refusal,
+    explain_refusal,
     recount,
     settle,
     abandon,
@@ -197,9 +197,8 @@ pub fn Ledger.observe(edit self, tables: Tables, status: Status, now: Moment) ->
   if work > 0s { @warmth.add_work(tables, work) }
   distance = read_odometers(edit @slides, status.odometers_mm)
 
-  @judge_refusal(status)
+  @explain_refusal(status)
   if status.stop() is some(seen) { @take_in_stop(tables, seen) }
-  if status.command is some(report) { @recount(tables, report) }
   ended = if status.command is some(report) { @settle(tables, report) } else { none }
 
   // This comes last, since the slides may have moved after a warm-up that has only now been heard
@@ -208,35 +207,37 @@ pub fn Ledger.observe(edit self, tables: Tables, status: Status, now: Moment) ->
   ended
 }
 
+// Takes in the machine's report, and returns how the pending command ended, if it has.
 fn Ledger.settle(edit self, tables: Tables, report: Report) -> Ended? {
+  evidence = verdicts.evidence_in(report, tables.oil)
+  if @canceled_pulse?.id == report.id and report.state is not :running { @recount(evidence) }
+
   pending = try @pending
   if report.id != pending.id { return none }
   if report.state is :running {
-    @set_verdict(none)
+    @weigh(evidence)
     return none
   }
 
   @pending = none
-  if report.state is :canceled and pending.verdict == :failed {
-    return Ended { task: pending.task, outcome: :canceled }
+  if report.state is :completed {
+    match pending.task {
+      :warm(step) => {
+        // The news may be old, so the stage is taken to have ended as early as it could have.
+        @warmth.complete(tables, step, ago: max(pending.age - 1s * Int(step.stage().seconds), 0s))
+        return Ended { task: pending.task, outcome: :completed }
+      }
+      :oil(name) => if @slides[name].finish_pulse(tables.oil, report.peak_kpa) {
+        return Ended { task: pending.task, outcome: :confirmed }
+      }
+    }
   }
 
-  // This includes a cancel that the keeper knows nothing of, as when `hold` sent it.
-  if report.state is not :completed {
-    if pending.task is :oil(name) { @slides[name].count_as_interrupted() }
-    return Ended { task: pending.task, outcome: :interrupted }
-  }
-
-  outcome: Outcome = match pending.task {
-    :warm(step) => {
-      // The news may be old, so the stage is taken to have ended as early as it could have.
-      @warmth.complete(tables, step, ago: max(pending.age - 1s * Int(step.stage().seconds), 0s))
-      :completed
-    }
-    :oil(name) => {
-      edit slide = @slides.get(name) else panic("a pulse is only begun on a known slide")
-      if slide.finish_pulse(tables.oil, report.peak_kpa) { :confirmed } else { :unconfirmed }
-    }
+  verdict = verdicts.conclude(verdicts.weigh(evidence, pending.verdict))
+  if pending.task is :oil(name) { move_count(edit @slides[name], from: :failed, to: verdict) }
+  outcome: Outcome = match verdict {
+    :interrupted => :interrupted
+    :failed => if report.state is :completed { :unconfirmed } else { :canceled }
   }
 
   Ended { task: pending.task, outcome }
@@ -272,8 +273,8 @@ pub fn Ledger.abandon(edit self, id: Str, rest: Duration) {
 
   if @pending is some(sent) and sent.id == id {
     if sent.task is :oil(slide) {
-      verdict = sent.verdict else :failed
-      if verdict is :interrupted { @slides[slide].count_as_interrupted() }
+      verdict = verdicts.conclude(sent.verdict)
+      move_count(edit @slides[slide], from: :failed, to: verdict)
       @canceled_pulse = CanceledPulse.new(id, slide, verdict)
     }
 

@@ -43,7 +43,7 @@ test "an interruption gives back only its own try, however often it's reported" 
   state: State = each(:canceled, :stopped)
   var ledger = on_second_try()
   if each(false, true) {
-    ledger.set_verdict(:interrupted)
+    ledger.weigh(:cancel_sent(:interrupted, is_shutting_down: false))
     ledger.abandon("sent", 0s)
   }
 
@@ -66,7 +66,7 @@ test "a pulse that had ended before its cancel arrived counts by how it ended" {
   ]
   (verdict, state, peak, tries) = each(cases)
   var ledger = on_second_try()
-  ledger.set_verdict(verdict)
+  ledger.weigh(:cancel_sent(verdict, is_shutting_down: false))
   ledger.abandon("sent", 0s)
   for id in ["another", "sent", "sent"] {
     ledger = json.decode_saved<Ledger>(json.encode(ledger))
@@ -219,6 +219,6 @@ test "a ledger reads back as it was saved" {
 test "a pending command's cancel is saved in the words that earlier builds used" {
   (verdict, word) = each((Verdict.interrupted, "interruption"), (:failed, "fault"))
   var ledger = on_second_try()
-  ledger.set_verdict(verdict)
+  ledger.weigh(:cancel_sent(verdict, is_shutting_down: false))
   expect json.encode(ledger).contains(`"cancel_cause":` + json.quote(word))
 }

@@ -15,9 +15,9 @@ import ./protocol { Command, Grant, Motion, Permission, Status, Stop, contact_li
 import ./readiness
 import ./schedule { Schedule }
 import ./shop { Machine }
-import ./state_folder { StateFolder }
+import ./state_folder { Note, StateFolder }
 import ./tables { Tables }
-import ./verdicts { Verdict }
+import ./verdicts { Evidence }
 
 pub const poll_interval = 1s
 const save_interval = 1m
@@ -73,11 +73,11 @@ pub fn Worker.new(take machine: Machine, folder: StateFolder) -> Worker {
 // Tends the machine until the task is canceled, and then cancels what's running on it.
 pub fn Worker.run(edit self) {
   @recall_last_pulse()
-  @recall_fault()
-  @recall_refusal()
+  @recall_notes()
   for stop in @missed_stops { @ledger.recall_stop(@machine.tables, stop) }
   loop {
-    @check_for_hold_cancel()
+    // A pulse that `hold` canceled looks like a fault if its gateway has gone quiet or restarted.
+    @weigh_note(:canceled_by_hold, :canceled_by_hold)
     @try_round()
     @save_new_stop()
     if tasks.sleep(poll_interval) is not :woke { break }
@@ -113,30 +113,22 @@ fn Worker.recall_last_pulse(edit self) {
   @last_pulse = Clock.monotonic() - ago
 }
 
-fn Worker.recall_fault(edit self) {
-  sent = @ledger.pending else return
-  if sent.task is :oil(_)
-      and sent.verdict is none
-      and @folder.has_note(@machine.name, sent.id, :canceled_for_fault) {
-    @ledger.set_verdict(:failed)
+// These notes say what happened to the pending pulse after it was saved.
+fn Worker.recall_notes(edit self) {
+  @weigh_note(:canceled_for_fault, :cancel_sent(:failed, is_shutting_down: false))
+  if @is_pulse_noted(:refused) { @ledger.mark_refused() }
+}
+
+// The disk may be slow, so the note is only read if it would matter.
+fn Worker.weigh_note(edit self, note: Note, evidence: Evidence) {
+  if evidence.changes(@ledger.pending?.verdict) and @is_pulse_noted(note) {
+    @ledger.weigh(evidence)
   }
 }
 
-fn Worker.recall_refusal(edit self) {
-  sent = @ledger.pending else return
-  if sent.task is :oil(_) and @folder.has_note(@machine.name, sent.id, :refused) {
-    @ledger.mark_refused()
-  }
-}
-
-// A pulse that `hold` canceled looks like a fault if its gateway has since gone quiet or restarted.
-fn Worker.check_for_hold_cancel(edit self) {
-  sent = @ledger.pending else return
-  if sent.task is :oil(_)
-      and sent.verdict == :failed
-      and @folder.has_note(@machine.name, sent.id, :canceled_by_hold) {
-    @ledger.set_verdict(:interrupted)
-  }
+fn Worker.is_pulse_noted(self, note: Note) -> Bool {
+  sent = @ledger.pending else return false
+  sent.task is :oil(_) and @folder.has_note(@machine.name, sent.id, note)
 }
 
 // A round that fails may not reach its save. If this fails too, it's tried again after the next.
@@ -345,8 +337,8 @@ fn Worker.round(edit self) {
   }
 
   // The keeper can't excuse a broken line by itself. Each interruption comes from outside.
-  claim before Ledger.set_verdict(_, verdict) {
-    if verdict == :interrupted {
+  claim before Ledger.weigh(ledger, evidence) {
+    if verdicts.weigh(evidence, ledger.pending?.verdict) == :interrupted {
       old @ledger.pending is some(sent)
         and (StateFolder.has_order(order: :hold) returned true
           or StateFolder.has_note(id: sent.id, note: :canceled_by_hold) returned true
@@ -512,10 +504,10 @@ fn Worker.cancel(edit self, id: Str, reason: CancelReason) {
     }
   }
 
-  @record_cause(id, reason.verdict)
+  @record_cancel(id, reason)
   gateway.cancel(@machine, id)
   if @running_id == id { @running_id = none }
-  @check_for_hold_cancel()
+  @weigh_note(:canceled_by_hold, :canceled_by_hold)
   what = if @ledger.pending is some(sent) and sent.id == id {
     "{sent.task}"
   } else {
@@ -526,18 +518,16 @@ fn Worker.cancel(edit self, id: Str, reason: CancelReason) {
   @log("canceled {what}, since {reason.phrase}")
 }
 
-// A cancel that fails may still have arrived, so its verdict is kept, and outranks a later one's.
-fn Worker.record_cause(edit self, id: Str, verdict: Verdict) {
+// This comes before the cancel, which may arrive even if its call fails or the keeper crashes.
+fn Worker.record_cancel(edit self, id: Str, reason: CancelReason) {
   sent = @ledger.pending else return
-  if sent.id != id or sent.verdict is not none { return }
-
-  // A shutdown makes calls fail, which is no fault. It sends its own cancel afterward.
-  if verdict is :failed and tasks.is_canceled() { return }
-  if verdict is :failed and sent.task is :oil(_) {
+  evidence = Evidence.cancel_sent(reason.verdict, is_shutting_down: tasks.is_canceled())
+  if sent.id != id or not evidence.changes(sent.verdict) { return }
+  if reason.verdict is :failed and sent.task is :oil(_) {
     @folder.leave_note(@machine.name, id, :canceled_for_fault)
   }
 
-  @ledger.set_verdict(verdict)
+  @ledger.weigh(evidence)
 }
 
 fn Worker.cancel_pending(edit self, reason: CancelReason) {

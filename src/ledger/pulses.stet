@@ -9,39 +9,45 @@ pub fn Ledger.mark_refused(edit self) {
   @refused_pulse = RefusedPulse { id: sent.id, grant: sent.grant, permission: sent.permission }
 }
 
-pub fn Ledger.set_verdict(edit self, verdict: Verdict?) {
-  claim @pending == (old @pending).map(sent => Pending { ..sent, verdict })
+// Adds to what's known of the pending command.
+pub fn Ledger.weigh(edit self, evidence: Evidence) {
+  claim @pending == (old @pending).map(sent => Pending {
+    ..sent,
+    verdict: verdicts.weigh(evidence, sent.verdict),
+  })
 
-  if edit @pending is some(sent) { sent.verdict = verdict }
+  if edit @pending is some(sent) { sent.verdict = verdicts.weigh(evidence, sent.verdict) }
 }
 
-// A refused pulse was interrupted if its permission no longer applies.
-fn Ledger.judge_refusal(edit self, status: Status) {
+// Only the first status after a refusal can show that the pulse's permission no longer applied.
+fn Ledger.explain_refusal(edit self, status: Status) {
   refused = @refused_pulse.take() else return
   has_begun = status.command?.id == refused.id
   if has_begun or status.offers(refused.permission, refused.grant) { return }
-  if @pending?.id == refused.id { @set_verdict(:interrupted) }
+  evidence = Evidence.refused_without_permission
+  if @pending?.id == refused.id { @weigh(evidence) }
 
   // It may have been canceled for lost contact meanwhile.
-  if @canceled_pulse is some(pulse) and pulse.id == refused.id and pulse.verdict() is :failed {
-    @slides[pulse.slide].count_as_interrupted()
-    @canceled_pulse = none
+  if @canceled_pulse is some(pulse)
+      and pulse.id == refused.id
+      and evidence.changes(pulse.verdict()) {
+    @recount(evidence)
     @rest = rest_time
   }
 }
 
-// A gateway accepts the cancel of a pulse that has already ended, so its report has the last word.
-fn Ledger.recount(edit self, tables: Tables, report: Report) {
-  pulse = @canceled_pulse else return
-  if report.id != pulse.id or report.state is :running { return }
+// Weighs the last evidence on the pulse that was counted as its cancel was accepted.
+fn Ledger.recount(edit self, evidence: Evidence) {
+  pulse = @canceled_pulse.take() else return
+  verdict = verdicts.conclude(verdicts.weigh(evidence, pulse.verdict()))
+  move_count(edit @slides[pulse.slide], from: pulse.verdict(), to: verdict)
+}
 
-  @canceled_pulse = none
-  had_pressure = tables.oil.is_enough_pressure(report.peak_kpa)
-  match report.state {
-    :stopped if pulse.verdict() is :failed => @slides[pulse.slide].count_as_interrupted()
-    :completed if pulse.verdict() is :interrupted and not had_pressure =>
-      @slides[pulse.slide].count_as_failed()
-    else => {}
+fn move_count(edit slide: Slide, from: Verdict, to: Verdict) {
+  if from == to { return }
+  match to {
+    :interrupted => slide.count_as_interrupted()
+    :failed => slide.count_as_failed()
   }
 }
 

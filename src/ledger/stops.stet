@@ -55,7 +55,6 @@ pub fn Ledger.missed_stops(self, listed: [Stop]) -> List<Stop> {
 // Takes in a stop that was seen while this ledger couldn't be used.
 pub fn Ledger.recall_stop(edit self, tables: Tables, stop: Stop) {
   @take_in_stop(tables, stop)
-  @recount(tables, stop.report)
   _ = @settle(tables, stop.report)
   @last_recalled_stop = stop.report
 }
