@@ -43,7 +43,8 @@ fn current_row(state: StateFolder, machine: Machine, booked: [Booking]) -> Row {
     ledger = state.load_ledger(machine.name) else Ledger.new(now)
     job = bookings.next_jobs(booked, machine.name, now).first()
     notes.push("no word from the keeper")
-    Row { ..readiness.unknown_row(machine.tables, ledger, job, now), notes }
+    overdue = readiness.overdue_oil(machine.tables, ledger)
+    Row { as_of: now, readiness: :unknown, job, overdue, notes }
   } catch e {
     notes.push_unique("{e}")
     Row { as_of: Clock.now(), readiness: :unknown, job: none, overdue: ["?"], notes }

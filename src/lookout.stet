@@ -1,29 +1,22 @@
 // Stands in for the worker of a machine whose ledger can't be used. It only polls, cancels, and
 // lists the stops that it sees.
-import backoff
-import tasks
-import ./disk
 import ./gateway
-import ./logbook
 import ./protocol { Report, Stop }
 import ./readiness { Row }
-import ./schedule { Schedule }
 import ./shop { Machine }
 import ./state_folder { StateFolder }
-import ./worker { poll_interval, shutdown_step_limit }
+import ./station { Attendant, Station, attend }
 
 pub type Lookout {
-  machine: Machine,
-  folder: StateFolder,
+  station: Station,
   damage: Text,
   running_id: Text? = none,  // a command that was seen running, until it's known to have ended
   last_stop: Report? = none,
   unsaved_stops: List<Stop> = [],
-  trouble: Text? = none,  // why the latest round failed
 }
 
 pub fn Lookout.new(take machine: Machine, folder: StateFolder, take damage: Text) -> Lookout {
-  Lookout { machine, folder, damage }
+  Lookout { station: Station.new(machine, folder), damage }
 }
 
 // Watches the machine until the task is canceled.
@@ -37,21 +30,21 @@ pub fn Lookout.run(edit self) {
   claim before StateFolder.leave_note(_, _, _, note) { note is :canceled_for_fault }
   claim before StateFolder.publish_row(_, _, row, _) { row.readiness is :unknown }
 
-  @log("nothing will start here, since {@damage}")
-  loop {
-    @try_round()
-    if tasks.sleep(poll_interval) is not :woke { break }
+  @station.log("nothing will start here, since {@damage}")
+  attend(edit self)
+}
+
+Lookout is Attendant {
+  fn station(self) -> read Station { @station }
+  fn on_poll(edit self) { @try_round() }
+
+  // With no ledger, only a poll can say what to cancel, and none may have been answered yet.
+  fn before_shutdown(edit self) {
+    @poll() catch e { @station.log("{e}") }
   }
 
-  tasks.uncanceled(shutdown_step_limit, () => {
-    // With no ledger, only a poll can say what to cancel, and none may have been answered yet.
-    @poll() catch e { @log("{e}") }
-    backoff.retry_any_failure(() => @cancel_running())
-  }) catch e {
-    @log("a command may still be running: {e}")
-  }
-
-  tasks.uncanceled(shutdown_step_limit, () => @save_stops()) catch e { @log("{e}") }
+  fn cancel_at_shutdown(edit self) { @cancel_running() }
+  fn save_at_shutdown(edit self) { @save_stops() }
 }
 
 pub fn Lookout.has_stopped_cleanly(self) -> Bool {
@@ -67,14 +60,15 @@ fn Lookout.try_round(edit self) {
     @save_stops() catch e { trouble = trouble else "{e}" }
   }
 
-  @publish_row(trouble) catch e { trouble = trouble else "{e}" }
-  if trouble != @trouble and not tasks.is_canceled() { @log(trouble else "watching again") }
-  @trouble = trouble
+  row = Row { ..@station.unknown_row(overdue: ["?"]), notes: [@damage] }
+
+  // Only a round that succeeded leaves nothing to cancel.
+  @station.report(row, trouble, may_owe_cancel: trouble is not none, all_clear: "watching again")
 }
 
 fn Lookout.round(edit self) {
-  claim before gateway.raw_status(machine, _) { identical(machine, old @machine) }
-  claim before gateway.cancel(machine, _, _) { identical(machine, old @machine) }
+  claim before gateway.raw_status(machine, _) { identical(machine, old @station.machine) }
+  claim before gateway.cancel(machine, _, _) { identical(machine, old @station.machine) }
   claim after gateway.raw_status(_, _) returned seen {
     if seen.command is some(latest) and latest.state is :running {
       gateway.cancel(id: latest.id) called
@@ -90,7 +84,7 @@ fn Lookout.round(edit self) {
 }
 
 fn Lookout.poll(edit self) {
-  status = gateway.raw_status(@machine)
+  status = gateway.raw_status(@station.machine)
   @running_id = status.running_id()
   if status.stop() is some(stop) and not stop.report.is_same_command(@last_stop) {
     @last_stop = stop.report
@@ -100,27 +94,15 @@ fn Lookout.poll(edit self) {
 
 fn Lookout.save_stops(edit self) {
   while @unsaved_stops.first() is some(stop) {
-    @folder.add_stop(@machine.name, stop)
+    @station.folder.add_stop(@station.machine.name, stop)
     _ = @unsaved_stops.remove(0)
   }
 }
 
 fn Lookout.cancel_running(edit self) {
   id = @running_id else return
-  gateway.cancel(@machine, id)
-  @folder.leave_note(@machine.name, id, :canceled_for_fault)
-  @log("canceled command {id}, since the ledger can't be used")
+  gateway.cancel(@station.machine, id)
+  @station.folder.leave_note(@station.machine.name, id, :canceled_for_fault)
+  @station.log("canceled command {id}, since the ledger can't be used")
   @running_id = none
 }
-
-fn Lookout.publish_row(self, trouble: Text?) {
-  now = Clock.now()
-  job = Schedule.next_jobs(@machine.name, now).first()
-  var row = Row { as_of: now, readiness: :unknown, job, overdue: ["?"], notes: [@damage] }
-  if trouble is some(reason) { row.notes.push(reason) }
-
-  // Only a round that succeeded leaves nothing to cancel, and so can wait out a hung disk.
-  @folder.publish_row(@machine.name, row, if trouble is none { forever } else { disk.patience })
-}
-
-fn Lookout.log(self, message: Str) { logbook.note("{@machine.name}: {message}") }

@@ -78,7 +78,7 @@ fn readiness_of(tables: Tables, ledger: Ledger, situation: Situation) -> Readine
 
 // `is_retrying` means that `retry-oil` has lifted every cut-off, though the ledger doesn't say so
 // yet.
-fn overdue_oil(tables: Tables, ledger: Ledger, is_retrying: Bool = false) -> List<Text> {
+pub fn overdue_oil(tables: Tables, ledger: Ledger, is_retrying: Bool = false) -> List<Text> {
   tables.oil.every_m.filter_map((name, every_m) => {
     slide = ledger.slides.get(name) else return "oil {name} (no record)"
     if not slide.is_due(every_m) { return none }
@@ -99,17 +99,6 @@ fn overdue_oil(tables: Tables, ledger: Ledger, is_retrying: Bool = false) -> Lis
 
     "oil {name} ({detail})"
   })
-}
-
-// The row of a machine that isn't answering. The oil that it was due for is still due.
-pub fn unknown_row(
-  tables: Tables,
-  ledger: Ledger,
-  take job: Booking?,
-  now: Moment,
-  is_retrying: Bool = false,
-) -> Row {
-  Row { as_of: now, readiness: :unknown, job, overdue: overdue_oil(tables, ledger, is_retrying) }
 }
 
 // During a job, only a hold is worth a note, unless a pulse is waiting.

@@ -1,5 +1,4 @@
 // The task that tends one machine: it polls, decides, and sends what was decided.
-import backoff
 import tasks
 import uuid
 import ./clocks
@@ -10,25 +9,22 @@ import ./gateway
 import ./ledger {
   Ledger, excuses_refusal, is_same_but_for_reply, keeps_readings, keeps_stops, pulses_of, tries_of,
 }
-import ./logbook
 import ./protocol { Command, Grant, Motion, Permission, Status, Stop, contact_limit }
-import ./readiness
+import ./readiness { Row }
 import ./schedule { Schedule }
 import ./shop { Machine }
 import ./state_folder { Note, StateFolder }
+import ./station { Attendant, Station, attend }
 import ./tables { Tables }
 import ./verdicts { Evidence }
 
-pub const poll_interval = 1s
 const save_interval = 1m
-pub const shutdown_step_limit = 6s
 
 // The longest from a poll until its command is sent: three looks for orders, a save and the call.
 const send_limit = disk.patience * 3 + state_folder.ledger_limit + gateway.call_timeout
 
 pub type Worker {
-  machine: Machine,
-  folder: StateFolder,
+  station: Station,
   ledger: Ledger,
   saved: Ledger,
   missed_stops: List<Stop>,  // what a lookout saw in this ledger's place
@@ -37,10 +33,10 @@ pub type Worker {
   running_id: Text? = none,           // what the latest status showed running, until it's canceled
   is_retry_stuck: Bool = false,       // there's a `retry-oil` order that couldn't be removed
   situation: Situation? = none,       // what the latest round saw, if it got that far
-  trouble: Text? = none,              // why the latest round failed
 }
   claim every method {
-    identical(@machine, old @machine) and identical(@folder, old @folder)
+    identical(@station.machine, old @station.machine)
+      and identical(@station.folder, old @station.folder)
   }
 
 // This doesn't use `decisions.motion_for`, so that it checks that too.
@@ -61,35 +57,43 @@ spec fn owes_cancel(worker: Worker, id: Text) -> Bool {
 pub fn Worker.new(take machine: Machine, folder: StateFolder) -> Worker {
   claim if succeeds {
     any StateFolder.load_ledger(_, name) returned found {
-      name == result.machine.name and if found is some(ledger) { identical(result.ledger, ledger) }
+      name == result.station.machine.name
+        and if found is some(ledger) { identical(result.ledger, ledger) }
     }
   }
 
   ledger = folder.load_ledger(machine.name) else Ledger.new(Clock.now())
   missed_stops = ledger.missed_stops(folder.load_stops(machine.name))
-  Worker { machine, folder, ledger, saved: ledger, missed_stops, last_contact: Clock.monotonic() }
+  Worker {
+    station: Station.new(machine, folder),
+    ledger,
+    saved: ledger,
+    missed_stops,
+    last_contact: Clock.monotonic(),
+  }
 }
 
 // Tends the machine until the task is canceled, and then cancels what's running on it.
 pub fn Worker.run(edit self) {
   @recall_last_pulse()
   @recall_notes()
-  for stop in @missed_stops { @ledger.recall_stop(@machine.tables, stop) }
-  loop {
+  for stop in @missed_stops { @ledger.recall_stop(@station.machine.tables, stop) }
+  attend(edit self)
+}
+
+Worker is Attendant {
+  fn station(self) -> read Station { @station }
+
+  fn on_poll(edit self) {
     // A pulse that `hold` canceled looks like a fault if its gateway has gone quiet or restarted.
     @weigh_note(:canceled_by_hold, :canceled_by_hold)
     @try_round()
     @save_new_stop()
-    if tasks.sleep(poll_interval) is not :woke { break }
   }
 
-  tasks.uncanceled(shutdown_step_limit, () => {
-    backoff.retry_any_failure(() => @cancel_all(:shutdown))
-  }) catch e {
-    @log("a command may still be running: {e}")
-  }
-
-  tasks.uncanceled(shutdown_step_limit, () => @save(@ledger)) catch e { @log("{e}") }
+  fn before_shutdown(edit self) {}
+  fn cancel_at_shutdown(edit self) { @cancel_all(:shutdown) }
+  fn save_at_shutdown(edit self) { @save(@ledger) }
 }
 
 pub fn Worker.has_stopped_cleanly(self) -> Bool {
@@ -105,7 +109,7 @@ fn Worker.may_be_running(self) -> Bool { @ledger.pending is not none or @running
 fn Worker.recall_last_pulse(edit self) {
   if @ledger.pending is some(sent) and sent.task is :oil(_) {
     latest = clocks.Reading { date: min(@ledger.seen_at + send_limit, Clock.now()), uptime: none }
-    @ledger.date_pulse(@folder.pulse_sent_at(@machine.name, sent.id) else latest)
+    @ledger.date_pulse(@station.folder.pulse_sent_at(@station.machine.name, sent.id) else latest)
   }
 
   sent_at = @ledger.pulsed_at else return
@@ -128,7 +132,7 @@ fn Worker.weigh_note(edit self, note: Note, evidence: Evidence) {
 
 fn Worker.is_pulse_noted(self, note: Note) -> Bool {
   sent = @ledger.pending else return false
-  sent.task is :oil(_) and @folder.has_note(@machine.name, sent.id, note)
+  sent.task is :oil(_) and @station.folder.has_note(@station.machine.name, sent.id, note)
 }
 
 // A round that fails may not reach its save. If this fails too, it's tried again after the next.
@@ -142,10 +146,10 @@ fn Worker.save_new_stop(edit self) {
 fn Worker.try_round(edit self) {
   // A row says `ready` only after a poll that was answered, and is dated by that poll.
   claim before StateFolder.publish_row(_, name, row, _) {
-    name == old @machine.name
+    name == old @station.machine.name
       and if row.readiness is :ready {
         any Ledger.observe(observed, _, status, now) returned _ {
-          readiness.needs_no_care(old @machine.tables, observed)
+          readiness.needs_no_care(old @station.machine.tables, observed)
             and not status.in_use
             and row.as_of == now
         }
@@ -155,27 +159,18 @@ fn Worker.try_round(edit self) {
   var trouble: Text? = none
   @situation = none
   @round() catch e { trouble = "{e}" }
-  @publish_row(trouble) catch e { trouble = trouble else "{e}" }
-  if trouble != @trouble and not tasks.is_canceled() { @log(trouble else "working again") }
-  @trouble = trouble
+  @station.report(@row(), trouble, may_owe_cancel: @may_be_running(), all_clear: "working again")
 }
 
-fn Worker.publish_row(self, trouble: Text?) {
+fn Worker.row(self) -> Row {
+  tables = @station.machine.tables
   is_retrying =
-    @ledger.slides.any((_, slide) => slide.is_cut_off(@machine.tables.oil)) and @is_retry_waiting()
-  var row = if @situation is some(situation) {
-    readiness.row_for(@machine.tables, @ledger, situation, is_retrying)
-  } else {
-    now = Clock.now()
-    job = Schedule.next_jobs(@machine.name, now).first()
-    readiness.unknown_row(@machine.tables, @ledger, job, now, is_retrying)
-  }
+    @ledger.slides.any((_, slide) => slide.is_cut_off(tables.oil)) and @is_retry_waiting()
 
-  if trouble is some(reason) { row.notes.push(reason) }
-
-  // With nothing to cancel, this waits out a hung disk, as an abandoned call keeps a thread.
-  limit = if @may_be_running() { disk.patience } else { forever }
-  @folder.publish_row(@machine.name, row, limit)
+  // The oil that a machine was due for is still due while it isn't answering.
+  situation =
+    @situation else return @station.unknown_row(readiness.overdue_oil(tables, @ledger, is_retrying))
+  readiness.row_for(tables, @ledger, situation, is_retrying)
 }
 
 fn Worker.round(edit self) {
@@ -232,17 +227,17 @@ fn Worker.round(edit self) {
   claim before StateFolder.has_order(_, _, _) { gateway.start never called }
 
   // All that a round asks, saves and sends is about its own machine.
-  spec own = old @machine
+  spec own = old @station.machine
   claim before gateway.status(machine) { identical(machine, own) }
   claim before gateway.start(machine, _) { identical(machine, own) }
   claim before gateway.cancel(machine, _, _) { identical(machine, own) }
   claim before StateFolder.has_order(folder, name, _) {
-    identical(folder, old @folder) and name == own.name
+    identical(folder, old @station.folder) and name == own.name
   }
 
   claim before StateFolder.remove_order(_, name, order) { name == own.name and order is :retry_oil }
   claim before StateFolder.save_ledger(folder, name, _) {
-    identical(folder, old @folder) and name == own.name
+    identical(folder, old @station.folder) and name == own.name
   }
 
   // The ledger takes in the status that was just polled, and the rules decide on the two together.
@@ -387,22 +382,22 @@ fn Worker.round(edit self) {
 
   status = @poll()
   now = Clock.now()
-  if @ledger.observe(@machine.tables, status, now) is some(ended) {
-    @log("{ended.task} was {ended.outcome.phrase}")
+  if @ledger.observe(@station.machine.tables, status, now) is some(ended) {
+    @station.log("{ended.task} was {ended.outcome.phrase}")
   }
 
   // A hold that can't be looked for may be there.
-  is_held = @folder.has_order(@machine.name, :hold) catch e {
+  is_held = @station.folder.has_order(@station.machine.name, :hold) catch e {
     if status.running_id() is some(id) { @cancel(id, :hold_unknown) }
     @cancel_pending(:hold_unknown)
     fail e
   }
 
-  jobs = Schedule.next_jobs(@machine.name, now)
+  jobs = Schedule.next_jobs(@station.machine.name, now)
   since_pulse = if @last_pulse is some(sent_at) { Clock.monotonic() - sent_at } else { none }
   situation = Situation { now, status, is_held, jobs, since_pulse }
   @situation = situation
-  match decisions.decide(@machine.tables, @ledger, situation) {
+  match decisions.decide(@station.machine.tables, @ledger, situation) {
     :wait => {}
     // A retry may change what's due, so it's taken below, and the next round decides afresh.
     :start(task, grant, permission) => if not @is_retry_waiting() {
@@ -435,7 +430,7 @@ fn Worker.poll(edit self) -> Status {
     any Clock.monotonic returned time { time == @last_contact }
   }
 
-  status = gateway.status(@machine) catch e {
+  status = gateway.status(@station.machine) catch e {
     if Clock.monotonic() - @last_contact >= contact_limit {
       was_oiling = @ledger.pending?.task is some(:oil(_))
       @cancel_all(:no_contact)
@@ -464,15 +459,15 @@ fn Worker.start(edit self, task: Task, grant: Grant, permission: Permission) {
   @save(begun)
 
   // The gateway refuses a start if anything else has changed meanwhile, but it knows of no holds.
-  if @folder.has_order(@machine.name, :hold) { return }
+  if @station.folder.has_order(@station.machine.name, :hold) { return }
   @ledger = begun
-  @log("starting {task}")
-  command = Command { id, grant, motion: decisions.motion_for(@machine.tables, task) }
-  gateway.start(@machine, command) catch e {
+  @station.log("starting {task}")
+  command = Command { id, grant, motion: decisions.motion_for(@station.machine.tables, task) }
+  gateway.start(@station.machine, command) catch e {
     if task is :oil(_) {
       if e.was_refused {
         @ledger.mark_refused()
-        @folder.leave_note(@machine.name, id, :refused)
+        @station.folder.leave_note(@station.machine.name, id, :refused)
       }
 
       @begin_gap(id)
@@ -489,7 +484,9 @@ fn Worker.begin_gap(edit self, id: Str) {
   now = clocks.read_both()
   @ledger.date_pulse(now)
   @last_pulse = Clock.monotonic()
-  if @machine.tables.oil.allows_job_pulses() { @folder.note_pulse(@machine.name, id, now) }
+  if @station.machine.tables.oil.allows_job_pulses() {
+    @station.folder.note_pulse(@station.machine.name, id, now)
+  }
 }
 
 fn Worker.cancel(edit self, id: Str, reason: CancelReason) {
@@ -505,7 +502,7 @@ fn Worker.cancel(edit self, id: Str, reason: CancelReason) {
   }
 
   @record_cancel(id, reason)
-  gateway.cancel(@machine, id)
+  gateway.cancel(@station.machine, id)
   if @running_id == id { @running_id = none }
   @weigh_note(:canceled_by_hold, :canceled_by_hold)
   what = if @ledger.pending is some(sent) and sent.id == id {
@@ -515,7 +512,7 @@ fn Worker.cancel(edit self, id: Str, reason: CancelReason) {
   }
 
   @ledger.abandon(id, reason.rest)
-  @log("canceled {what}, since {reason.phrase}")
+  @station.log("canceled {what}, since {reason.phrase}")
 }
 
 // This comes before the cancel, which may arrive even if its call fails or the keeper crashes.
@@ -524,7 +521,7 @@ fn Worker.record_cancel(edit self, id: Str, reason: CancelReason) {
   evidence = Evidence.cancel_sent(reason.verdict, is_shutting_down: tasks.is_canceled())
   if sent.id != id or not evidence.changes(sent.verdict) { return }
   if reason.verdict is :failed and sent.task is :oil(_) {
-    @folder.leave_note(@machine.name, id, :canceled_for_fault)
+    @station.folder.leave_note(@station.machine.name, id, :canceled_for_fault)
   }
 
   @ledger.weigh(evidence)
@@ -554,21 +551,21 @@ fn Worker.is_retry_waiting(self) -> Bool {
   if @is_retry_stuck or @ledger.pending?.task is some(:oil(_)) { return false }
 
   // `take_retry_order` reports the trouble, which mustn't hold up a warm-up.
-  @folder.has_order(@machine.name, :retry_oil) catch _ { false }
+  @station.folder.has_order(@station.machine.name, :retry_oil) catch _ { false }
 }
 
 fn Worker.take_retry_order(edit self) {
   @is_retry_stuck = false
-  if not @folder.has_order(@machine.name, :retry_oil) { return }
+  if not @station.folder.has_order(@station.machine.name, :retry_oil) { return }
 
   // The order is removed first, so that no failure can make it count twice.
-  @folder.remove_order(@machine.name, :retry_oil) catch e {
+  @station.folder.remove_order(@station.machine.name, :retry_oil) catch e {
     @is_retry_stuck = true
     fail e
   }
 
   @ledger.allow_more_pulses()
-  @log("an operator allowed more oil pulses")
+  @station.log("an operator allowed more oil pulses")
 }
 
 fn Worker.is_save_due(self) -> Bool {
@@ -579,8 +576,6 @@ fn Worker.is_save_due(self) -> Bool {
 }
 
 fn Worker.save(edit self, take ledger: Ledger) {
-  @folder.save_ledger(@machine.name, ledger)
+  @station.folder.save_ledger(@station.machine.name, ledger)
   @saved = ledger
 }
-
-fn Worker.log(self, message: Str) { logbook.note("{@machine.name}: {message}") }
