@@ -43,7 +43,7 @@ fn current_row(state: StateFolder, machine: Machine, booked: [Booking]) -> Row {
     ledger = state.load_ledger(machine.name) else Ledger.new(now)
     job = bookings.next_jobs(booked, machine.name, now).first()
     notes.push("no word from the keeper")
-    overdue = readiness.overdue_oil(machine.tables, ledger)
+    overdue = readiness.overdue_oil(machine.tables.oil, ledger.slides, ledger.pending)
     Row { as_of: now, readiness: :unknown, job, overdue, notes }
   } catch e {
     notes.push_unique("{e}")

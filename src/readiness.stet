@@ -2,10 +2,12 @@
 import json { Json }
 import time { Seconds }
 import ./bookings { Booking }
+import ./commands { Pending }
 import ./decisions { Situation }
 import ./ledger { Ledger }
+import ./oil { Slide }
 import ./protocol { contact_limit }
-import ./tables { Tables }
+import ./tables { OilTable, Tables }
 
 pub table Readiness | label: Str {
   ready             | "ready"
@@ -76,11 +78,9 @@ fn readiness_of(tables: Tables, ledger: Ledger, situation: Situation) -> Readine
   if is_oiled(tables, ledger) { :ready } else { :needs_oil }
 }
 
-// `is_retrying` means that `retry-oil` has lifted every cut-off, though the ledger doesn't say so
-// yet.
-pub fn overdue_oil(tables: Tables, ledger: Ledger, is_retrying: Bool = false) -> List<Text> {
-  tables.oil.every_m.filter_map((name, every_m) => {
-    slide = ledger.slides.get(name) else return "oil {name} (no record)"
+pub fn overdue_oil(oil: OilTable, slides: Map<Text, Slide>, pending: Pending?) -> List<Text> {
+  oil.every_m.filter_map((name, every_m) => {
+    slide = slides.get(name) else return "oil {name} (no record)"
     if not slide.is_due(every_m) { return none }
     var detail = if slide.was_ever_oiled {
       "{slide.travel / 1000} of {every_m} m"
@@ -88,13 +88,9 @@ pub fn overdue_oil(tables: Tables, ledger: Ledger, is_retrying: Bool = false) ->
       "no record"
     }
 
-    is_being_oiled = ledger.pending?.task == :oil(name)
-    if slide.is_cut_off(tables.oil) and not is_being_oiled and not is_retrying {
-      detail += if slide.has_tries_left(tables.oil) {
-        ", PULSES INTERRUPTED"
-      } else {
-        ", PULSES FAILED"
-      }
+    is_being_oiled = pending?.task == :oil(name)
+    if slide.is_cut_off(oil) and not is_being_oiled {
+      detail += if slide.has_tries_left(oil) { ", PULSES INTERRUPTED" } else { ", PULSES FAILED" }
     }
 
     "oil {name} ({detail})"
@@ -117,11 +113,12 @@ fn reason_to_wait(tables: Tables, ledger: Ledger, situation: Situation) -> Text?
   if gap_left > 0s { "next pulse in {brief(gap_left)}" } else { none }
 }
 
+// `overdue` is the overdue oil, which any warm-up is added to.
 pub fn row_for(
   tables: Tables,
   ledger: Ledger,
   situation: Situation,
-  is_retrying: Bool = false,
+  take overdue: List<Text>,
 ) -> Row {
   claim result.as_of == situation.now
   claim if result.readiness is :ready {
@@ -129,7 +126,7 @@ pub fn row_for(
   }
 
   readiness = readiness_of(tables, ledger, situation)
-  var overdue = overdue_oil(tables, ledger, is_retrying), notes = List<Text>()
+  var notes = List<Text>()
   if reason_to_wait(tables, ledger, situation) is some(reason) { notes.push(reason) }
 
   if ledger.pending is some(sent) {

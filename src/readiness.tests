@@ -3,9 +3,13 @@ import ./samples {
   idle_status, job_in, job_mill, mill, next_stage, noon, oiled_ledger, reporting, run_to_end,
 }
 
+fn row_of(tables: Tables, ledger: Ledger, situation: Situation) -> Row {
+  row_for(tables, ledger, situation, overdue_oil(tables.oil, ledger.slides, ledger.pending))
+}
+
 fn shown(take ledger: Ledger, situation: Situation, tables: Tables = mill()) -> Text {
   _ = ledger.observe(tables, situation.status, situation.now)
-  row = row_for(tables, ledger, situation)
+  row = row_of(tables, ledger, situation)
   "{row.readiness.label}|{row.overdue.join("; ")}|{row.notes.join("; ")}"
 }
 
@@ -41,7 +45,8 @@ test "a slide that's out of tries stands out" {
   var ledger = Ledger.new(noon)
   _ = ledger.observe(mill(), idle_status(), noon)
   for _ in 0..3 { run_to_end(edit ledger, :oil("X"), peak_kpa: 40) }
-  expect overdue_oil(mill(), ledger) == ["oil X (no record, PULSES FAILED)", "oil Y (no record)"]
+  expect overdue_oil(mill().oil, ledger.slides, ledger.pending)
+    == ["oil X (no record, PULSES FAILED)", "oil Y (no record)"]
 }
 
 // A job in which X has gone this far, 8 s after a pulse.
@@ -110,6 +115,6 @@ test "no series of statuses and times makes the rules panic" (situations: List<S
       :cancel(id, reason) => ledger.abandon(id, reason.rest)
     }
 
-    expect row_for(tables, ledger, situation).is_current(situation.now)
+    expect row_of(tables, ledger, situation).is_current(situation.now)
   }
 }

@@ -11,6 +11,7 @@ import ./ledger {
 }
 import ./protocol { Command, Grant, Motion, Permission, Status, Stop, contact_limit }
 import ./readiness { Row }
+import ./retry_order { RetryOrder }
 import ./schedule { Schedule }
 import ./shop { Machine }
 import ./state_folder { Note, StateFolder }
@@ -28,10 +29,10 @@ pub type Worker {
   ledger: Ledger,
   saved: Ledger,
   missed_stops: List<Stop>,  // what a lookout saw in this ledger's place
+  retry_order: RetryOrder = RetryOrder.new(),
   last_contact: MonotonicTime,
   last_pulse: MonotonicTime? = none,  // the ledger's `pulsed_at`, by a clock that can't be set
   running_id: Text? = none,           // what the latest status showed running, until it's canceled
-  is_retry_stuck: Bool = false,       // there's a `retry-oil` order that couldn't be removed
   situation: Situation? = none,       // what the latest round saw, if it got that far
 }
   claim every method {
@@ -163,14 +164,10 @@ fn Worker.try_round(edit self) {
 }
 
 fn Worker.row(self) -> Row {
-  tables = @station.machine.tables
-  is_retrying =
-    @ledger.slides.any((_, slide) => slide.is_cut_off(tables.oil)) and @is_retry_waiting()
-
   // The oil that a machine was due for is still due while it isn't answering.
-  situation =
-    @situation else return @station.unknown_row(readiness.overdue_oil(tables, @ledger, is_retrying))
-  readiness.row_for(tables, @ledger, situation, is_retrying)
+  overdue = @retry_order.overdue_oil(@station, @ledger)
+  situation = @situation else return @station.unknown_row(overdue)
+  readiness.row_for(@station.machine.tables, @ledger, situation, overdue)
 }
 
 fn Worker.round(edit self) {
@@ -400,7 +397,7 @@ fn Worker.round(edit self) {
   match decisions.decide(@station.machine.tables, @ledger, situation) {
     :wait => {}
     // A retry may change what's due, so it's taken below, and the next round decides afresh.
-    :start(task, grant, permission) => if not @is_retry_waiting() {
+    :start(task, grant, permission) => if not @retry_order.is_waiting(@station, @ledger) {
       @start(task, grant, permission)
     }
     :cancel(id, reason) => @cancel(id, reason)
@@ -408,7 +405,7 @@ fn Worker.round(edit self) {
 
   // Nothing is synced to disk while a command runs, since a slow sync would delay its cancel.
   if @ledger.pending is none {
-    @take_retry_order()
+    @retry_order.carry_out(@station, edit @ledger)
     if @is_save_due() { @save(@ledger) }
   }
 }
@@ -543,29 +540,6 @@ fn Worker.cancel_all(edit self, reason: CancelReason) {
 
 fn Worker.cancel_stray(edit self) {
   if @running_id is some(id) and @ledger.pending?.id != id { @cancel(id, :unexpected) }
-}
-
-// Whether the counts of pulses are to be cleared before anything else starts. An order that's given
-// during a stage stays on the disk until that ends, so a crash can't lose it.
-fn Worker.is_retry_waiting(self) -> Bool {
-  if @is_retry_stuck or @ledger.pending?.task is some(:oil(_)) { return false }
-
-  // `take_retry_order` reports the trouble, which mustn't hold up a warm-up.
-  @station.folder.has_order(@station.machine.name, :retry_oil) catch _ { false }
-}
-
-fn Worker.take_retry_order(edit self) {
-  @is_retry_stuck = false
-  if not @station.folder.has_order(@station.machine.name, :retry_oil) { return }
-
-  // The order is removed first, so that no failure can make it count twice.
-  @station.folder.remove_order(@station.machine.name, :retry_oil) catch e {
-    @is_retry_stuck = true
-    fail e
-  }
-
-  @ledger.allow_more_pulses()
-  @station.log("an operator allowed more oil pulses")
 }
 
 fn Worker.is_save_due(self) -> Bool {
