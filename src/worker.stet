@@ -89,7 +89,7 @@ Worker is Attendant {
     // A pulse that `hold` canceled looks like a fault if its gateway has gone quiet or restarted.
     @weigh_note(:canceled_by_hold, :canceled_by_hold)
     @try_round()
-    @save_new_stop()
+    @save_if_due(:between_rounds) catch _ {}  // It's tried again after the next round.
   }
 
   fn before_shutdown(edit self) {}
@@ -134,13 +134,6 @@ fn Worker.weigh_note(edit self, note: Note, evidence: Evidence) {
 fn Worker.is_pulse_noted(self, note: Note) -> Bool {
   sent = @ledger.pending else return false
   sent.task is :oil(_) and @station.folder.has_note(@station.machine.name, sent.id, note)
-}
-
-// A round that fails may not reach its save. If this fails too, it's tried again after the next.
-fn Worker.save_new_stop(edit self) {
-  if @ledger.last_stop != @saved.last_stop and @running_id is none {
-    @save(@ledger) catch _ {}
-  }
 }
 
 // A failed round never ends the task. Its trouble goes on the board, and in the log when it's news.
@@ -353,6 +346,14 @@ fn Worker.round(edit self) {
     }
   }
 
+  // A pending command also gets one after 5 s without a status.
+  claim after gateway.status(_) failed _ {
+    if old @ledger.pending is some(sent) {
+      gateway.cancel(id: sent.id) called
+        or any Clock.monotonic returned time { time - old @last_contact < 5s }
+    }
+  }
+
   // A command is forgotten only once the machine says that it has ended, or accepts its cancel.
   claim every gateway.start(_, command) returned _ { @ledger.pending?.id == command.id }
   claim every gateway.start(_, command) failed _ { @ledger.pending?.id == command.id }
@@ -377,7 +378,11 @@ fn Worker.round(edit self) {
     if owes_cancel(old self, id) { owes_cancel(self, id) or gateway.cancel(id: id) returned _ }
   }
 
-  status = @poll()
+  status = @poll() catch e {
+    @cancel_if_out_of_contact()
+    fail e
+  }
+
   now = Clock.now()
   if @ledger.observe(@station.machine.tables, status, now) is some(ended) {
     @station.log("{ended.task} was {ended.outcome.phrase}")
@@ -403,45 +408,33 @@ fn Worker.round(edit self) {
     :cancel(id, reason) => @cancel(id, reason)
   }
 
-  // Nothing is synced to disk while a command runs, since a slow sync would delay its cancel.
-  if @ledger.pending is none {
-    @retry_order.carry_out(@station, edit @ledger)
-    if @is_save_due() { @save(@ledger) }
-  }
+  if @ledger.pending is none { @retry_order.carry_out(@station, edit @ledger) }
+  @save_if_due(:after_decision)
 }
 
-// A grant that can't be seen may have ended. One lost poll isn't worth a stage, though.
 fn Worker.poll(edit self) -> Status {
-  claim if succeeds {
-    identical(@ledger, old @ledger) and gateway.cancel never called
-  }
-
-  claim if fails and old @ledger.pending is some(sent) {
-    gateway.cancel(id: sent.id) called
-      or any Clock.monotonic returned time { time - old @last_contact < 5s }
-  }
-
+  claim never uses gateway.cancel
+  claim identical(@ledger, old @ledger)
   claim if fails {
     @last_contact == old @last_contact
   } else {
     any Clock.monotonic returned time { time == @last_contact }
   }
 
-  status = gateway.status(@station.machine) catch e {
-    if Clock.monotonic() - @last_contact >= contact_limit {
-      was_oiling = @ledger.pending?.task is some(:oil(_))
-      @cancel_all(:no_contact)
-
-      // No round gets as far as its save until contact returns, and a power cut may come first.
-      if was_oiling { @save(@ledger) }
-    }
-
-    fail e
-  }
-
+  status = gateway.status(@station.machine)
   @last_contact = Clock.monotonic()
   @running_id = status.running_id()
   status
+}
+
+// A grant that can't be seen may have ended. One lost poll isn't worth a stage, though.
+fn Worker.cancel_if_out_of_contact(edit self) {
+  claim @last_contact == old @last_contact
+
+  if Clock.monotonic() - @last_contact < contact_limit { return }
+  canceled = @ledger.pending?.task
+  @cancel_all(:no_contact)
+  @save_if_due(:after_lost_contact(canceled))
 }
 
 // The command is saved first, so that after a crash the keeper knows of everything that it sent.
@@ -542,11 +535,27 @@ fn Worker.cancel_stray(edit self) {
   if @running_id is some(id) and @ledger.pending?.id != id { @cancel(id, :unexpected) }
 }
 
-fn Worker.is_save_due(self) -> Bool {
-  @saved.pending is not none
-    or @ledger.slides != @saved.slides
-    or @ledger.last_stop != @saved.last_stop
-    or (@ledger.seen_at - @saved.seen_at).abs() >= save_interval
+// Where a worker asks whether to save. It always saves before a start, and at shutdown.
+type SavePoint = after_decision | after_lost_contact(canceled: Task?) | between_rounds
+
+// Nothing is synced to disk while a command runs, since a slow sync would delay its cancel.
+fn Worker.save_if_due(edit self, point: SavePoint) {
+  has_new_stop = @ledger.last_stop != @saved.last_stop
+  is_due = match point {
+    :after_decision => {
+      @ledger.pending is none
+        and (has_new_stop
+          or @saved.pending is not none
+          or @ledger.slides != @saved.slides
+          or (@ledger.seen_at - @saved.seen_at).abs() >= save_interval)
+    }
+    // No round gets as far as a decision until contact returns, and a power cut may come first.
+    :after_lost_contact(canceled) => canceled is some(:oil(_))
+    // The round that saw the stop may have failed, and its gateway may forget it.
+    :between_rounds => has_new_stop and @running_id is none
+  }
+
+  if is_due { @save(@ledger) }
 }
 
 fn Worker.save(edit self, take ledger: Ledger) {
