@@ -1,4 +1,6 @@
 // The task that tends one machine: it polls, decides, and sends what was decided.
+part worker/round_rules
+
 import tasks
 import uuid
 import ./clocks
@@ -39,21 +41,6 @@ pub type Worker {
     identical(@station.machine, old @station.machine)
       and identical(@station.folder, old @station.folder)
   }
-
-// This doesn't use `decisions.motion_for`, so that it checks that too.
-spec fn carries_out(motion: Motion, task: Task, tables: Tables) -> Bool {
-  match task {
-    :warm(step) => motion is :stage(stage) and stage == step.routine.stages[step.index]
-    :oil(slide) => {
-      motion is :pulse(pulse) and pulse.slide == slide and pulse.seconds == tables.oil.pulse_seconds
-    }
-  }
-}
-
-// Whether a shutdown has to cancel this command.
-spec fn owes_cancel(worker: Worker, id: Text) -> Bool {
-  worker.ledger.pending?.id == id or worker.running_id == id
-}
 
 pub fn Worker.new(take machine: Machine, folder: StateFolder) -> Worker {
   claim if succeeds {
@@ -164,219 +151,69 @@ fn Worker.row(self) -> Row {
 }
 
 fn Worker.round(edit self) {
-  // Nothing starts on hold, or without a permission that was just seen. An idle machine needs its
-  // grant, and one that's in use gets only a pulse under its oil grant, if its builder allows that.
-  claim before gateway.start(machine, command) {
-    last gateway.status returned seen
-      and if seen.in_use {
-        seen.oil_grant == command.grant
-          and command.motion is :pulse(_)
-          and machine.tables.oil.job_gap_seconds is not none
-      } else {
-        seen.grant == command.grant
-      }
-  }
-
-  claim before gateway.start(_, _) { last StateFolder.has_order(order: :hold) returned false }
-
-  // Nor under a name that a stop at the machine barred, whether this poll or an earlier saw it.
-  claim before gateway.start(_, command) {
-    any Ledger.observe(observed, _, seen, _) returned _ {
-      command.grant != if seen.in_use { observed.stopped_oil_grant } else { observed.stopped_grant }
-    }
-  }
-
-  // No job pulse is sent within the builder's gap. Each pulse starts that again, answered or not.
-  claim before gateway.start(machine, _) {
-    last gateway.status returned seen
-      and if seen.in_use and old @last_pulse is some(earlier) {
-        machine.tables.oil.job_gap_seconds is some(gap)
-          and any Clock.monotonic returned time { time - earlier >= 1s * Int(gap) }
-      }
-  }
-
-  claim after gateway.start(_, command) returned _ {
-    if command.motion is :pulse(_) {
-      any Clock.monotonic returned time { @last_pulse == time }
-    }
-  }
-
-  claim after gateway.start(_, command) failed _ {
-    if command.motion is :pulse(_) {
-      any Clock.monotonic returned time { @last_pulse == time }
-    }
-  }
-
-  claim @last_pulse == old @last_pulse or any Clock.monotonic returned time { @last_pulse == time }
-
-  // A save can take seconds, so none comes between the last look for a hold and a start.
-  claim after StateFolder.save_ledger(_, _, _) returned _ {
-    not gateway.start called or StateFolder.has_order(order: :hold) called
-  }
-
-  claim before StateFolder.has_order(_, _, _) { gateway.start never called }
-
-  // All that a round asks, saves and sends is about its own machine.
+  // worker/round_rules.stet defines these terms, under the same headings.
   spec own = old @station.machine
+
+  // Permission
+  claim before gateway.start(machine, command) { is_permitted_by_poll(command, machine.tables) }
+  claim before gateway.start(_, command) { is_clear_of_stops(command) }
+
+  // Holds
+  claim before gateway.start(_, _) { last StateFolder.has_order(order: :hold) returned false }
+  claim before StateFolder.has_order(_, _, _) { gateway.start never called }
+  claim looks_for_hold_after_saving()
+
+  // Its own machine
   claim before gateway.status(machine) { identical(machine, own) }
   claim before gateway.start(machine, _) { identical(machine, own) }
   claim before gateway.cancel(machine, _, _) { identical(machine, own) }
-  claim before StateFolder.has_order(folder, name, _) {
-    identical(folder, old @station.folder) and name == own.name
-  }
-
+  claim before StateFolder.has_order(folder, name, _) { is_own_file(old @station, folder, name) }
+  claim before StateFolder.save_ledger(folder, name, _) { is_own_file(old @station, folder, name) }
   claim before StateFolder.remove_order(_, name, order) { name == own.name and order is :retry_oil }
-  claim before StateFolder.save_ledger(folder, name, _) {
-    identical(folder, old @station.folder) and name == own.name
-  }
 
-  // The ledger takes in the status that was just polled, and the rules decide on the two together.
+  // What's taken in
   claim Ledger.observe.calls.size <= 1
   claim before Ledger.observe(ledger, tables, status, now) {
     identical(ledger, old @ledger)
       and identical(tables, own.tables)
-      and last gateway.status returned seen
-      and identical(status, seen)
-      and Clock.now returned now
+      and was_just_polled(status, now)
   }
 
   claim before decisions.decide(tables, ledger, situation) {
-    identical(tables, own.tables)
-      and any Ledger.observe(observed, _, status, now) returned _ {
-        identical(ledger, observed) and identical(situation.status, status) and situation.now == now
-      }
+    identical(tables, own.tables) and has_observed(ledger, situation)
   }
 
-  // What it took in is still there for the next round.
-  claim every Ledger.observe(observed, _, _, _) returned _ {
-    @ledger.seen_at == observed.seen_at
-      and @ledger.warmth == observed.warmth
-      and keeps_stops(observed, @ledger)
-      and every name: Text { keeps_readings(observed.slides, @ledger.slides, name) }
-  }
+  claim keeps_what_it_observed(@ledger)
 
-  // What's sent is what was chosen, and it's on the disk as the command that's to get the credit.
+  // What's sent
   claim gateway.start.calls.size <= 1
-  claim before gateway.start(_, command) {
-    last decisions.decide returned :start(task, _, permission)
-      and carries_out(command.motion, task, own.tables)
-      and last StateFolder.save_ledger(_, _, saved) returned _
-      and saved.pending == Pending { id: command.id, grant: command.grant, permission, task }
-  }
+  claim before gateway.start(_, command) { was_chosen_and_saved(command, own.tables) }
+  claim not gateway.start called or is_as_last_saved(@ledger)
 
-  claim not gateway.start called
-    or (last StateFolder.save_ledger(_, _, saved) returned _
-      and is_same_but_for_reply(saved, @ledger))
+  // The gap
+  claim before gateway.start(machine, _) { waits_out_gap(old @last_pulse, machine.tables) }
+  claim after gateway.start(_, command) returned _ { restarts_gap(command, @last_pulse) }
+  claim after gateway.start(_, command) failed _ { restarts_gap(command, @last_pulse) }
+  claim @last_pulse == old @last_pulse or any Clock.monotonic returned time { @last_pulse == time }
 
-  // A pulse uses up a try on the disk before it's sent, and an operator's order is spent first.
-  claim before gateway.start(_, command) {
-    if command.motion is :pulse(pulse) {
-      last decisions.decide(_, decided_on, _) returned _
-        and last StateFolder.save_ledger(_, _, saved) returned _
-        and tries_of(decided_on.slides, pulse.slide)
-          < tries_of(saved.slides, pulse.slide)
-          <= own.tables.oil.max_tries
-    }
-  }
-
-  // No line is pumped without end. Each pulse raises a bounded count on the disk before it's sent,
-  // and only a status that confirms a pulse, or an operator's order, lowers that count.
-  claim before gateway.start(_, command) {
-    if command.motion is :pulse(pulse) {
-      last decisions.decide(_, decided_on, _) returned _
-        and last StateFolder.save_ledger(_, _, saved) returned _
-        and pulses_of(decided_on.slides, pulse.slide)
-          < pulses_of(saved.slides, pulse.slide)
-          < own.tables.oil.max_tries + 10
-    }
-  }
-
-  claim Ledger.observe called or every name: Text {
-    pulses_of(@ledger.slides, name) >= pulses_of(old @ledger.slides, name)
-  }
-
-  claim Ledger.allow_more_pulses called
-    or every Ledger.observe(observed, _, _, _) returned _ {
-      every name: Text {
-        pulses_of(@ledger.slides, name) >= pulses_of(observed.slides, name)
-      }
-    }
-
-  claim before Ledger.allow_more_pulses(_) {
-    StateFolder.has_order(order: :retry_oil) returned true
-      and StateFolder.remove_order(order: :retry_oil) returned _
-  }
-
-  // An interrupted pulse has its try back once the machine accepts the cancel.
-  claim every gateway.status(_) returned seen {
-    if old @ledger.pending is some(sent)
-        and sent.task is :oil(name)
-        and seen.running_id() == sent.id {
-      is_interrupted = StateFolder.has_order(order: :hold) returned true
-        or (StateFolder.has_order(order: :hold) returned false
-          and not permits(seen, sent.permission, sent.grant))
-      if is_interrupted and gateway.cancel(id: sent.id) returned _ {
-        tries_of(@ledger.slides, name) <= max(tries_of(old @ledger.slides, name) - 1, 0)
-      }
-    }
-  }
-
-  // The keeper can't excuse a broken line by itself. Each interruption comes from outside.
+  // Counts of pulses
+  claim before gateway.start(_, command) { is_counted_on_disk(command, own.tables) }
+  claim lowers_no_count_itself(old @ledger, @ledger)
+  claim before Ledger.allow_more_pulses(_) { has_spent_retry_order() }
+  claim gives_back_interrupted_try(old @ledger, @ledger)
   claim before Ledger.weigh(ledger, evidence) {
     if verdicts.weigh(evidence, ledger.pending?.verdict) == :interrupted {
-      old @ledger.pending is some(sent)
-        and (StateFolder.has_order(order: :hold) returned true
-          or StateFolder.has_note(id: sent.id, note: :canceled_by_hold) returned true
-          or any gateway.status(_) returned seen {
-            not permits(seen, sent.permission, sent.grant)
-              or excuses_refusal(old @ledger, seen, sent.id)
-          })
+      was_interrupted_from_outside(old @ledger)
     }
   }
 
-  // Whatever is seen running gets a cancel, unless the permission that it was sent under still
-  // stands, on a machine that's known not to be on hold.
-  claim after gateway.status(_) returned seen {
-    if seen.command is some(latest) and latest.state is :running {
-      gateway.cancel(id: latest.id) called
-        or (old @ledger.pending is some(sent)
-          and sent.id == latest.id
-          and permits(seen, sent.permission, sent.grant)
-          and StateFolder.has_order(order: :hold) returned false)
-    }
-  }
-
-  // A pending command also gets one after 5 s without a status.
-  claim after gateway.status(_) failed _ {
-    if old @ledger.pending is some(sent) {
-      gateway.cancel(id: sent.id) called
-        or any Clock.monotonic returned time { time - old @last_contact < 5s }
-    }
-  }
-
-  // A command is forgotten only once the machine says that it has ended, or accepts its cancel.
+  // Cancels
+  claim cancels_unless_permitted(old @ledger.pending)
+  claim cancels_when_contact_is_lost(old @ledger.pending, old @last_contact)
   claim every gateway.start(_, command) returned _ { @ledger.pending?.id == command.id }
   claim every gateway.start(_, command) failed _ { @ledger.pending?.id == command.id }
-  claim if old @ledger.pending is some(sent) {
-    (@ledger.pending is some(kept) and kept.id == sent.id)
-      or gateway.cancel(id: sent.id) returned _
-      or any gateway.status(_) returned seen {
-        seen.command is some(latest) and latest.id == sent.id and latest.state is not :running
-      }
-  }
-
-  // Whatever was last seen running is owed a cancel until one is accepted, whoever started it.
-  claim every gateway.status(_) returned seen {
-    if seen.command is some(latest)
-        and latest.state is :running
-        and not gateway.cancel(id: latest.id) returned _ {
-      owes_cancel(self, latest.id)
-    }
-  }
-
-  claim gateway.status returned _ or every id: Text {
-    if owes_cancel(old self, id) { owes_cancel(self, id) or gateway.cancel(id: id) returned _ }
-  }
+  claim forgets_only_what_ended(old @ledger.pending, @ledger.pending)
+  claim owes_cancel_until_accepted(old self, self)
 
   status = @poll() catch e {
     @cancel_if_out_of_contact()
