@@ -38,7 +38,7 @@ test "a status that leaves room for doubt is refused" {
   expect read_status(status_json.replace(good, bad)) fails error.Error { .. }
 }
 
-test "commands are written as README.md says" {
+test "commands are written as GATEWAY.md says" {
   stage = Command { id: "c1", grant: "g1", motion: :stage(Stage { rpm: 500, seconds: 60 }) }
   expect json.encode(stage)
     == `{"id":"c1","grant":"g1","motion":{"type":"stage","rpm":500,"seconds":60}}`

@@ -1,4 +1,4 @@
-// What the keeper and a machine's gateway say to each other. README.md has the gateway's duties.
+// What the keeper and a machine's gateway say to each other. GATEWAY.md has the gateway's duties.
 import json { Json }
 import ./tables { Stage }
 
