@@ -123,7 +123,7 @@ fn Worker.is_pulse_noted(self, note: Note) -> Bool {
   sent.task is :oil(_) and @station.folder.has_note(@station.machine.name, sent.id, note)
 }
 
-// A failed round never ends the task. Its trouble goes on the board, and in the log when it's news.
+// A failed round never ends the task.
 fn Worker.try_round(edit self) {
   // A row says `ready` only after a poll that was answered, and is dated by that poll.
   claim before StateFolder.publish_row(_, name, row, _) {

@@ -1,6 +1,6 @@
-// Which permissions the stops at a machine have barred. Only this file changes those fields.
-// They aren't a record of their own, since saving one in today's layout takes a `format.Flat`, and
-// the board could then no longer say which rule a damaged ledger breaks.
+// Which permissions the stops at a machine have barred. Only this file changes the ledger's four
+// fields on stops. They aren't a record of their own, since saving one in the same layout takes a
+// `format.Flat`, and the board could then no longer say which rule a damaged ledger breaks.
 part of ledger
 
 pub fn Ledger.barred_name(self, permission: Permission) -> Grant? {

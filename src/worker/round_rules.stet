@@ -101,8 +101,7 @@ spec fn restarts_gap(command: Command, last_pulse: MonotonicTime?) -> Bool {
 
 // Counts of pulses
 
-// No line is pumped without end. Each pulse uses up a try, and raises a bounded count of all
-// pulses.
+// No line is pumped without end. Each pulse uses up a try, and raises a bounded count.
 spec fn is_counted_on_disk(command: Command, tables: Tables) -> Bool {
   if command.motion is :pulse(pulse) {
     last decisions.decide(_, decided_on, _) returned _
